@@ -1,0 +1,89 @@
+// Pitches, the intervals between them, and the keys that give them names.
+import json { Json }
+
+// Pitches are MIDI's numbers, which count semitones. These run from a bass's G2 to a child's A5.
+pub const lowest = 43
+pub const highest = 81
+pub const octave = 12
+
+pub type Pitch = Int where lowest <= it <= highest
+
+pub table Interval | label: Str | phrase: Str {
+  unison           | "Unisons"  | "a unison or octave"
+  second           | "Seconds"  | "a second"
+  third            | "Thirds"   | "a third"
+  fourth           | "Fourths"  | "a fourth"
+  tritone          | "Tritones" | "a tritone"
+  fifth            | "Fifths"   | "a fifth"
+  sixth            | "Sixths"   | "a sixth"
+  seventh          | "Sevenths" | "a seventh"
+}
+
+pub Interval is Json
+
+// An interval is measured up from the lower note, and whole octaves don't count.
+pub fn interval(one: Pitch, other: Pitch) -> Interval {
+  match (one - other).abs() % octave {
+    0 => :unison
+    1 | 2 => :second
+    3 | 4 => :third
+    5 => :fourth
+    6 => :tritone
+    7 => :fifth
+    8 | 9 => :sixth
+    else => :seventh
+  }
+}
+
+// `sharps` counts those of the major key's signature, and is negative for flats.
+pub table Home | label: Str | above_c: Int | sharps: Int {
+  c            | "C"        | 0            | 0
+  d            | "D"        | 2            | 2
+  e            | "E"        | 4            | 4
+  f            | "F"        | 5            | -1
+  g            | "G"        | 7            | 1
+  a            | "A"        | 9            | 3
+  b_flat       | "B♭"       | 10           | -2
+}
+
+pub type Scale = major | minor | pentatonic
+
+pub data Key { home: Home, scale: Scale }
+
+pub Home is Json
+pub Scale is Json
+pub Key is Json
+
+pub const c_major = Key { home: :c, scale: :major }
+
+pub fn Key.label(self) -> Text { "{@home.label} {@scale.name}" }
+
+// How many semitones a pitch is above the nearest home note below it.
+pub fn Key.above_home(self, pitch: Pitch) -> Int { (pitch - @home.above_c) % octave }
+
+pub fn Key.has(self, pitch: Pitch) -> Bool {
+  semitones = @above_home(pitch)
+  match @scale {
+    :major => semitones is 0 | 2 | 4 | 5 | 7 | 9 | 11
+    :minor => semitones is 0 | 2 | 3 | 5 | 7 | 8 | 10
+    :pentatonic => semitones is 0 | 2 | 4 | 7 | 9
+  }
+}
+
+const with_sharps: List<Text> = ["C", "C♯", "D", "D♯", "E", "F", "F♯", "G", "G♯", "A", "A♯", "B"]
+const with_flats: List<Text> = ["C", "D♭", "D", "E♭", "E", "F", "G♭", "G", "A♭", "A", "B♭", "B"]
+
+// A pitch's name without its octave, such as "F♯".
+pub fn Key.letter(self, pitch: Pitch) -> Text {
+  sharps = if @scale == :minor { @home.sharps - 3 } else { @home.sharps }
+  if sharps < 0 { with_flats[pitch % octave] } else { with_sharps[pitch % octave] }
+}
+
+// A pitch's full name, in which middle C is "C4".
+pub fn Key.spell(self, pitch: Pitch) -> Text { "{@letter(pitch)}{pitch / octave - 1}" }
+
+// How many lines and spaces a pitch is written above middle C. The even steps are lines.
+pub fn Key.staff_step(self, pitch: Pitch) -> Int {
+  letter = "CDEFGAB".bytes.find(@letter(pitch)[0]) else panic("every name begins with a letter")
+  (pitch / octave - 5) * 7 + letter
+}

@@ -1,0 +1,31 @@
+test "each distance up from middle C has its textbook name" {
+  names = List.filled_by(13, semitones => "{interval(60, 60 + semitones).name}").join(" ")
+  expect names
+    == "unison second second third third fourth tritone fifth sixth sixth seventh seventh unison"
+}
+
+test "an interval is measured from the lower note, and a tenth counts as a third" {
+  expect interval(67, 60) == :fifth
+  expect interval(67, 72) == :fourth
+  expect interval(60, 76) == :third
+}
+
+fn scale_from(start: Pitch, key: Key) -> Text {
+  List.filled_by(12, up => start + up).filter(it => key.has(it)).map(it => key.spell(it)).join(" ")
+}
+
+test "scales are spelled as their key signatures have them" {
+  expect scale_from(64, Key { home: :e, scale: :major }) == "E4 F♯4 G♯4 A4 B4 C♯5 D♯5"
+  expect scale_from(55, Key { home: :g, scale: :minor }) == "G3 A3 B♭3 C4 D4 E♭4 F4"
+  expect scale_from(58, Key { home: :b_flat, scale: :pentatonic }) == "B♭3 C4 D4 F4 G4"
+}
+
+test "a seven-note scale climbs the staff one step at a time" (home: Home) {
+  key = Key { home, scale: each(Scale.major, Scale.minor) }
+  steps =
+    List.filled_by(36, up => lowest + up).filter(it => key.has(it)).map(it => key.staff_step(it))
+  for i in 1..steps.size { expect steps[i] == steps[i - 1] + 1 }
+}
+
+expect c_major.staff_step(60) == 0
+expect c_major.staff_step(77) == 10
