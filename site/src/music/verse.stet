@@ -1,0 +1,115 @@
+// A verse is typed with a hyphen between syllables and a star on each stressed one, as in
+// "*Light the *lan-tern".
+import diff
+import unicode
+
+// More than this can't be read round one circle.
+pub const most_syllables = 80
+pub const longest_syllable = 14
+
+// What comes after a syllable.
+pub table Break | typed: Str {
+  hyphen        | "-"
+  space         | " "
+  line          | "\n"
+}
+
+pub data Syllable { text: Text, is_stressed: Bool, after: Break }
+
+pub data Verse { syllables: List<Syllable> } where 1 <= syllables.size <= most_syllables
+
+pub type Mistake = empty | too_many(count: Int) | unsplit(word: Text)
+
+pub fn Mistake.advice(self) -> Text {
+  match self {
+    :empty => "Type a few words to sing."
+    :too_many(count) => "That's {count} syllables, and the circle holds {most_syllables}."
+    :unsplit(word) => "“{word}…” is too long for one note, so split it with hyphens."
+  }
+}
+
+pub fn Verse.parse(text: Str) -> Verse fails Mistake {
+  syllables = text.lines().flat_map(line => parse_line(line))
+  if syllables.is_empty() { fail Mistake.empty }
+  if syllables.size > most_syllables { fail Mistake.too_many(syllables.size) }
+  if syllables.first_where(it => it.text.char_count() > longest_syllable) is some(long) {
+    fail Mistake.unsplit(unicode.first_graphemes(long.text, longest_syllable))
+  }
+
+  Verse { syllables }
+}
+
+fn parse_line(line: Str) -> List<Syllable> {
+  var syllables = List<Syllable>()
+  for word in unicode.words(line) {
+    for piece in word.split('-') {
+      text = piece.replace("*", "")
+      if can_be_sung(text) {
+        syllables.push(Syllable { text, is_stressed: piece.has('*'), after: :hyphen })
+      } else if edit syllables.last() is some(previous) {
+        // Punctuation that stands alone gets no note, so it joins the syllable before it.
+        previous.text.add(text)
+      }
+    }
+
+    if edit syllables.last() is some(last) { last.after = :space }
+  }
+
+  if edit syllables.last() is some(last) { last.after = :line }
+  syllables
+}
+
+fn can_be_sung(text: Str) -> Bool {
+  for c in text.chars {
+    if unicode.is_letter(c) or unicode.is_digit(c) or c == '&' { return true }
+  }
+
+  false
+}
+
+// The verse as someone would type it.
+pub fn Verse.typed(self) -> Text {
+  pieces = @syllables.map(it => "{if it.is_stressed { "*" } else { "" }}{it.text}{it.after.typed}")
+  pieces.join("").trim()
+}
+
+// The syllable as a score prints it, with a hyphen if its word goes on.
+pub fn Syllable.lyric(self) -> Text {
+  if @after == :hyphen { "{@text}-" } else { @text }
+}
+
+// The positions of each line's syllables.
+pub fn Verse.lines(self) -> List<List<Int>> {
+  var lines = List<List<Int>>()
+  for i in 0..@syllables.size {
+    if i == 0 or @syllables[i - 1].after == :line { lines.push([]) }
+    lines[lines.size - 1].push(i)
+  }
+
+  lines
+}
+
+pub fn Verse.with_stress_flipped(self, position: Int) -> Verse {
+  var syllables = @syllables
+  syllables[position].is_stressed = not syllables[position].is_stressed
+  Verse { syllables }
+}
+
+// For each syllable, the position that it had in an earlier version of the verse, or none if it's
+// new. A syllable that replaces another takes over its position, so mending a typo keeps the note.
+pub fn Verse.origins_in(self, earlier: Verse) -> List<Int?> {
+  var origins = List<Int?>.filled(@syllables.size, none)
+  var replaced = Deque<Int>()
+  for change in diff.items(earlier.syllables.map(it => it.text), @syllables.map(it => it.text)) {
+    match change {
+      :removed(before) => replaced.push_back(before)
+      :added(after) => origins[after] = replaced.pop_front()
+      :same(before, after) => {
+        origins[after] = before
+        replaced.clear()
+      }
+    }
+  }
+
+  origins
+}

@@ -1,0 +1,43 @@
+fn lyrics(text: Str) -> List<Text> { Verse.parse(text).syllables.map(it => it.lyric()) }
+
+test "hyphens split words, and stars mark stresses" {
+  verse = Verse.parse("*Light the *lan-tern\na-*gain")
+  expect verse.syllables.map(it => it.lyric()) == ["Light", "the", "lan-", "tern", "a-", "gain"]
+  expect verse.syllables.map(it => it.is_stressed) == [true, false, true, false, false, true]
+  expect verse.lines() == [[0, 1, 2, 3], [4, 5]]
+}
+
+test "stray spaces, hyphens, stars and punctuation get no notes" {
+  expect lyrics("\r\n  oh--ho- \u{a0} * là !\r\n\n - \n") == ["oh-", "ho", "là!"]
+  expect lyrics("さ-く-ら & 2") == ["さ-", "く-", "ら", "&", "2"]
+}
+
+test "a verse that can't be set says why" {
+  expect Verse.parse(" - * …\n") fails :empty
+  expect Verse.parse("la ".repeat(80)).syllables.size == 80
+  expect Verse.parse("la ".repeat(81)) fails :too_many(81)
+  expect Verse.parse("supercalifragilistic") fails :unsplit("supercalifragi")
+}
+
+test "a verse reads back from how it's typed" (keys: List<u8>) {
+  pieces = ["la", "é", "*", "-", " ", "\n", ","]
+  verse = Verse.parse(keys.map(key => "{pieces[key % 7]}").join("")) catch _ { return }
+  expect Verse.parse(verse.typed()) == verse
+}
+
+test "flipping a stress changes only that syllable" {
+  verse = Verse.parse("*one two-*three")
+  expect verse.with_stress_flipped(1).typed() == "*one *two-*three"
+  expect verse.with_stress_flipped(0).typed() == "one two-*three"
+}
+
+fn origins(before: Str, after: Str) -> List<Int?> {
+  Verse.parse(after).origins_in(Verse.parse(before))
+}
+
+test "syllables are followed through an edit" {
+  expect origins("a b c", "new a b c") == [none, 0, 1, 2]
+  expect origins("a b c", "a c") == [0, 2]
+  expect origins("a teh c", "a the c") == [0, 1, 2]
+  expect origins("a b c d e", "x y b c e z") == [0, none, 1, 2, 4, none]
+}
