@@ -1,0 +1,54 @@
+// A draft is a verse with notes for it, which may or may not work as a round.
+import ./dials { Dials, foot }
+import ./pitch { Pitch }
+import ./verse { Verse }
+
+// A seed is waiting for the search to choose its pitch. A grown note has one, which the search
+// changes only to mend the tune, and a locked note's is never changed.
+pub type Standing = seed | grown | locked
+
+// Tick 0 is the first bar line. An upbeat before it has a negative start, and so comes round again
+// in the last bar.
+pub data Note { pitch: Pitch, start: Int, length: Int, standing: Standing }
+
+pub fn Note.is_locked(self) -> Bool { @standing == :locked }
+
+pub fn Note.end(self) -> Int { @start + @length }
+
+// No verse needs more, since a syllable never takes more than two.
+pub type Bars = Int where 1 <= it <= 2 * verse.most_syllables
+
+pub data Draft { verse: Verse, dials: Dials, bars: Bars, notes: List<Note> }
+  where notes.size == verse.syllables.size
+
+pub fn Draft.feet(self) -> Int { @bars * @dials.meter.feet }
+
+// How long it takes to sing the tune once.
+pub fn Draft.lap(self) -> Int { @feet() * foot }
+
+// Whether the leader is singing this note at this tick, on any time round.
+pub fn Draft.sounds(self, note: Note, tick: Int) -> Bool {
+  (tick - note.start).floor_mod(@lap()) < note.length
+}
+
+// The position of the note that the leader sings at this tick.
+pub fn Draft.note_at(self, tick: Int) -> Int {
+  claim 0 <= result < @notes.size and @sounds(@notes[result], tick)
+
+  @notes.find_where(note => @sounds(note, tick)) else panic("the notes leave no gaps")
+}
+
+// Bars are counted from 0.
+pub fn Draft.bar_of(self, note: Note) -> Int {
+  claim 0 <= result < @bars
+
+  note.start.floor_div(@dials.bar_ticks()).floor_mod(@bars)
+}
+
+// The positions of the notes that start in a bar, or else of the one that's held through it.
+pub fn Draft.notes_in(self, bar: Int) -> List<Int> {
+  starting = @positions().filter(i => @bar_of(@notes[i]) == bar)
+  if starting.is_empty() { [@note_at(bar * @dials.bar_ticks())] } else { starting }
+}
+
+pub fn Draft.positions(self) -> List<Int> { List.filled_by(@notes.size, i => i) }

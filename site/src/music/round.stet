@@ -1,0 +1,111 @@
+// The rules of a round. Only a Round can be sung or kept, and only this file can make one.
+import ./dials { foot }
+import ./draft { Draft, Note }
+import ./pitch
+
+pub type Round { pub readonly draft: Draft }
+  claim keeps_the_rules(@draft)
+
+pub spec fn keeps_the_rules(tune: Draft) -> Bool {
+  is_in_range(tune) and fills_the_circle(tune) and harmonizes(tune)
+}
+
+spec fn is_in_range(tune: Draft) -> Bool {
+  every note in tune.notes { tune.dials.low <= note.pitch <= tune.dials.high }
+}
+
+// Each note takes some time and lasts until the next, and the last leads back to the first.
+spec fn fills_the_circle(tune: Draft) -> Bool {
+  notes = tune.notes
+  (every note in notes { note.length > 0 })
+    and (every i in 1..notes.size { notes[i - 1].end() == notes[i].start })
+    and notes[notes.size - 1].end() == notes[0].start + tune.lap()
+}
+
+// On each strong beat of one lap, the leader agrees with everyone who follows.
+spec fn harmonizes(tune: Draft) -> Bool {
+  every beat in 0..tune.feet() {
+    every follower in 1..tune.dials.singers { agrees(tune, beat, follower) }
+  }
+}
+
+fn agrees(tune: Draft, beat: Int, follower: Int) -> Bool {
+  behind = beat * foot - tune.dials.entry(follower)
+  tune.notes.all(
+    one => not tune.sounds(one, beat * foot)
+      or tune.notes.all(
+        other => not tune.sounds(other, behind) or tune.dials.allows(one.pitch, other.pitch)
+      )
+  )
+}
+
+pub fn Round.of(tune: Draft) -> Round? {
+  claim (result is not none) == keeps_the_rules(tune)
+  claim if result is some(round) { round.draft == tune }
+
+  notes = tune.notes
+  if not notes.all(note => tune.dials.reaches(note.pitch) and note.length > 0) { return none }
+  for i in 1..notes.size {
+    if notes[i - 1].end() != notes[i].start { return none }
+  }
+
+  if notes[notes.size - 1].end() != notes[0].start + tune.lap() { return none }
+  for beat in 0..tune.feet() {
+    for follower in 1..tune.dials.singers {
+      if not agrees(tune, beat, follower) { return none }
+    }
+  }
+
+  Round { draft: tune }
+}
+
+// Whether a singer is on this note at this tick, after going round `laps` times already. This is
+// worded from the singer's side, and shares no arithmetic with the check above.
+spec fn is_singing(tune: Draft, singer: Int, laps: Int, note: Note, tick: Int) -> Bool {
+  bars_gone = singer * tune.dials.gap + laps * tune.bars
+  begins = bars_gone * tune.dials.meter.feet * foot + note.start
+  begins <= tick < begins + note.length
+}
+
+// However long they go on, no two singers ever meet on a strong beat at a forbidden interval.
+pub proof fn nobody_ever_clashes(
+  round: Round,
+  beat: Int,
+  first: Int,
+  first_laps: Int,
+  one: Note,
+  second: Int,
+  second_laps: Int,
+  other: Note,
+) {
+  require 0 <= first < second < round.draft.dials.singers
+  require round.draft.notes.has(one) and round.draft.notes.has(other)
+  require is_singing(round.draft, first, first_laps, one, beat * foot)
+  require is_singing(round.draft, second, second_laps, other, beat * foot)
+  claim round.draft.dials.allowed.has(pitch.interval(one.pitch, other.pitch))
+
+  // Wind the clock back to the same place in the leader's first lap, which was checked.
+  tune = round.draft
+  own_beat = beat - first * tune.dials.gap * tune.dials.meter.feet
+  wound = own_beat.floor_div(tune.feet())
+  checked = own_beat.floor_mod(tune.feet())
+  prove own_beat == wound * tune.bars * tune.dials.meter.feet + checked
+  prove agrees(tune, checked, second - first)
+  singing_is_heard(tune, 0, first_laps - wound, one, checked)
+  singing_is_heard(tune, second - first, second_laps - wound, other, checked)
+}
+
+proof fn singing_is_heard(tune: Draft, singer: Int, laps: Int, note: Note, beat: Int) {
+  require 0 <= singer < tune.dials.singers and 0 <= beat < tune.feet()
+  require is_singing(tune, singer, laps, note, beat * foot)
+  claim tune.sounds(note, beat * foot - tune.dials.entry(singer))
+
+  into_note = beat * foot - tune.dials.entry(singer) - note.start - laps * tune.lap()
+  prove 0 <= into_note < note.length
+  whole_laps_drop_out(laps, tune.lap(), into_note)
+}
+
+proof fn whole_laps_drop_out(laps: Int, lap: Int, rest: Int) {
+  require lap > 0 and rest >= 0
+  claim (laps * lap + rest).floor_mod(lap) <= rest
+}
