@@ -11,6 +11,9 @@ pub type Standing = seed | grown | locked
 // in the last bar.
 pub data Note { pitch: Pitch, start: Int, length: Int, standing: Standing }
 
+// The note for a new syllable, before it has been given a time or a pitch.
+pub const new_note = Note { pitch: pitch.lowest, start: 0, length: 0, standing: :seed }
+
 pub fn Note.is_locked(self) -> Bool { @standing == :locked }
 
 pub fn Note.end(self) -> Int { @start + @length }
