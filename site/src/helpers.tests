@@ -1,4 +1,8 @@
-// Builds verses from generated values, for the tests of several modules.
+// Builds verses and drafts for the tests of several modules.
+import random
+import ./music/dials { Dials }
+import ./music/draft { Draft }
+import ./music/rhythm
 import ./music/verse { Break, Syllable, Verse }
 
 pub data Shape { is_stressed: Bool, after: Break }
@@ -10,4 +14,11 @@ pub fn verse_of(shapes: [Shape]) -> Verse {
     syllables: syllables
       + [Syllable { text: "end", is_stressed: shapes.size % 2 == 0, after: :line }],
   }
+}
+
+// A verse that has its rhythm, but no pitches yet.
+pub fn seeds(text: Str, setting: Dials) -> Draft {
+  words = Verse.parse(text)
+  var rng = random.new(1)
+  rhythm.lay_out(words, setting, List.filled(words.syllables.size, draft.new_note), edit rng)
 }
