@@ -49,7 +49,7 @@ fn Attempt.settle(edit self, open: [Int], partners: [List<Int>]) -> Bool {
   note = open.min_by(it => @choices[it].size) else return true
   rest = open.filter(it => it != note)
   affected = partners[note].filter(it => rest.has(it))
-  own = @choices[note]
+  own = copy @choices[note]
   theirs = affected.map(it => @choices[it])
 
   for guess in own {

@@ -1,0 +1,64 @@
+// Grows a draft into a round. The search only proposes pitches, and the two proved steps at the end
+// see that the locks are kept and the rules are met.
+import random { Rng }
+import ../music/draft { Draft, Note }
+import ../music/partners
+import ../music/pitch { Pitch }
+import ../music/round { Round }
+import ./outcome { Outcome, Stuck }
+import ./snags { Snag }
+import ./solver
+
+type Proposal = pitches(List<Pitch>) | gave_up(List<Snag>)
+
+// The same notes are locked in both lists, at the same pitches.
+pub spec fn keeps_locks(before: [Note], after: [Note]) -> Bool {
+  before.size == after.size and every i, note in before {
+    after[i].is_locked() == note.is_locked()
+      and (not note.is_locked() or after[i].pitch == note.pitch)
+  }
+}
+
+pub fn grow(tune: Draft, edit rng: Rng) -> Outcome {
+  claim result.tune().verse == tune.verse and result.tune().dials == tune.dials
+  claim keeps_locks(tune.notes, result.tune().notes)
+
+  match search(tune, edit rng) {
+    :gave_up(found) => :stuck(Stuck { draft: tune, snags: found })
+    :pitches(pitches) =>
+      :found(Round.of(plant(tune, pitches)) else panic("the search broke a rule"))
+  }
+}
+
+fn plant(tune: Draft, pitches: [Pitch]) -> Draft {
+  notes = List.filled_by(tune.notes.size, i => {
+    note = tune.notes[i]
+    if note.is_locked() { note } else { Note { ..note, pitch: pitches[i], standing: :grown } }
+  })
+
+  Draft { ..tune, notes }
+}
+
+fn search(tune: Draft, edit rng: Rng) -> Proposal {
+  meetings = partners.strong(tune)
+  choices = tune.notes.map(note => choices_for(tune, note, edit rng))
+  lock_snags = snags.among_locks(tune, meetings)
+  var pitches = tune.notes.map(note => note.pitch), found = lock_snags
+  for knot in solver.knots(meetings) {
+    if lock_snags.any(snag => knot.has(snag.notes[0])) { continue }
+    match solver.solve(knot, meetings, choices, tune.dials) {
+      some(solved) => for i, note in knot { pitches[note] = solved[i] }
+      none => found.push(snags.explain(tune, knot, meetings, choices))
+    }
+  }
+
+  if not found.is_empty() { return :gave_up(found) }
+  :pitches(pitches)
+}
+
+fn choices_for(tune: Draft, note: Note, edit rng: Rng) -> List<Pitch> {
+  if note.is_locked() { return [note.pitch] }
+  var pitches = tune.dials.scale()
+  rng.shuffle(edit pitches)
+  pitches
+}

@@ -1,0 +1,113 @@
+import ../helpers { Shape, seeds, verse_of }
+import ../music/dials { Dials, Gap, Meter, Singers }
+import ../music/pitch { Interval, Key }
+
+// Each note has a bar to itself, and meets its two neighbors.
+const duet = Dials { singers: 2, gap: 1, meter: :waltzing, key: pitch.c_major, high: 72 }
+
+fn grown(tune: Draft, seed: Int = 1) -> Outcome {
+  var rng = random.new(seed)
+  grow(tune, edit rng)
+}
+
+fn six_bars(setting: Dials, locks: [(Int, Pitch)]) -> Draft {
+  var tune = seeds("*a *b *c *d *e *f", setting)
+  for (note, locked) in locks {
+    tune.notes[note] = Note { ..tune.notes[note], pitch: locked, standing: :locked }
+  }
+
+  tune
+}
+
+fn stuck_on(tune: Draft) -> Stuck {
+  :stuck(stuck) = grown(tune) else panic("the search should have given up")
+  stuck
+}
+
+test "locks that clash across the wrap are kept, and their bars are blamed" {
+  tune = six_bars(duet, [(0, 60), (3, 67), (5, 62)])
+  stuck = stuck_on(tune)
+  expect stuck.draft == tune
+  expect stuck.snags == [Snag { cause: :clash, notes: [0, 5] }]
+  expect stuck.bars() == [0, 5]
+}
+
+test "a lock outside the range is blamed" {
+  expect stuck_on(six_bars(duet, [(2, 74), (4, 72)])).snags
+    == [Snag { cause: :out_of_range, notes: [2] }]
+}
+
+test "only the locks that box a note in are blamed" {
+  // No note of C major is a third away from both C and D.
+  tune = six_bars(Dials { ..duet, allowed: [:third] }, [(0, 64), (1, 60), (3, 62)])
+  expect stuck_on(tune).snags == [Snag { cause: :boxed_in, notes: [1, 3] }]
+}
+
+test "the dials are blamed when unlocking wouldn't help" {
+  tune = six_bars(Dials { ..duet, high: 62, allowed: [:third] }, [(0, 60)])
+  expect stuck_on(tune).snags == [Snag { cause: :too_tight, notes: [0, 1, 2, 3, 4, 5] }]
+}
+
+test "it gives up when nothing is allowed, or the range has no note of the key" {
+  expect stuck_on(six_bars(Dials { ..duet, allowed: [] }, [])).bars().size == 6
+  expect stuck_on(six_bars(Dials { ..duet, low: 61, high: 61 }, [])).bars().size == 6
+}
+
+test "a tune can grow round a lock that's outside the key" {
+  expect grown(six_bars(duet, [(2, 66)])) is :found(_)
+}
+
+// Writes out each singer's part tick by tick, as a copyist would, and listens to them together.
+fn expect_it_sings(tune: Draft) {
+  setting = tune.dials
+  bar = if setting.meter == :waltzing { 24 } else { 48 }
+  once = tune.notes.flat_map(note => List.filled(note.length, note.pitch))
+  wait = setting.gap * bar
+  expect once.size == tune.bars * bar
+  expect once.all(it => setting.low <= it <= setting.high)
+
+  for tick in -tune.notes[0].start..2 * once.size + 3 * wait by 24 {
+    var chord = List<Pitch>()
+    for singer in 0..setting.singers {
+      if tick < singer * wait { continue }
+      sung = once[(tick - singer * wait) % once.size]
+      expect chord.all(other => setting.allowed.has(pitch.interval(sung, other)))
+      chord.push(sung)
+    }
+  }
+}
+
+test "whatever the dials and locks, a tune that's found can be sung" (
+  shapes: List<Shape>,
+  shape: (Singers, Gap, Meter, Key),
+  range: (Pitch, Pitch),
+  banned: [Interval; 4],
+  locks: List<(u8, Pitch)>,
+) {
+  (singers, gap, meter, key) = shape
+  allowed = Interval.all.filter(it => not banned.has(it))
+  setting = Dials {
+    singers,
+    gap,
+    meter,
+    key,
+    allowed,
+    low: min(range.0, range.1),
+    high: max(range.0, range.1),
+  }
+
+  var tune = seeds(verse_of(shapes).typed(), setting)
+  for (pick, locked) in locks.first_items(3) {
+    edit note = tune.notes[pick % tune.notes.size]
+    note = Note { ..note, pitch: locked.clamp(setting.low, setting.high), standing: :locked }
+  }
+
+  match grown(tune) {
+    :found(finished) => expect_it_sings(finished.draft)
+    :stuck(stuck) => {
+      // With unisons and no locks, even one note of the key would have done.
+      expect not (locks.is_empty() and allowed.has(:unison) and setting.scale().size > 0)
+      expect stuck.draft == tune
+    }
+  }
+}
