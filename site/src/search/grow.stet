@@ -6,8 +6,10 @@ import ../music/partners
 import ../music/pitch { Pitch }
 import ../music/round { Round }
 import ./outcome { Outcome, Stuck }
+import ./polish { polish }
 import ./snags { Snag }
 import ./solver
+import ./taste { Taste }
 
 type Proposal = pitches(List<Pitch>) | gave_up(List<Snag>)
 
@@ -41,7 +43,8 @@ fn plant(tune: Draft, pitches: [Pitch]) -> Draft {
 
 fn search(tune: Draft, edit rng: Rng) -> Proposal {
   meetings = partners.strong(tune)
-  choices = tune.notes.map(note => choices_for(tune, note, edit rng))
+  judge = Taste(tune, edit rng)
+  choices = tune.positions().map(note => choices_for(tune, note, judge))
   lock_snags = snags.among_locks(tune, meetings)
   var pitches = tune.notes.map(note => note.pitch), found = lock_snags
   for knot in solver.knots(meetings) {
@@ -53,12 +56,11 @@ fn search(tune: Draft, edit rng: Rng) -> Proposal {
   }
 
   if not found.is_empty() { return :gave_up(found) }
+  polish(edit pitches, tune, judge, edit rng)
   :pitches(pitches)
 }
 
-fn choices_for(tune: Draft, note: Note, edit rng: Rng) -> List<Pitch> {
-  if note.is_locked() { return [note.pitch] }
-  var pitches = tune.dials.scale()
-  rng.shuffle(edit pitches)
-  pitches
+fn choices_for(tune: Draft, note: Int, judge: Taste) -> List<Pitch> {
+  if tune.notes[note].is_locked() { return [tune.notes[note].pitch] }
+  tune.dials.scale().sorted_by(sung => judge.cost_alone(note, sung))
 }

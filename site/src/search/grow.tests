@@ -111,3 +111,33 @@ test "whatever the dials and locks, a tune that's found can be sung" (
     }
   }
 }
+
+const lantern = """
+  *Light the *lan-tern, *close the *door,
+  *Leave your *boots up-*on the *floor,
+  *Round the *ta-ble, *round the *song,
+  *Ev-ery-*bo-dy *sing a-*long.
+  """
+
+fn melody(setting: Dials, seed: Int) -> List<Pitch> {
+  :found(finished) = grown(seeds(lantern, setting), seed: seed) else panic("no round was found")
+  finished.draft.notes.map(note => note.pitch)
+}
+
+fn moves(pitches: [Pitch]) -> List<Int> {
+  List.filled_by(pitches.size - 1, i => (pitches[i + 1] - pitches[i]).abs())
+}
+
+test "an ordinary tune is varied, moves mostly by step, and ends on the home note" {
+  pitches = melody(Dials {}, each(0..20))
+  expect pitches[pitches.size - 1] is 62 | 74
+  expect Set.of(pitches).size >= 6
+  expect moves(pitches).count(move => move <= 2) > pitches.size / 2
+  expect moves(pitches).all(move => move <= 12 and move is not 6 | 10 | 11)
+}
+
+test "the Leaps dial makes a tune leap more" {
+  seed = each(0..10)
+  expect moves(melody(Dials { leaps: 4 }, seed)).sum()
+    > moves(melody(Dials { leaps: 0 }, seed)).sum()
+}
