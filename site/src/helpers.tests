@@ -5,6 +5,14 @@ import ./music/draft { Draft }
 import ./music/rhythm
 import ./music/verse { Break, Syllable, Verse }
 
+// Four lines of seven syllables, which fill eight bars of 4/4.
+pub const lantern = """
+  *Light the *lan-tern, *close the *door,
+  *Leave your *boots up-*on the *floor,
+  *Round the *ta-ble, *round the *song,
+  *Ev-ery-*bo-dy *sing a-*long.
+  """
+
 pub data Shape { is_stressed: Bool, after: Break }
 
 pub fn verse_of(shapes: [Shape]) -> Verse {

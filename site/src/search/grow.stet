@@ -15,9 +15,14 @@ type Proposal = pitches(List<Pitch>) | gave_up(List<Snag>)
 
 // The same notes are locked in both lists, at the same pitches.
 pub spec fn keeps_locks(before: [Note], after: [Note]) -> Bool {
-  before.size == after.size and every i, note in before {
-    after[i].is_locked() == note.is_locked()
-      and (not note.is_locked() or after[i].pitch == note.pitch)
+  before.size == after.size and every i, note in before { keeps_lock(note, after[i]) }
+}
+
+pub spec fn keeps_lock(before: Note, after: Note) -> Bool {
+  if before.is_locked() {
+    after.is_locked() and after.pitch == before.pitch
+  } else {
+    not after.is_locked()
   }
 }
 

@@ -1,4 +1,4 @@
-import ../helpers { Shape, seeds, verse_of }
+import ../helpers { Shape, lantern, seeds, verse_of }
 import ../music/dials { Dials, Gap, Meter, Singers }
 import ../music/pitch { Interval, Key }
 
@@ -111,13 +111,6 @@ test "whatever the dials and locks, a tune that's found can be sung" (
     }
   }
 }
-
-const lantern = """
-  *Light the *lan-tern, *close the *door,
-  *Leave your *boots up-*on the *floor,
-  *Round the *ta-ble, *round the *song,
-  *Ev-ery-*bo-dy *sing a-*long.
-  """
 
 fn melody(setting: Dials, seed: Int) -> List<Pitch> {
   :found(finished) = grown(seeds(lantern, setting), seed: seed) else panic("no round was found")

@@ -1,0 +1,101 @@
+// The changes that a family can make to a round. Each takes a seed for the search's random choices.
+import random
+import ../music/dials { Dials }
+import ../music/draft { Draft, Note }
+import ../music/pitch { Pitch }
+import ../music/rhythm
+import ../music/round { Round }
+import ../music/verse { Verse }
+import ./grow { grow, keeps_lock, keeps_locks }
+import ./outcome { Outcome }
+
+pub fn compose(words: Verse, setting: Dials, seed: Int) -> Outcome {
+  sow(words, setting, List.filled(words.syllables.size, draft.new_note), seed)
+}
+
+// Gives every note that isn't locked a new pitch and rhythm.
+pub fn regrow(tune: Draft, seed: Int) -> Outcome {
+  claim result.tune().verse == tune.verse and result.tune().dials == tune.dials
+  claim keeps_locks(tune.notes, result.tune().notes)
+
+  sow(tune.verse, tune.dials, tune.notes, seed)
+}
+
+// A dial that sets the tune's character regrows it. The others do so only if it no longer fits.
+pub fn turn(tune: Draft, setting: Dials, seed: Int) -> Outcome {
+  claim result.tune().verse == tune.verse and result.tune().dials == setting
+  claim keeps_locks(tune.notes, result.tune().notes)
+
+  if has_same_character(tune.dials, setting) {
+    return keep_or_regrow(Draft { ..tune, dials: setting }, seed)
+  }
+
+  sow(tune.verse, setting, tune.notes, seed)
+}
+
+// Sets new words. A lock follows its syllable, and goes if the syllable does.
+pub fn reword(tune: Draft, words: Verse, seed: Int) -> Outcome {
+  claim result.tune().verse == words and result.tune().dials == tune.dials
+
+  notes =
+    words.origins_in(tune.verse).map(origin => origin.map(i => tune.notes[i]) else draft.new_note)
+  if notes.size != tune.notes.size { return sow(words, tune.dials, notes, seed) }
+
+  var rng = random.new(seed)
+  keep_or_regrow(rhythm.lay_out(words, tune.dials, notes, edit rng), seed)
+}
+
+// Locks one note at a pitch of the family's choosing, and moves the notes that are in its way.
+pub fn pin(tune: Draft, position: Int, chosen: Pitch, seed: Int) -> Outcome {
+  require 0 <= position < tune.notes.size
+  claim result.tune().verse == tune.verse and result.tune().dials == tune.dials
+  claim result.tune().notes[position].is_locked() and result.tune().notes[position].pitch == chosen
+  claim every i, note in tune.notes { i == position or keeps_lock(note, result.tune().notes[i]) }
+
+  var notes = tune.notes
+  notes[position] = Note { ..notes[position], pitch: chosen, standing: :locked }
+  mend(Draft { ..tune, notes }, seed)
+}
+
+pub fn set_locked(tune: Draft, positions: [Int], is_locked: Bool, seed: Int) -> Outcome {
+  claim result.tune().verse == tune.verse and result.tune().dials == tune.dials
+  claim every i, note in tune.notes { positions.has(i) or keeps_lock(note, result.tune().notes[i]) }
+
+  standing: draft.Standing = if is_locked { :locked } else { :grown }
+  notes = List.filled_by(tune.notes.size, i => if positions.has(i) {
+    Note { ..tune.notes[i], standing }
+  } else {
+    tune.notes[i]
+  })
+
+  mend(Draft { ..tune, notes }, seed)
+}
+
+// Makes a draft into a round, and tries to change little. One that already works is left as it is.
+pub fn mend(tune: Draft, seed: Int) -> Outcome {
+  if as_it_stands(tune) is some(finished) { return :found(finished) }
+  var rng = random.new(seed)
+  grow(tune, edit rng)
+}
+
+fn keep_or_regrow(tune: Draft, seed: Int) -> Outcome {
+  if as_it_stands(tune) is some(finished) { return :found(finished) }
+  regrown = regrow(tune, seed)
+
+  // If nothing works, hold on to the old tune, so that it comes back when the trouble is removed.
+  if regrown is :stuck(_) { mend(tune, seed) } else { regrown }
+}
+
+fn as_it_stands(tune: Draft) -> Round? {
+  if tune.notes.any(note => note.standing == :seed) { none } else { Round.of(tune) }
+}
+
+fn sow(words: Verse, setting: Dials, notes: [Note], seed: Int) -> Outcome {
+  var rng = random.new(seed)
+  seeds = notes.map(note => if note.is_locked() { note } else { Note { ..note, standing: :seed } })
+  grow(rhythm.lay_out(words, setting, seeds, edit rng), edit rng)
+}
+
+fn has_same_character(one: Dials, other: Dials) -> Bool {
+  (one.key, one.meter, one.leaps, one.bounce) == (other.key, other.meter, other.leaps, other.bounce)
+}

@@ -1,0 +1,54 @@
+import ../helpers { lantern }
+
+fn first_tune() -> Draft { compose(Verse.parse(lantern), Dials {}, 1).tune() }
+
+fn pitches(tune: Draft) -> List<Pitch> { tune.notes.map(note => note.pitch) }
+
+test "regrowing keeps a locked bar's pitches and rhythm, and changes the rest" {
+  tune = first_tune()
+  locked = set_locked(tune, tune.notes_in(2), true, 1).tune()
+  expect pitches(locked) == pitches(tune)
+
+  regrown = regrow(locked, each(2..8))
+  expect regrown is :found(_)
+  expect regrown.tune().notes[7..11] == locked.notes[7..11]
+  expect pitches(regrown.tune()) != pitches(tune)
+}
+
+test "a tune that still fits survives a turn of the singers' dials" {
+  tune = first_tune()
+  expect turn(tune, Dials { singers: 2, low: 55, tempo: 70 }, 5).tune().notes == tune.notes
+}
+
+test "a new key regrows the tune in that key" {
+  turned = turn(first_tune(), Dials { key: pitch.c_major }, 5)
+  expect pitches(turned.tune()).all(it => it % 12 is 0 | 2 | 4 | 5 | 7 | 9 | 11)
+}
+
+test "the tune comes back when an impossible dial is turned back" {
+  tune = first_tune()
+  stuck = turn(tune, Dials { allowed: [] }, 5)
+  expect stuck is :stuck(_)
+  expect turn(stuck.tune(), tune.dials, 6).tune() == tune
+}
+
+test "pinning a note moves only notes that are near the ones it meets" {
+  tune = first_tune()
+  pinned = pin(tune, 2, each(Pitch(61), 64, 67, 71, 73), 1)
+  expect pinned is :found(_)
+  for i, note in pinned.tune().notes {
+    if i % 7 is not 1 | 2 | 3 { expect note == tune.notes[i] }
+  }
+}
+
+test "mending a typo keeps the tune" {
+  tune = first_tune()
+  expect reword(tune, Verse.parse(lantern.replace("boots", "shoes")), 5).tune().notes == tune.notes
+}
+
+test "a lock follows its syllable when words are added before it" {
+  tune = pin(first_tune(), 9, 71, 1).tune()
+  notes = reword(tune, Verse.parse("*Come, now, *friends\n{lantern}"), 5).tune().notes
+  expect notes.count(note => note.is_locked()) == 1
+  expect notes[12].is_locked() and notes[12].pitch == 71
+}
