@@ -3,4 +3,56 @@
 
 @palette { color: #1b6f66; gray: warm }
 
-.wheel { display: block; width: min(100%, 90vh) }
+:root {
+  --font-heading: "Iowan Old Style", Palatino, Georgia, "Liberation Serif", serif;
+  --lamplight: #f6c667;
+}
+
+/* On a phone everything is one column. With room, the words and the dials flank the score. */
+.workshop {
+  display: grid;
+  grid-template: "masthead" "stage" "left" "right" / minmax(0, 1fr);
+  background: light-dark(#fdfaf3, #1a1917);
+}
+
+.masthead { grid-area: masthead; padding: 1.1rem 1.25rem }
+.masthead h1 { font-size: 1.9rem; font-style: italic; color: var(--primary-text) }
+.left { grid-area: left }
+.right { grid-area: right }
+
+.stage {
+  grid-area: stage;
+  display: flex;
+  flex-direction: column;
+  align-items: center;
+  justify-content: space-between;
+  gap: 0.75rem;
+  padding: 0.9rem 0.75rem;
+  background: radial-gradient(circle at 50% 48%, #25605a, #123330 75%);
+  color: #f4eddc;
+}
+
+.wheel { display: block; flex: none; width: min(100%, max(24rem, 100dvh - 11.5rem)) }
+
+.toolbar { display: flex; flex-wrap: wrap; align-items: center; justify-content: center; gap: 0.5rem }
+.stage button:not([role="menuitem"]) { border-radius: 2rem }
+.stage button:not(.ghost, .primary, .plain, [role="menuitem"]) { background: #ffffff1f }
+.stage button:not(.primary, .plain, :disabled):hover { background: #ffffff33 }
+
+.panel { display: grid; grid-template-columns: minmax(0, 1fr); gap: 0.7rem; padding: 0.85rem 1.25rem; border-top: 1px solid var(--border) }
+.panel > header { display: flex; align-items: center; justify-content: space-between }
+.panel h2 { font-size: 1.2rem }
+.hint { color: var(--muted-foreground); font-size: 0.8rem }
+
+@media screen and (min-width: 44rem) {
+  .workshop { grid-template: "masthead masthead" "stage stage" "left right" / minmax(0, 1fr) minmax(0, 1fr) }
+}
+
+@media screen and (min-width: 70rem) {
+  .workshop {
+    height: 100dvh;
+    grid-template: "masthead stage right" auto "left stage right" minmax(0, 1fr) / clamp(20rem, 26vw, 26rem) minmax(0, 1fr) clamp(18.5rem, 23vw, 23rem);
+  }
+
+  .left, .right, .stage { position: relative; overflow-y: auto }
+}

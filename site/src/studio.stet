@@ -1,20 +1,89 @@
-// The round that's being worked on.
-import ./music/dials { Dials }
-import ./music/verse { Verse }
+// The song that's being worked on, and every change that can be made to it.
+import extra/undo
+import ./music/verse { Mistake, Verse }
 import ./search/edits
+import ./search/outcome { Outcome }
+import ./song { Song }
 
-const first_verse = Verse.parse("""
-  *Light the *lan-tern, *close the *door,
-  *Leave your *boots up-*on the *floor.
-  *Round the *ta-ble, *round the *song,
-  *Ev-ery-*bod-y *sing a-*long!
-  """) catch _ {
-  panic("the first verse is well formed")
+// A control that can be adjusted back and forth.
+type Control = title | words | stress(Int)
+
+pub var current = song.examples[0].song()
+pub var history = undo.History<Song>.new(max_steps: 200)
+
+// What's in the verse's field. While that has a mistake, the song keeps its last good verse.
+pub var typed = @current.outcome.tune().verse.typed()
+pub var mistake: Mistake? = none
+
+// The control that made the latest step in the history, and the seed that it used.
+var adjusting: (Control, Int)? = none
+
+pub live tune = @current.outcome.tune()
+pub live finished = if @current.outcome is :found(round) { some(round) } else { none }
+
+pub fn open(take chosen: Song) {
+  commit(chosen)
+  retype()
 }
 
-pub var title = "Light the Lantern"
-pub var outcome = edits.compose(first_verse, Dials {}, 3)
+pub fn regrow() { commit(with_outcome(edits.regrow(@tune, new_seed()))) }
 
-pub live tune = @outcome.tune()
+pub fn rename(title: Str) { adjust(:title, _ => Song { ..@current, title }) }
 
-pub fn regrow() { @outcome = edits.regrow(@tune, Random.below(1_000_000_000)) }
+pub fn type_verse(text: Str) {
+  @typed = text
+  @mistake = none
+  words = Verse.parse(text) catch found {
+    @mistake = found
+    return
+  }
+
+  adjust(:words, seed => with_outcome(edits.reword(@tune, words, seed)))
+}
+
+pub fn flip_stress(position: Int) {
+  words = @tune.verse.with_stress_flipped(position)
+  adjust(:stress(position), seed => with_outcome(edits.reword(@tune, words, seed)))
+  retype()
+}
+
+pub fn step_back() {
+  @history.undo(edit @current)
+  @adjusting = none
+  retype()
+}
+
+pub fn step_forward() {
+  @history.redo(edit @current)
+  @adjusting = none
+  retype()
+}
+
+// A run of changes to one control is a single step, and each starts again from the song as it was
+// before the run. So turning a dial back brings the tune back, and a half-typed word loses no lock.
+fn adjust(control: Control, change: fn(Int) -> Song) {
+  var seed = new_seed()
+  if @adjusting is some((latest, used)) and latest == control {
+    @history.undo(edit @current)
+    seed = used
+  }
+
+  changed = change(seed)
+  is_a_step = changed != @current
+  commit(changed)
+  if is_a_step { @adjusting = (control, seed) }
+}
+
+fn commit(take changed: Song) {
+  if changed != @current { @history.record(replace(edit @current, changed)) }
+  @adjusting = none
+}
+
+fn retype() {
+  @typed = @tune.verse.typed()
+  @mistake = none
+}
+
+fn with_outcome(take grown: Outcome) -> Song { Song { ..@current, outcome: grown } }
+
+fn new_seed() -> Int { Random.below(1_000_000_000) }

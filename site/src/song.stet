@@ -1,0 +1,68 @@
+// A titled round, and the examples that a family can start from.
+import ./music/dials { Dials }
+import ./music/pitch { Key }
+import ./music/verse { Verse }
+import ./search/edits
+import ./search/outcome { Outcome }
+
+pub const longest_title = 40
+
+pub data Song { title: Text, outcome: Outcome }
+
+pub data Example { key title: Text, words: Text, dials: Dials, seed: Int }
+
+pub fn Example.song(self) -> Song {
+  words = Verse.parse(@words) catch _ { panic("the examples are well formed") }
+  Song { title: @title, outcome: edits.compose(words, @dials, @seed) }
+}
+
+pub const examples: List<Example> = [
+  Example {
+    title: "Light the Lantern",
+    words: """
+      *Light the *lan-tern, *close the *door,
+      *Leave your *boots up-*on the *floor.
+      *Round the *ta-ble, *round the *song,
+      *Ev-ery-*bod-y *sing a-*long!
+      """,
+    dials: Dials {},
+    seed: 3,
+  },
+  Example {
+    title: "Pancake Morning",
+    words: """
+      *Crack me an *egg and *pass me the *flour,
+      *We have been *hun-gry for *o-ver an *hour!
+      *Flip it and *catch it and *pile them up *high,
+      *One for the *dog and *one for the *sky.
+      """,
+    dials: Dials {
+      singers: 4,
+      meter: :skipping,
+      key: pitch.c_major,
+      leaps: 3,
+      bounce: 0,
+      tempo: 132,
+    },
+    seed: 1,
+  },
+  Example {
+    title: "Moon Song",
+    words: """
+      The *moon is *o-ver the *hill,
+      The *owls and the *ri-ver are *still,
+      So *sleep, my *lit-tle one, *sleep.
+      """,
+    dials: Dials {
+      gap: 4,
+      low: 57,
+      meter: :waltzing,
+      key: Key { home: :d, scale: :minor },
+      bounce: 0,
+      tempo: 120,
+    },
+    seed: 1,
+  },
+]
+
+expect examples.all(example => example.song().outcome is :found(_))
