@@ -32,8 +32,6 @@
   color: #f4eddc;
 }
 
-.wheel { display: block; flex: none; width: min(100%, max(24rem, 100dvh - 11.5rem)) }
-
 .toolbar { display: flex; flex-wrap: wrap; align-items: center; justify-content: center; gap: 0.5rem }
 .stage button:not([role="menuitem"]) { border-radius: 2rem }
 .stage button:not(.ghost, .primary, .plain, [role="menuitem"]) { background: #ffffff1f }
@@ -41,7 +39,8 @@
 
 .panel { display: grid; grid-template-columns: minmax(0, 1fr); gap: 0.7rem; padding: 0.85rem 1.25rem; border-top: 1px solid var(--border) }
 .panel > header { display: flex; align-items: center; justify-content: space-between }
-.panel h2 { font-size: 1.2rem }
+.panel h2 { margin: 0; font: 700 1.3rem var(--font-heading) }
+.panel p { margin: 0 }
 .hint { color: var(--muted-foreground); font-size: 0.8rem }
 
 @media screen and (min-width: 44rem) {

@@ -1,7 +1,9 @@
 import icons { Icon }
 import widgets/tooltips
+import ./panels/controls { HarmonyPanel, SingersPanel, TunePanel }
+import ./panels/status { Status }
 import ./panels/words { WordsPanel }
-import ./score/engraving { Engraving }
+import ./score/wheel { Wheel }
 import ./studio
 
 view Page() {
@@ -12,17 +14,11 @@ view Page() {
     </hgroup>
     <section class="stage dark" aria-label="Score">
       <Toolbar/>
-      <svg class="wheel" viewBox="-400 -400 800 800" role="group" aria-label="Circular score">
-        <g class="score">
-          <Engraving
-            title={studio.current.title}
-            tune={studio.tune}
-            is_finished={studio.finished is not none}
-          />
-        </g>
-      </svg>
+      <Wheel/>
+      <Status/>
     </section>
     <div class="left"><WordsPanel/></div>
+    <div class="right"><SingersPanel/><HarmonyPanel/><TunePanel/></div>
     <tooltips.Tooltips/>
   </main>
 }

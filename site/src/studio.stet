@@ -1,12 +1,14 @@
 // The song that's being worked on, and every change that can be made to it.
 import extra/undo
+import ./music/dials { Dials }
 import ./music/verse { Mistake, Verse }
 import ./search/edits
 import ./search/outcome { Outcome }
 import ./song { Song }
 
 // A control that can be adjusted back and forth.
-type Control = title | words | stress(Int)
+type Control = title | words | stress(Int) | dial(Dial)
+pub type Dial = singers | gap | range | intervals | key | meter | leaps | bounce | tempo
 
 pub var current = song.examples[0].song()
 pub var history = undo.History<Song>.new(max_steps: 200)
@@ -45,6 +47,12 @@ pub fn flip_stress(position: Int) {
   words = @tune.verse.with_stress_flipped(position)
   adjust(:stress(position), seed => with_outcome(edits.reword(@tune, words, seed)))
   retype()
+}
+
+pub fn turn(dial: Dial, change: fn(edit Dials)) {
+  var setting = copy @tune.dials
+  change(edit setting)
+  adjust(:dial(dial), seed => with_outcome(edits.turn(@tune, setting, seed)))
 }
 
 pub fn step_back() {

@@ -55,3 +55,7 @@ pub fn Draft.notes_in(self, bar: Int) -> List<Int> {
 }
 
 pub fn Draft.positions(self) -> List<Int> { List.filled_by(@notes.size, i => i) }
+
+// Whether some singer comes in a whole number of laps behind the leader, and so sings along with
+// them.
+pub fn Draft.has_doubled_singers(self) -> Bool { @dials.singers > @bars / @bars.gcd(@dials.gap) }

@@ -1,0 +1,36 @@
+// Reads the drawn score back, as a singer would, using none of the page's own arithmetic.
+import math { tau }
+import test_tabs { BrowserTab, css }
+
+// `turn` is how far clockwise from the top something is, from 0 to 1.
+pub data Spot { x: F64, y: F64, turn: F64, radius: F64 }
+
+// The first point in an element's transform or path.
+pub fn spot(tab: BrowserTab, selector: Str, attribute: Str = "transform") -> Spot {
+  text = tab.attribute(css(selector), attribute) else panic("{selector} has no {attribute}")
+  numbers =
+    text.replace("(", " ").replace(")", " ").words().list().filter_map(word => word.to_float())
+  (x, y) = (numbers[0], numbers[1])
+  turn = x.atan2(-y) / tau
+  Spot { x, y, turn: turn - turn.floor(), radius: x.hypot(y) }
+}
+
+pub fn nth(selector: Str, position: Int) -> Text {
+  "{selector}:nth-child({position + 1} of {selector})"
+}
+
+pub fn head_of(tab: BrowserTab, note: Int) -> Spot {
+  spot(tab, "#engraving {nth(".note", note)} .head")
+}
+
+pub fn letters(tab: BrowserTab) -> List<Text> { tab.texts(css("#engraving .note")) }
+
+pub fn report(tab: BrowserTab) -> Text { tab.texts(css(".report")).join("") }
+
+// The bars that are marked in red, counted from 1, on a score of eight.
+pub fn red_bars(tab: BrowserTab) -> List<F64> {
+  List.filled_by(
+    tab.count(css(".trouble")),
+    i => (spot(tab, nth(".trouble", i), attribute: "d").turn * 8.0).round() + 1.0,
+  )
+}

@@ -1,0 +1,73 @@
+import test_tabs { css, open_tab }
+import ../page_helpers { head_of, letters, nth, red_bars, report, spot }
+
+with test_tabs
+
+test "the singers' numbers stand at their entries" {
+  tab = open_tab("/")
+  tab.click("4 singers")
+  tab.click("3 bars apart")
+  expect tab.texts(css(".legend"))[0] == "4 singers, 3 bars apart"
+  expect List.filled_by(4, i => (spot(tab, nth(".entry", i)).turn * 8.0).round())
+    == [0.0, 3.0, 6.0, 1.0]
+  expect tab.count(css(".doubled")) == 0
+  tab.click("4 bars apart")
+  expect tab.count(css(".doubled")) == 1
+}
+
+test "a narrow range holds the tune in, and Undo moves the slider back" {
+  tab = open_tab("/")
+  tab.type("Highest note", "66")
+  expect tab.texts(css("output")) == ["C4–F♯4"]
+  expect letters(tab).size == 28 and letters(tab).all(it => it is "C♯" | "D" | "E" | "F♯")
+  tab.click("Undo")
+  expect tab.value("Highest note") == "74"
+  tab.click("Deep")
+  expect tab.texts(css("output")) == ["A2–D4"] and tab.value("Lowest note") == "45"
+}
+
+test "turning a dial back brings the tune back" {
+  tab = open_tab("/")
+  before = letters(tab)
+  tab.type("Leaps", "4")
+  expect letters(tab) != before
+  tab.type("Leaps", "1")
+  expect letters(tab) == before and tab.is_disabled("Undo")
+}
+
+test "the key, the time and the tempo reach the score" {
+  tab = open_tab("/")
+  tab.type("Home note", "B♭")
+  tab.type("Scale", "pentatonic")
+  tab.click("3/4")
+  tab.type("Tempo", "80")
+  expect tab.texts(css(".legend"))[1] == "B♭ pentatonic · 3/4 · ♩ = 80"
+  expect letters(tab).size == 28 and letters(tab).all(it => it is "B♭" | "C" | "D" | "F" | "G")
+  expect tab.count(css(".bar-number")) == 16
+}
+
+test "with no bounce, the notes are drawn a quarter note apart" {
+  tab = open_tab("/")
+  tab.type("Bounce", "0")
+  expect List.filled_by(9, i => (head_of(tab, i).turn * 32.0).floor())
+    == [0.0, 1.0, 2.0, 3.0, 4.0, 5.0, 6.0, 8.0, 9.0]
+}
+
+test "with only unisons allowed, every line has the same notes on its strong beats" {
+  tab = open_tab("/")
+  for interval in ["Thirds", "Fourths", "Fifths", "Sixths"] { tab.click(interval) }
+  tune = letters(tab)
+  for i in [0, 2, 4, 6] {
+    expect [tune[i + 7], tune[i + 14], tune[i + 21]] == [tune[i]; 3]
+  }
+}
+
+test "with nothing allowed the search gives up, and recovers when something is" {
+  tab = open_tab("/")
+  for interval in ["Unisons", "Thirds", "Fourths", "Fifths", "Sixths"] { tab.click(interval) }
+  expect report(tab)
+    .starts_with("The search gave up at all 8 bars. No notes were found that agree.")
+  expect red_bars(tab).size == 8 and letters(tab).is_empty()
+  tab.click("Unisons")
+  expect report(tab).starts_with("The parts agree") and red_bars(tab).is_empty()
+}

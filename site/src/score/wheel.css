@@ -1,0 +1,14 @@
+.wheel {
+  display: block;
+  flex: none;
+  width: min(100%, max(24rem, 100dvh - 11.5rem));
+  border-radius: 50%;
+  box-shadow: 0 0.6rem 2.5rem #0007;
+  user-select: none;
+}
+
+.trouble { fill: #d92d2024; stroke: #c4281c; stroke-width: 2.5; pointer-events: none }
+
+@media (prefers-reduced-motion: no-preference) {
+  .wheel :global(.head), .wheel :global(.tail), .wheel :global(.lyric) { transition: transform 0.25s, d 0.25s }
+}

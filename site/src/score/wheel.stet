@@ -1,0 +1,26 @@
+// The score on the screen: the engraving, and what's drawn over it.
+import ../studio
+import ./engraving { Engraving }
+import ./layout { Layout, hub, staff_outer, wedge }
+
+live places = Layout(studio.tune)
+
+pub view Wheel() {
+  <svg class="wheel" viewBox="-400 -400 800 800" role="group" aria-label="Circular score">
+    <g id="engraving" class="score">
+      <Engraving
+        title={studio.current.title}
+        tune={studio.tune}
+        is_finished={studio.finished is not none}
+      />
+    </g>
+    if studio.current.outcome is :stuck(stuck) {
+      for bar in stuck.bars() {
+        <path
+          class="trouble"
+          d={wedge(@places.bar_angle(bar), @places.bar_angle(bar + 1), hub, staff_outer)}
+        />
+      }
+    }
+  </svg>
+}
