@@ -25,7 +25,18 @@ view Page() {
 
 view Toolbar() {
   <div class="toolbar">
-    <button on.click={studio.regrow()}><Icon name={icons.sprout}/>"Regrow"</button>
+    <button disabled={studio.locks.size == studio.tune.notes.size} on.click={studio.regrow()}>
+      <Icon name={icons.sprout}/>"Regrow"
+    </button>
+    <button
+      class="ghost icon"
+      aria-label="Unlock all"
+      data-tip="Unlock all"
+      disabled={studio.locks.is_empty()}
+      on.click={studio.toggle_locks(studio.locks)}
+    >
+      <Icon name={icons.lock_open}/>
+    </button>
     <button
       class="ghost icon"
       aria-label="Undo"

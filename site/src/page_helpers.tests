@@ -25,6 +25,8 @@ pub fn head_of(tab: BrowserTab, note: Int) -> Spot {
 
 pub fn letters(tab: BrowserTab) -> List<Text> { tab.texts(css("#engraving .note")) }
 
+pub fn locked_letters(tab: BrowserTab) -> List<Text> { tab.texts(css("#engraving .note.locked")) }
+
 pub fn report(tab: BrowserTab) -> Text { tab.texts(css(".report")).join("") }
 
 // The bars that are marked in red, counted from 1, on a score of eight.

@@ -22,6 +22,7 @@ var adjusting: (Control, Int)? = none
 
 pub live tune = @current.outcome.tune()
 pub live finished = if @current.outcome is :found(round) { some(round) } else { none }
+pub live locks = @tune.positions().filter(note => @tune.notes[note].is_locked())
 
 pub fn open(take chosen: Song) {
   commit(chosen)
@@ -53,6 +54,16 @@ pub fn turn(dial: Dial, change: fn(edit Dials)) {
   var setting = copy @tune.dials
   change(edit setting)
   adjust(:dial(dial), seed => with_outcome(edits.turn(@tune, setting, seed)))
+}
+
+// While the search is stuck the other notes have no pitch to keep, so this then only unlocks.
+pub fn toggle_locks(notes: [Int]) {
+  locked = notes.filter(note => @tune.notes[note].is_locked())
+  if @finished is not none and locked.size < notes.size {
+    commit(with_outcome(edits.set_locked(@tune, notes, true, new_seed())))
+  } else if not locked.is_empty() {
+    commit(with_outcome(edits.set_locked(@tune, locked, false, new_seed())))
+  }
 }
 
 pub fn step_back() {

@@ -9,6 +9,12 @@
 
 .trouble { fill: #d92d2024; stroke: #c4281c; stroke-width: 2.5; pointer-events: none }
 
+/* Locks belong to the workshop, so they don't show on paper or in a downloaded score. */
+@media screen {
+  .wheel :global(.locked circle) { fill: #33281e; stroke: var(--tint); stroke-width: 2.5 }
+  .wheel :global(.locked text) { fill: #fff }
+}
+
 @media (prefers-reduced-motion: no-preference) {
   .wheel :global(.head), .wheel :global(.tail), .wheel :global(.lyric) { transition: transform 0.25s, d 0.25s }
 }

@@ -1,5 +1,6 @@
 // The score on the screen: the engraving, and what's drawn over it.
 import ../studio
+import ./bar_locks { BarLocks }
 import ./engraving { Engraving }
 import ./layout { Layout, hub, staff_outer, wedge }
 
@@ -22,5 +23,6 @@ pub view Wheel() {
         />
       }
     }
+    <BarLocks places={@places}/>
   </svg>
 }

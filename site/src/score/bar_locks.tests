@@ -1,0 +1,61 @@
+import test_tabs { css, open_tab }
+import ../page_helpers { letters, locked_letters, red_bars, report }
+
+with test_tabs
+
+test "locked bars stay while the rest regrows" {
+  tab = open_tab("/")
+  before = letters(tab)
+  tab.click("Lock bar 1")
+  tab.press_in("Lock bar 4", "enter")
+  expect tab.attribute("Lock bar 4", "aria-pressed") == "true"
+  for _ in 0..3 {
+    tab.click("Regrow")
+    expect locked_letters(tab) == before[0..4] + before[11..14]
+    expect letters(tab).size == 28 and letters(tab) != before
+  }
+}
+
+test "unlocking changes no note" {
+  tab = open_tab("/")
+  before = letters(tab)
+  for bar in [1, 2, 1] { tab.click("Lock bar {bar}") }
+  expect locked_letters(tab) == before[4..7]
+  tab.click("Unlock all")
+  expect locked_letters(tab).is_empty() and letters(tab) == before
+  expect tab.is_disabled("Unlock all")
+}
+
+test "with every bar locked, there's nothing to regrow" {
+  tab = open_tab("/")
+  for bar in 1..=8 { tab.click("Lock bar {bar}") }
+  expect tab.is_disabled("Regrow")
+}
+
+test "a range that leaves out a locked note keeps the locks, and points to that bar" {
+  tab = open_tab("/")
+  for bar in [2, 7] { tab.click("Lock bar {bar}") }
+  locked = locked_letters(tab)
+  tab.type("Highest note", "73")
+  expect report(tab)
+    == "The search gave up at bar 7. Your locks are kept. "
+      + "In bar 7, “Ev” is locked on D5, outside your range. Unlock it, move it or widen the range."
+  expect red_bars(tab) == [7.0] and letters(tab) == locked
+
+  // A bar that has no notes yet can't be locked.
+  tab.click("Lock bar 3")
+  expect letters(tab) == locked
+
+  tab.click("Lock bar 7")
+  expect letters(tab).size == 28 and locked_letters(tab) == locked[..3]
+}
+
+test "locks survive the verse being typed out again with a new first line" {
+  set_time_limit(2m)
+  tab = open_tab("/")
+  tab.click("Lock bar 8")
+  locked = locked_letters(tab)
+  tab.type("Verse", "*Oh *my\n" + tab.value("Verse"))
+  expect locked_letters(tab) == locked
+  expect tab.attribute("Lock bar 9", "aria-pressed") == "true"
+}
