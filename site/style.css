@@ -6,13 +6,15 @@
 :root {
   --font-heading: "Iowan Old Style", Palatino, Georgia, "Liberation Serif", serif;
   --lamplight: #f6c667;
+  --linen: light-dark(#fdfaf3, #1a1917);
+  --stress: light-dark(#f6dfae, #5c4716);
 }
 
 /* On a phone everything is one column. With room, the words and the dials flank the score. */
 .workshop {
   display: grid;
   grid-template: "masthead" "stage" "left" "right" / minmax(0, 1fr);
-  background: light-dark(#fdfaf3, #1a1917);
+  background: var(--linen);
 }
 
 .masthead { grid-area: masthead; padding: 1.1rem 1.25rem }

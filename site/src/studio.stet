@@ -1,13 +1,14 @@
 // The song that's being worked on, and every change that can be made to it.
 import extra/undo
 import ./music/dials { Dials }
+import ./music/pitch { Pitch }
 import ./music/verse { Mistake, Verse }
 import ./search/edits
 import ./search/outcome { Outcome }
 import ./song { Song }
 
 // A control that can be adjusted back and forth.
-type Control = title | words | stress(Int) | dial(Dial)
+type Control = title | words | stress(Int) | note(Int) | dial(Dial)
 pub type Dial = singers | gap | range | intervals | key | meter | leaps | bounce | tempo
 
 pub var current = song.examples[0].song()
@@ -56,6 +57,10 @@ pub fn turn(dial: Dial, change: fn(edit Dials)) {
   adjust(:dial(dial), seed => with_outcome(edits.turn(@tune, setting, seed)))
 }
 
+pub fn pin(note: Int, chosen: Pitch) {
+  adjust(:note(note), seed => with_outcome(edits.pin(@tune, note, chosen, seed)))
+}
+
 // While the search is stuck the other notes have no pitch to keep, so this then only unlocks.
 pub fn toggle_locks(notes: [Int]) {
   locked = notes.filter(note => @tune.notes[note].is_locked())
@@ -91,6 +96,12 @@ fn adjust(control: Control, change: fn(Int) -> Song) {
   is_a_step = changed != @current
   commit(changed)
   if is_a_step { @adjusting = (control, seed) }
+}
+
+pub fn end_adjustment() { @adjusting = none }
+
+pub fn abandon_adjustment() {
+  if @adjusting is not none { step_back() }
 }
 
 fn commit(take changed: Song) {

@@ -1,16 +1,81 @@
-// The line under the score, which says how the search went.
+// What's under the score: how the search went, and the note that's picked.
+import icons { Icon }
+import ../music/pitch
+import ../picking
 import ../studio
 import ../trouble
 
 pub view Status() {
-  <div class="report" role="status">
-    match studio.current.outcome {
-      :found(_) => <p>
-        <strong>"The parts agree on every strong beat, all the way round."</strong>
-      </p>
-      :stuck(stuck) => <p class="gave-up">
-        <strong>{trouble.headline(stuck)}</strong> " {trouble.advice(stuck)}"
-      </p>
-    }
+  <div class="below">
+    if picking.picked is some(note) { <NoteControls note={note}/> }
+    <div class="report" role="status">
+      if studio.current.outcome is :stuck(stuck) {
+        <p class="gave-up"><strong>{trouble.headline(stuck)}</strong> " {trouble.advice(stuck)}"</p>
+      } else if picking.picked is some(note) {
+        <p>{meetings(note)}</p>
+      } else {
+        <p><strong>"The parts agree on every strong beat, all the way round."</strong></p>
+        <p>
+          "Tap a bar's number to lock it, then regrow the rest. Drag a note outward to raise it."
+        </p>
+      }
+    </div>
   </div>
+}
+
+view NoteControls(note: Int) {
+  live shown = picking.shown_pitch(note)
+
+  <div class="toolbar">
+    <strong class="picked-note">
+      {
+        if @shown is none {
+          "“{studio.tune.verse.syllables[note].text}” has no note yet"
+        } else {
+          name(note)
+        }
+      }
+    </strong>
+    <button
+      class="small"
+      disabled={picking.neighbor(note, -1) is none}
+      on.click={picking.nudge(note, -1)}
+    >
+      <Icon name={icons.arrow_down}/>"Lower"
+    </button>
+    <button
+      class="small"
+      disabled={picking.neighbor(note, 1) is none}
+      on.click={picking.nudge(note, 1)}
+    >
+      <Icon name={icons.arrow_up}/>"Higher"
+    </button>
+    <button class="small lock" disabled={@shown is none} on.click={studio.toggle_locks([note])}>
+      if studio.locks.has(note) {
+        <Icon name={icons.lock_open}/> "Unlock"
+      } else {
+        <Icon name={icons.lock}/> "Lock"
+      }
+    </button>
+    <button class="small ghost icon" aria-label="Put the note down" on.click={picking.put_down()}>
+      <Icon name={icons.x}/>
+    </button>
+  </div>
+}
+
+fn name(note: Int) -> Text {
+  tune = studio.tune
+  "“{tune.verse.syllables[note].text}” on {tune.dials.key.spell(tune.notes[note].pitch)}"
+}
+
+fn meetings(note: Int) -> Text {
+  if picking.met.is_empty() {
+    return "It falls between the strong beats, so any interval will do."
+  }
+
+  notes = studio.tune.notes
+  met = picking.met.map(
+    other => "{pitch.interval(notes[note].pitch, notes[other].pitch).phrase} with {name(other)}"
+  )
+  "It makes {met.join(", ")}."
 }

@@ -12,7 +12,7 @@ textarea { font-size: 0.9rem; line-height: 1.55 }
 }
 
 .syllable:hover { outline: 1px solid var(--primary) }
-.syllable[aria-pressed="true"] { background: light-dark(#f6dfae, #5c4716); font-weight: 700 }
+.syllable[aria-pressed="true"] { background: var(--stress); font-weight: 700 }
 
 /* The syllables of one word look like the parts of one tile. */
 .joined { margin-right: 1px; border-start-end-radius: 0; border-end-end-radius: 0 }

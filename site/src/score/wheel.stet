@@ -2,12 +2,22 @@
 import ../studio
 import ./bar_locks { BarLocks }
 import ./engraving { Engraving }
+import ./handles { Handles }
 import ./layout { Layout, hub, staff_outer, wedge }
+import ./threads { Threads }
 
 live places = Layout(studio.tune)
 
 pub view Wheel() {
-  <svg class="wheel" viewBox="-400 -400 800 800" role="group" aria-label="Circular score">
+  <svg
+    class="wheel"
+    viewBox="-400 -400 800 800"
+    role="group"
+    aria-label="Circular score"
+    on.pointermove={handles.follow(event, @places)}
+    on.pointerup={handles.release()}
+    on.pointercancel={handles.cancel()}
+  >
     <g id="engraving" class="score">
       <Engraving
         title={studio.current.title}
@@ -23,6 +33,8 @@ pub view Wheel() {
         />
       }
     }
+    <Threads places={@places}/>
+    <Handles places={@places}/>
     <BarLocks places={@places}/>
   </svg>
 }

@@ -1,0 +1,46 @@
+// The note that has been picked on the score, and the ways of moving it.
+import ./music/partners
+import ./music/pitch { Pitch }
+import ./music/verse { Verse }
+import ./studio
+
+// A position means something only in the verse that it was picked from.
+var choice: (Verse, Int)? = none
+
+pub live picked = if @choice is some((words, note)) and words == studio.tune.verse {
+  some(note)
+} else {
+  none
+}
+
+// The notes that the picked one meets on strong beats.
+pub live met: List<Int> = if @picked is some(note) {
+  partners.strong(studio.tune)[note]
+} else {
+  []
+}
+
+pub fn pick(note: Int) { @choice = (studio.tune.verse, note) }
+
+pub fn put_down() { @choice = none }
+
+// The pitch that the score shows for a note. While the search is stuck, only the locks have one.
+pub fn shown_pitch(position: Int) -> Pitch? {
+  note = studio.tune.notes[position]
+  if studio.finished is not none or note.is_locked() { note.pitch } else { none }
+}
+
+// The next note of the key that's in range, going up if `direction` is 1 and down if it's -1.
+pub fn neighbor(note: Int, direction: Int) -> Pitch? {
+  from = try shown_pitch(note)
+  scale = studio.tune.dials.scale()
+  if direction > 0 { scale.first_where(it => it > from) } else { scale.last_where(it => it < from) }
+}
+
+pub fn nudge(note: Int, direction: Int) {
+  if neighbor(note, direction) is some(next) { move(note, next) }
+}
+
+pub fn move(note: Int, to: Pitch) {
+  if shown_pitch(note) != to { studio.pin(note, to) }
+}

@@ -1,0 +1,7 @@
+.handle { cursor: pointer; outline: none }
+.slice { fill: transparent }
+.handle:hover .slice, .picked .slice { fill: #1b6f6614 }
+.handle:focus-visible .slice { stroke: #1b6f66; stroke-width: 2 }
+
+.grip { fill: transparent; cursor: grab }
+.picked .grip { stroke: #1b6f66; stroke-width: 3 }
