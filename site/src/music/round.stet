@@ -59,6 +59,17 @@ pub fn Round.of(tune: Draft) -> Round? {
   Round { draft: tune }
 }
 
+// The position of the note that a singer is on, or none if they haven't come in.
+pub fn Round.sung_by(self, singer: Int, tick: Int) -> Int? {
+  claim if result is some(i) {
+    @draft.sounds(@draft.notes[i], tick - @draft.dials.entry(singer))
+  }
+
+  own_tick = tick - @draft.dials.entry(singer)
+  if singer >= @draft.dials.singers or own_tick < @draft.notes[0].start { return none }
+  @draft.note_at(own_tick)
+}
+
 // Whether a singer is on this note at this tick, after going round `laps` times already. This is
 // worded from the singer's side, and shares no arithmetic with the check above.
 spec fn is_singing(tune: Draft, singer: Int, laps: Int, note: Note, tick: Int) -> Bool {

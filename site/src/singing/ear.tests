@@ -15,3 +15,12 @@ pub fn strength(samples: [F64], hertz: F64) -> F64 {
 
   2.0 * across.hypot(up) / F64(samples.size)
 }
+
+// For each bar of two seconds, the pitches in the octave from middle C that sound early in it.
+pub fn heard(samples: [F64]) -> List<List<Int>> {
+  octave = List.filled_by(12, up => 60 + up)
+  List.filled_by(samples.size / 24000, bar => {
+    early = samples[bar * 24000 + 2400..bar * 24000 + 5400]
+    octave.filter(pitch => strength(early, hertz_of(pitch)) > 0.025)
+  })
+}
