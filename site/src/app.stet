@@ -1,10 +1,13 @@
-import icons { Icon }
+import widgets/toasts
 import widgets/tooltips
 import ./panels/controls { HarmonyPanel, SingersPanel, TunePanel }
 import ./panels/status { Status }
+import ./panels/toolbar { Toolbar }
 import ./panels/words { WordsPanel }
 import ./score/wheel { Wheel }
-import ./studio
+import ./singing/speakers { BrowserSpeakers, Speakers }
+
+with Speakers = BrowserSpeakers {}
 
 view Page() {
   <main class="workshop">
@@ -19,41 +22,7 @@ view Page() {
     </section>
     <div class="left"><WordsPanel/></div>
     <div class="right"><SingersPanel/><HarmonyPanel/><TunePanel/></div>
+    <toasts.ToastList/>
     <tooltips.Tooltips/>
   </main>
-}
-
-view Toolbar() {
-  <div class="toolbar">
-    <button disabled={studio.locks.size == studio.tune.notes.size} on.click={studio.regrow()}>
-      <Icon name={icons.sprout}/>"Regrow"
-    </button>
-    <button
-      class="ghost icon"
-      aria-label="Unlock all"
-      data-tip="Unlock all"
-      disabled={studio.locks.is_empty()}
-      on.click={studio.toggle_locks(studio.locks)}
-    >
-      <Icon name={icons.lock_open}/>
-    </button>
-    <button
-      class="ghost icon"
-      aria-label="Undo"
-      data-tip="Undo"
-      disabled={not studio.history.can_undo()}
-      on.click={studio.step_back()}
-    >
-      <Icon name={icons.undo_2}/>
-    </button>
-    <button
-      class="ghost icon"
-      aria-label="Redo"
-      data-tip="Redo"
-      disabled={not studio.history.can_redo()}
-      on.click={studio.step_forward()}
-    >
-      <Icon name={icons.redo_2}/>
-    </button>
-  </div>
 }

@@ -1,6 +1,9 @@
 // Reads the drawn score back, as a singer would, using none of the page's own arithmetic.
 import math { tau }
 import test_tabs { BrowserTab, css }
+import ./music/draft { Draft }
+import ./music/pitch { Pitch }
+import ./singing/speakers { Progress, Speakers }
 
 // `turn` is how far clockwise from the top something is, from 0 to 1.
 pub data Spot { x: F64, y: F64, turn: F64, radius: F64 }
@@ -35,4 +38,22 @@ pub fn red_bars(tab: BrowserTab) -> List<F64> {
     tab.count(css(".trouble")),
     i => (spot(tab, nth(".trouble", i), attribute: "d").turn * 8.0).round() + 1.0,
   )
+}
+
+// Speakers that make no sound, and keep the test's time.
+pub data FakeSpeakers { pace: F64 = 0.0, began: Moment? = none }
+
+pub FakeSpeakers is Speakers {
+  fn sing(edit self, tune: Draft, _muted: List<Int>) {
+    @pace = tune.dials.ticks_per_second()
+    if @began is none { @began = Clock.now() }
+  }
+
+  fn hum(self, _hummed: Pitch) {}
+  fn rest(edit self) { @began = none }
+
+  fn progress(self) -> Progress {
+    began = @began else return :silent
+    :at(F64((Clock.now() - began).ms()) / 1000.0 * @pace)
+  }
 }

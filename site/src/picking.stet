@@ -2,6 +2,7 @@
 import ./music/partners
 import ./music/pitch { Pitch }
 import ./music/verse { Verse }
+import ./player
 import ./studio
 
 // A position means something only in the verse that it was picked from.
@@ -20,7 +21,10 @@ pub live met: List<Int> = if @picked is some(note) {
   []
 }
 
-pub fn pick(note: Int) { @choice = (studio.tune.verse, note) }
+pub fn pick(note: Int) {
+  @choice = (studio.tune.verse, note)
+  if shown_pitch(note) is some(shown) { player.hum(shown) }
+}
 
 pub fn put_down() { @choice = none }
 
@@ -42,5 +46,7 @@ pub fn nudge(note: Int, direction: Int) {
 }
 
 pub fn move(note: Int, to: Pitch) {
-  if shown_pitch(note) != to { studio.pin(note, to) }
+  if shown_pitch(note) == to { return }
+  studio.pin(note, to)
+  player.hum(to)
 }

@@ -1,7 +1,10 @@
 import test_tabs { BrowserTab, css, open_tab }
-import ../page_helpers { head_of, letters, locked_letters, nth, red_bars, report, spot }
+import ../page_helpers {
+  FakeSpeakers, head_of, letters, locked_letters, nth, red_bars, report, spot,
+}
+import ../singing/speakers { Speakers }
 
-with test_tabs
+with test_tabs, Speakers = FakeSpeakers {}
 
 fn value_of(tab: BrowserTab, note: Str) -> Text { tab.attribute(note, "aria-valuetext") else "" }
 

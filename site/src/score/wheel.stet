@@ -1,9 +1,11 @@
 // The score on the screen: the engraving, and what's drawn over it.
+import ../player
 import ../studio
 import ./bar_locks { BarLocks }
 import ./engraving { Engraving }
 import ./handles { Handles }
 import ./layout { Layout, hub, staff_outer, wedge }
+import ./singers { Singers }
 import ./threads { Threads }
 
 live places = Layout(studio.tune)
@@ -36,5 +38,6 @@ pub view Wheel() {
     <Threads places={@places}/>
     <Handles places={@places}/>
     <BarLocks places={@places}/>
+    if player.tick is some(tick) { <Singers places={@places} tick={tick}/> }
   </svg>
 }

@@ -9,7 +9,7 @@ import ./vowels { Vowel }
 pub type Cue = rest | hum(Pitch) | sing(part: Part, muted: List<Int>)
 
 const hum_seconds = 0.4
-const volume = 0.15
+const volume = 0.24
 
 // Where each singer stands, from 0 on the left to 1 on the right.
 const places = [0.35, 0.75, 0.2, 0.6]

@@ -21,6 +21,6 @@ pub fn heard(samples: [F64]) -> List<List<Int>> {
   octave = List.filled_by(12, up => 60 + up)
   List.filled_by(samples.size / 24000, bar => {
     early = samples[bar * 24000 + 2400..bar * 24000 + 5400]
-    octave.filter(pitch => strength(early, hertz_of(pitch)) > 0.025)
+    octave.filter(pitch => strength(early, hertz_of(pitch)) > 0.04)
   })
 }

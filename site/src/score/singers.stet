@@ -1,0 +1,54 @@
+// Shows the singers chasing one another round the score, with their words in the middle.
+import ../player
+import ../studio
+import ./layout { Layout, hub, move_to, spoke, staff_inner, staff_outer }
+
+const row_height = 52.0
+
+pub view Singers(places: Layout, tick: F64) {
+  live tune = studio.tune
+
+  <g class="singers">
+    <circle class="hub" r={hub - 2.0}/>
+    for singer, sung in player.notes key singer {
+      row = row_height * (F64(singer) - F64(player.notes.size - 1) / 2.0)
+      <g class="singer-{singer}" class.silent={player.muted.has(singer)}>
+        <Badge singer={singer} transform="translate(-92 {row})"/>
+        if sung is some(note) {
+          angle = places.angle(tick - F64(@tune.dials.entry(singer)))
+          lyric = @tune.verse.syllables[note].lyric()
+          <path class="hand" d={spoke(angle, staff_inner, staff_outer)}/>
+          <Badge singer={singer} transform={move_to(angle, (hub + staff_inner) / 2.0)}/>
+          <circle
+            class="glow"
+            r={places.head + 7.0}
+            transform="translate({places.head_point(@tune.notes[note]).pair()})"
+          />
+          <text
+            class="word"
+            x="-64"
+            y={row + 11.0}
+            font-size={min(38.0, 195.0 / layout.width_in_ems(lyric))}
+          >
+            {lyric}
+          </text>
+        } else {
+          <text class="word waiting" x="-64" y={row + 7.0}>{countdown(singer, tick)}</text>
+        }
+      </g>
+    }
+  </g>
+}
+
+view Badge(singer: Int, transform: Str) {
+  <g class="number-badge" transform={transform}>
+    <circle r="15"/>
+    <text y="6">"{singer + 1}"</text>
+  </g>
+}
+
+fn countdown(singer: Int, tick: F64) -> Text {
+  setting = studio.tune.dials
+  bars = ((F64(setting.entry(singer)) - max(tick, 0.0)) / F64(setting.bar_ticks())).ceil()
+  if bars <= 1.0 { "get ready…" } else { "in {bars.to_fixed(0)} bars" }
+}
