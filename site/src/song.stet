@@ -26,7 +26,7 @@ pub const examples: List<Example> = [
       *Ev-ery-*bod-y *sing a-*long!
       """,
     dials: Dials {},
-    seed: 3,
+    seed: 5,
   },
   Example {
     title: "Pancake Morning",
@@ -44,7 +44,7 @@ pub const examples: List<Example> = [
       bounce: 0,
       tempo: 132,
     },
-    seed: 1,
+    seed: 2,
   },
   Example {
     title: "Moon Song",
@@ -61,7 +61,7 @@ pub const examples: List<Example> = [
       bounce: 0,
       tempo: 120,
     },
-    seed: 1,
+    seed: 3,
   },
 ]
 

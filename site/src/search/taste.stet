@@ -106,6 +106,6 @@ table roughness(heard: Interval) -> F64 {
   :third or :sixth                => 0.0
   :fifth                          => 1.0
   :fourth                         => 1.6
-  :unison                         => 3.2
-  :second or :seventh or :tritone => 4.6
+  :unison                         => 4.2
+  :second or :seventh or :tritone => 5.4
 }
