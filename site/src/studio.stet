@@ -1,5 +1,7 @@
 // The song that's being worked on, and every change that can be made to it.
+import storage
 import extra/undo
+import ./keeping/saved { Saved }
 import ./music/dials { Dials }
 import ./music/pitch { Pitch }
 import ./music/verse { Mistake, Verse }
@@ -11,7 +13,10 @@ import ./song { Song }
 type Control = title | words | stress(Int) | note(Int) | dial(Dial)
 pub type Dial = singers | gap | range | intervals | key | meter | leaps | bounce | tempo
 
-pub var current = song.examples[0].song()
+// Each tab works on its own song, and the next visit opens the one that was changed last.
+live autosave = storage.slot<Saved?>("song", none)
+
+pub var current = @autosave.value?.song() else song.examples[0].song()
 pub var history = undo.History<Song>.new(max_steps: 200)
 
 // What's in the verse's field. While that has a mistake, the song keeps its last good verse.
@@ -24,6 +29,14 @@ var adjusting: (Control, Int)? = none
 pub live tune = @current.outcome.tune()
 pub live finished = if @current.outcome is :found(round) { some(round) } else { none }
 pub live locks = @tune.positions().filter(note => @tune.notes[note].is_locked())
+
+task save_changes {
+  loop {
+    last = @current
+    await until @current != last
+    @autosave.set(Saved.of(@current))
+  }
+}
 
 pub fn open(take chosen: Song) {
   commit(chosen)

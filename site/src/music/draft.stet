@@ -1,4 +1,5 @@
 // A draft is a verse with notes for it, which may or may not work as a round.
+import json { Json }
 import ./dials { Dials, foot }
 import ./pitch { Pitch }
 import ./verse { Verse }
@@ -6,6 +7,8 @@ import ./verse { Verse }
 // A seed is waiting for the search to choose its pitch. A grown note has one, which the search
 // changes only to mend the tune, and a locked note's is never changed.
 pub type Standing = seed | grown | locked
+
+pub Standing is Json
 
 // Tick 0 is the first bar line. An upbeat before it has a negative start, and so comes round again
 // in the last bar.

@@ -1,0 +1,30 @@
+import test_tabs { open_blank_tab, open_tab }
+import ./page_helpers { letters, locked_letters, red_bars }
+
+with test_tabs
+
+test "the song and its locks are still there after a reload" {
+  tab = open_tab("/")
+  tab.type("Title", "Ours")
+  tab.click("Regrow")
+  tab.click("Lock bar 2")
+  before = letters(tab)
+  tab.reload()
+  expect tab.value("Title") == "Ours" and letters(tab) == before
+  expect locked_letters(tab) == before[4..7]
+}
+
+test "a search that gave up is still explained after a reload" {
+  tab = open_tab("/")
+  tab.click("Lock bar 7")
+  tab.type("Highest note", "73")
+  tab.reload()
+  expect red_bars(tab) == [7.0] and locked_letters(tab).size == 4
+}
+
+test "the page opens on its example if what's saved can't be read" {
+  tab = open_blank_tab()
+  tab.store(:local, "song", each("oops", `{"title":"","verse":"","dials":{},"notes":[]}`))
+  tab.visit("/")
+  expect tab.value("Title") == "Light the Lantern" and letters(tab).size == 28
+}
