@@ -57,3 +57,9 @@
 
   .left, .right, .stage { position: relative; overflow-y: auto }
 }
+
+@media print {
+  .masthead, .left, .right, .toolbar, .below, .wheel > :not(.score) { display: none !important }
+  .workshop, .stage { background: none; color: #33281e }
+  .stage .wheel { width: min(100%, 17.5cm); box-shadow: none }
+}

@@ -1,5 +1,6 @@
 import widgets/toasts
 import widgets/tooltips
+import ./keeping/printout { Printout }
 import ./panels/controls { HarmonyPanel, SingersPanel, TunePanel }
 import ./panels/status { Status }
 import ./panels/toolbar { Toolbar }
@@ -19,6 +20,7 @@ view Page() {
       <Toolbar/>
       <Wheel/>
       <Status/>
+      <Printout/>
     </section>
     <div class="left"><WordsPanel/></div>
     <div class="right"><SingersPanel/><HarmonyPanel/><TunePanel/></div>

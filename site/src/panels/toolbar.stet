@@ -1,5 +1,6 @@
 // The buttons above the score.
 import icons { Icon }
+import ../keeping/menu { KeepMenu }
 import ../player
 import ../studio
 
@@ -43,6 +44,7 @@ pub view Toolbar() {
     >
       <Icon name={icons.redo_2}/>
     </button>
+    <KeepMenu/>
   </div>
 }
 

@@ -1,0 +1,23 @@
+// Gives the family its round as a file.
+import browser
+import unicode
+import ../studio
+
+const score_styles: Str = embed "../../score.css"
+
+// The file is the engraving that's on the screen, so the two can't differ.
+pub fn download_score() {
+  engraving = document.get_element_by_id("engraving") else panic("the score is always drawn")
+  picture = `<svg xmlns="http://www.w3.org/2000/svg" viewBox="-410 -410 820 820">`
+    + "<style>{score_styles}</style>{XMLSerializer().serialize_to_string(engraving)}</svg>"
+  Files.download(Files.from_bytes(file_name(studio.current.title, "svg"), "image/svg+xml", picture))
+}
+
+fn file_name(title: Str, extension: Str) -> Text {
+  words =
+    unicode.split_where(title, c => not unicode.is_word_char(c)).filter(word => not word.is_empty())
+  "{if words.is_empty() { "round" } else { words.map(word => "{word}").join("-") }}.{extension}"
+}
+
+expect file_name("Zoë's / song!", "svg") == "Zoë-s-song.svg"
+expect file_name(" ", "svg") == "round.svg"

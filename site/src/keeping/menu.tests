@@ -1,0 +1,54 @@
+import test_tabs { css, open_tab }
+import ../page_helpers { letters }
+
+with test_tabs
+
+test "the downloaded score has the title, the words and the notes, and no controls" {
+  tab = open_tab("/")
+  tab.type("Title", "Us & <co>")
+  tab.click("Keep")
+  tab.click("Download the score")
+  file = tab.downloads()[0]
+  picture = file.text()
+  expect file.name == "Us-co.svg"
+  expect picture.contains(">Us &amp; &lt;co&gt;</text>") and picture.contains(">boots</text>")
+  expect picture.split_text(`class="head"`).list().size == 28 + 1
+  expect picture.contains(".score .paper") and not picture.contains("Lock bar")
+}
+
+test "a printout has the score and the poem, and no controls" {
+  tab = open_tab("/")
+  expect tab.is_visible("Regrow")
+  tab.set_printing(true)
+  expect tab.texts(css(".poem"))[0]
+    .starts_with("Light the lantern, close the door, Leave your boots upon")
+  expect letters(tab).size == 28 and not tab.is_visible("Regrow")
+}
+
+test "a link opens the same round for a friend, who can then make it their own" {
+  tab = open_tab("/")
+  tab.click("6/8")
+  tab.click("Keep")
+  tab.click("Copy a link")
+  link = tab.copied() else ""
+
+  friend = open_tab("/#{link.cut('#').1 else ""}", browser: "friend")
+  expect letters(friend) == letters(tab)
+  expect friend.texts(css(".legend")) == tab.texts(css(".legend"))
+  friend.type("Title", "Mine")
+  friend.reload()
+  expect friend.value("Title") == "Mine"
+}
+
+test "a link that was cut short says so" {
+  tab = open_tab("/#round=eyJ0aXRsZSI6")
+  expect tab.is_visible("That link is damaged, so its round can't be opened.")
+  expect letters(tab).size == 28
+}
+
+test "a round that isn't finished can't be kept" {
+  tab = open_tab("/")
+  tab.click("Lock bar 7")
+  tab.type("Highest note", "70")
+  expect tab.is_disabled("Keep")
+}
