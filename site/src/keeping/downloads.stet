@@ -1,6 +1,9 @@
 // Gives the family its round as a file.
 import browser
 import unicode
+import worker
+import widgets/toasts
+import ../singing/recording
 import ../studio
 
 const score_styles: Str = embed "../../score.css"
@@ -11,6 +14,19 @@ pub fn download_score() {
   picture = `<svg xmlns="http://www.w3.org/2000/svg" viewBox="-410 -410 820 820">`
     + "<style>{score_styles}</style>{XMLSerializer().serialize_to_string(engraving)}</svg>"
   Files.download(Files.from_bytes(file_name(studio.current.title, "svg"), "image/svg+xml", picture))
+}
+
+pub action download_recording() {
+  skip if running
+
+  round = studio.finished else return
+  name = file_name(studio.current.title, "wav")
+  toasts.show("Making the recording…", duration: 2s)
+  if await worker.run(() => recording.record(round)) is some(bytes) {
+    Files.download(Files.from_bytes(name, "audio/wav", bytes))
+  } else {
+    toasts.show("The recording couldn't be made.", kind: :error)
+  }
 }
 
 fn file_name(title: Str, extension: Str) -> Text {

@@ -12,6 +12,9 @@ pub view KeepMenu() {
       <Icon name={icons.download}/>"Download the score"
     </MenuItem>
     <MenuItem on.click={Window.print()}><Icon name={icons.printer}/>"Print the score"</MenuItem>
+    <MenuItem on.click={downloads.download_recording()}>
+      <Icon name={icons.audio_lines}/>"Download a recording"
+    </MenuItem>
     <MenuItem on.click={links.copy_link()}><Icon name={icons.link}/>"Copy a link"</MenuItem>
   </Menu>
 }

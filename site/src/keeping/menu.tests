@@ -1,4 +1,4 @@
-import test_tabs { css, open_tab }
+import test_tabs { becomes_true, css, open_tab }
 import ../page_helpers { letters }
 
 with test_tabs
@@ -14,6 +14,18 @@ test "the downloaded score has the title, the words and the notes, and no contro
   expect picture.contains(">Us &amp; &lt;co&gt;</text>") and picture.contains(">boots</text>")
   expect picture.split_text(`class="head"`).list().size == 28 + 1
   expect picture.contains(".score .paper") and not picture.contains("Lock bar")
+}
+
+test "the recording lasts until the third singer has been round twice" {
+  tab = open_tab("/")
+  tab.type("Tempo", "160")
+  tab.click("Keep")
+  tab.click("Download a recording")
+  expect becomes_true(5s, () => tab.downloads().size == 1)
+
+  // Twenty bars last 30 seconds, and the echo takes one more.
+  file = tab.downloads()[0]
+  expect file.name == "Light-the-Lantern.wav" and file.body.size / (24_000 * 4) == 31
 }
 
 test "a printout has the score and the poem, and no controls" {
