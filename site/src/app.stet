@@ -1,6 +1,7 @@
 import widgets/toasts
 import widgets/tooltips
 import ./keeping/printout { Printout }
+import ./keeping/songbook { Songbook }
 import ./panels/controls { HarmonyPanel, SingersPanel, TunePanel }
 import ./panels/status { Status }
 import ./panels/toolbar { Toolbar }
@@ -22,7 +23,7 @@ view Page() {
       <Status/>
       <Printout/>
     </section>
-    <div class="left"><WordsPanel/></div>
+    <div class="left"><WordsPanel/><Songbook/></div>
     <div class="right"><SingersPanel/><HarmonyPanel/><TunePanel/></div>
     <toasts.ToastList/>
     <tooltips.Tooltips/>

@@ -4,10 +4,14 @@ import widgets/menus { Menu, MenuItem }
 import ../studio
 import ./downloads
 import ./links
+import ./songbook
 
 pub view KeepMenu() {
   <Menu disabled={studio.finished is none}>
     view label() { <Icon name={icons.heart}/> "Keep" }
+    <MenuItem on.click={songbook.add_current()}>
+      <Icon name={icons.book_heart}/>"Add to the songbook"
+    </MenuItem>
     <MenuItem on.click={downloads.download_score()}>
       <Icon name={icons.download}/>"Download the score"
     </MenuItem>

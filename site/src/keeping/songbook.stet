@@ -1,0 +1,86 @@
+// A shelf of finished rounds, kept in this browser.
+import icons { Icon }
+import storage
+import widgets/toasts
+import ../score/engraving { Engraving }
+import ../song { Song }
+import ../studio
+import ./saved { Saved }
+
+live shelf = storage.slot("songbook", List<Saved>())
+
+// Returns false if the song was there already, or couldn't be saved.
+pub fn add(kept: Song) -> Bool { shelve(Saved.of(kept)) and not @shelf.has_failed }
+
+pub fn add_current() {
+  is_new = add(studio.current)
+  if @shelf.has_failed { return }
+  toasts.show(
+    if is_new { "It's in your songbook." } else { "It's in your songbook already." },
+    kind: :success,
+  )
+}
+
+fn shelve(entry: Saved) -> Bool {
+  @shelf.change(entries => {
+    if entries.has(entry) { return false }
+    entries.insert(0, copy entry)
+    true
+  })
+}
+
+action remove(entry: Saved) {
+  overlap if running
+
+  @shelf.change(entries => entries.retain(other => other != entry))
+  if await toasts.show_with_button("“{name(entry)}” is removed.", "Put it back") {
+    _ = shelve(entry)
+  }
+}
+
+fn name(entry: Saved) -> Text {
+  if entry.title.is_blank() { "Untitled" } else { entry.title }
+}
+
+pub view Songbook() {
+  <section class="panel" aria-label="Songbook" tabindex="-1">
+    <h2>"Songbook"</h2>
+    if @shelf.value.is_empty() {
+      <p class="hint">"Found one you love? Press Keep, and add it here."</p>
+    } else {
+      <ul>
+        for i, entry in @shelf.value key i { <Entry entry={entry}/> }
+      </ul>
+    }
+  </section>
+}
+
+view Entry(entry: Saved) {
+  live restored = entry.song()
+
+  <li>
+    if @restored is some(kept) {
+      <button class="plain cover" aria-label="Open {name(entry)}" on.click={studio.open(kept)}>
+        <svg viewBox="-400 -400 800 800" aria-hidden="true">
+          <g class="score">
+            <Engraving
+              title={kept.title}
+              tune={kept.outcome.tune()}
+              is_finished={kept.outcome is :found(_)}
+            />
+          </g>
+        </svg>
+        <span class="cover-title">{name(entry)}</span>
+      </button>
+    } else {
+      <span class="hint">"“{name(entry)}” can't be read."</span>
+    }
+    <button
+      class="ghost icon small remove"
+      aria-label="Remove {name(entry)}"
+      on.click={remove(entry)}
+    >
+      <Icon name={icons.x}/>
+    </button>
+  </li>
+}
