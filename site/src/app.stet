@@ -2,6 +2,7 @@ import widgets/toasts
 import widgets/tooltips
 import ./keeping/printout { Printout }
 import ./keeping/songbook { Songbook }
+import ./keys { KeysPanel }
 import ./panels/controls { HarmonyPanel, SingersPanel, TunePanel }
 import ./panels/status { Status }
 import ./panels/toolbar { Toolbar }
@@ -12,7 +13,7 @@ import ./singing/speakers { BrowserSpeakers, Speakers }
 with Speakers = BrowserSpeakers {}
 
 view Page() {
-  <main class="workshop">
+  <main class="workshop" on.keydown={keys.press(event)}>
     <hgroup class="masthead">
       <h1>"A Round for Us"</h1>
       <p>"Grow one tune that harmonizes with itself when you each start a few bars apart."</p>
@@ -24,7 +25,7 @@ view Page() {
       <Printout/>
     </section>
     <div class="left"><WordsPanel/><Songbook/></div>
-    <div class="right"><SingersPanel/><HarmonyPanel/><TunePanel/></div>
+    <div class="right"><SingersPanel/><HarmonyPanel/><TunePanel/><KeysPanel/></div>
     <toasts.ToastList/>
     <tooltips.Tooltips/>
   </main>
