@@ -1,4 +1,4 @@
-import test_tabs { css, open_tab }
+import test_tabs { becomes_true, css, open_tab }
 
 with test_tabs
 
@@ -15,4 +15,11 @@ test "Regrow finds another tune" {
   before = tab.texts(css(".note"))
   tab.click("Regrow")
   expect tab.count(css(".note")) == 28 and tab.texts(css(".note")) != before
+}
+
+test "the real choir starts on the audio thread, and reports its place" {
+  set_time_limit(2m)
+  tab = open_tab("/")
+  tab.click("Sing")
+  expect becomes_true(1m, () => tab.count(css(".word")) == 3)
 }

@@ -28,6 +28,7 @@ test "the singers come in two bars apart, and go round again" {
   expect words(tab) == ["on", "close", "get ready…"]
   listen(10s)
   expect words(tab) == ["Light", "Ev-", "Round"]
+  expect tab.texts(css(".syllable:has(.singer-2)")) == ["Round"]
   expect spot(tab, ".singer-1 .glow") == head_of(tab, 21)
   expect 0.75 < spot(tab, ".singer-1 .hand", attribute: "d").turn < 0.78
 }
@@ -80,4 +81,11 @@ test "the page says so if the sound won't start" {
   Speakers.progress.answer_next(:broken)
   listen(1s)
   expect tab.is_visible("This browser wouldn't start the sound.") and tab.is_enabled("Sing")
+}
+
+test "opening another song stops the singing" {
+  tab = start_singing()
+  tab.click("Examples")
+  tab.click("Moon Song")
+  expect tab.is_enabled("Sing")
 }

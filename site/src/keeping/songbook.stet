@@ -2,6 +2,7 @@
 import icons { Icon }
 import storage
 import widgets/toasts
+import ../player
 import ../score/engraving { Engraving }
 import ../song { Song }
 import ../studio
@@ -60,7 +61,14 @@ view Entry(entry: Saved) {
 
   <li>
     if @restored is some(kept) {
-      <button class="plain cover" aria-label="Open {name(entry)}" on.click={studio.open(kept)}>
+      <button
+        class="plain cover"
+        aria-label="Open {name(entry)}"
+        on.click={
+          player.stop()
+          studio.open(kept)
+        }
+      >
         <svg viewBox="-400 -400 800 800" aria-hidden="true">
           <g class="score">
             <Engraving

@@ -1,6 +1,7 @@
 // The panel for the title, the verse and its stresses.
 import icons { Icon }
 import widgets/menus
+import ../player
 import ../song
 import ../studio
 
@@ -11,7 +12,14 @@ pub view WordsPanel() {
       <menus.Menu class="ghost small">
         view label() { "Examples" <Icon name={icons.chevron_down}/> }
         for example in song.examples {
-          <menus.MenuItem on.click={studio.open(example.song())}>{example.title}</menus.MenuItem>
+          <menus.MenuItem
+            on.click={
+              player.stop()
+              studio.open(example.song())
+            }
+          >
+            {example.title}
+          </menus.MenuItem>
         }
       </menus.Menu>
     </header>
@@ -62,6 +70,9 @@ view Syllables() {
             on.click={studio.flip_stress(i)}
           >
             {syllable.text}
+            for singer, sung in player.notes key singer {
+              if sung == i { <span class="marker singer-{singer}"></span> }
+            }
           </button>
         }
       </div>
