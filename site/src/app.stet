@@ -1,3 +1,4 @@
+import site
 import widgets/toasts
 import widgets/tooltips
 import ./keeping/printout { Printout }
@@ -9,6 +10,9 @@ import ./panels/toolbar { Toolbar }
 import ./panels/words { WordsPanel }
 import ./score/wheel { Wheel }
 import ./singing/speakers { BrowserSpeakers, Speakers }
+
+// The built site works from any folder.
+const config = site.Config { base: "./" }
 
 with Speakers = BrowserSpeakers {}
 

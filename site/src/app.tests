@@ -23,3 +23,12 @@ test "the real choir starts on the audio thread, and reports its place" {
   tab.click("Sing")
   expect becomes_true(1m, () => tab.count(css(".word")) == 3)
 }
+
+test "the page fits a phone, a tablet and a laptop" {
+  tab = open_tab("/")
+  tab.click("4 singers")
+  for width in [340, 768, 1130] {
+    tab.resize(width, 700)
+    expect not tab.overflows_horizontally(css("html, .left, .stage, .right"))
+  }
+}
