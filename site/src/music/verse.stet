@@ -98,14 +98,26 @@ pub fn Verse.with_stress_flipped(self, position: Int) -> Verse {
 // For each syllable, the position that it had in an earlier version of the verse, or none if it's
 // new. A syllable that replaces another takes over its position, so mending a typo keeps the note.
 pub fn Verse.origins_in(self, earlier: Verse) -> List<Int?> {
-  var origins = List<Int?>.filled(@syllables.size, none)
+  (before, after) = (earlier.syllables.map(it => it.text), @syllables.map(it => it.text))
+
+  // The unchanged ends are matched first, since a diff of "la la la" may slide along by one.
+  head = before.common_prefix(after).size
+  tail = before[head..].common_suffix(after[head..]).size
+  middle = match_up(before[head..before.size - tail], after[head..after.size - tail])
+  List.filled_by(head, i => some(i))
+    + middle.map(origin => origin.map(i => head + i))
+    + List.filled_by(tail, i => some(before.size - tail + i))
+}
+
+fn match_up(before: [Text], after: [Text]) -> List<Int?> {
+  var origins = List<Int?>.filled(after.size, none)
   var replaced = Deque<Int>()
-  for change in diff.items(earlier.syllables.map(it => it.text), @syllables.map(it => it.text)) {
+  for change in diff.items(before, after) {
     match change {
-      :removed(before) => replaced.push_back(before)
-      :added(after) => origins[after] = replaced.pop_front()
-      :same(before, after) => {
-        origins[after] = before
+      :removed(from) => replaced.push_back(from)
+      :added(to) => origins[to] = replaced.pop_front()
+      :same(from, to) => {
+        origins[to] = from
         replaced.clear()
       }
     }

@@ -39,5 +39,18 @@ test "syllables are followed through an edit" {
   expect origins("a b c", "new a b c") == [none, 0, 1, 2]
   expect origins("a b c", "a c") == [0, 2]
   expect origins("a teh c", "a the c") == [0, 1, 2]
+  expect origins("la fa fa fa", "fa fa fa fa") == [0, 1, 2, 3]
   expect origins("a b c d e", "x y b c e z") == [0, none, 1, 2, 4, none]
+}
+
+test "respelling one syllable moves no other, however often the words repeat" (
+  picks: [u8; 8],
+  at: u8,
+  spelling: u8,
+) {
+  sounds: List<Text> = ["fa", "la", "lo"]
+  before = picks.map(pick => sounds[pick % 2])
+  var after = copy before
+  after[at % 8] = sounds[spelling % 3]
+  expect origins(before.join(" "), after.join(" ")) == [0, 1, 2, 3, 4, 5, 6, 7]
 }
