@@ -13,12 +13,18 @@ pub fn compose(words: Verse, setting: Dials, seed: Int) -> Outcome {
   sow(words, setting, List.filled(words.syllables.size, draft.new_note), seed)
 }
 
-// Gives every note that isn't locked a new pitch and rhythm.
+// Gives every note that isn't locked a new pitch and rhythm. An unlucky search never costs the
+// family a round that worked.
 pub fn regrow(tune: Draft, seed: Int) -> Outcome {
   claim result.tune().verse == tune.verse and result.tune().dials == tune.dials
   claim keeps_locks(tune.notes, result.tune().notes)
+  claim if round.keeps_the_rules(tune) and tune.notes.all(note => note.standing != :seed) {
+    result is :found(_)
+  }
 
-  sow(tune.verse, tune.dials, tune.notes, seed)
+  regrown = sow(tune.verse, tune.dials, tune.notes, seed)
+  if regrown is :stuck(_) and as_it_stands(tune) is some(unchanged) { return :found(unchanged) }
+  regrown
 }
 
 // A dial that sets the tune's character regrows it. The others do so only if it no longer fits.

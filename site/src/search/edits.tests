@@ -1,4 +1,6 @@
-import ../helpers { lantern }
+import ../helpers { Shape, lantern, verse_of }
+import ../music/dials { Gap, Meter, Singers }
+import ../music/pitch { Interval }
 
 fn first_tune() -> Draft { compose(Verse.parse(lantern), Dials {}, 1).tune() }
 
@@ -51,4 +53,17 @@ test "a lock follows its syllable when words are added before it" {
   notes = reword(tune, Verse.parse("*Come, now, *friends\n{lantern}"), 5).tune().notes
   expect notes.count(note => note.is_locked()) == 1
   expect notes[12].is_locked() and notes[12].pitch == 71
+}
+
+test "locking part of a round and regrowing finds a round again" (
+  shapes: [Shape; 30],
+  form: (Singers, Gap, Meter),
+  banned: [Interval; 3],
+  locks: List<u8>,
+) {
+  (singers, gap, meter) = form
+  allowed = Dials {}.allowed.filter(it => not banned.has(it))
+  :found(first) = compose(verse_of(shapes), Dials { singers, gap, meter, allowed }, 1) else return
+  locked = set_locked(first.draft, locks.map(pick => Int(pick) % 31), true, 1)
+  expect regrow(locked.tune(), 2) is :found(_)
 }

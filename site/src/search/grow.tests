@@ -134,3 +134,9 @@ test "the Leaps dial makes a tune leap more" {
   expect moves(melody(Dials { leaps: 4 }, seed)).sum()
     > moves(melody(Dials { leaps: 0 }, seed)).sum()
 }
+
+test "it finds its way round a long, tight circle whose held notes tie it into one knot" {
+  setting = Dials { singers: 2, gap: 1, allowed: [:third, :sixth] }
+  tune = seeds("*la *la\n*la\n*la\n" + "*la *la\n".repeat(8), setting)
+  expect grown(tune, seed: each(0..30)) is :found(_)
+}

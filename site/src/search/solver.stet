@@ -4,7 +4,7 @@ import ../music/dials { Dials }
 import ../music/pitch { Pitch }
 
 // A knot is given up on after this many guesses.
-const patience = 1500
+const patience = 300
 
 // Splits the notes into knots, so that no note meets one in another knot. Each can then be solved,
 // or blamed, by itself.
@@ -48,22 +48,33 @@ fn Attempt.settle(edit self, open: [Int], partners: [List<Int>]) -> Bool {
   // Taking the most cramped note first finds a dead end soonest.
   note = open.min_by(it => @choices[it].size) else return true
   rest = open.filter(it => it != note)
-  affected = partners[note].filter(it => rest.has(it))
-  own = copy @choices[note]
-  theirs = affected.map(it => @choices[it])
+  before = open.map(it => @choices[it])
 
-  for guess in own {
+  for guess in copy @choices[note] {
     if @guesses_left == 0 { break }
     @guesses_left -= 1
     @choices[note] = [guess]
-    for i, other in affected {
-      @choices[other] = theirs[i].filter(it => @setting.allows(guess, it))
-    }
-
-    if @settle(rest, partners) { return true }
+    if @rule_out(note, rest, partners) and @settle(rest, partners) { return true }
+    for i, other in open { @choices[other] = before[i] }
   }
 
-  @choices[note] = own
-  for i, other in affected { @choices[other] = theirs[i] }
   false
+}
+
+// Drops each choice that no longer goes with any of a partner's, and then follows the effects of
+// that. Returns false if some note is left with none.
+fn Attempt.rule_out(edit self, guessed: Int, open: [Int], partners: [List<Int>]) -> Bool {
+  var narrowed: List<Int> = [guessed]
+  while narrowed.pop() is some(note) {
+    for other in partners[note] {
+      if not open.has(other) { continue }
+      left =
+        @choices[other].filter(theirs => @choices[note].any(own => @setting.allows(own, theirs)))
+      if left.is_empty() { return false }
+      if left.size < @choices[other].size and not narrowed.has(other) { narrowed.push(other) }
+      @choices[other] = left
+    }
+  }
+
+  true
 }
