@@ -1,4 +1,5 @@
 import test_tabs { becomes_true, css, open_tab }
+import ./page_helpers { head_of, letters, nth, spot }
 
 with test_tabs
 
@@ -31,4 +32,47 @@ test "the page fits a phone, a tablet and a laptop" {
     tab.resize(width, 700)
     expect not tab.overflows_horizontally(css("html, .left, .stage, .right"))
   }
+}
+
+// The staff's lines and spaces from middle C up to D5, as they're read in D major.
+const staff_names: List<Text> = ["C♯", "D", "E", "F♯", "G", "A", "B", "C♯", "D"]
+const staff_pitches = [61, 62, 64, 66, 67, 69, 71, 73, 74]
+
+test "a tune that's read off the staff has only the ticked intervals, all the way round" {
+  tab = open_tab("/")
+  for control in ["2 singers", "Unisons", "Fourths", "Fifths"] { tab.click(control) }
+  for _ in 0..4 {
+    tab.click("Regrow")
+    steps = List.filled_by(
+      28,
+      i => ((head_of(tab, i).radius - 217.0) / 13.25).round().to_int_clamped(-99, 99),
+    )
+    expect steps.map(step => staff_names[step]) == letters(tab)
+
+    // Each line has seven syllables, of which the odd ones are on strong beats.
+    for i in 0..28 {
+      apart = (staff_pitches[steps[i]] - staff_pitches[steps[(i + 7) % 28]]).abs()
+      if i % 7 % 2 == 0 { expect apart is 3 | 4 | 8 | 9 }
+    }
+  }
+}
+
+test "each syllable stands over its note, and each ribbon runs up to the next note" {
+  tab = open_tab("/")
+  for i in 0..27 {
+    (head, next) = (head_of(tab, i), head_of(tab, i + 1))
+    rotation = tab.attribute(css(nth(".lyric", i)), "transform") else ""
+    degrees =
+      rotation.replace("rotate(", "").replace(")", "").to_float() else panic("it has no angle")
+    expect (degrees - 360.0 * head.turn).abs() < 2.0
+
+    ribbon_end = spot(tab, "{nth(".note", i)} .tail", attribute: "d", is_last: true)
+    expect (ribbon_end.radius - head.radius).abs() < 0.5
+      and 0.0 < next.turn - ribbon_end.turn < 0.02
+  }
+}
+
+test "clicking and typing at random breaks nothing" {
+  set_time_limit(3m)
+  open_tab("/").run_random_steps(60)
 }

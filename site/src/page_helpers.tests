@@ -8,12 +8,18 @@ import ./singing/speakers { Progress, Speakers }
 // `turn` is how far clockwise from the top something is, from 0 to 1.
 pub data Spot { x: F64, y: F64, turn: F64, radius: F64 }
 
-// The first point in an element's transform or path.
-pub fn spot(tab: BrowserTab, selector: Str, attribute: Str = "transform") -> Spot {
+// The first or last point in an element's transform or path.
+pub fn spot(
+  tab: BrowserTab,
+  selector: Str,
+  attribute: Str = "transform",
+  is_last: Bool = false,
+) -> Spot {
   text = tab.attribute(css(selector), attribute) else panic("{selector} has no {attribute}")
   numbers =
     text.replace("(", " ").replace(")", " ").words().list().filter_map(word => word.to_float())
-  (x, y) = (numbers[0], numbers[1])
+  at = if is_last { numbers.size - 2 } else { 0 }
+  (x, y) = (numbers[at], numbers[at + 1])
   turn = x.atan2(-y) / tau
   Spot { x, y, turn: turn - turn.floor(), radius: x.hypot(y) }
 }
