@@ -13,7 +13,7 @@ pub view Printout() {
       }
     </p>
     <p>
-      "Everyone starts at the top and sings clockwise, round and round. "
+      "Everyone starts at the colored 1 and sings clockwise, round and round. "
       "Come in when the first singer reaches your number."
     </p>
   </div>

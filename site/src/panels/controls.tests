@@ -15,6 +15,15 @@ test "the singers' numbers stand at their entries" {
   expect tab.count(css(".doubled")) == 1
 }
 
+test "with an upbeat, the numbers stand where the first word begins" {
+  tab = open_tab("/")
+  tab.click("Examples")
+  tab.click("Moon Song")
+
+  // There are 36 beats in the circle, and the first word comes one before the bar line.
+  expect [0, 1, 2].map(i => (spot(tab, nth(".entry", i)).turn * 36.0).round()) == [35.0, 11.0, 23.0]
+}
+
 test "a narrow range holds the tune in, and Undo moves the slider back" {
   tab = open_tab("/")
   tab.type("Highest note", "66")

@@ -86,13 +86,15 @@ view NoteMark(note: Note, in_key: Key, places: Layout) {
   </g>
 }
 
-// Each singer starts from the top when the leader reaches their number.
+// Each singer starts from the 1 when the leader reaches their number.
 view Entries(tune: Draft, places: Layout) {
   live bars = List.filled_by(tune.dials.singers, singer => singer * tune.dials.gap % tune.bars)
+  live upbeat = places.angle(F64(tune.notes[0].start))
 
   for singer, bar in @bars key singer {
     // Numbers that share a bar line stand side by side.
-    angle = places.bar_angle(bar) + 4.0 * F64(@bars[..singer].count(other => other == bar))
+    angle =
+      places.bar_angle(bar) + @upbeat + 4.0 * F64(@bars[..singer].count(other => other == bar))
     <g class="entry singer-{singer}" transform={move_to(angle, layout.entry_ring)}>
       <circle r="13"/>
       <text y="5.5">"{singer + 1}"</text>
