@@ -34,7 +34,7 @@
   color: #f4eddc;
 }
 
-.toolbar { display: flex; flex-wrap: wrap; align-items: center; justify-content: center; gap: 0.5rem }
+.toolbar { display: flex; flex-wrap: wrap; align-items: center; justify-content: center; gap: 0.4rem 0.3rem }
 .stage button:not([role="menuitem"]) { border-radius: 2rem }
 .stage button:not(.ghost, .primary, .plain, [role="menuitem"]) { background: #ffffff1f }
 .stage button:not(.primary, .plain, :disabled):hover { background: #ffffff33 }
@@ -49,7 +49,7 @@
   .workshop { grid-template: "masthead masthead" "stage stage" "left right" / minmax(0, 1fr) minmax(0, 1fr) }
 }
 
-@media screen and (min-width: 70rem) {
+@media screen and (min-width: 73rem) {
   .workshop {
     height: 100dvh;
     grid-template: "masthead stage right" auto "left stage right" minmax(0, 1fr) / clamp(20rem, 26vw, 26rem) minmax(0, 1fr) clamp(18.5rem, 23vw, 23rem);

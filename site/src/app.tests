@@ -28,7 +28,7 @@ test "the real choir starts on the audio thread, and reports its place" {
 test "the page fits a phone, a tablet and a laptop" {
   tab = open_tab("/")
   tab.click("4 singers")
-  for width in [340, 768, 1130] {
+  for width in [340, 768, 1180] {
     tab.resize(width, 700)
     expect not tab.overflows_horizontally(css("html, .left, .stage, .right"))
   }

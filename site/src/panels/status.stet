@@ -15,9 +15,7 @@ pub view Status() {
         <p>{meetings(note)}</p>
       } else {
         <p><strong>"The parts agree on every strong beat, all the way round."</strong></p>
-        <p>
-          "Tap a bar's number to lock it, then regrow the rest. Drag a note outward to raise it."
-        </p>
+        <p>"Tap a bar's number to lock it, then regrow the rest. Drag a note to change it."</p>
       }
     </div>
   </div>

@@ -103,7 +103,7 @@ pub data Lyrics { font_size: F64, angles: List<F64> }
 // Puts each syllable over its note, and then nudges apart those that would touch.
 pub fn Layout.lyrics(self, tune: Draft) -> Lyrics {
   ems = tune.verse.syllables.map(it => width_in_ems(it.lyric()) + 0.3)
-  font_size = min(23.0, 0.8 * tau * lyric_ring / ems.sum())
+  font_size = min(23.0, 0.92 * tau * lyric_ring / ems.sum())
   widths = ems.map(em => degrees_across(em * font_size, lyric_ring))
   var angles = tune.notes.map(note => @head_angle(note))
   for _ in 0..200 {

@@ -36,6 +36,8 @@ pub fn Voice.sing(edit self, aim: Aim?, rate: F64, edit out: [F64]) {
   // Vibrato grows as a note is held.
   @vibrato_phase = (@vibrato_phase + tau * @vibrato_hertz * seconds) % tau
   depth = 0.25 * min(1.0, (aim?.seconds_held else 0.0) / 0.7)
+
+  // Pitch 69 is the A of a tuning fork.
   hertz = 440.0 * 2.0.pow((@pitch + depth * @vibrato_phase.sin() - 69.0) / 12.0)
   @sound(@spectrum(hertz), tau * hertz / rate, edit out)
 }
