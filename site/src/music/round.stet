@@ -100,7 +100,6 @@ pub proof fn nobody_ever_clashes(
   own_beat = beat - first * tune.dials.gap * tune.dials.meter.feet
   wound = own_beat.floor_div(tune.feet())
   checked = own_beat.floor_mod(tune.feet())
-  prove own_beat == wound * tune.bars * tune.dials.meter.feet + checked
   prove agrees(tune, checked, second - first)
   singing_is_heard(tune, 0, first_laps - wound, one, checked)
   singing_is_heard(tune, second - first, second_laps - wound, other, checked)

@@ -65,7 +65,14 @@ pub fn pin(tune: Draft, position: Int, chosen: Pitch, seed: Int) -> Outcome {
 
 pub fn set_locked(tune: Draft, positions: [Int], is_locked: Bool, seed: Int) -> Outcome {
   claim result.tune().verse == tune.verse and result.tune().dials == tune.dials
-  claim every i, note in tune.notes { positions.has(i) or keeps_lock(note, result.tune().notes[i]) }
+  claim every i, note in tune.notes {
+    if positions.has(i) {
+      result.tune().notes[i].is_locked() == is_locked
+        and (not is_locked or result.tune().notes[i].pitch == note.pitch)
+    } else {
+      keeps_lock(note, result.tune().notes[i])
+    }
+  }
 
   standing: draft.Standing = if is_locked { :locked } else { :grown }
   notes = List.filled_by(tune.notes.size, i => if positions.has(i) {
