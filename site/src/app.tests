@@ -49,12 +49,21 @@ test "a tune that's read off the staff has only the ticked intervals, all the wa
     )
     expect steps.map(step => staff_names[step]) == letters(tab)
 
+    expect tab.texts(css(".legend"))[2] == "Start on {staff_names[steps[0]]}{4 + steps[0] / 7}"
+
     // Each line has seven syllables, of which the odd ones are on strong beats.
     for i in 0..28 {
       apart = (staff_pitches[steps[i]] - staff_pitches[steps[(i + 7) % 28]]).abs()
       if i % 7 % 2 == 0 { expect apart is 3 | 4 | 8 | 9 }
     }
   }
+}
+
+test "the staff's lines are C, E, G, B and D, as on a treble staff" {
+  tab = open_tab("/")
+  radii =
+    List.filled_by(5, i => tab.attribute(css(nth(".staff-line", i)), "r")?.to_float() else 0.0)
+  expect radii == [0.0, 2.0, 4.0, 6.0, 8.0].map(step => 217.0 + 13.25 * step)
 }
 
 test "each syllable stands over its note, and each ribbon runs up to the next note" {

@@ -63,3 +63,11 @@ pub fn Dials.scale(self) -> List<Pitch> {
 }
 
 expect Dials {}.scale() == [61, 62, 64, 66, 67, 69, 71, 73, 74]
+
+test "at a quarter note a second, a bar lasts as long as its time signature says" {
+  (meter, seconds, strong_beats) =
+    each((Meter.walking, 4.0, 2), (Meter.waltzing, 3.0, 1), (Meter.skipping, 3.0, 2))
+  setting = Dials { meter, tempo: 60 }
+  expect F64(setting.bar_ticks()) / setting.ticks_per_second() == seconds
+  expect setting.bar_ticks() == strong_beats * foot
+}
