@@ -1,5 +1,6 @@
 // A titled round, and the examples that a family can start from.
 import ./music/dials { Dials }
+import ./music/draft { Draft }
 import ./music/pitch { Key }
 import ./music/verse { Verse }
 import ./search/edits
@@ -8,6 +9,8 @@ import ./search/outcome { Outcome }
 pub const longest_title = 40
 
 pub data Song { title: Text, outcome: Outcome }
+
+pub fn Song.tune(self) -> read Draft { @outcome.tune() }
 
 pub data Example { key title: Text, words: Text, dials: Dials, seed: Int }
 

@@ -17,7 +17,7 @@ pub data Saved { title: Text, verse: Text, dials: Dials, notes: List<(Pitch, Int
 pub Saved is Json
 
 pub fn Saved.of(kept: Song) -> Saved {
-  tune = kept.outcome.tune()
+  tune = kept.tune()
   Saved {
     title: kept.title,
     verse: tune.verse.typed(),

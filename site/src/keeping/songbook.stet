@@ -73,7 +73,7 @@ view Entry(entry: Saved) {
           <g class="score">
             <Engraving
               title={kept.title}
-              tune={kept.outcome.tune()}
+              tune={kept.tune()}
               is_finished={kept.outcome is :found(_)}
             />
           </g>

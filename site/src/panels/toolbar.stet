@@ -30,7 +30,7 @@ pub view Toolbar() {
       class="ghost icon"
       aria-label="Undo"
       data-tip="Undo"
-      disabled={not studio.history.can_undo()}
+      disabled={not studio.can_undo}
       on.click={studio.step_back()}
     >
       <Icon name={icons.undo_2}/>
@@ -39,7 +39,7 @@ pub view Toolbar() {
       class="ghost icon"
       aria-label="Redo"
       data-tip="Redo"
-      disabled={not studio.history.can_redo()}
+      disabled={not studio.can_redo}
       on.click={studio.step_forward()}
     >
       <Icon name={icons.redo_2}/>

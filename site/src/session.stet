@@ -1,0 +1,105 @@
+// A sitting with one song: its history, and what each of the page's controls does to it.
+import extra/undo
+import ./music/dials { Dials }
+import ./music/draft { Draft }
+import ./music/pitch { Pitch }
+import ./music/verse { Verse }
+import ./search/edits
+import ./song { Song }
+
+// A control that can be adjusted back and forth.
+type Control = title | words | stress(Int) | note(Int) | dial(Dial)
+pub type Dial = singers | gap | range | intervals | key | meter | leaps | bounce | tempo
+
+// A run of changes to one control is a single step, and each starts again from `start`, the song as
+// it was before the run. So turning a dial back brings the tune back, and a half-typed word loses
+// no lock.
+data Run { control: Control, seed: Int, start: Song }
+
+pub type Session {
+  pub readonly current: Song,
+  pub readonly history: undo.History<Song>,
+  run: Run? = none,
+}
+
+pub fn Session.new(first: Song) -> Session {
+  Session { current: first, history: undo.History<Song>.new(max_steps: 200) }
+}
+
+pub fn Session.tune(self) -> read Draft { @current.tune() }
+
+pub fn Session.open(edit self, take chosen: Song) { @commit(chosen) }
+
+pub fn Session.regrow(edit self, seed: Int) {
+  @commit(Song { ..@current, outcome: edits.regrow(@tune(), seed) })
+}
+
+pub fn Session.rename(edit self, title: Str) {
+  @adjust(@run_of(:title, 0), Song { ..@current, title })
+}
+
+pub fn Session.reword(edit self, words: Verse, seed: Int) {
+  run = @run_of(:words, seed)
+  @adjust(run, Song { ..@current, outcome: edits.reword(run.start.tune(), words, run.seed) })
+}
+
+pub fn Session.flip_stress(edit self, position: Int, seed: Int) {
+  run = @run_of(:stress(position), seed)
+  words = @tune().verse.with_stress_flipped(position)
+  @adjust(run, Song { ..@current, outcome: edits.reword(run.start.tune(), words, run.seed) })
+}
+
+pub fn Session.turn(edit self, dial: Dial, setting: Dials, seed: Int) {
+  run = @run_of(:dial(dial), seed)
+  @adjust(run, Song { ..@current, outcome: edits.turn(run.start.tune(), setting, run.seed) })
+}
+
+pub fn Session.pin(edit self, position: Int, chosen: Pitch, seed: Int) {
+  run = @run_of(:note(position), seed)
+  pinned = edits.pin(run.start.tune(), position, chosen, run.seed)
+  @adjust(run, Song { ..@current, outcome: pinned })
+}
+
+// While the search is stuck the other notes have no pitch to keep, so this then only unlocks.
+pub fn Session.toggle_locks(edit self, positions: [Int], seed: Int) {
+  locked = positions.filter(i => @tune().notes[i].is_locked())
+  if @current.outcome is :found(_) and locked.size < positions.size {
+    @commit(Song { ..@current, outcome: edits.set_locked(@tune(), positions, true, seed) })
+  } else if not locked.is_empty() {
+    @commit(Song { ..@current, outcome: edits.set_locked(@tune(), locked, false, seed) })
+  }
+}
+
+pub fn Session.step_back(edit self) {
+  @run = none
+  @history.undo(edit @current)
+}
+
+pub fn Session.step_forward(edit self) {
+  @run = none
+  @history.redo(edit @current)
+}
+
+pub fn Session.end_run(edit self) { @run = none }
+
+pub fn Session.abandon_run(edit self) {
+  if @run is not none { @step_back() }
+}
+
+// The run that this control is in the middle of, or else a new one.
+fn Session.run_of(self, control: Control, seed: Int) -> Run {
+  if @run is some(run) and run.control == control { return run }
+  Run { control, seed, start: @current }
+}
+
+// Replaces the step that a run has made so far, if it has made one.
+fn Session.adjust(edit self, take run: Run, take changed: Song) {
+  if @current != run.start { @step_back() }
+  @commit(changed)
+  if @current != run.start { @run = run }
+}
+
+fn Session.commit(edit self, take changed: Song) {
+  @run = none
+  if changed != @current { @history.record(replace(edit @current, changed)) }
+}
