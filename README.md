@@ -23,6 +23,7 @@ Where the brief is silent, the page decides as follows.
 - The strong beats are the first and third of 4/4, the first of 3/4, and the first and fourth of 6/8. A note that's held over one counts.
 - An interval is measured up from the lower note, and whole octaves are ignored, so a tenth is a third.
 - A lock holds its exact pitch, even in a new key or outside a new range. It holds its rhythm too, unless the time or the words change. It goes if its syllable is deleted.
+- A tune that still fits stays when you change the singers, gap, range, intervals or tempo. The exception is turning a dial straight back to where it has rested, which brings back the tune that it had there. Undo then returns the one that gave way.
 - While the search is stuck, only the locked notes show, and nothing can be sung or exported.
 - The song is saved as you go. Each tab has its own, and the next visit opens the one that changed last. Opening a link first puts your own song in the songbook.
 - Vowels are guessed from English spelling, and are sometimes wrong.

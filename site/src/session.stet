@@ -5,6 +5,7 @@ import ./music/draft { Draft }
 import ./music/pitch { Pitch }
 import ./music/verse { Verse }
 import ./search/edits
+import ./search/outcome { Outcome }
 import ./song { Song }
 
 // A control that can be adjusted back and forth.
@@ -12,9 +13,9 @@ type Control = title | words | stress(Int) | note(Int) | dial(Dial)
 pub type Dial = singers | gap | range | intervals | key | meter | leaps | bounce | tempo
 
 // A run of changes to one control is a single step, and each starts again from `start`, the song as
-// it was before the run. So turning a dial back brings the tune back, and a half-typed word loses
-// no lock.
-data Run { control: Control, seed: Int, start: Song }
+// it was before that step. So a half-typed word loses no lock. `stops` has the tune at each setting
+// where a dial has rested during the run.
+data Run { control: Control, seed: Int, start: Song, stops: List<Outcome> }
 
 pub type Session {
   pub readonly current: Song,
@@ -49,9 +50,22 @@ pub fn Session.flip_stress(edit self, position: Int, seed: Int) {
   @adjust(run, Song { ..@current, outcome: edits.reword(run.start.tune(), words, run.seed) })
 }
 
-pub fn Session.turn(edit self, dial: Dial, setting: Dials, seed: Int) {
-  run = @run_of(:dial(dial), seed)
-  @adjust(run, Song { ..@current, outcome: edits.turn(run.start.tune(), setting, run.seed) })
+// Turning back to where the dial has rested brings back the tune that it had there. Anywhere else,
+// a tune that still fits stays. `is_passing` is for a slider that hasn't been let go yet.
+pub fn Session.turn(edit self, dial: Dial, setting: Dials, seed: Int, is_passing: Bool = false) {
+  var run = @run_of(:dial(dial), seed)
+  stop = run.stops.find_where(it => it.tune().dials == setting)
+  refitted = edits.refit(@tune(), setting)
+  turned: Outcome = match (stop, refitted) {
+    (some(at), _) => run.stops[at]
+    (none, some(fitting)) => :found(fitting)
+    (none, none) => edits.turn(run.start.tune(), setting, run.seed)
+  }
+
+  // A tune that gives way although it fits gets a step of its own, so that Undo brings it back.
+  if refitted is some(fitting) and turned != :found(fitting) { run.start = @current }
+  if stop is none and not is_passing { run.stops.push(turned) }
+  @adjust(run, Song { ..@current, outcome: turned })
 }
 
 pub fn Session.pin(edit self, position: Int, chosen: Pitch, seed: Int) {
@@ -83,20 +97,20 @@ pub fn Session.step_forward(edit self) {
 pub fn Session.end_run(edit self) { @run = none }
 
 pub fn Session.abandon_run(edit self) {
-  if @run is not none { @step_back() }
+  if @run is some(run) and run.start != @current { @step_back() }
 }
 
 // The run that this control is in the middle of, or else a new one.
 fn Session.run_of(self, control: Control, seed: Int) -> Run {
   if @run is some(run) and run.control == control { return run }
-  Run { control, seed, start: @current }
+  Run { control, seed, start: @current, stops: [@current.outcome] }
 }
 
 // Replaces the step that a run has made so far, if it has made one.
 fn Session.adjust(edit self, take run: Run, take changed: Song) {
   if @current != run.start { @step_back() }
   @commit(changed)
-  if @current != run.start { @run = run }
+  @run = run
 }
 
 fn Session.commit(edit self, take changed: Song) {

@@ -56,10 +56,10 @@ pub fn flip_stress(position: Int) {
   retype()
 }
 
-pub fn turn(dial: Dial, change: fn(edit Dials)) {
+pub fn turn(dial: Dial, change: fn(edit Dials), is_passing: Bool = false) {
   var setting = copy @tune.dials
   change(edit setting)
-  @work.turn(dial, setting, new_seed())
+  @work.turn(dial, setting, new_seed(), is_passing: is_passing)
 }
 
 pub fn pin(note: Int, chosen: Pitch) { @work.pin(note, chosen, new_seed()) }

@@ -65,7 +65,8 @@ view VocalRange() {
       min={pitch.lowest}
       max={pitch.highest}
       value={edit @thumbs}
-      on.input={set_range(Pitch(@thumbs.low), Pitch(@thumbs.high))}
+      on.input={set_range(Pitch(@thumbs.low), Pitch(@thumbs.high), is_passing: true)}
+      on.change={set_range(@setting.low, @setting.high)}
     />
   </div>
   <div class="dial">
@@ -83,7 +84,9 @@ view VocalRange() {
   </div>
 }
 
-fn set_range(low: Pitch, high: Pitch) { studio.turn(:range, it => it = Dials { ..it, low, high }) }
+fn set_range(low: Pitch, high: Pitch, is_passing: Bool = false) {
+  studio.turn(:range, it => it = Dials { ..it, low, high }, is_passing: is_passing)
+}
 
 pub view HarmonyPanel() {
   <section class="panel" aria-label="Harmony">

@@ -1,4 +1,4 @@
-import test_tabs { css, open_tab }
+import test_tabs { BrowserTab, css, open_tab, role }
 import ../page_helpers { head_of, letters, nth, red_bars, report, spot }
 
 with test_tabs
@@ -42,6 +42,74 @@ test "turning a dial back brings the tune back" {
   expect letters(tab) != before
   tab.type("Leaps", "1")
   expect letters(tab) == before and tab.is_disabled("Undo")
+}
+
+test "a tune that was grown for a new range stays when that range is widened" {
+  tab = open_tab("/")
+  first = letters(tab)
+  tab.click("Deep")
+  deep = letters(tab)
+  tab.type("Highest note", "66")
+  expect tab.texts(css("output")) == ["A2–F♯4"] and letters(tab) == deep and deep != first
+  tab.click("Undo")
+  expect letters(tab) == first and tab.is_disabled("Undo")
+}
+
+test "a tune that was grown without thirds stays when more intervals are allowed" {
+  tab = open_tab("/")
+  tab.click("Thirds")
+  bare = letters(tab)
+  tab.click("Seconds")
+  tab.click("Thirds")
+  expect letters(tab) == bare
+}
+
+// Points at the middle of the range's upper thumb, as it stands for this pitch. Each thumb is 16
+// pixels wide, and the 38 semitones lie between them.
+fn point_at_highest(tab: BrowserTab, highest: Int) {
+  slider = role(:group, "Range")
+  box = tab.bounding_box(slider)
+  tab.point_at(slider, 24.0 + F64(highest - 43) / 38.0 * (box.width - 32.0), box.height / 2.0)
+}
+
+test "a range brings its tune back if the slider was let go there, but not if it only passed" {
+  tab = open_tab("/")
+  is_let_go = each(false, true)
+  point_at_highest(tab, 74)
+  tab.pointer_down()
+  point_at_highest(tab, 71)
+  wider = letters(tab)
+  expect tab.value("Highest note") == "71"
+  if is_let_go {
+    tab.pointer_up()
+    tab.pointer_down()
+  }
+
+  point_at_highest(tab, 66)
+  tab.pointer_up()
+  narrow = letters(tab)
+  tab.type("Highest note", "71")
+  expect narrow != wider and letters(tab) == if is_let_go { wider } else { narrow }
+}
+
+test "when turning back replaces a tune that still fits, Undo brings that one back" {
+  tab = open_tab("/")
+  first = letters(tab)
+  tab.type("Highest note", "66")
+  narrow = letters(tab)
+  tab.type("Highest note", "74")
+  expect letters(tab) == first
+  tab.click("Undo")
+  expect letters(tab) == narrow and tab.value("Highest note") == "66"
+}
+
+test "two settings can be compared back and forth" {
+  tab = open_tab("/")
+  tab.click("3/4")
+  waltz = letters(tab)
+  tab.click("4/4")
+  tab.click("3/4")
+  expect letters(tab) == waltz
 }
 
 test "the key, the time and the tempo reach the score" {

@@ -39,6 +39,12 @@ pub fn turn(tune: Draft, setting: Dials, seed: Int) -> Outcome {
   sow(tune.verse, setting, tune.notes, seed)
 }
 
+// The same tune under other dials, if it has their character and keeps their rules.
+pub fn refit(tune: Draft, setting: Dials) -> Round? {
+  if not has_same_character(tune.dials, setting) { return none }
+  as_it_stands(Draft { ..tune, dials: setting })
+}
+
 // Sets new words. A lock follows its syllable, and goes if the syllable does.
 pub fn reword(tune: Draft, words: Verse, seed: Int) -> Outcome {
   claim result.tune().verse == words and result.tune().dials == tune.dials
