@@ -44,6 +44,12 @@ pub fn Session.reword(edit self, words: Verse, seed: Int) {
   @adjust(run, Song { ..@current, outcome: edits.reword(run.start.tune(), words, run.seed) })
 }
 
+// Syllables can't be followed reliably through changes in two places at once, so typing somewhere
+// else begins a new run. But the old one goes on while a lock is waiting for its syllable.
+pub fn Session.type_elsewhere(edit self) {
+  if @run is some(run) and run.start.tune().lock_count() <= @tune().lock_count() { @run = none }
+}
+
 pub fn Session.flip_stress(edit self, position: Int, seed: Int) {
   run = @run_of(:stress(position), seed)
   words = @tune().verse.with_stress_flipped(position)

@@ -1,5 +1,6 @@
 // The song that's being worked on. The rules for changing it are in session.stet.
 import storage
+import ./caret
 import ./keeping/saved { Saved }
 import ./music/dials { Dials }
 import ./music/pitch { Pitch }
@@ -15,6 +16,7 @@ var work = Session(@autosave.value?.song() else song.examples[0].song())
 // What's in the verse's field. While that has a mistake, the song keeps its last good verse.
 pub var typed = @work.tune().verse.typed()
 pub var mistake: Mistake? = none
+var typed_before = @typed
 
 pub live current = @work.current
 pub live can_undo = @work.history.can_undo()
@@ -41,6 +43,8 @@ pub fn regrow() { @work.regrow(new_seed()) }
 pub fn rename(title: Str) { @work.rename(title) }
 
 pub fn type_verse(text: Str) {
+  if caret.has_moved(@typed_before, @typed, text) { @work.type_elsewhere() }
+  @typed_before = @typed
   @typed = text
   @mistake = none
   words = Verse.parse(text) catch found {

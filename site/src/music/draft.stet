@@ -59,6 +59,8 @@ pub fn Draft.notes_in(self, bar: Int) -> List<Int> {
 
 pub fn Draft.positions(self) -> List<Int> { List.filled_by(@notes.size, i => i) }
 
+pub fn Draft.lock_count(self) -> Int { @notes.count(note => note.is_locked()) }
+
 // Whether some singer comes in a whole number of laps behind the leader, and so sings along with
 // them.
 pub fn Draft.has_doubled_singers(self) -> Bool { @dials.singers > @bars / @bars.gcd(@dials.gap) }

@@ -1,4 +1,4 @@
-import test_tabs { css, open_tab, role }
+import test_tabs { BrowserTab, css, open_tab, role }
 
 with test_tabs
 
@@ -51,4 +51,46 @@ test "an example replaces the song, even over a mistake" {
   tab.click("Moon Song")
   expect tab.value("Title") == "Moon Song"
   expect tab.texts(css(".tally")) == ["22 syllables in 12 bars"]
+}
+
+// Presses keys in the verse's field, starting this many characters from its end.
+fn press_at(tab: BrowserTab, from_end: Int, keys: [Str]) {
+  tab.press_in("Verse", "end")
+  for _ in 0..from_end { tab.press("left") }
+  for key in keys { tab.press(key) }
+}
+
+fn is_locked(tab: BrowserTab, note: Str) -> Bool {
+  (tab.attribute(note, "aria-valuetext") else "").ends_with("locked")
+}
+
+fn tea_with_a_lock() -> BrowserTab {
+  tab = open_tab("/")
+  tab.type("Verse", "*Pour a *tee now")
+  tab.press_in("Note 3, tee", "enter")
+  tab
+}
+
+test "a respelled syllable keeps its lock when the one before it is then deleted" {
+  tab = tea_with_a_lock()
+  press_at(tab, 4, ["backspace", "a"])
+  press_at(tab, 8, ["backspace", "backspace"])
+  expect tab.value("Verse") == "*Pour *tea now" and is_locked(tab, "Note 2, tea")
+}
+
+test "a respelled syllable keeps its lock when a word is then typed in front of it" {
+  tab = tea_with_a_lock()
+  press_at(tab, 4, ["backspace", "a"])
+  press_at(tab, 8, ["h", "o", "t", "space"])
+  expect tab.value("Verse") == "*Pour a hot *tea now"
+  expect is_locked(tab, "Note 4, tea") and not is_locked(tab, "Note 3, hot")
+}
+
+test "a deleted syllable's lock waits for it while another word is mended" {
+  tab = tea_with_a_lock()
+  press_at(tab, 4, ["backspace"; 3])
+  expect tab.count(css(".note.locked")) == 0
+  press_at(tab, 8, ["s"])
+  press_at(tab, 4, ["t", "e", "a"])
+  expect tab.value("Verse") == "*Pours a *tea now" and is_locked(tab, "Note 3, tea")
 }
