@@ -82,7 +82,7 @@ pub fn Syllable.lyric(self) -> Text {
 pub fn Verse.lines(self) -> List<List<Int>> {
   var lines = List<List<Int>>()
   for i in 0..@syllables.size {
-    if i == 0 or @syllables[i - 1].after == :line { lines.push([]) }
+    if @is_between_lines(i) { lines.push([]) }
     lines[lines.size - 1].push(i)
   }
 
@@ -101,12 +101,29 @@ pub fn Verse.origins_in(self, earlier: Verse) -> List<Int?> {
   (before, after) = (earlier.syllables.map(it => it.text), @syllables.map(it => it.text))
 
   // The unchanged ends are matched first, since a diff of "la la la" may slide along by one.
-  head = before.common_prefix(after).size
+  head = unchanged_head(before, after, if after.size > before.size { self } else { earlier })
   tail = before[head..].common_suffix(after[head..]).size
   middle = match_up(before[head..before.size - tail], after[head..after.size - tail])
   List.filled_by(head, i => some(i))
     + middle.map(origin => origin.map(i => head + i))
     + List.filled_by(tail, i => some(before.size - tail + i))
+}
+
+// How many syllables come before the change. If repeated words leave that in doubt, it's taken to
+// be whole lines that came or went, where it could have been.
+fn unchanged_head(before: [Text], after: [Text], longer: Verse) -> Int {
+  most = before.common_prefix(after).size
+  least = min(before.size, after.size) - before.common_suffix(after).size
+  extra = (before.size - after.size).abs()
+  for head in reverse least..most + 1 {
+    if longer.is_between_lines(head) and longer.is_between_lines(head + extra) { return head }
+  }
+
+  most
+}
+
+fn Verse.is_between_lines(self, position: Int) -> Bool {
+  position == 0 or @syllables[position - 1].after == :line
 }
 
 fn match_up(before: [Text], after: [Text]) -> List<Int?> {

@@ -43,6 +43,30 @@ test "syllables are followed through an edit" {
   expect origins("a b c d e", "x y b c e z") == [0, none, 1, 2, 4, none]
 }
 
+test "a whole line comes or goes without taking the next one's first words" {
+  expect origins("The moon\nThe owls", "The owls") == [2, 3]
+  expect origins("Oh\nThe owls", "Oh\nThe moon\nThe owls") == [0, none, none, 1, 2]
+}
+
+test "words that are repeated at the end leave the first ones in place" {
+  expect origins("la la", "la la la") == [0, 1, none]
+  expect origins("a b", "a b\na b") == [0, 1, none, none]
+}
+
+test "no two syllables come from the same one, or change places" (
+  before: [u8; 7],
+  after: [u8; 7],
+  sizes: (u8, u8),
+) {
+  sounds: List<Text> = ["fa ", "la ", "lo ", "la\n"]
+  found = origins(
+    before[..1 + sizes.0 % 7].map(pick => sounds[pick % 4]).join(""),
+    after[..1 + sizes.1 % 7].map(pick => sounds[pick % 4]).join(""),
+  ).filter_map(origin => origin)
+  expect found.all(origin => 0 <= origin <= sizes.0 % 7)
+  for i in 1..found.size { expect found[i - 1] < found[i] }
+}
+
 test "respelling one syllable moves no other, however often the words repeat" (
   picks: [u8; 8],
   at: u8,
