@@ -21,6 +21,10 @@ pub fn Note.is_locked(self) -> Bool { @standing == :locked }
 
 pub fn Note.end(self) -> Int { @start + @length }
 
+pub spec fn Note.has_time_of(self, other: Note) -> Bool {
+  @start == other.start and @length == other.length
+}
+
 // No verse needs more, since a syllable never takes more than two.
 pub type Bars = Int where 1 <= it <= 2 * verse.most_syllables
 

@@ -11,6 +11,55 @@ data Group { size: Int, ticks: Int }
 
 const longest_upbeat = 2
 
+// Whether a draft is timed as `lay_out` would time its verse.
+pub spec fn is_laid_out(tune: Draft) -> Bool {
+  is_timing(tune.verse, tune.dials.meter, tune.bars, starts_of(tune.notes), lengths_of(tune.notes))
+}
+
+spec fn is_timing(words: Verse, meter: Meter, bars: Int, starts: [Int], lengths: [Int]) -> Bool {
+  opaque
+  (upbeat, groups) = scan(words, meter)
+  fills_groups(lengths, groups, meter)
+    and bars == lengths.sum() / (meter.feet * foot)
+    and starts.size == lengths.size
+    and every i, start in starts { start == lengths[..i].sum() - upbeat }
+}
+
+pub spec fn starts_of(notes: [Note]) -> [Int] { notes.map(note => note.start) }
+
+pub spec fn lengths_of(notes: [Note]) -> [Int] { notes.map(note => note.length) }
+
+// The lengths are a rhythm for each group in turn.
+spec fn fills_groups(lengths: [Int], groups: [Group], meter: Meter) -> Bool {
+  lengths.size == notes_before(groups, groups.size)
+    and every at in 0..groups.size { fills_group(lengths, groups, at, meter) }
+}
+
+spec fn fills_group(lengths: [Int], groups: [Group], at: Int, meter: Meter) -> Bool {
+  require 0 <= at < groups.size
+
+  from = notes_before(groups, at)
+  to = from + groups[at].size
+  0 <= from <= to <= lengths.size and is_rhythm_for(groups[at], meter, lengths[from..to])
+}
+
+spec fn notes_before(groups: [Group], at: Int) -> Int {
+  require 0 <= at <= groups.size
+
+  groups[..at].sum(group => group.size)
+}
+
+spec fn is_rhythm_for(group: Group, meter: Meter, lengths: [Int]) -> Bool {
+  opaque
+
+  claim if result { lengths.sum() == group.ticks }
+
+  if lengths.sum() != group.ticks { return false }
+  if group.size == 1 or group.ticks != foot { return lengths == run_up(group, meter) }
+  (any choice in even_rhythms(meter, group.size) { lengths == choice })
+    or any choice in bouncy_rhythms(meter, group.size) { lengths == choice }
+}
+
 // Times one note for each syllable. A group keeps the rhythm that it had, so long as that still
 // fits and its notes aren't all seeds.
 pub fn lay_out(words: Verse, setting: Dials, earlier: [Note], edit rng: Rng) -> Draft {
@@ -20,13 +69,19 @@ pub fn lay_out(words: Verse, setting: Dials, earlier: [Note], edit rng: Rng) -> 
     result.notes[i].pitch == note.pitch and result.notes[i].standing == note.standing
   }
 
-  (upbeat, groups) = scan(words, setting.meter)
-  var lengths = List<Int>()
-  for group in groups {
-    members = earlier[lengths.size..lengths.size + group.size]
-    lengths.extend(choose_rhythm(group, members, setting, edit rng))
+  claim is_laid_out(result)
+
+  // If the lengths come from a draft with these words in this meter, only seeds can move.
+  claim every source: Draft {
+    if has_timing_of(source, words, setting.meter, earlier) {
+      result.bars == source.bars and every i, note in earlier {
+        note.standing == :seed or result.notes[i].has_time_of(source.notes[i])
+      }
+    }
   }
 
+  (upbeat, groups) = scan(words, setting.meter)
+  lengths = choose_lengths(groups, earlier, setting, edit rng)
   notes = List.filled_by(earlier.size, i => Note {
     ..earlier[i],
     start: lengths[..i].sum() - upbeat,
@@ -34,6 +89,42 @@ pub fn lay_out(words: Verse, setting: Dials, earlier: [Note], edit rng: Rng) -> 
   })
 
   Draft { verse: words, dials: setting, bars: lengths.sum() / setting.bar_ticks(), notes }
+}
+
+pub spec fn has_timing_of(source: Draft, words: Verse, meter: Meter, notes: [Note]) -> Bool {
+  is_laid_out(source)
+    and source.verse == words
+    and source.dials.meter == meter
+    and lengths_of(source.notes) == lengths_of(notes)
+}
+
+fn choose_lengths(groups: [Group], earlier: [Note], setting: Dials, edit rng: Rng) -> List<Int> {
+  spec had = lengths_of(earlier)
+  claim result.size <= earlier.size and fills_groups(result, groups, setting.meter)
+  claim if fills_groups(had, groups, setting.meter) {
+    result.size == had.size and only_seeds_move(earlier, result)
+  }
+
+  var lengths = List<Int>()
+  for at, group in groups {
+    invariant lengths.size <= earlier.size and lengths.size == notes_before(groups, at)
+    invariant every done in 0..at { fills_group(lengths, groups, done, setting.meter) }
+    invariant if fills_groups(had, groups, setting.meter) { only_seeds_move(earlier, lengths) }
+
+    members = earlier[lengths.size..lengths.size + group.size]
+    lengths.extend(choose_rhythm(group, members, setting, edit rng))
+  }
+
+  lengths
+}
+
+spec fn only_seeds_move(earlier: [Note], lengths: [Int]) -> Bool {
+  had = lengths_of(earlier)
+  lengths.size <= had.size
+    and lengths.sum() == had[..lengths.size].sum()
+    and every i, length in lengths {
+      earlier[i].standing == :seed or (length == had[i] and lengths[..i].sum() == had[..i].sum())
+    }
 }
 
 // Returns the ticks that come before the first bar line, and the groups.
@@ -93,6 +184,12 @@ fn short_note(meter: Meter) -> Int {
 }
 
 fn choose_rhythm(group: Group, earlier: [Note], setting: Dials, edit rng: Rng) -> List<Int> {
+  require 1 <= group.size <= 4
+  claim result.size == group.size and is_rhythm_for(group, setting.meter, result)
+  claim if is_rhythm_for(group, setting.meter, lengths_of(earlier)) {
+    result == lengths_of(earlier) or every note in earlier { note.standing == :seed }
+  }
+
   if group.size == 1 or group.ticks != foot { return run_up(group, setting.meter) }
 
   even = even_rhythms(setting.meter, group.size)

@@ -3,13 +3,15 @@ import random
 import ../music/dials { Dials }
 import ../music/draft { Draft, Note }
 import ../music/pitch { Pitch }
-import ../music/rhythm
+import ../music/rhythm { is_laid_out }
 import ../music/round { Round }
 import ../music/verse { Verse }
-import ./grow { grow, keeps_lock, keeps_locks }
+import ./grow { grow, keeps_lock, keeps_locked_rhythm, keeps_locks, keeps_rhythm }
 import ./outcome { Outcome }
 
 pub fn compose(words: Verse, setting: Dials, seed: Int) -> Outcome {
+  claim is_laid_out(result.tune())
+
   sow(words, setting, List.filled(words.syllables.size, draft.new_note), seed)
 }
 
@@ -18,6 +20,10 @@ pub fn compose(words: Verse, setting: Dials, seed: Int) -> Outcome {
 pub fn regrow(tune: Draft, seed: Int) -> Outcome {
   claim result.tune().verse == tune.verse and result.tune().dials == tune.dials
   claim keeps_locks(tune.notes, result.tune().notes)
+  claim if is_laid_out(tune) {
+    is_laid_out(result.tune()) and keeps_locked_rhythm(tune, result.tune())
+  }
+
   claim if round.keeps_the_rules(tune) and tune.notes.all(note => note.standing != :seed) {
     result is :found(_)
   }
@@ -31,6 +37,10 @@ pub fn regrow(tune: Draft, seed: Int) -> Outcome {
 pub fn turn(tune: Draft, setting: Dials, seed: Int) -> Outcome {
   claim result.tune().verse == tune.verse and result.tune().dials == setting
   claim keeps_locks(tune.notes, result.tune().notes)
+  claim if is_laid_out(tune) { is_laid_out(result.tune()) }
+  claim if is_laid_out(tune) and setting.meter == tune.dials.meter {
+    keeps_locked_rhythm(tune, result.tune())
+  }
 
   if has_same_character(tune.dials, setting) {
     return keep_or_regrow(Draft { ..tune, dials: setting }, seed)
@@ -48,6 +58,7 @@ pub fn refit(tune: Draft, setting: Dials) -> Round? {
 // Sets new words. A lock follows its syllable, and goes if the syllable does.
 pub fn reword(tune: Draft, words: Verse, seed: Int) -> Outcome {
   claim result.tune().verse == words and result.tune().dials == tune.dials
+  claim is_laid_out(result.tune())
 
   notes =
     words.origins_in(tune.verse).map(origin => origin.map(i => tune.notes[i]) else draft.new_note)
@@ -63,6 +74,7 @@ pub fn pin(tune: Draft, position: Int, chosen: Pitch, seed: Int) -> Outcome {
   claim result.tune().verse == tune.verse and result.tune().dials == tune.dials
   claim result.tune().notes[position].is_locked() and result.tune().notes[position].pitch == chosen
   claim every i, note in tune.notes { i == position or keeps_lock(note, result.tune().notes[i]) }
+  claim keeps_rhythm(tune, result.tune())
 
   var notes = tune.notes
   notes[position] = Note { ..notes[position], pitch: chosen, standing: :locked }
@@ -79,6 +91,8 @@ pub fn set_locked(tune: Draft, positions: [Int], is_locked: Bool, seed: Int) -> 
       keeps_lock(note, result.tune().notes[i])
     }
   }
+
+  claim keeps_rhythm(tune, result.tune())
 
   standing: draft.Standing = if is_locked { :locked } else { :grown }
   notes = List.filled_by(tune.notes.size, i => if positions.has(i) {

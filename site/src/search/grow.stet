@@ -4,6 +4,7 @@ import random { Rng }
 import ../music/draft { Draft, Note }
 import ../music/partners
 import ../music/pitch { Pitch }
+import ../music/rhythm { lengths_of, starts_of }
 import ../music/round { Round }
 import ./outcome { Outcome, Stuck }
 import ./polish { polish }
@@ -26,9 +27,24 @@ pub spec fn keeps_lock(before: Note, after: Note) -> Bool {
   }
 }
 
+// Each locked note starts at the same time and lasts as long, in a circle of as many bars.
+pub spec fn keeps_locked_rhythm(before: Draft, after: Draft) -> Bool {
+  before.bars == after.bars
+    and before.notes.size == after.notes.size
+    and every i, note in before.notes { not note.is_locked() or after.notes[i].has_time_of(note) }
+}
+
+// So does every other note.
+pub spec fn keeps_rhythm(before: Draft, after: Draft) -> Bool {
+  before.bars == after.bars
+    and starts_of(before.notes) == starts_of(after.notes)
+    and lengths_of(before.notes) == lengths_of(after.notes)
+}
+
 pub fn grow(tune: Draft, edit rng: Rng) -> Outcome {
   claim result.tune().verse == tune.verse and result.tune().dials == tune.dials
   claim keeps_locks(tune.notes, result.tune().notes)
+  claim keeps_rhythm(tune, result.tune())
 
   match search(tune, edit rng) {
     :gave_up(found) => :stuck(Stuck { draft: tune, snags: found })
