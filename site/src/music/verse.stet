@@ -89,15 +89,40 @@ pub fn Verse.lines(self) -> List<List<Int>> {
   lines
 }
 
+pub spec fn Verse.is_spelled_like(self, other: Verse) -> Bool {
+  @syllables.map(it => it.text) == other.syllables.map(it => it.text)
+}
+
 pub fn Verse.with_stress_flipped(self, position: Int) -> Verse {
+  claim result.is_spelled_like(self)
+
   var syllables = @syllables
   syllables[position].is_stressed = not syllables[position].is_stressed
   Verse { syllables }
 }
 
+// Whether a syllable is plainly the same one in two versions of a verse. It is if they're spelled
+// alike from one end as far as that syllable, unless the other end makes it a different one.
+pub spec fn is_untouched(earlier: Verse, from: Int, later: Verse, to: Int) -> Bool {
+  (before, after) = (earlier.syllables.map(it => it.text), later.syllables.map(it => it.text))
+  (head, tail) = (before.common_prefix(after).size, before.common_suffix(after).size)
+  is_in_head = from < head or to < head
+  is_in_tail = from >= before.size - tail or to >= after.size - tail
+  (is_in_head or is_in_tail)
+    and (not is_in_head or from == to)
+    and (not is_in_tail or before.size - from == after.size - to)
+}
+
 // For each syllable, the position that it had in an earlier version of the verse, or none if it's
 // new. A syllable that replaces another takes over its position, so mending a typo keeps the note.
 pub fn Verse.origins_in(self, earlier: Verse) -> List<Int?> {
+  claim result.size == @syllables.size
+  claim every to in 0..@syllables.size {
+    every from in 0..earlier.syllables.size {
+      if is_untouched(earlier, from, self, to) { result[to] == from }
+    }
+  }
+
   (before, after) = (earlier.syllables.map(it => it.text), @syllables.map(it => it.text))
 
   // The unchanged ends are matched first, since a diff of "la la la" may slide along by one.

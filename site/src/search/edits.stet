@@ -55,10 +55,36 @@ pub fn refit(tune: Draft, setting: Dials) -> Round? {
   as_it_stands(Draft { ..tune, dials: setting })
 }
 
+// Each syllable has the lock of the one that it came from, and a new one has none.
+pub spec fn locks_follow_words(before: Draft, after: Draft) -> Bool {
+  origins = after.verse.origins_in(before.verse)
+  origins.size == after.notes.size and every to, origin in origins {
+    match origin {
+      some(from) =>
+        0 <= from < before.notes.size and keeps_lock(before.notes[from], after.notes[to])
+      none => not after.notes[to].is_locked()
+    }
+  }
+}
+
+// However the changed syllables are matched up, no lock comes or goes before or after them.
+pub spec fn keeps_untouched_locks(before: Draft, after: Draft) -> Bool {
+  every to, note in after.notes {
+    every from, earlier in before.notes {
+      if verse.is_untouched(before.verse, from, after.verse, to) { keeps_lock(earlier, note) }
+    }
+  }
+}
+
 // Sets new words. A lock follows its syllable, and goes if the syllable does.
 pub fn reword(tune: Draft, words: Verse, seed: Int) -> Outcome {
   claim result.tune().verse == words and result.tune().dials == tune.dials
   claim is_laid_out(result.tune())
+  claim locks_follow_words(tune, result.tune())
+  claim keeps_untouched_locks(tune, result.tune())
+
+  // Changing only the stresses or the breaks touches no lock.
+  claim if words.is_spelled_like(tune.verse) { keeps_locks(tune.notes, result.tune().notes) }
 
   notes =
     words.origins_in(tune.verse).map(origin => origin.map(i => tune.notes[i]) else draft.new_note)

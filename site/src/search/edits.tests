@@ -55,6 +55,20 @@ test "a lock follows its syllable when words are added before it" {
   expect notes[12].is_locked() and notes[12].pitch == 71
 }
 
+fn locks(tune: Draft) -> List<(Text, Pitch)> {
+  locked = tune.positions().filter(i => tune.notes[i].is_locked())
+  locked.map(i => (tune.verse.syllables[i].text, tune.notes[i].pitch))
+}
+
+test "a lock between two changes follows its syllable, and goes only if that does" {
+  tune = pin(first_tune(), 9, 71, 1).tune()
+  text = "*Come, now, *friends\n{lantern} *hey"
+  expect locks(reword(tune, Verse.parse(text), 5).tune()) == [("boots", 71)]
+  expect locks(reword(tune, Verse.parse(text.replace("boots", "shoes")), 5).tune())
+    == [("shoes", 71)]
+  expect locks(reword(tune, Verse.parse(text.replace("*boots", "")), 5).tune()).is_empty()
+}
+
 test "locking part of a round and regrowing finds a round again" (
   shapes: [Shape; 30],
   form: (Singers, Gap, Meter),
