@@ -15,7 +15,8 @@ pub type Dial = singers | gap | range | intervals | key | meter | leaps | bounce
 // A run of changes to one control is a single step, and each starts again from `start`, the song as
 // it was before that step. So a half-typed word loses no lock. `stops` has the tune at each setting
 // where a dial has rested during the run.
-data Run { control: Control, seed: Int, start: Song, stops: List<Outcome> }
+type Run { control: Control, seed: Int, start: Song, stops: List<Outcome> }
+  claim every stop in @stops { stop.is_well_made() }
 
 pub type Session {
   pub readonly current: Song,
@@ -32,16 +33,16 @@ pub fn Session.tune(self) -> read Draft { @current.tune() }
 pub fn Session.open(edit self, take chosen: Song) { @commit(chosen) }
 
 pub fn Session.regrow(edit self, seed: Int) {
-  @commit(Song { ..@current, outcome: edits.regrow(@tune(), seed) })
+  @commit(Song(@current.title, edits.regrow(@tune(), seed)))
 }
 
 pub fn Session.rename(edit self, title: Str) {
-  @adjust(@run_of(:title, 0), Song { ..@current, title })
+  @adjust(@run_of(:title, 0), Song(title, @current.outcome))
 }
 
 pub fn Session.reword(edit self, words: Verse, seed: Int) {
   run = @run_of(:words, seed)
-  @adjust(run, Song { ..@current, outcome: edits.reword(run.start.tune(), words, run.seed) })
+  @adjust(run, Song(@current.title, edits.reword(run.start.tune(), words, run.seed)))
 }
 
 // Syllables can't be followed reliably through changes in two places at once, so typing somewhere
@@ -53,7 +54,7 @@ pub fn Session.type_elsewhere(edit self) {
 pub fn Session.flip_stress(edit self, position: Int, seed: Int) {
   run = @run_of(:stress(position), seed)
   words = @tune().verse.with_stress_flipped(position)
-  @adjust(run, Song { ..@current, outcome: edits.reword(run.start.tune(), words, run.seed) })
+  @adjust(run, Song(@current.title, edits.reword(run.start.tune(), words, run.seed)))
 }
 
 // Turning back to where the dial has rested brings back the tune that it had there. Anywhere else,
@@ -71,22 +72,22 @@ pub fn Session.turn(edit self, dial: Dial, setting: Dials, seed: Int, is_passing
   // A tune that gives way although it fits gets a step of its own, so that Undo brings it back.
   if refitted is some(fitting) and turned != :found(fitting) { run.start = @current }
   if stop is none and not is_passing { run.stops.push(turned) }
-  @adjust(run, Song { ..@current, outcome: turned })
+  @adjust(run, Song(@current.title, turned))
 }
 
 pub fn Session.pin(edit self, position: Int, chosen: Pitch, seed: Int) {
   run = @run_of(:note(position), seed)
   pinned = edits.pin(run.start.tune(), position, chosen, run.seed)
-  @adjust(run, Song { ..@current, outcome: pinned })
+  @adjust(run, Song(@current.title, pinned))
 }
 
 // While the search is stuck the other notes have no pitch to keep, so this then only unlocks.
 pub fn Session.toggle_locks(edit self, positions: [Int], seed: Int) {
   locked = positions.filter(i => @tune().notes[i].is_locked())
   if @current.outcome is :found(_) and locked.size < positions.size {
-    @commit(Song { ..@current, outcome: edits.set_locked(@tune(), positions, true, seed) })
+    @commit(Song(@current.title, edits.set_locked(@tune(), positions, true, seed)))
   } else if not locked.is_empty() {
-    @commit(Song { ..@current, outcome: edits.set_locked(@tune(), locked, false, seed) })
+    @commit(Song(@current.title, edits.set_locked(@tune(), locked, false, seed)))
   }
 }
 

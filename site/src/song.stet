@@ -8,7 +8,14 @@ import ./search/outcome { Outcome }
 
 pub const longest_title = 40
 
-pub data Song { title: Text, outcome: Outcome }
+pub type Song { pub readonly title: Text, pub readonly outcome: Outcome }
+  claim @outcome.is_well_made()
+
+pub fn Song.new(title: Str, take made: Outcome) -> Song {
+  proved require made.is_well_made()
+
+  Song { title, outcome: made }
+}
 
 pub fn Song.tune(self) -> read Draft { @outcome.tune() }
 
@@ -16,7 +23,7 @@ pub data Example { key title: Text, words: Text, dials: Dials, seed: Int }
 
 pub fn Example.song(self) -> Song {
   words = Verse.parse(@words) catch _ { panic("the examples are well formed") }
-  Song { title: @title, outcome: edits.compose(words, @dials, @seed) }
+  Song(@title, edits.compose(words, @dials, @seed))
 }
 
 pub const examples: List<Example> = [

@@ -8,11 +8,7 @@ test "a round comes back from its link note for note" (
   seed: u8,
 ) {
   tune = edits.compose(verse_of(shapes), Dials { meter, bounce }, seed).tune()
-  kept = Song {
-    title: "Für Zoë",
-    outcome: edits.set_locked(tune, [seed % tune.notes.size], true, 0),
-  }
-
+  kept = Song("Für Zoë", edits.set_locked(tune, [seed % tune.notes.size], true, 0))
   expect from_code(to_code(kept)) == kept
 }
 
@@ -27,4 +23,26 @@ test "a saved song that breaks the rules is mended" {
   forged.notes[0] = (81, each(0, -5, Int.max_value()), :grown)
   mended = forged.song() else panic("it has the right number of notes")
   expect mended.outcome is :found(_) and mended.outcome.tune().notes[0].pitch <= 74
+}
+
+test "whatever notes a link has, it opens, and is then the same each time that it's saved" (
+  shapes: [Shape; 11],
+  setting: Dials,
+  notes: [(Pitch, Int, Standing); 12],
+) {
+  forged = Saved { title: "", verse: verse_of(shapes).typed(), dials: setting, notes: notes.list() }
+  opened = forged.song() else panic("it has the right number of notes")
+  if opened.outcome is :found(_) { expect from_code(to_code(opened)) == opened }
+}
+
+// Starts aren't saved, so a change to how verses are timed would alter the songs that people have.
+test "a song that was saved by an earlier version opens with the same notes at the same times" {
+  text = `{"title":"Up","verse":"The *sun is *up a-*gain","dials":{"singers":2,"gap":1,`
+    + `"low":60,"high":74,"allowed":["third","fifth"],"key":{"home":"c","scale":"major"},`
+    + `"meter":"walking","leaps":1,"bounce":1,"tempo":112},"notes":[[62,6,"grown"],[60,18,"locked"],`
+    + `[65,6,"locked"],[67,12,"grown"],[69,12,"grown"],[64,42,"grown"]]}`
+  opened = from_code(codec.base64_url(text)) else panic("it's well formed")
+  expect opened.outcome is :found(_) and opened.title == "Up" and opened.tune().lock_count() == 2
+  expect opened.tune().notes.map(note => (note.pitch, note.start))
+    == [(62, -6), (60, 0), (65, 18), (67, 24), (69, 36), (64, 48)]
 }

@@ -25,6 +25,29 @@ test "a verse reads back from how it's typed" (keys: List<u8>) {
   expect Verse.parse(verse.typed()) == verse
 }
 
+test "so does one with odd spaces, accents and symbols" (keys: List<u8>, pasted: Text) {
+  pieces = [
+    "la",
+    "*",
+    "-",
+    " ",
+    "\n",
+    "\r",
+    "\t",
+    "\u{a0}",
+    "\u{85}",
+    "\u{2028}",
+    "\u{301}",
+    "\u{200b}",
+    "\u{feff}",
+    "🎵",
+    "&",
+    pasted,
+  ]
+  verse = Verse.parse(keys.map(key => "{pieces[key % 16]}").join("")) catch _ { return }
+  expect Verse.parse(verse.typed()) == verse
+}
+
 test "flipping a stress changes only that syllable" {
   verse = Verse.parse("*one two-*three")
   expect verse.with_stress_flipped(1).typed() == "*one *two-*three"

@@ -10,7 +10,7 @@ import ./grow { grow, keeps_lock, keeps_locked_rhythm, keeps_locks, keeps_rhythm
 import ./outcome { Outcome }
 
 pub fn compose(words: Verse, setting: Dials, seed: Int) -> Outcome {
-  claim is_laid_out(result.tune())
+  claim result.is_well_made()
 
   sow(words, setting, List.filled(words.syllables.size, draft.new_note), seed)
 }
@@ -21,7 +21,7 @@ pub fn regrow(tune: Draft, seed: Int) -> Outcome {
   claim result.tune().verse == tune.verse and result.tune().dials == tune.dials
   claim keeps_locks(tune.notes, result.tune().notes)
   claim if is_laid_out(tune) {
-    is_laid_out(result.tune()) and keeps_locked_rhythm(tune, result.tune())
+    result.is_well_made() and keeps_locked_rhythm(tune, result.tune())
   }
 
   claim if round.keeps_the_rules(tune) and tune.notes.all(note => note.standing != :seed) {
@@ -37,7 +37,7 @@ pub fn regrow(tune: Draft, seed: Int) -> Outcome {
 pub fn turn(tune: Draft, setting: Dials, seed: Int) -> Outcome {
   claim result.tune().verse == tune.verse and result.tune().dials == setting
   claim keeps_locks(tune.notes, result.tune().notes)
-  claim if is_laid_out(tune) { is_laid_out(result.tune()) }
+  claim if is_laid_out(tune) { result.is_well_made() }
   claim if is_laid_out(tune) and setting.meter == tune.dials.meter {
     keeps_locked_rhythm(tune, result.tune())
   }
@@ -79,7 +79,7 @@ pub spec fn keeps_untouched_locks(before: Draft, after: Draft) -> Bool {
 // Sets new words. A lock follows its syllable, and goes if the syllable does.
 pub fn reword(tune: Draft, words: Verse, seed: Int) -> Outcome {
   claim result.tune().verse == words and result.tune().dials == tune.dials
-  claim is_laid_out(result.tune())
+  claim result.is_well_made()
   claim locks_follow_words(tune, result.tune())
   claim keeps_untouched_locks(tune, result.tune())
 
@@ -101,6 +101,7 @@ pub fn pin(tune: Draft, position: Int, chosen: Pitch, seed: Int) -> Outcome {
   claim result.tune().notes[position].is_locked() and result.tune().notes[position].pitch == chosen
   claim every i, note in tune.notes { i == position or keeps_lock(note, result.tune().notes[i]) }
   claim keeps_rhythm(tune, result.tune())
+  claim if is_laid_out(tune) { result.is_well_made() }
 
   var notes = tune.notes
   notes[position] = Note { ..notes[position], pitch: chosen, standing: :locked }
@@ -119,6 +120,7 @@ pub fn set_locked(tune: Draft, positions: [Int], is_locked: Bool, seed: Int) -> 
   }
 
   claim keeps_rhythm(tune, result.tune())
+  claim if is_laid_out(tune) { result.is_well_made() }
 
   standing: draft.Standing = if is_locked { :locked } else { :grown }
   notes = List.filled_by(tune.notes.size, i => if positions.has(i) {

@@ -45,6 +45,7 @@ pub fn grow(tune: Draft, edit rng: Rng) -> Outcome {
   claim result.tune().verse == tune.verse and result.tune().dials == tune.dials
   claim keeps_locks(tune.notes, result.tune().notes)
   claim keeps_rhythm(tune, result.tune())
+  claim if rhythm.is_laid_out(tune) { result.is_well_made() }
 
   match search(tune, edit rng) {
     :gave_up(found) => :stuck(Stuck { draft: tune, snags: found })

@@ -1,5 +1,6 @@
 // What a search ends with.
 import ../music/draft { Draft }
+import ../music/rhythm
 import ../music/round { Round }
 import ./snags { Snag }
 
@@ -12,6 +13,12 @@ pub fn Outcome.tune(self) -> read Draft {
     :found(finished) => finished.draft
     :stuck(stuck) => stuck.draft
   }
+}
+
+// Every song's outcome is like this, which the claims about edits and saving rely on.
+pub spec fn Outcome.is_well_made(self) -> Bool {
+  rhythm.is_laid_out(@tune())
+    and (self is :stuck(_) or every note in @tune().notes { note.standing != :seed })
 }
 
 // The troublesome bars, in order.
