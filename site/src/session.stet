@@ -5,6 +5,7 @@ import ./music/draft { Draft }
 import ./music/pitch { Pitch }
 import ./music/verse { Verse }
 import ./search/edits
+import ./search/grow { keeps_lock, keeps_locked_rhythm, keeps_locks, keeps_rhythm }
 import ./search/outcome { Outcome }
 import ./song { Song }
 
@@ -23,6 +24,46 @@ pub type Session {
   pub readonly history: undo.History<Song>,
   run: Run? = none,
 }
+  claim if @run is some(run) { run.agrees_with(@current.tune()) }
+
+// The earlier tunes that a run goes back to have the locks that are showing, apart from those that
+// its own control may change.
+spec fn Run.agrees_with(self, now: Draft) -> Bool {
+  first = @start.tune()
+  match @control {
+    :title => true
+    :words => first.dials == now.dials
+    :stress(_) => first.dials == now.dials
+      and first.verse.is_spelled_like(now.verse)
+      and keeps_locks(first.notes, now.notes)
+    :note(position) => keeps_other_locks(first, now, [position])
+    :dial(dial) => locks_survive(dial, first, now)
+      and every stop in @stops { locks_survive(dial, stop.tune(), now) }
+  }
+}
+
+// Every lock keeps its syllable and its pitch, and its rhythm too unless the dial is the time's.
+spec fn locks_survive(dial: Dial, before: Draft, after: Draft) -> Bool {
+  opaque
+  before.verse == after.verse
+    and keeps_locks(before.notes, after.notes)
+    and (dial == :meter
+      or (before.dials.meter == after.dials.meter and keeps_locked_rhythm(before, after)))
+}
+
+proof fn share_locks(dial: Dial, one: Draft, other: Draft, common: Draft) {
+  require locks_survive(dial, one, common) or locks_survive(dial, common, one)
+  require locks_survive(dial, other, common) or locks_survive(dial, common, other)
+  claim locks_survive(dial, one, other)
+}
+
+// The words, the dials and the whole rhythm are the same, and so is each lock at another position.
+spec fn keeps_other_locks(before: Draft, after: Draft, positions: [Int]) -> Bool {
+  before.verse == after.verse
+    and before.dials == after.dials
+    and keeps_rhythm(before, after)
+    and every i, note in before.notes { positions.has(i) or keeps_lock(note, after.notes[i]) }
+}
 
 pub fn Session.new(first: Song) -> Session {
   Session { current: first, history: undo.History<Song>.new(max_steps: 200) }
@@ -30,17 +71,33 @@ pub fn Session.new(first: Song) -> Session {
 
 pub fn Session.tune(self) -> read Draft { @current.tune() }
 
-pub fn Session.open(edit self, take chosen: Song) { @commit(chosen) }
+pub fn Session.open(edit self, take chosen: Song) {
+  claim @current == old chosen
+
+  @commit(chosen)
+}
 
 pub fn Session.regrow(edit self, seed: Int) {
+  spec before = old @tune()
+  claim @tune().verse == before.verse and @tune().dials == before.dials
+  claim keeps_locks(before.notes, @tune().notes) and keeps_locked_rhythm(before, @tune())
+  claim if (old @current.outcome) is :found(_) { @current.outcome is :found(_) }
+
   @commit(Song(@current.title, edits.regrow(@tune(), seed)))
 }
 
 pub fn Session.rename(edit self, title: Str) {
+  claim @current.title == title and @current.outcome == old @current.outcome
+
   @adjust(@run_of(:title, 0), Song(title, @current.outcome))
 }
 
 pub fn Session.reword(edit self, words: Verse, seed: Int) {
+  spec before_typing = (old self).run_of(:words, seed).start.tune()
+  claim @tune().verse == words and @tune().dials == old @tune().dials
+  claim edits.locks_follow_words(before_typing, @tune())
+  claim edits.keeps_untouched_locks(before_typing, @tune())
+
   run = @run_of(:words, seed)
   @adjust(run, Song(@current.title, edits.reword(run.start.tune(), words, run.seed)))
 }
@@ -52,6 +109,11 @@ pub fn Session.type_elsewhere(edit self) {
 }
 
 pub fn Session.flip_stress(edit self, position: Int, seed: Int) {
+  spec before = old @tune()
+  claim @tune().verse == before.verse.with_stress_flipped(position)
+    and @tune().dials == before.dials
+  claim keeps_locks(before.notes, @tune().notes)
+
   run = @run_of(:stress(position), seed)
   words = @tune().verse.with_stress_flipped(position)
   @adjust(run, Song(@current.title, edits.reword(run.start.tune(), words, run.seed)))
@@ -60,13 +122,25 @@ pub fn Session.flip_stress(edit self, position: Int, seed: Int) {
 // Turning back to where the dial has rested brings back the tune that it had there. Anywhere else,
 // a tune that still fits stays. `is_passing` is for a slider that hasn't been let go yet.
 pub fn Session.turn(edit self, dial: Dial, setting: Dials, seed: Int, is_passing: Bool = false) {
+  require dial == :meter or setting.meter == @tune().dials.meter
+  claim @tune().dials == setting and locks_survive(dial, old @tune(), @tune())
+
   var run = @run_of(:dial(dial), seed)
+  prove locks_survive(dial, @tune(), @tune())
+  prove run.agrees_with(@tune())
   stop = run.stops.find_where(it => it.tune().dials == setting)
   refitted = edits.refit(@tune(), setting)
   turned: Outcome = match (stop, refitted) {
     (some(at), _) => run.stops[at]
     (none, some(fitting)) => :found(fitting)
     (none, none) => edits.turn(run.start.tune(), setting, run.seed)
+  }
+
+  prove locks_survive(dial, @tune(), turned.tune())
+  prove locks_survive(dial, turned.tune(), turned.tune())
+  proof share_locks(dial, run.start.tune(), turned.tune(), @tune())
+  prove every other in run.stops { locks_survive(dial, other.tune(), turned.tune()) } by {
+    share_locks(dial, other.tune(), turned.tune(), @tune())
   }
 
   // A tune that gives way although it fits gets a step of its own, so that Undo brings it back.
@@ -76,6 +150,10 @@ pub fn Session.turn(edit self, dial: Dial, setting: Dials, seed: Int, is_passing
 }
 
 pub fn Session.pin(edit self, position: Int, chosen: Pitch, seed: Int) {
+  require 0 <= position < @tune().notes.size
+  claim keeps_other_locks(old @tune(), @tune(), [position])
+  claim @tune().notes[position].is_locked() and @tune().notes[position].pitch == chosen
+
   run = @run_of(:note(position), seed)
   pinned = edits.pin(run.start.tune(), position, chosen, run.seed)
   @adjust(run, Song(@current.title, pinned))
@@ -83,6 +161,17 @@ pub fn Session.pin(edit self, position: Int, chosen: Pitch, seed: Int) {
 
 // While the search is stuck the other notes have no pitch to keep, so this then only unlocks.
 pub fn Session.toggle_locks(edit self, positions: [Int], seed: Int) {
+  spec before = old @tune()
+  claim keeps_other_locks(before, @tune(), positions)
+
+  // A note is only ever locked at a pitch that the family could see.
+  claim every i, note in @tune().notes {
+    if note.is_locked() {
+      note.pitch == before.notes[i].pitch
+        and (before.notes[i].is_locked() or (old @current.outcome) is :found(_))
+    }
+  }
+
   locked = positions.filter(i => @tune().notes[i].is_locked())
   if @current.outcome is :found(_) and locked.size < positions.size {
     @commit(Song(@current.title, edits.set_locked(@tune(), positions, true, seed)))
@@ -115,6 +204,9 @@ fn Session.run_of(self, control: Control, seed: Int) -> Run {
 
 // Replaces the step that a run has made so far, if it has made one.
 fn Session.adjust(edit self, take run: Run, take changed: Song) {
+  proved require run.agrees_with(changed.tune())
+  claim @current == old changed and @run == old run
+
   if @current != run.start { @step_back() }
   @commit(changed)
   @run = run

@@ -51,8 +51,19 @@ pub fn turn(tune: Draft, setting: Dials, seed: Int) -> Outcome {
 
 // The same tune under other dials, if it has their character and keeps their rules.
 pub fn refit(tune: Draft, setting: Dials) -> Round? {
+  claim (result is not none) == still_fits(tune, setting)
+  claim if result is some(fitting) { fitting.draft == Draft { ..tune, dials: setting } }
+
   if not has_same_character(tune.dials, setting) { return none }
   as_it_stands(Draft { ..tune, dials: setting })
+}
+
+pub spec fn still_fits(tune: Draft, setting: Dials) -> Bool {
+  opaque
+  Dials { singers, gap, low, high, allowed, tempo, .. } = setting
+  setting == Dials { ..tune.dials, singers, gap, low, high, allowed, tempo }
+    and round.keeps_the_rules(Draft { ..tune, dials: setting })
+    and every note in tune.notes { note.standing != :seed }
 }
 
 // Each syllable has the lock of the one that it came from, and a new one has none.
