@@ -24,6 +24,7 @@ pub type Session {
   pub readonly history: undo.History<Song>,
   run: Run? = none,
 }
+  claim @history.max_steps > 0
   claim if @run is some(run) { run.agrees_with(@current.tune()) }
 
 // The earlier tunes that a run goes back to have the locks that are showing, apart from those that
@@ -125,6 +126,25 @@ pub fn Session.turn(edit self, dial: Dial, setting: Dials, seed: Int, is_passing
   require dial == :meter or setting.meter == @tune().dials.meter
   claim @tune().dials == setting and locks_survive(dial, old @tune(), @tune())
 
+  spec fits = (old @current.outcome) is :found(_) and edits.still_fits(old @tune(), setting)
+  claim match (old self).rested_on(dial, setting) {
+    some(earlier) => @current.outcome == earlier
+    none => not fits or @still_sings(old @tune())
+  }
+
+  // Resting here is all that it adds to what the run remembers.
+  claim every other: Dials {
+    @rested_on(dial, other)
+      == if other == setting and not is_passing {
+        some(@current.outcome)
+      } else {
+        (old self).rested_on(dial, other)
+      }
+  }
+
+  // No tune that fits is ever lost.
+  claim if fits { @still_sings(old @tune()) or @after_undo() == old @current }
+
   var run = @run_of(:dial(dial), seed)
   prove locks_survive(dial, @tune(), @tune())
   prove run.agrees_with(@tune())
@@ -196,6 +216,22 @@ pub fn Session.abandon_run(edit self) {
   if @run is some(run) and run.start != @current { @step_back() }
 }
 
+// The tune that this dial had when it rested at this setting, during the present run.
+spec fn Session.rested_on(self, dial: Dial, setting: Dials) -> Outcome? {
+  stops = @run_of(:dial(dial), 0).stops
+  stops[try stops.find_where(it => it.tune().dials == setting)]
+}
+
+spec fn Session.still_sings(self, before: Draft) -> Bool {
+  @current.outcome is :found(_) and @tune().notes == before.notes
+}
+
+fn Session.after_undo(self) -> Song {
+  var history = copy @history, shown = @current
+  history.undo(edit shown)
+  shown
+}
+
 // The run that this control is in the middle of, or else a new one.
 fn Session.run_of(self, control: Control, seed: Int) -> Run {
   if @run is some(run) and run.control == control { return run }
@@ -206,6 +242,9 @@ fn Session.run_of(self, control: Control, seed: Int) -> Run {
 fn Session.adjust(edit self, take run: Run, take changed: Song) {
   proved require run.agrees_with(changed.tune())
   claim @current == old changed and @run == old run
+  claim if @current != (old run).start and (old run).start == old @current {
+    @after_undo() == old @current
+  }
 
   if @current != run.start { @step_back() }
   @commit(changed)

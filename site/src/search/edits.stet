@@ -62,8 +62,8 @@ pub spec fn still_fits(tune: Draft, setting: Dials) -> Bool {
   opaque
   Dials { singers, gap, low, high, allowed, tempo, .. } = setting
   setting == Dials { ..tune.dials, singers, gap, low, high, allowed, tempo }
+    and (every note in tune.notes { note.standing != :seed })
     and round.keeps_the_rules(Draft { ..tune, dials: setting })
-    and every note in tune.notes { note.standing != :seed }
 }
 
 // Each syllable has the lock of the one that it came from, and a new one has none.

@@ -1,0 +1,169 @@
+// Uses the controls in any order, and compares what shows before and after each.
+import ./keeping/saved
+import ./music/dials { Amount, Gap, Meter, Singers }
+import ./music/draft { Note }
+import ./music/pitch { Home, Interval }
+import ./music/round { Round }
+
+type Position = Int where 0 <= it < 10
+type Highest = Int where 62 <= it <= 76
+
+// A case with a list is a run of changes to one control.
+type Use =
+  | regrow
+  | lock_bar(u8)
+  | stress(Position)
+  | drag(Position, [Highest; 2])
+  | range([(Highest, Bool); 4])
+  | intervals([Interval; 3])
+  | singers([Singers; 3])
+  | gap([Gap; 3])
+  | key([Home; 2])
+  | meter([Meter; 3])
+  | bounce([Amount; 3])
+  | undo
+  | redo
+  | abandon
+
+// It has an upbeat, groups of one to four notes, and a lock on its first bar.
+fn opening() -> Session {
+  words = Verse.parse("The *sun is up and *o-ver the *hill\na-*gain")
+  var work = Session(Song("Up", edits.compose(words, Dials { singers: 2, gap: 1 }, 1)))
+  work.toggle_locks(work.tune().notes_in(0), 1)
+  Session(work.current)
+}
+
+fn locks(tune: Draft) -> List<Note?> {
+  tune.notes.map(note => if note.is_locked() { some(note) } else { none })
+}
+
+fn locked_pitches(tune: Draft) -> List<Pitch?> { locks(tune).map(lock => lock?.pitch) }
+
+// `seen` has every song that has shown so far.
+fn check_turn(
+  edit work: Session,
+  edit seen: List<Song>,
+  dial: Dial,
+  change: fn(edit Dials),
+  is_passing: Bool = false,
+) {
+  before = copy work.current
+  var setting = copy before.tune().dials
+  change(edit setting)
+  work.turn(dial, setting, seen.size, is_passing: is_passing)
+
+  expect work.tune().dials == setting
+    and locked_pitches(work.tune()) == locked_pitches(before.tune())
+  if setting.meter == before.tune().dials.meter { expect_same_bars(before.tune(), work.tune()) }
+
+  fits =
+    before.outcome is :found(_) and Round.of(Draft { ..before.tune(), dials: setting }) is not none
+  if fits
+      and dial is :range | :intervals | :singers | :gap
+      and work.tune().notes != before.tune().notes {
+    expect seen.has(work.current) and work.after_undo() == before
+  }
+
+  seen.push(work.current)
+}
+
+// The locks are where they were, and no note has crossed into or out of any bar.
+fn expect_same_bars(before: Draft, after: Draft) {
+  expect locks(after) == locks(before)
+  expect after.notes.map(note => after.bar_of(note))
+    == before.notes.map(note => before.bar_of(note))
+}
+
+fn check_use(edit work: Session, edit seen: List<Song>, use: Use) {
+  before = copy work.tune()
+  match use {
+    :regrow => {
+      work.regrow(seen.size)
+      expect_same_bars(before, work.tune())
+    }
+    :lock_bar(pick) => work.toggle_locks(before.notes_in(pick % before.bars), seen.size)
+    :stress(position) => {
+      work.flip_stress(position, seen.size)
+      expect locked_pitches(work.tune()) == locked_pitches(before)
+    }
+    :drag(position, pitches) => for chosen in pitches {
+      work.pin(position, chosen, seen.size)
+      var expected = locks(before)
+      expected[position] = Note { ..before.notes[position], pitch: chosen, standing: :locked }
+      expect locks(work.tune()) == expected
+      seen.push(work.current)
+    }
+    :range(moves) => for (high, is_passing) in moves {
+      check_turn(edit work, edit seen, :range, it => it.high = high, is_passing: is_passing)
+    }
+    :intervals(ticks) => for tick in ticks {
+      allowed = Interval.all.filter(it => work.tune().dials.allowed.has(it) != (it == tick))
+      check_turn(edit work, edit seen, :intervals, it => it.allowed = allowed)
+    }
+    :singers(all) => for next in all {
+      check_turn(edit work, edit seen, :singers, it => it.singers = next)
+    }
+    :gap(all) => for next in all { check_turn(edit work, edit seen, :gap, it => it.gap = next) }
+    :key(all) => for next in all {
+      check_turn(edit work, edit seen, :key, it => it.key.home = next)
+    }
+    :meter(all) => for next in all {
+      check_turn(edit work, edit seen, :meter, it => it.meter = next)
+    }
+    :bounce(all) => for next in all {
+      check_turn(edit work, edit seen, :bounce, it => it.bounce = next)
+    }
+    :undo => work.step_back()
+    :redo => work.step_forward()
+    :abandon => work.abandon_run()
+  }
+
+  if use is :undo | :redo | :abandon { expect seen.has(work.current) }
+  seen.push(work.current)
+}
+
+test "any use of the controls keeps the locks, can be saved, and can be undone and redone" (
+  uses: [Use; 10],
+) {
+  set_time_limit(2m)
+  var work = opening()
+  var seen: List<Song> = [work.current]
+  for use in uses {
+    check_use(edit work, edit seen, use)
+    reopened = saved.from_code(saved.to_code(work.current)) else panic("it should open")
+    expect locks(reopened.tune()) == locks(work.tune())
+  }
+
+  last = copy work.current
+  var steps = 0
+  while work.history.can_undo() {
+    work.step_back()
+    steps += 1
+  }
+
+  expect work.current == seen[0]
+  for _ in 0..steps { work.step_forward() }
+  expect work.current == last
+}
+
+test "retracing a dial's steps brings back each tune in turn" (highs: [Highest; 5], seed: u8) {
+  var work = Session(song.examples[0].song()), shown = List<Song>()
+  for high in highs {
+    shown.push(work.current)
+    work.turn(:range, Dials { high }, seed + shown.size)
+  }
+
+  for earlier in reverse shown {
+    work.turn(:range, earlier.tune().dials, 0)
+    expect work.current == earlier
+  }
+}
+
+test "abandoning a run that changed nothing leaves the step before it alone" {
+  var work = opening()
+  work.regrow(2)
+  before = copy work.current
+  work.pin(1, before.tune().notes[1].pitch, 3)
+  work.abandon_run()
+  expect work.current == before and work.history.can_undo()
+}
