@@ -78,7 +78,7 @@ fn search(tune: Draft, edit rng: Rng) -> Proposal {
   }
 
   if not found.is_empty() { return :gave_up(found) }
-  polish(edit pitches, tune, judge, edit rng)
+  polish(edit pitches, tune, meetings, judge, edit rng)
   :pitches(pitches)
 }
 

@@ -9,13 +9,19 @@ const passes = 30
 
 // This is simulated annealing. Early passes often take a worse pitch, to shake the tune out of a
 // rut, and the last takes only the best.
-pub fn polish(edit pitches: List<Pitch>, tune: Draft, judge: Taste, edit rng: Rng) {
+pub fn polish(
+  edit pitches: List<Pitch>,
+  tune: Draft,
+  meetings: [List<Int>],
+  judge: Taste,
+  edit rng: Rng,
+) {
   loose = tune.positions().filter(note => is_loose(tune, pitches, note))
   scale = tune.dials.scale()
   for pass in reverse 0..passes {
     heat = 0.02 + 1.8 * F64(pass) / F64(passes)
     for note in loose {
-      lawful = scale.filter(sung => is_lawful(sung, note, pitches, judge, tune.dials))
+      lawful = scale.filter(sung => is_lawful(sung, note, pitches, meetings[note], tune.dials))
       var costs = List<F64>()
       for sung in lawful {
         pitches[note] = sung
@@ -41,10 +47,8 @@ fn was_moved(tune: Draft, solved: [Pitch], position: Int) -> Bool {
   note.standing == :grown and solved[position] != note.pitch
 }
 
-fn is_lawful(sung: Pitch, note: Int, pitches: [Pitch], judge: Taste, setting: Dials) -> Bool {
-  judge.partners[note].all(
-    it => not it.is_strong or it.note == note or setting.allows(sung, pitches[it.note])
-  )
+fn is_lawful(sung: Pitch, note: Int, pitches: [Pitch], met: [Int], setting: Dials) -> Bool {
+  met.all(other => other == note or setting.allows(sung, pitches[other]))
 }
 
 // Picks the position of a cost, and favors the low ones more as the heat falls.

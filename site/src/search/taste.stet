@@ -13,7 +13,7 @@ const loyalty = 4.0
 // bar before, if there is one.
 pub type Taste {
   alone: List<List<F64>>,
-  pub readonly partners: List<List<Partner>>,
+  partners: List<List<Partner>>,
   echoes: List<Int?>,
   daring: F64,
 }
