@@ -51,6 +51,7 @@ pub fn Draft.note_at(self, tick: Int) -> Int {
 // Bars are counted from 0.
 pub fn Draft.bar_of(self, note: Note) -> Int {
   claim 0 <= result < @bars
+  claim 0 <= note.start.floor_mod(@lap()) - result * @dials.bar_ticks() < @dials.bar_ticks()
 
   note.start.floor_div(@dials.bar_ticks()).floor_mod(@bars)
 }

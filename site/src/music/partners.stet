@@ -28,6 +28,7 @@ pub fn of(tune: Draft) -> List<List<Partner>> {
 
 // Whether the leader is on one of these notes on some strong beat, and a follower is on the other.
 pub spec fn are_partners(tune: Draft, one: Int, other: Int) -> Bool {
+  opaque
   meet_before(tune, tune.feet(), one, other)
 }
 

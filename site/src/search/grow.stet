@@ -48,7 +48,7 @@ pub fn grow(tune: Draft, edit rng: Rng) -> Outcome {
   claim if rhythm.is_laid_out(tune) { result.is_well_made() }
 
   match search(tune, edit rng) {
-    :gave_up(found) => :stuck(Stuck { draft: tune, snags: found })
+    :gave_up(found) => :stuck(Stuck(tune, found))
     :pitches(pitches) =>
       :found(Round.of(plant(tune, pitches)) else panic("the search broke a rule"))
   }
@@ -64,12 +64,16 @@ fn plant(tune: Draft, pitches: [Pitch]) -> Draft {
 }
 
 fn search(tune: Draft, edit rng: Rng) -> Proposal {
+  claim if result is :gave_up(found) { outcome.explains(found, tune) }
+
   meetings = partners.strong(tune)
   judge = Taste(tune, edit rng)
   choices = tune.positions().map(note => choices_for(tune, note, judge))
   lock_snags = snags.among_locks(tune, meetings)
   var pitches = tune.notes.map(note => note.pitch), found = lock_snags
   for knot in solver.knots(meetings) {
+    invariant outcome.explains(found, tune)
+
     if lock_snags.any(snag => knot.has(snag.notes[0])) { continue }
     match solver.solve(knot, meetings, choices, tune.dials) {
       some(solved) => for i, note in knot { pitches[note] = solved[i] }

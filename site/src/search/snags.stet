@@ -1,5 +1,6 @@
 // Says why the search gave up, and where.
 import ../music/draft { Draft }
+import ../music/partners { are_listed, are_partners }
 import ../music/pitch { Pitch }
 import ./solver
 
@@ -16,13 +17,67 @@ pub type Cause =
 // `notes` are the positions of those to blame.
 pub data Snag { cause: Cause, notes: List<Int> } where notes.size > 0
 
+pub spec fn is_out_of_range(tune: Draft, position: Int) -> Bool {
+  note = tune.notes.get(position) else return false
+  note.is_locked() and (note.pitch < tune.dials.low or note.pitch > tune.dials.high)
+}
+
+pub spec fn locks_clash(tune: Draft, first: Int, second: Int) -> Bool {
+  one = tune.notes.get(first) else return false
+  other = tune.notes.get(second) else return false
+  first < second
+    and one.is_locked()
+    and other.is_locked()
+    and are_partners(tune, first, second)
+    and not tune.dials.allowed.has(pitch.interval(one.pitch, other.pitch))
+}
+
+pub spec fn Snag.is_true_of(self, tune: Draft) -> Bool {
+  opaque
+  match @cause {
+    :out_of_range => @notes.size == 1 and is_out_of_range(tune, @notes[0])
+    :clash => @notes.size == 2 and locks_clash(tune, @notes[0], @notes[1])
+    :boxed_in => every i in @notes { 0 <= i < tune.notes.size and tune.notes[i].is_locked() }
+    :too_tight => every i in @notes { 0 <= i < tune.notes.size }
+  }
+}
+
+// Whether every lock that breaks a rule is blamed.
+pub spec fn cover_bad_locks(found: [Snag], tune: Draft) -> Bool {
+  every i in 0..tune.notes.size { cover_note(found, tune, i) }
+}
+
+spec fn cover_note(found: [Snag], tune: Draft, i: Int) -> Bool {
+  (not is_out_of_range(tune, i) or blame(found, i)) and every j in 0..tune.notes.size {
+    if locks_clash(tune, i, j) { blame(found, i) and blame(found, j) }
+  }
+}
+
+pub spec fn blame(found: [Snag], position: Int) -> Bool {
+  any snag in found { snag.notes.has(position) }
+}
+
 // The snags that can be seen in the locks alone, without searching.
-pub fn among_locks(tune: Draft, partners: [List<Int>]) -> List<Snag> {
+pub fn among_locks(tune: Draft, meetings: [List<Int>]) -> List<Snag> {
+  proved require are_listed(tune, meetings)
+  claim every snag in result { snag.is_true_of(tune) }
+  claim cover_bad_locks(result, tune)
+
   var found = List<Snag>()
   for i, note in tune.notes {
+    invariant every snag in found { snag.is_true_of(tune) }
+    invariant every done in 0..i { cover_note(found, tune, done) }
+
     if not note.is_locked() { continue }
     if not tune.dials.reaches(note.pitch) { found.push(Snag { cause: :out_of_range, notes: [i] }) }
-    for j in partners[i] {
+    for at, j in meetings[i] {
+      invariant every snag in found { snag.is_true_of(tune) }
+      invariant every done in 0..i { cover_note(found, tune, done) }
+      invariant not is_out_of_range(tune, i) or blame(found, i)
+      invariant every met in meetings[i][..at] {
+        if locks_clash(tune, i, met) { blame(found, i) and blame(found, met) }
+      }
+
       other = tune.notes[j]
       if i < j and other.is_locked() and not tune.dials.allows(note.pitch, other.pitch) {
         found.push(Snag { cause: :clash, notes: [i, j] })
@@ -35,12 +90,14 @@ pub fn among_locks(tune: Draft, partners: [List<Int>]) -> List<Snag> {
 
 // Explains a knot that couldn't be solved. It lets go of each lock in turn, and blames only those
 // without which the knot comes undone.
-pub fn explain(tune: Draft, knot: [Int], partners: [List<Int>], choices: [List<Pitch>]) -> Snag {
+pub fn explain(tune: Draft, knot: [Int], meetings: [List<Int>], choices: [List<Pitch>]) -> Snag {
+  claim result.is_true_of(tune) and every note in result.notes { knot.has(note) }
+
   var loosened = choices.list(), blamed = List<Int>()
   for note in knot {
     if not tune.notes[note].is_locked() { continue }
     loosened[note].extend(tune.dials.scale())
-    if solver.solve(knot, partners, loosened, tune.dials) is not none {
+    if solver.solve(knot, meetings, loosened, tune.dials) is not none {
       loosened[note] = choices[note]
       blamed.push(note)
     }
