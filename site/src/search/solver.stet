@@ -1,29 +1,88 @@
-// Finds pitches that agree on the strong beats, by backtracking. Nothing here is trusted, since
-// `Round.of` checks the finished tune.
+// Finds pitches that agree on the strong beats, by backtracking. What it finds isn't trusted, since
+// `Round.of` checks the finished tune. So its claims are about giving up, which nothing checks.
 import ../music/dials { Dials }
 import ../music/pitch { Pitch }
 
 // A knot is given up on after this many guesses.
 const patience = 300
 
+// Whether these notes meet only one another.
+spec fn is_closed(notes: [Int], partners: [List<Int>]) -> Bool {
+  every note, met in partners {
+    if notes.has(note) {
+      every other in met { notes.has(other) }
+    }
+  }
+}
+
+// Whether a chain of meetings leads from one note to another, so that no closed set can part them.
+pub spec fn is_tied_to(from: Int, to: Int, partners: [List<Int>]) -> Bool {
+  opaque
+  every notes: List<Int> {
+    if is_closed(notes, partners) and notes.has(from) { notes.has(to) }
+  }
+}
+
+pub spec fn hangs_together(knot: [Int], partners: [List<Int>]) -> Bool {
+  opaque
+  any first in knot {
+    every note in knot { is_tied_to(first, note, partners) }
+  }
+}
+
 // Splits the notes into knots, so that no note meets one in another knot. Each can then be solved,
 // or blamed, by itself.
 pub fn knots(partners: [List<Int>]) -> List<List<Int>> {
+  // No note is put in a knot, and so blamed with it, unless it's tied to the others.
+  claim every knot in result { hangs_together(knot, partners) }
+
   var found = List<List<Int>>(), is_placed = List.filled(partners.size, false)
   for first in 0..partners.size {
     if is_placed[first] { continue }
     var knot = List<Int>(), waiting: List<Int> = [first]
     while waiting.pop() is some(note) {
+      invariant knot.has(first) or (waiting == [first] and not is_placed[first])
+      invariant every tied in knot { is_tied_to(first, tied, partners) }
+      invariant every tied in waiting { is_tied_to(first, tied, partners) }
+
       if is_placed[note] { continue }
       is_placed[note] = true
       knot.push(note)
+      prove every other in partners[note] { is_tied_to(first, other, partners) }
       waiting.extend(partners[note])
     }
 
+    prove hangs_together(knot.sorted(), partners)
     found.push(knot.sorted())
   }
 
   found
+}
+
+// Whether `pitches` gives each of these notes one of its choices, so that those that meet agree.
+spec fn is_answer(
+  pitches: [Pitch],
+  notes: [Int],
+  partners: [List<Int>],
+  choices: [List<Pitch>],
+  setting: Dials,
+) -> Bool {
+  is_on_offer(pitches, notes, choices) and harmonizes(pitches, notes, partners, setting)
+}
+
+spec fn is_on_offer(pitches: [Pitch], notes: [Int], choices: [List<Pitch>]) -> Bool {
+  pitches.size == choices.size
+    and every note, sung in pitches { not notes.has(note) or choices[note].has(sung) }
+}
+
+spec fn harmonizes(pitches: [Pitch], notes: [Int], partners: [List<Int>], setting: Dials) -> Bool {
+  pitches.size == partners.size and every note, own in pitches {
+    every other, theirs in pitches {
+      if notes.has(note) and notes.has(other) and partners[note].has(other) {
+        setting.allows(own, theirs)
+      }
+    }
+  }
 }
 
 type Attempt { setting: Dials, choices: List<List<Pitch>>, guesses_left: Int }
@@ -36,6 +95,10 @@ pub fn solve(
   choices: [List<Pitch>],
   setting: Dials,
 ) -> List<Pitch>? {
+  claim if result is none and not runs_out_of_guesses(knot, partners, choices, setting) {
+    every pitches: List<Pitch> { not is_answer(pitches, knot, partners, choices, setting) }
+  }
+
   if not setting.allowed.has(:unison) and knot.any(note => partners[note].has(note)) { return none }
 
   var attempt = Attempt { setting, choices: choices.list(), guesses_left: patience }
@@ -43,19 +106,53 @@ pub fn solve(
   knot.map(note => attempt.choices[note][0])
 }
 
+fn runs_out_of_guesses(
+  knot: [Int],
+  partners: [List<Int>],
+  choices: [List<Pitch>],
+  setting: Dials,
+) -> Bool {
+  var attempt = Attempt { setting, choices: choices.list(), guesses_left: patience }
+  not attempt.settle(knot, partners) and attempt.guesses_left == 0
+}
+
 // Narrows each open note to one pitch. If it can't, it leaves the choices as they were.
 fn Attempt.settle(edit self, open: [Int], partners: [List<Int>]) -> Bool {
+  claim @setting == old @setting and @choices.size == old @choices.size
+  claim result or @choices == old @choices
+  claim old @guesses_left != 0 or @guesses_left == 0
+
+  // Unless it runs out of guesses, it fails only when there's no answer.
+  claim if not result and @guesses_left != 0 {
+    every pitches: List<Pitch> {
+      not is_answer(pitches, open, partners, old @choices, @setting)
+    }
+  }
+
   // Taking the most cramped note first finds a dead end soonest.
   note = open.min_by(it => @choices[it].size) else return true
   rest = open.filter(it => it != note)
   before = open.map(it => @choices[it])
 
-  for guess in copy @choices[note] {
+  for tried, guess in copy @choices[note] {
+    invariant @setting == old @setting and @choices == old @choices
+    invariant old @guesses_left != 0 or @guesses_left == 0
+    invariant @guesses_left == 0 or every pitches: List<Pitch> {
+      if is_answer(pitches, open, partners, old @choices, @setting) {
+        not (old @choices)[note][..tried].has(pitches[note])
+      }
+    }
+
     if @guesses_left == 0 { break }
     @guesses_left -= 1
     @choices[note] = [guess]
     if @rule_out(note, rest, partners) and @settle(rest, partners) { return true }
-    for i, other in open { @choices[other] = before[i] }
+    for i, other in open {
+      invariant @choices.size == old @choices.size
+        and every at, left in @choices { left == (old @choices)[at] or open[i..].has(at) }
+
+      @choices[other] = before[i]
+    }
   }
 
   false
@@ -64,9 +161,38 @@ fn Attempt.settle(edit self, open: [Int], partners: [List<Int>]) -> Bool {
 // Drops each choice that no longer goes with any of a partner's, and then follows the effects of
 // that. Returns false if some note is left with none.
 fn Attempt.rule_out(edit self, guessed: Int, open: [Int], partners: [List<Int>]) -> Bool {
+  claim @setting == old @setting and @guesses_left == old @guesses_left
+  claim @choices.size == old @choices.size
+    and every at, left in @choices { open.has(at) or left == (old @choices)[at] }
+
+  // It never drops a pitch that's part of an answer.
+  claim every pitches: List<Pitch> {
+    if is_answer(pitches, open + [guessed], partners, old @choices, @setting) {
+      result and is_on_offer(pitches, open + [guessed], @choices)
+    }
+  }
+
   var narrowed: List<Int> = [guessed]
   while narrowed.pop() is some(note) {
+    invariant every waiting in narrowed { waiting == guessed or open.has(waiting) }
+    invariant @choices.size == old @choices.size
+      and every at, kept in @choices { open.has(at) or kept == (old @choices)[at] }
+    invariant every pitches: List<Pitch> {
+      if is_answer(pitches, open + [guessed], partners, old @choices, @setting) {
+        is_on_offer(pitches, open + [guessed], @choices)
+      }
+    }
+
     for other in partners[note] {
+      invariant every waiting in narrowed { waiting == guessed or open.has(waiting) }
+      invariant @choices.size == old @choices.size
+        and every at, kept in @choices { open.has(at) or kept == (old @choices)[at] }
+      invariant every pitches: List<Pitch> {
+        if is_answer(pitches, open + [guessed], partners, old @choices, @setting) {
+          is_on_offer(pitches, open + [guessed], @choices)
+        }
+      }
+
       if not open.has(other) { continue }
       left =
         @choices[other].filter(theirs => @choices[note].any(own => @setting.allows(own, theirs)))
