@@ -69,10 +69,29 @@ fn search(tune: Draft, edit rng: Rng) -> Proposal {
   meetings = partners.strong(tune)
   judge = Taste(tune, edit rng)
   choices = tune.positions().map(note => choices_for(tune, note, judge))
+  var (pitches, found) = solve_knots(tune, meetings, choices)
+  if not found.is_empty() { return :gave_up(found) }
+  polish(edit pitches, tune, meetings, judge, edit rng)
+  :pitches(pitches)
+}
+
+// Returns the pitches that it found, and the snags that stopped it from finding the rest.
+fn solve_knots(
+  tune: Draft,
+  meetings: [List<Int>],
+  choices: [List<Pitch>],
+) -> (List<Pitch>, List<Snag>) {
+  proved require partners.are_listed(tune, meetings)
+  claim outcome.explains(result.1, tune)
+
+  // Apart from locks that break a rule, only the notes of a knot that wasn't solved are blamed.
+  claim every snag in result.1 { is_earned(snag, tune, meetings, choices) }
+
   lock_snags = snags.among_locks(tune, meetings)
   var pitches = tune.notes.map(note => note.pitch), found = lock_snags
   for knot in solver.knots(meetings) {
     invariant outcome.explains(found, tune)
+    invariant every snag in found { is_earned(snag, tune, meetings, choices) }
 
     if lock_snags.any(snag => knot.has(snag.notes[0])) { continue }
     match solver.solve(knot, meetings, choices, tune.dials) {
@@ -81,12 +100,27 @@ fn search(tune: Draft, edit rng: Rng) -> Proposal {
     }
   }
 
-  if not found.is_empty() { return :gave_up(found) }
-  polish(edit pitches, tune, meetings, judge, edit rng)
-  :pitches(pitches)
+  (pitches, found)
+}
+
+spec fn is_earned(snag: Snag, tune: Draft, meetings: [List<Int>], choices: [List<Pitch>]) -> Bool {
+  snag.cause is :out_of_range | :clash or any knot in solver.knots(meetings) {
+    solver.solve(knot, meetings, choices, tune.dials) is none
+      and every note in snag.notes { knot.has(note) }
+  }
 }
 
 fn choices_for(tune: Draft, note: Int, judge: Taste) -> List<Pitch> {
+  require 0 <= note < tune.notes.size
+  claim every sung: Pitch {
+    result.has(sung)
+      == if tune.notes[note].is_locked() {
+        sung == tune.notes[note].pitch
+      } else {
+        tune.dials.low <= sung <= tune.dials.high and tune.dials.key.has(sung)
+      }
+  }
+
   if tune.notes[note].is_locked() { return [tune.notes[note].pitch] }
   tune.dials.scale().sorted_by(sung => judge.cost_alone(note, sung))
 }

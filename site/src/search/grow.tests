@@ -57,6 +57,65 @@ test "a tune can grow round a lock that's outside the key" {
   expect grown(six_bars(duet, [(2, 66)])) is :found(_)
 }
 
+// The notes of C major from C4 to G4.
+const five_notes: List<Pitch> = [60, 62, 64, 65, 67]
+
+// With two singers two bars apart, the odd bars of six all meet one another, and so do the even
+// ones. This tries every tune for three such bars, with the locks in `held` kept.
+fn has_harmony(tune: Draft, bars: [Int], held: [Int]) -> Bool {
+  offered = bars.map(bar => {
+    if not tune.notes[bar].is_locked() { return five_notes }
+    own: List<Pitch> = [tune.notes[bar].pitch]
+    if held.has(bar) { own.filter(it => it <= 67) } else { own + five_notes }
+  })
+
+  offered[0].any(a => offered[1].any(b => offered[2].any(c => {
+    [(a, b), (b, c), (a, c)].all(
+      ((one, other)) => tune.dials.allowed.has(pitch.interval(one, other))
+    )
+  })))
+}
+
+type Bar = Int where 0 <= it < 6
+type Near = Int where 60 <= it <= 68
+
+test "it blames just the bars that trying every tune shows to be at fault" (
+  locks: List<(Bar, Near)>,
+  allowed: [Interval; 4],
+) {
+  setting = Dials { ..duet, gap: 2, high: 67, allowed: allowed.list() }
+  tune = six_bars(setting, locks.first_items(4).map(((bar, sung)) => (Int(bar), Pitch(sung))))
+  (found, named): (List<Snag>, List<Int>) = if grown(tune) is :stuck(stuck) {
+    (stuck.snags, stuck.bars())
+  } else {
+    ([], [])
+  }
+
+  for bars in [[0, 2, 4], [1, 3, 5]] {
+    expect bars.any(bar => named.has(bar)) == not has_harmony(tune, bars, bars)
+    for snag in found.filter(it => bars.has(it.notes[0])) {
+      if snag.cause == :too_tight {
+        expect snag.notes == bars and not has_harmony(tune, bars, [])
+      }
+
+      // The blamed locks are enough to cause the trouble, and each of them is needed for it.
+      if snag.cause == :boxed_in {
+        expect not has_harmony(tune, bars, snag.notes)
+        expect snag.notes.all(
+          freed => has_harmony(tune, bars, snag.notes.filter(it => it != freed))
+        )
+      }
+    }
+  }
+}
+
+test "an upbeat is blamed in the last bar, and a held note in the bar where it starts" {
+  var tune = seeds("The *sun *is *up", duet)
+  (note, bar) = each((0, 3), (1, 0), (3, 2))
+  tune.notes[note] = Note { ..tune.notes[note], pitch: 74, standing: :locked }
+  expect tune.bars == 4 and stuck_on(tune).bars() == [bar]
+}
+
 // Writes out each singer's part tick by tick, as a copyist would, and listens to them together.
 fn expect_it_sings(tune: Draft) {
   setting = tune.dials

@@ -60,7 +60,10 @@ pub spec fn blame(found: [Snag], position: Int) -> Bool {
 // The snags that can be seen in the locks alone, without searching.
 pub fn among_locks(tune: Draft, meetings: [List<Int>]) -> List<Snag> {
   proved require are_listed(tune, meetings)
-  claim every snag in result { snag.is_true_of(tune) }
+  claim every snag in result {
+    snag.cause is :out_of_range | :clash and snag.is_true_of(tune)
+  }
+
   claim cover_bad_locks(result, tune)
 
   var found = List<Snag>()

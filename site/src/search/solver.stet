@@ -95,6 +95,7 @@ pub fn solve(
   choices: [List<Pitch>],
   setting: Dials,
 ) -> List<Pitch>? {
+  require choices.size == partners.size
   claim if result is none and not runs_out_of_guesses(knot, partners, choices, setting) {
     every pitches: List<Pitch> { not is_answer(pitches, knot, partners, choices, setting) }
   }
