@@ -47,3 +47,44 @@ pub fn broken_chord() -> Round {
   Round.of(Draft { verse: Verse.parse("*loo *loo *loo"), dials: setting, bars: 3, notes })
     else panic("a broken chord is a round")
 }
+
+// Four bars of 4/4 for four singers, a bar apart. It has an upbeat, dotted notes and one that's
+// held over a strong beat. No two singers ever share a pitch, so each can be heard.
+pub fn quartet() -> Round {
+  written: List<(Pitch, Int)> = [(67, 6)]
+    + [(60, 18), (62, 6), (64, 12), (62, 12)]
+    + [(64, 6), (65, 18), (67, 18), (65, 6)]
+    + [(67, 12), (69, 18), (71, 18)]
+    + [(69, 12), (67, 12), (60, 18)]
+  notes = List.filled_by(written.size, i => draft.Note {
+    pitch: written[i].0,
+    start: written[..i].sum(it => it.1) - 6,
+    length: written[i].1,
+    standing: :grown,
+  })
+
+  setting = Dials {
+    singers: 4,
+    gap: 1,
+    tempo: 60,
+    allowed: [:second, :third, :fourth, :fifth, :sixth],
+  }
+
+  Round.of(Draft { verse: Verse.parse("*loo ".repeat(15)), dials: setting, bars: 4, notes })
+    else panic("the quartet is a round")
+}
+
+// Its pitch on each eighth note from the upbeat on, written out by hand. Each lasts half a second.
+const quartet_eighths: List<Int> = [67]
+  + [60, 60, 60, 62, 64, 64, 62, 62]
+  + [64, 65, 65, 65, 67, 67, 67, 65]
+  + [67, 67, 69, 69, 69, 71, 71, 71]
+  + [69, 69, 67, 67, 60, 60, 60]
+
+// What these singers should sound like together on each eighth note, if they go round `laps` times.
+pub fn quartet_chords(singers: [Int], eighths: Int, laps: Int = 99) -> List<List<Int>> {
+  List.filled_by(eighths, now => {
+    places = singers.map(singer => now - 8 * singer).filter(place => 0 <= place < 32 * laps)
+    places.map(place => quartet_eighths[place % 32]).sorted()
+  })
+}

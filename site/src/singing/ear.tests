@@ -16,11 +16,12 @@ pub fn strength(samples: [F64], hertz: F64) -> F64 {
   2.0 * across.hypot(up) / F64(samples.size)
 }
 
-// For each bar of two seconds, the pitches in the octave from middle C that sound early in it.
-pub fn heard(samples: [F64]) -> List<List<Int>> {
+// For each stretch of `span`, the pitches in the octave from middle C that sound early in it.
+pub fn heard(samples: [F64], span: Duration = 2s) -> List<List<Int>> {
   octave = List.filled_by(12, up => 60 + up)
-  List.filled_by(samples.size / 24000, bar => {
-    early = samples[bar * 24000 + 2400..bar * 24000 + 5400]
+  size = span.ms() * 12
+  List.filled_by(samples.size / size, stretch => {
+    early = samples[stretch * size + 2400..stretch * size + 5400]
     octave.filter(pitch => strength(early, hertz_of(pitch)) > 0.04)
   })
 }
