@@ -8,21 +8,24 @@ pub const octave = 12
 
 pub type Pitch = Int where lowest <= it <= highest
 
-pub table Interval | label: Str | phrase: Str {
-  unison           | "Unisons"  | "a unison or octave"
-  second           | "Seconds"  | "a second"
-  third            | "Thirds"   | "a third"
-  fourth           | "Fourths"  | "a fourth"
-  tritone          | "Tritones" | "a tritone"
-  fifth            | "Fifths"   | "a fifth"
-  sixth            | "Sixths"   | "a sixth"
-  seventh          | "Sevenths" | "a seventh"
+// `fewest` and `most` are the semitones that it may span.
+pub table Interval | label: Str | phrase: Str          | fewest: Int | most: Int {
+  unison           | "Unisons"  | "a unison or octave" | 0           | 0
+  second           | "Seconds"  | "a second"           | 1           | 2
+  third            | "Thirds"   | "a third"            | 3           | 4
+  fourth           | "Fourths"  | "a fourth"           | 5           | 5
+  tritone          | "Tritones" | "a tritone"          | 6           | 6
+  fifth            | "Fifths"   | "a fifth"            | 7           | 7
+  sixth            | "Sixths"   | "a sixth"            | 8           | 9
+  seventh          | "Sevenths" | "a seventh"          | 10          | 11
 }
 
 pub Interval is Json
 
 // An interval is measured up from the lower note, and whole octaves don't count.
 pub fn interval(one: Pitch, other: Pitch) -> Interval {
+  claim result.fewest <= (max(one, other) - min(one, other)) % 12 <= result.most
+
   match (one - other).abs() % octave {
     0 => :unison
     1 | 2 => :second

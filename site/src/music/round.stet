@@ -59,8 +59,15 @@ pub fn Round.of(tune: Draft) -> Round? {
   Round { draft: tune }
 }
 
+// The tick of a singer's first note, which may be an upbeat.
+pub spec fn comes_in_at(tune: Draft, singer: Int) -> Int {
+  singer * tune.dials.gap * tune.dials.meter.feet * foot + tune.notes[0].start
+}
+
 // The position of the note that a singer is on, or none if they haven't come in.
 pub fn Round.sung_by(self, singer: Int, tick: Int) -> Int? {
+  claim (result is not none)
+    == (singer < @draft.dials.singers and tick >= comes_in_at(@draft, singer))
   claim if result is some(i) {
     @draft.sounds(@draft.notes[i], tick - @draft.dials.entry(singer))
   }

@@ -19,6 +19,13 @@ pub fn Part.first_tick(self) -> F64 { F64(@round.draft.notes[0].start) }
 pub fn Part.pace(self) -> F64 { @round.draft.dials.ticks_per_second() }
 
 pub fn Part.aim(self, singer: Int, tick: F64) -> Aim? {
+  // A singer never aims at any pitch but the one that the score has for them at that moment.
+  claim if result is some(aimed) {
+    tick.floor().to_int() is some(whole)
+      and @round.sung_by(singer, whole) is some(i)
+      and aimed.pitch == @round.draft.notes[i].pitch
+  }
+
   tune = @round.draft
   position = try @round.sung_by(singer, try tick.floor().to_int())
   own_tick = tick - F64(tune.dials.entry(singer))
