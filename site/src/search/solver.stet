@@ -95,24 +95,29 @@ pub fn solve(
   choices: [List<Pitch>],
   setting: Dials,
 ) -> List<Pitch>? {
-  require choices.size == partners.size
   claim if result is none and not runs_out_of_guesses(knot, partners, choices, setting) {
     every pitches: List<Pitch> { not is_answer(pitches, knot, partners, choices, setting) }
   }
 
-  if not setting.allowed.has(:unison) and knot.any(note => partners[note].has(note)) { return none }
+  if has_forbidden_unison(knot, partners, setting) { return none }
 
   var attempt = Attempt { setting, choices: choices.list(), guesses_left: patience }
   if not attempt.settle(knot, partners) { return none }
   knot.map(note => attempt.choices[note][0])
 }
 
+fn has_forbidden_unison(knot: [Int], partners: [List<Int>], setting: Dials) -> Bool {
+  not setting.allowed.has(:unison) and knot.any(note => partners[note].has(note))
+}
+
+// Only the claim above calls this.
 fn runs_out_of_guesses(
   knot: [Int],
   partners: [List<Int>],
   choices: [List<Pitch>],
   setting: Dials,
 ) -> Bool {
+  if has_forbidden_unison(knot, partners, setting) { return false }
   var attempt = Attempt { setting, choices: choices.list(), guesses_left: patience }
   not attempt.settle(knot, partners) and attempt.guesses_left == 0
 }
