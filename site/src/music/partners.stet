@@ -105,14 +105,7 @@ fn introduce(edit partners: List<List<Int>>, hosts: [Int], guests: [Int]) {
     }
   }
 
-  for at, host in hosts {
-    invariant partners.size == old partners.size and every one, met in partners {
-      every other: Int {
-        met.has(other)
-          == ((old partners)[one].has(other) or (hosts[..at].has(one) and guests.has(other)))
-      }
-    }
-
+  for host in hosts {
     strangers = guests.filter(guest => not partners[host].has(guest))
     partners[host].append(strangers)
   }

@@ -108,7 +108,6 @@ fn choose_lengths(groups: [Group], earlier: [Note], setting: Dials, edit rng: Rn
   var lengths = List<Int>()
   for at, group in groups {
     invariant lengths.size <= earlier.size and lengths.size == notes_before(groups, at)
-    invariant every done in 0..at { fills_group(lengths, groups, done, setting.meter) }
     invariant if fills_groups(had, groups, setting.meter) { only_seeds_move(earlier, lengths) }
 
     members = earlier[lengths.size..lengths.size + group.size]

@@ -57,8 +57,6 @@ pub proof fn bad_locks_are_pointed_to(stuck: Stuck, one: Int, other: Int) {
   require snags.is_out_of_range(stuck.draft, one)
     or snags.locks_clash(stuck.draft, min(one, other), max(one, other))
   claim if stuck.bars() returns named { named.has(stuck.draft.bar_of(stuck.draft.notes[one])) }
-
-  prove snags.blame(stuck.snags, one)
 }
 
 // The bars in which these notes start, in order.

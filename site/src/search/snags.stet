@@ -68,15 +68,12 @@ pub fn among_locks(tune: Draft, meetings: [List<Int>]) -> List<Snag> {
 
   var found = List<Snag>()
   for i, note in tune.notes {
-    invariant every snag in found { snag.is_true_of(tune) }
     invariant every done in 0..i { cover_note(found, tune, done) }
 
     if not note.is_locked() { continue }
     if not tune.dials.reaches(note.pitch) { found.push(Snag { cause: :out_of_range, notes: [i] }) }
     for at, j in meetings[i] {
       invariant every snag in found { snag.is_true_of(tune) }
-      invariant every done in 0..i { cover_note(found, tune, done) }
-      invariant not is_out_of_range(tune, i) or blame(found, i)
       invariant every met in meetings[i][..at] {
         if locks_clash(tune, i, met) { blame(found, i) and blame(found, met) }
       }

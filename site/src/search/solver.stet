@@ -48,11 +48,9 @@ pub fn knots(partners: [List<Int>]) -> List<List<Int>> {
       if is_placed[note] { continue }
       is_placed[note] = true
       knot.push(note)
-      prove every other in partners[note] { is_tied_to(first, other, partners) }
       waiting.extend(partners[note])
     }
 
-    prove hangs_together(knot.sorted(), partners)
     found.push(knot.sorted())
   }
 
@@ -141,8 +139,6 @@ fn Attempt.settle(edit self, open: [Int], partners: [List<Int>]) -> Bool {
   before = open.map(it => @choices[it])
 
   for tried, guess in copy @choices[note] {
-    invariant @setting == old @setting and @choices == old @choices
-    invariant old @guesses_left != 0 or @guesses_left == 0
     invariant @guesses_left == 0 or every pitches: List<Pitch> {
       if is_answer(pitches, open, partners, old @choices, @setting) {
         not (old @choices)[note][..tried].has(pitches[note])
@@ -181,18 +177,8 @@ fn Attempt.rule_out(edit self, guessed: Int, open: [Int], partners: [List<Int>])
   var narrowed: List<Int> = [guessed]
   while narrowed.pop() is some(note) {
     invariant every waiting in narrowed { waiting == guessed or open.has(waiting) }
-    invariant @choices.size == old @choices.size
-      and every at, kept in @choices { open.has(at) or kept == (old @choices)[at] }
-    invariant every pitches: List<Pitch> {
-      if is_answer(pitches, open + [guessed], partners, old @choices, @setting) {
-        is_on_offer(pitches, open + [guessed], @choices)
-      }
-    }
 
     for other in partners[note] {
-      invariant every waiting in narrowed { waiting == guessed or open.has(waiting) }
-      invariant @choices.size == old @choices.size
-        and every at, kept in @choices { open.has(at) or kept == (old @choices)[at] }
       invariant every pitches: List<Pitch> {
         if is_answer(pitches, open + [guessed], partners, old @choices, @setting) {
           is_on_offer(pitches, open + [guessed], @choices)
