@@ -8,23 +8,34 @@ pub const octave = 12
 
 pub type Pitch = Int where lowest <= it <= highest
 
-// `fewest` and `most` are the semitones that it may span.
-pub table Interval | label: Str | phrase: Str          | fewest: Int | most: Int {
-  unison           | "Unisons"  | "a unison or octave" | 0           | 0
-  second           | "Seconds"  | "a second"           | 1           | 2
-  third            | "Thirds"   | "a third"            | 3           | 4
-  fourth           | "Fourths"  | "a fourth"           | 5           | 5
-  tritone          | "Tritones" | "a tritone"          | 6           | 6
-  fifth            | "Fifths"   | "a fifth"            | 7           | 7
-  sixth            | "Sixths"   | "a sixth"            | 8           | 9
-  seventh          | "Sevenths" | "a seventh"          | 10          | 11
+pub table Interval | label: Str | phrase: Str {
+  unison           | "Unisons"  | "a unison or octave"
+  second           | "Seconds"  | "a second"
+  third            | "Thirds"   | "a third"
+  fourth           | "Fourths"  | "a fourth"
+  tritone          | "Tritones" | "a tritone"
+  fifth            | "Fifths"   | "a fifth"
+  sixth            | "Sixths"   | "a sixth"
+  seventh          | "Sevenths" | "a seventh"
 }
 
 pub Interval is Json
 
+// The fewest and most semitones in each interval.
+table span(heard: Interval) -> (Int, Int) {
+  :unison  => (0, 0)
+  :second  => (1, 2)
+  :third   => (3, 4)
+  :fourth  => (5, 5)
+  :tritone => (6, 6)
+  :fifth   => (7, 7)
+  :sixth   => (8, 9)
+  :seventh => (10, 11)
+}
+
 // An interval is measured up from the lower note, and whole octaves don't count.
 pub fn interval(one: Pitch, other: Pitch) -> Interval {
-  claim result.fewest <= (max(one, other) - min(one, other)) % 12 <= result.most
+  claim span(result).0 <= (max(one, other) - min(one, other)) % 12 <= span(result).1
 
   match (one - other).abs() % octave {
     0 => :unison
