@@ -184,6 +184,13 @@ pub fn Session.toggle_locks(edit self, positions: [Int], seed: Int) {
   spec before = old @tune()
   claim keeps_other_locks(before, @tune(), positions)
 
+  // The notes are all locked if the round was finished and one was free, and otherwise all freed.
+  spec is_locking = (old @current.outcome) is :found(_)
+    and any i, note in before.notes { positions.has(i) and not note.is_locked() }
+  claim every i, note in @tune().notes {
+    if positions.has(i) { note.is_locked() == is_locking }
+  }
+
   // A note is only ever locked at a pitch that the family could see.
   claim every i, note in @tune().notes {
     if note.is_locked() {
@@ -193,6 +200,7 @@ pub fn Session.toggle_locks(edit self, positions: [Int], seed: Int) {
   }
 
   locked = positions.filter(i => @tune().notes[i].is_locked())
+  prove is_locking == (@current.outcome is :found(_) and locked.size < positions.size)
   if @current.outcome is :found(_) and locked.size < positions.size {
     @commit(Song(@current.title, edits.set_locked(@tune(), positions, true, seed)))
   } else if not locked.is_empty() {

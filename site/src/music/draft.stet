@@ -58,6 +58,10 @@ pub fn Draft.bar_of(self, note: Note) -> Int {
 
 // The positions of the notes that start in a bar, or else of the one that's held through it.
 pub fn Draft.notes_in(self, bar: Int) -> List<Int> {
+  claim if any note in @notes { @bar_of(note) == bar } {
+    every i, note in @notes { result.has(i) == (@bar_of(note) == bar) }
+  }
+
   starting = @positions().filter(i => @bar_of(@notes[i]) == bar)
   if starting.is_empty() { [@note_at(bar * @dials.bar_ticks())] } else { starting }
 }
