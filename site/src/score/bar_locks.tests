@@ -1,5 +1,5 @@
 import test_tabs { css, open_tab }
-import ../page_helpers { letters, locked_letters, red_bars, report }
+import ../page_helpers { head_of, letters, locked_letters, red_bars, report }
 
 with test_tabs
 
@@ -13,6 +13,22 @@ test "locked bars stay while the rest regrows" {
     tab.click("Regrow")
     expect locked_letters(tab) == before[0..4] + before[11..14]
     expect letters(tab).size == 28 and letters(tab) != before
+  }
+}
+
+test "a locked bar is drawn in the same rhythm after Regrow and each dial but the time's" {
+  tab = open_tab("/")
+  tab.click("Lock bar 1")
+  tab.click("6/8")
+  before = [0, 1, 2, 3].map(note => head_of(tab, note).turn)
+  for (dial, setting) in [("Bounce", "4"), ("Bounce", "0"), ("Leaps", "4"), ("Scale", "minor")] {
+    tab.type(dial, setting)
+    for note, turn in before { expect (head_of(tab, note).turn - turn).abs() < 0.001 }
+  }
+
+  for control in ["2 singers", "1 bar apart", "Mixed", "Fifths", "Regrow"] {
+    tab.click(control)
+    for note, turn in before { expect (head_of(tab, note).turn - turn).abs() < 0.001 }
   }
 }
 

@@ -43,6 +43,15 @@ test "only the locks that box a note in are blamed" {
   expect stuck_on(tune).snags == [Snag { cause: :boxed_in, notes: [1, 3] }]
 }
 
+test "a harmless lock in the same knot isn't blamed, wherever it comes in the circle" {
+  // Two thirds don't reach from C up to B, but the E has room to agree with either.
+  first = each(0..6)
+  second = (first + 2) % 6
+  locks: List<(Int, Pitch)> = [(first, 60), (second, 71), ((first + 5) % 6, 64)]
+  expect stuck_on(six_bars(Dials { ..duet, allowed: [:unison, :third] }, locks)).bars()
+    == [first, second].sorted()
+}
+
 test "the dials are blamed when unlocking wouldn't help" {
   tune = six_bars(Dials { ..duet, high: 62, allowed: [:third] }, [(0, 60)])
   expect stuck_on(tune).snags == [Snag { cause: :too_tight, notes: [0, 1, 2, 3, 4, 5] }]
