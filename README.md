@@ -23,6 +23,7 @@ Where the brief is silent, the page decides as follows.
 - The strong beats are the first and third of 4/4, the first of 3/4, and the first and fourth of 6/8. A note that's held over one counts.
 - An interval is measured up from the lower note, and whole octaves are ignored, so a tenth is a third.
 - A lock holds its exact pitch, even in a new key or outside a new range. It holds its rhythm too, unless the time or the words change. It goes if its syllable is deleted.
+- Syllables are followed by their spelling, from the verse as it was before a burst of typing. Typing in another place begins a new burst, and a new step for Undo, unless a deleted syllable's lock is still waiting for it to be retyped.
 - A tune that still fits stays when you change the singers, gap, range, intervals or tempo. The exception is turning a dial straight back to where it has rested, which brings back the tune that it had there. Undo then returns the one that gave way.
 - While the search is stuck, only the locked notes show, and nothing can be sung or exported.
 - The song is saved as you go. Each tab has its own, and the next visit opens the one that changed last. Opening a link first puts your own song in the songbook.
@@ -32,18 +33,25 @@ Where the brief is silent, the page decides as follows.
 
 The search only proposes a tune. It becomes a `Round`, which is all that the choir can sing, by passing the check in `site/src/music/round.stet`. So the first two rules are checked on every search, and that check is proved to accept exactly the tunes that keep them.
 
-| Rule | Proved | Only tested |
+The proofs cover calls that return. They don't rule out a panic, which would undo that one click.
+
+| Rule | Proved | Where the proof stops |
 |-|-|-|
-| Every syllable gets exactly one note, within the range. | A round has as many notes as syllables, all in range, and they fill the circle with no gap or overlap. | Reading the typed verse, and putting its stresses on strong beats. |
-| Notes that sound together on strong beats form only the allowed intervals, even as the tune wraps. | In a round, this holds for every pair of singers, however many times they go round. | Naming the interval between two pitches, and which beats each time signature makes strong. |
-| If the search gives up, it keeps the locks and points to the troublesome bars. | Regrowing or turning a dial keeps every lock at its pitch, whether or not the search gives up. Moving or locking some notes keeps the other locks. Regrowing a finished round never ends stuck. | That the bars are the right ones. That it names at least one is checked on every call. That a lock keeps its rhythm, and follows its syllable through a change of words. |
+| Every syllable gets exactly one note, within the range. | A round has as many notes as syllables, all in range, and they fill the circle with no gap or overlap. | Reading the typed verse, and putting its stresses on strong beats, are only tested. |
+| Notes that sound together on strong beats form only the allowed intervals, even as the tune wraps. | In a round, this holds for every pair of singers, however many times they go round. Each interval is named by the semitones that it spans. | Which beats each time signature makes strong is only tested. |
+| The controls keep the locks, even if the search gives up. | Regrow, the dials, the title, and moving or locking other notes keep each lock that's showing, with its pitch, start and length. Changing the time or tapping a stress keeps its pitch. All of that holds in the middle of a run of changes to one control too. | That each button calls the right change, and that Undo and Redo retrace the history, are only tested. |
+| A lock follows its syllable. | Each syllable has the lock of the one that it's matched with, and a new one has none. Before and after the changed stretch, each is matched with itself, unless repeated words leave that in doubt. | This compares with the verse before the burst of typing. Where a burst ends, and the matching of changed or repeated words, are guesses that are only tested. |
+| A saved song keeps its locks. | What's saved or put in a link opens with the same words and dials, and each lock at its pitch, start and length. A finished round opens note for note. | This supposes that the verse reads back as it's typed, which is only tested. So are the title and the browser's storage. |
+| A dial doesn't lose a tune that fits. | The tune stays, unless the dial goes back to where it has rested since it was taken up. Then the tune from there returns, and one Undo brings back the other. Regrowing a finished round never ends stuck. | Telling a slider that's let go from one that's passing is only tested. |
+| If the search gives up, it points to the troublesome bars. | It names just the bars in which blamed notes start. A lock is blamed for its range, or two for clashing, only when that's so, and every such lock is blamed. Any other blamed note is in a *knot*, a group that's tied together by meeting on strong beats, for which the solver found nothing. | That it names at least one bar is checked on every call. That every unsolved knot is named, and which of a knot's notes are picked out, are only tested, by trying every tune on small cases. |
+| The choir sings the score. | Each singer has a note from their entry on and none before, and never aims at another note's pitch. | The sound and its timing are only tested, by measuring the pitches in the samples, with up to four singers, upbeats, uneven rhythms and each time signature. |
 
-The search has a budget, so it can give up on a round that's possible. Tests compare it with trying every tune, on small cases.
+The search has a budget, so it can give up on a round that's possible. Until that runs out, the solver is proved to miss no way of fitting the key's notes to a knot.
 
-Everything else is only tested: that the tunes are singable, the drawing, the controls, saving, and the sound, which the tests check by measuring the pitches in its samples. No test judges whether the voices are pleasant.
+Everything else is only tested: that the tunes are singable, the drawing, and the downloads. No test judges whether the voices are pleasant.
 
 ## The code
 
-In site/src, `music/` has the rules, `search/` finds tunes, and `singing/` makes the sound. `studio.stet` holds the song and its history. `score/` and `panels/` draw the page, and `keeping/` saves and exports.
+In site/src, `music/` has the rules, `search/` finds tunes, and `singing/` makes the sound. `session.stet` says what each control does to the song and its history, and `studio.stet` holds the page's session. `score/` and `panels/` draw the page, and `keeping/` saves and exports.
 
 The page uses Stet's look, icons, menus, toasts, tooltips, shortcuts, range slider and undo. It leaves out dialogs, since each change can be undone, and tabs, since all the dials fit beside the score. The songbook is a shelf of pictures with nothing to sort, so it isn't a data table.

@@ -13,9 +13,9 @@ import ./song { Song }
 type Control = title | words | stress(Int) | note(Int) | dial(Dial)
 pub type Dial = singers | gap | range | intervals | key | meter | leaps | bounce | tempo
 
-// A run of changes to one control is a single step, and each starts again from `start`, the song as
-// it was before that step. So a half-typed word loses no lock. `stops` has the tune at each setting
-// where a dial has rested during the run.
+// A run of changes to one control is a single step, and each search starts again from `start`, the
+// song as it was before that step. So a half-typed word loses no lock. `stops` has the tune at each
+// setting where a dial has rested during the run.
 type Run { control: Control, seed: Int, start: Song, stops: List<Outcome> }
   claim every stop in @stops { stop.is_well_made() }
 
@@ -234,6 +234,7 @@ spec fn Session.still_sings(self, before: Draft) -> Bool {
   @current.outcome is :found(_) and @tune().notes == before.notes
 }
 
+// What Undo would show. Only claims and tests call this.
 fn Session.after_undo(self) -> Song {
   var history = copy @history, shown = @current
   history.undo(edit shown)
