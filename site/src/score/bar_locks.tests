@@ -32,6 +32,18 @@ test "a locked bar is drawn in the same rhythm after Regrow and each dial but th
   }
 }
 
+test "a locked bar keeps the note that's held into it" {
+  tab = open_tab("/")
+  tab.click("Examples")
+  tab.click("Moon Song")
+
+  // Bar 4 has two beats of "hill", which began in bar 3, and then "The".
+  bar = letters(tab)[6..8].list()
+  tab.click("Lock bar 4")
+  tab.click("Regrow")
+  expect locked_letters(tab) == bar
+}
+
 test "unlocking changes no note" {
   tab = open_tab("/")
   before = letters(tab)
