@@ -56,8 +56,19 @@ pub fn Draft.bar_of(self, note: Note) -> Int {
   note.start.floor_div(@dials.bar_ticks()).floor_mod(@bars)
 }
 
+pub spec fn Draft.is_heard_in(self, note: Note, bar: Int) -> Bool {
+  any tick in bar * @dials.bar_ticks()..(bar + 1) * @dials.bar_ticks() {
+    (tick - note.start).floor_mod(@lap()) < note.length
+  }
+}
+
 // The positions of the notes that start in a bar, or else of the one that's held through it.
 pub fn Draft.notes_in(self, bar: Int) -> List<Int> {
+  require 0 <= bar < @bars
+  claim every i, note in @notes {
+    if @is_heard_in(note, bar) { result.has(i) }
+  }
+
   claim if any note in @notes { @bar_of(note) == bar } {
     every i, note in @notes { result.has(i) == (@bar_of(note) == bar) }
   }
