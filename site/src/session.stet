@@ -208,6 +208,25 @@ pub fn Session.toggle_locks(edit self, positions: [Int], seed: Int) {
   }
 }
 
+// Unlocking a bar leaves a note that's held into it to the bar where that starts, unless it's the
+// only one.
+pub fn Session.toggle_bar(edit self, bar: Int, seed: Int) {
+  spec before = old @tune()
+  claim keeps_other_locks(before, @tune(), before.notes_in(bar))
+  claim if (old @current.outcome) is :found(_) and not before.is_bar_locked(bar) {
+    every i, note in before.notes {
+      if before.is_heard_in(note, bar) {
+        @tune().notes[i].is_locked() and @tune().notes[i].pitch == note.pitch
+      }
+    }
+  }
+
+  heard = @tune().notes_in(bar)
+  starting = heard.filter(i => @tune().bar_of(@tune().notes[i]) == bar)
+  is_locking = @current.outcome is :found(_) and not @tune().is_bar_locked(bar)
+  @toggle_locks(if is_locking or starting.is_empty() { heard } else { starting }, seed)
+}
+
 pub fn Session.step_back(edit self) {
   @run = none
   @history.undo(edit @current)

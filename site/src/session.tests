@@ -29,7 +29,7 @@ type Use =
 fn opening() -> Session {
   words = Verse.parse("The *sun is up and *o-ver the *hill\na-*gain")
   var work = Session(Song("Up", edits.compose(words, Dials { singers: 2, gap: 1 }, 1)))
-  work.toggle_locks(work.tune().notes_in(0), 1)
+  work.toggle_bar(0, 1)
   Session(work.current)
 }
 
@@ -81,7 +81,7 @@ fn check_use(edit work: Session, edit seen: List<Song>, use: Use) {
       work.regrow(seen.size)
       expect_same_bars(before, work.tune())
     }
-    :lock_bar(pick) => work.toggle_locks(before.notes_in(pick % before.bars), seen.size)
+    :lock_bar(pick) => work.toggle_bar(pick % before.bars, seen.size)
     :stress(position) => {
       work.flip_stress(position, seen.size)
       expect locked_pitches(work.tune()) == locked_pitches(before)

@@ -70,6 +70,8 @@ pub fn pin(note: Int, chosen: Pitch) { @work.pin(note, chosen, new_seed()) }
 
 pub fn toggle_locks(notes: [Int]) { @work.toggle_locks(notes, new_seed()) }
 
+pub fn toggle_bar(bar: Int) { @work.toggle_bar(bar, new_seed()) }
+
 pub fn step_back() {
   @work.step_back()
   retype()

@@ -62,19 +62,45 @@ pub spec fn Draft.is_heard_in(self, note: Note, bar: Int) -> Bool {
   }
 }
 
-// The positions of the notes that start in a bar, or else of the one that's held through it.
+// The positions of the notes that start in a bar, and of the one that's held into it.
 pub fn Draft.notes_in(self, bar: Int) -> List<Int> {
   require 0 <= bar < @bars
   claim every i, note in @notes {
     if @is_heard_in(note, bar) { result.has(i) }
   }
 
-  claim if any note in @notes { @bar_of(note) == bar } {
-    every i, note in @notes { result.has(i) == (@bar_of(note) == bar) }
+  claim every i, note in @notes {
+    result.has(i) == (@bar_of(note) == bar or @sounds(note, bar * @dials.bar_ticks()))
   }
 
-  starting = @positions().filter(i => @bar_of(@notes[i]) == bar)
-  if starting.is_empty() { [@note_at(bar * @dials.bar_ticks())] } else { starting }
+  prove every note in @notes {
+    if @is_heard_in(note, bar) {
+      @bar_of(note) == bar or @sounds(note, bar * @dials.bar_ticks())
+    }
+  } by {
+    wraps_once(note.start, @lap())
+  }
+
+  @positions()
+    .filter(i => @bar_of(@notes[i]) == bar or @sounds(@notes[i], bar * @dials.bar_ticks()))
+}
+
+// The time since a note began is found from its place in the circle, going round at most once.
+proof fn wraps_once(start: Int, lap: Int) {
+  require lap > 0
+
+  spec place = start.floor_mod(lap)
+  claim every tick in 0..lap {
+    (tick - start).floor_mod(lap) == if tick >= place { tick - place } else { tick - place + lap }
+  }
+}
+
+pub fn Draft.is_bar_locked(self, bar: Int) -> Bool {
+  claim every note in @notes {
+    if result and @is_heard_in(note, bar) { note.is_locked() }
+  }
+
+  @notes_in(bar).all(i => @notes[i].is_locked())
 }
 
 pub fn Draft.positions(self) -> List<Int> { List.filled_by(@notes.size, i => i) }

@@ -8,16 +8,15 @@ const most_padlocks = 20
 pub view BarLocks(places: Layout) {
   for bar in 0..studio.tune.bars {
     (from, to) = (places.bar_angle(bar), places.bar_angle(bar + 1))
-    notes = studio.tune.notes_in(bar)
     <g
       class="bar-lock"
       role="button"
       tabindex="0"
       aria-label="Lock bar {bar + 1}"
-      aria-pressed={notes.all(note => studio.tune.notes[note].is_locked())}
-      on.click={studio.toggle_locks(notes)}
-      on.keydown.enter={studio.toggle_locks(notes)}
-      on.keydown.space.prevent={studio.toggle_locks(notes)}
+      aria-pressed={studio.tune.is_bar_locked(bar)}
+      on.click={studio.toggle_bar(bar)}
+      on.keydown.enter={studio.toggle_bar(bar)}
+      on.keydown.space.prevent={studio.toggle_bar(bar)}
     >
       // The button reaches in toward the center, so that a finger can find it on a phone.
       <path fill="transparent" d={wedge(from, to, 0.65 * hub, hub)}/>

@@ -44,6 +44,18 @@ test "a locked bar keeps the note that's held into it" {
   expect locked_letters(tab) == bar
 }
 
+test "unlocking a bar frees a note that's held into it only if it has no other" {
+  tab = open_tab("/")
+  tab.click("3/4")
+  (words, locks_left) = each(("The *moon *is *up", 1), ("*Moon *is *up", 0))
+  tab.type("Verse", words)
+  tab.click("Lock bar 4")
+  expect tab.attribute("Lock bar 3", "aria-pressed") == "true"
+  tab.click("Lock bar 4")
+  expect tab.attribute("Lock bar 4", "aria-pressed") == "false"
+  expect locked_letters(tab).size == locks_left
+}
+
 test "unlocking changes no note" {
   tab = open_tab("/")
   before = letters(tab)
