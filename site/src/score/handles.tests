@@ -91,3 +91,24 @@ test "a picked note is put down when its syllable is deleted" {
   tab.type("Verse", "Oh")
   expect tab.count(css(".picked-note")) == 0
 }
+
+fn bouncy_pancakes() -> BrowserTab {
+  tab = open_tab("/")
+  tab.click("Examples")
+  tab.click("Pancake Morning")
+  tab.type("Bounce", "4")
+  tab
+}
+
+fn click_at(tab: BrowserTab, x: F64, y: F64) {
+  tab.point_at(css(".wheel"), x, y)
+  tab.pointer_down()
+  tab.pointer_up()
+}
+
+test "a click on a quick note's head picks that note, and gives it the keys" {
+  tab = bouncy_pancakes()
+  head = head_of(tab, 1)
+  click_at(tab, head.x, head.y)
+  expect tab.attribute(css(".picked"), "id") == "note-1" and tab.is_focused("Note 2, me")
+}
