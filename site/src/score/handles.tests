@@ -112,3 +112,16 @@ test "a click on a quick note's head picks that note, and gives it the keys" {
   click_at(tab, head.x, head.y)
   expect tab.attribute(css(".picked"), "id") == "note-1" and tab.is_focused("Note 2, me")
 }
+
+test "a click picks the head that shows under it, however crowded the score is" {
+  set_time_limit(3m)
+  tab = bouncy_pancakes()
+  tab.type("Lowest note", each("60", "43"))
+  radius = tab.attribute(css("#engraving {nth(".note", 0)} circle"), "r")?.to_float() else 0.0
+  heads = List.filled_by(38, note => head_of(tab, note))
+  for head in heads {
+    on_top = heads.find_last_where(it => (it.x - head.x).hypot(it.y - head.y) < radius)
+    click_at(tab, head.x, head.y)
+    expect tab.attribute(css(".picked"), "id") == "note-{on_top else panic("a head covers itself")}"
+  }
+}
