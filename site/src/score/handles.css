@@ -4,4 +4,4 @@
 .handle:focus-visible .slice { stroke: #1b6f66; stroke-width: 2 }
 
 .grip { fill: transparent; cursor: grab }
-.picked .grip { stroke: #1b6f66; stroke-width: 3 }
+.ringed { stroke: #1b6f66; stroke-width: 3 }

@@ -13,7 +13,6 @@ var drag: Drag? = none
 
 pub view Handles(places: Layout) {
   for i, note in studio.tune.notes key i {
-    shown = picking.shown_pitch(i)
     <g
       class="handle"
       class.picked={picking.picked == i}
@@ -36,21 +35,31 @@ pub view Handles(places: Layout) {
           layout.entry_ring - 11.0,
         )}
       />
-      if shown is not none {
-        head = places.head_point(note)
-
-        // A finger on a note drags it, and one anywhere else still scrolls the page.
-        <circle
-          class="grip"
-          cx={head.x}
-          cy={head.y}
-          r={places.head + 5.0}
-          on.pointerdown={grab(i, head, event)}
-          on.pointermove={}
-          on.touchstart.prevent={}
-        />
-      }
     </g>
+  }
+
+  // A quick note's head lies in the next one's slice, and within its reach. So all the heads go
+  // over all the margins, which go over all the slices.
+  <Grips places={places} margin={5.0}/>
+  <Grips places={places} margin={0.0}/>
+}
+
+// A finger on a grip drags its note, and one anywhere else still scrolls the page.
+view Grips(places: Layout, margin: F64) {
+  for i, note in studio.tune.notes key i {
+    if picking.shown_pitch(i) is none { continue }
+    head = places.head_point(note)
+    <circle
+      class="grip"
+      class.ringed={margin > 0.0 and picking.picked == i}
+      cx={head.x}
+      cy={head.y}
+      r={places.head + margin}
+      on.pointerdown={grab(i, head, event)}
+      on.pointermove={}
+      on.pointerup={Window.focus("note-{i}")}
+      on.touchstart.prevent={}
+    />
   }
 }
 
