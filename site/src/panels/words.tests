@@ -94,3 +94,11 @@ test "a deleted syllable's lock waits for it while another word is mended" {
   press_at(tab, 4, ["t", "e", "a"])
   expect tab.value("Verse") == "*Pours a *tea now" and is_locked(tab, "Note 3, tea")
 }
+
+test "deleting the first of two like words keeps the lock on the second" {
+  tab = open_tab("/")
+  tab.type("Verse", "Row Row on")
+  tab.press_in("Note 2, Row", "enter")
+  press_at(tab, 6, ["backspace"; 4])
+  expect tab.value("Verse") == "Row on" and is_locked(tab, "Note 1, Row")
+}
