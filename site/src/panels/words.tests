@@ -1,3 +1,4 @@
+import random
 import test_tabs { BrowserTab, css, open_tab, role }
 
 with test_tabs
@@ -101,4 +102,32 @@ test "deleting the first of two like words keeps the lock on the second" {
   tab.press_in("Note 2, Row", "enter")
   press_at(tab, 6, ["backspace"; 4])
   expect tab.value("Verse") == "Row on" and is_locked(tab, "Note 1, Row")
+}
+
+test "a lock stays on its own word, wherever the same word is typed or deleted" {
+  set_time_limit(3m)
+  tab = open_tab("/")
+  tab.type("Verse", "o o o o o ")
+  for note in [2, 4] { tab.press_in("Note {note}, o", "enter") }
+
+  var locks: List<Bool> = [false, true, false, true, false], rng = random.new(1)
+  for _ in 0..24 {
+    at = rng.below(locks.size + 1)
+    from_end = 2 * (locks.size - at)
+    if locks.get(at) == false {
+      is_forward = rng.below(2) == 0
+      if is_forward {
+        press_at(tab, from_end, ["delete"; 2])
+      } else {
+        press_at(tab, from_end - 2, ["backspace"; 2])
+      }
+
+      _ = locks.remove(at)
+    } else {
+      press_at(tab, from_end, ["o", "space"])
+      locks.insert(at, false)
+    }
+
+    expect List.filled_by(locks.size, i => is_locked(tab, "Note {i + 1}, o")) == locks
+  }
 }
