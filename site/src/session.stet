@@ -93,14 +93,15 @@ pub fn Session.rename(edit self, title: Str) {
   @adjust(@run_of(:title, 0), Song(title, @current.outcome))
 }
 
-pub fn Session.reword(edit self, words: Verse, seed: Int) {
+pub fn Session.reword(edit self, words: Verse, after_caret: Int, seed: Int) {
   spec before_typing = (old self).run_of(:words, seed).start.tune()
   claim @tune().verse == words and @tune().dials == old @tune().dials
-  claim edits.locks_follow_words(before_typing, @tune())
+  claim edits.locks_follow_words(before_typing, @tune(), after_caret)
   claim edits.keeps_untouched_locks(before_typing, @tune())
 
   run = @run_of(:words, seed)
-  @adjust(run, Song(@current.title, edits.reword(run.start.tune(), words, run.seed)))
+  reworded = edits.reword(run.start.tune(), words, run.seed, after_caret: after_caret)
+  @adjust(run, Song(@current.title, reworded))
 }
 
 // Syllables can't be followed reliably through changes in two places at once, so typing somewhere

@@ -1,6 +1,6 @@
 // The song that's being worked on. The rules for changing it are in session.stet.
 import storage
-import ./caret
+import ./caret { Caret }
 import ./keeping/saved { Saved }
 import ./music/dials { Dials }
 import ./music/pitch { Pitch }
@@ -16,7 +16,7 @@ var work = Session(@autosave.value?.song() else song.examples[0].song())
 // What's in the verse's field. While that has a mistake, the song keeps its last good verse.
 pub var typed = @work.tune().verse.typed()
 pub var mistake: Mistake? = none
-var typed_before = @typed
+var last_caret = Caret("", 0)
 
 pub live current = @work.current
 pub live can_undo = @work.history.can_undo()
@@ -42,9 +42,10 @@ pub fn regrow() { @work.regrow(new_seed()) }
 
 pub fn rename(title: Str) { @work.rename(title) }
 
-pub fn type_verse(text: Str) {
-  if caret.has_moved(@typed_before, @typed, text) { @work.type_elsewhere() }
-  @typed_before = @typed
+pub fn type_verse(text: Str, caret_at: Int) {
+  here = Caret(text, caret_at)
+  if not here.goes_on_from(@last_caret) { @work.type_elsewhere() }
+  @last_caret = here
   @typed = text
   @mistake = none
   words = Verse.parse(text) catch found {
@@ -52,7 +53,7 @@ pub fn type_verse(text: Str) {
     return
   }
 
-  @work.reword(words, new_seed())
+  @work.reword(words, verse.count_syllables(here.after), new_seed())
 }
 
 pub fn flip_stress(position: Int) {

@@ -39,6 +39,8 @@ pub fn Verse.parse(text: Str) -> Verse fails Mistake {
   Verse { syllables }
 }
 
+pub fn count_syllables(text: Str) -> Int { text.lines().sum(line => parse_line(line).size) }
+
 fn parse_line(line: Str) -> List<Syllable> {
   var syllables = List<Syllable>()
   for word in unicode.words(line) {
@@ -113,9 +115,17 @@ pub spec fn is_untouched(earlier: Verse, from: Int, later: Verse, to: Int) -> Bo
     and (not is_in_tail or before.size - from == after.size - to)
 }
 
+// Whether syllables were just added or removed, at the place that has this many after it.
+pub spec fn is_spliced_at(earlier: Verse, later: Verse, after_caret: Int) -> Bool {
+  (before, after) = (earlier.syllables.map(it => it.text), later.syllables.map(it => it.text))
+  0 <= after_caret <= before.common_suffix(after).size
+    and min(before.size, after.size) - after_caret <= before.common_prefix(after).size
+}
+
 // For each syllable, the position that it had in an earlier version of the verse, or none if it's
 // new. A syllable that replaces another takes over its position, so mending a typo keeps the note.
-pub fn Verse.origins_in(self, earlier: Verse) -> List<Int?> {
+// `after_caret` counts the syllables that follow the place where the change was typed.
+pub fn Verse.origins_in(self, earlier: Verse, after_caret: Int) -> List<Int?> {
   claim result.size == @syllables.size
   claim every to in 0..@syllables.size {
     every from in 0..earlier.syllables.size {
@@ -123,10 +133,22 @@ pub fn Verse.origins_in(self, earlier: Verse) -> List<Int?> {
     }
   }
 
+  // However the words repeat, those on each side of the caret are matched with themselves.
+  claim if is_spliced_at(earlier, self, after_caret) {
+    every to, origin in result {
+      if to >= @syllables.size - after_caret {
+        origin == to + earlier.syllables.size - @syllables.size
+      } else if to < earlier.syllables.size - after_caret {
+        origin == to
+      }
+    }
+  }
+
   (before, after) = (earlier.syllables.map(it => it.text), @syllables.map(it => it.text))
 
   // The unchanged ends are matched first, since a diff of "la la la" may slide along by one.
-  head = unchanged_head(before, after, if after.size > before.size { self } else { earlier })
+  longer = if after.size > before.size { self } else { earlier }
+  head = unchanged_head(before, after, longer, after_caret)
   tail = before[head..].common_suffix(after[head..]).size
   middle = match_up(before[head..before.size - tail], after[head..after.size - tail])
   List.filled_by(head, i => some(i))
@@ -134,11 +156,14 @@ pub fn Verse.origins_in(self, earlier: Verse) -> List<Int?> {
     + List.filled_by(tail, i => some(before.size - tail + i))
 }
 
-// How many syllables come before the change. If repeated words leave that in doubt, it's taken to
-// be whole lines that came or went, where it could have been.
-fn unchanged_head(before: [Text], after: [Text], longer: Verse) -> Int {
+// How many syllables come before the change. If repeated words leave that in doubt, the caret
+// settles it. If it can't, as after a paste over the verse, whole lines are taken to come or go.
+fn unchanged_head(before: [Text], after: [Text], longer: Verse, after_caret: Int) -> Int {
   most = before.common_prefix(after).size
   least = min(before.size, after.size) - before.common_suffix(after).size
+  at_caret = min(before.size, after.size) - after_caret
+  if least <= at_caret <= most { return at_caret }
+
   extra = (before.size - after.size).abs()
   for head in reverse least..most + 1 {
     if longer.is_between_lines(head) and longer.is_between_lines(head + extra) { return head }

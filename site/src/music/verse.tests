@@ -54,8 +54,8 @@ test "flipping a stress changes only that syllable" {
   expect verse.with_stress_flipped(0).typed() == "one two-*three"
 }
 
-fn origins(before: Str, after: Str) -> List<Int?> {
-  Verse.parse(after).origins_in(Verse.parse(before))
+fn origins(before: Str, after: Str, after_caret: Int = 0) -> List<Int?> {
+  Verse.parse(after).origins_in(Verse.parse(before), after_caret)
 }
 
 test "syllables are followed through an edit" {
@@ -76,15 +76,22 @@ test "words that are repeated at the end leave the first ones in place" {
   expect origins("a b", "a b\na b") == [0, 1, none, none]
 }
 
+test "the caret tells which of two like lines came or went" {
+  expect origins("a b\na b", "a b", after_caret: 2) == [2, 3]
+  expect origins("a b", "a b\na b", after_caret: 2) == [none, none, 0, 1]
+}
+
 test "no two syllables come from the same one, or change places" (
   before: [u8; 7],
   after: [u8; 7],
   sizes: (u8, u8),
+  after_caret: u8,
 ) {
   sounds: List<Text> = ["fa ", "la ", "lo ", "la\n"]
   found = origins(
     before[..1 + sizes.0 % 7].map(pick => sounds[pick % 4]).join(""),
     after[..1 + sizes.1 % 7].map(pick => sounds[pick % 4]).join(""),
+    after_caret: after_caret % 8,
   ).filter_map(origin => origin)
   expect found.all(origin => 0 <= origin <= sizes.0 % 7)
   for i in 1..found.size { expect found[i - 1] < found[i] }

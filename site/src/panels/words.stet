@@ -39,7 +39,7 @@ pub view WordsPanel() {
         aria-describedby="verse-help"
         aria-invalid={studio.mistake is not none}
         value={studio.typed}
-        on.input={studio.type_verse(value)}
+        on.input={studio.type_verse(value, event.selection.map(range => range.1) else value.size)}
       ></textarea>
     </label>
     if studio.mistake is some(mistake) {

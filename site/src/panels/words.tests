@@ -131,3 +131,11 @@ test "a lock stays on its own word, wherever the same word is typed or deleted" 
     expect List.filled_by(locks.size, i => is_locked(tab, "Note {i + 1}, o")) == locks
   }
 }
+
+test "the caret is found among accents and emoji" {
+  tab = open_tab("/")
+  tab.type("Verse", "é🎵 é é")
+  tab.press_in("Note 3, é", "enter")
+  press_at(tab, 1, ["backspace"; 2])
+  expect tab.value("Verse") == "é🎵 é" and is_locked(tab, "Note 2, é")
+}

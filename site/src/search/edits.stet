@@ -67,8 +67,8 @@ pub spec fn still_fits(tune: Draft, setting: Dials) -> Bool {
 }
 
 // Each syllable has the lock of the one that it came from, and a new one has none.
-pub spec fn locks_follow_words(before: Draft, after: Draft) -> Bool {
-  origins = after.verse.origins_in(before.verse)
+pub spec fn locks_follow_words(before: Draft, after: Draft, after_caret: Int) -> Bool {
+  origins = after.verse.origins_in(before.verse, after_caret)
   origins.size == after.notes.size and every to, origin in origins {
     match origin {
       some(from) =>
@@ -88,17 +88,17 @@ pub spec fn keeps_untouched_locks(before: Draft, after: Draft) -> Bool {
 }
 
 // Sets new words. A lock follows its syllable, and goes if the syllable does.
-pub fn reword(tune: Draft, words: Verse, seed: Int) -> Outcome {
+pub fn reword(tune: Draft, words: Verse, seed: Int, after_caret: Int = 0) -> Outcome {
   claim result.tune().verse == words and result.tune().dials == tune.dials
   claim result.is_well_made()
-  claim locks_follow_words(tune, result.tune())
+  claim locks_follow_words(tune, result.tune(), after_caret)
   claim keeps_untouched_locks(tune, result.tune())
 
   // Changing only the stresses or the breaks touches no lock.
   claim if words.is_spelled_like(tune.verse) { keeps_locks(tune.notes, result.tune().notes) }
 
-  notes =
-    words.origins_in(tune.verse).map(origin => origin.map(i => tune.notes[i]) else draft.new_note)
+  origins = words.origins_in(tune.verse, after_caret)
+  notes = origins.map(origin => origin.map(i => tune.notes[i]) else draft.new_note)
   if notes.size != tune.notes.size { return sow(words, tune.dials, notes, seed) }
 
   var rng = random.new(seed)
