@@ -96,6 +96,15 @@ test "a deleted syllable's lock waits for it while another word is mended" {
   expect tab.value("Verse") == "*Pours a *tea now" and is_locked(tab, "Note 3, tea")
 }
 
+test "a respelled syllable keeps its lock while another lock is waiting" {
+  tab = tea_with_a_lock()
+  tab.press_in("Note 4, now", "enter")
+  press_at(tab, 0, ["backspace"; 3])
+  press_at(tab, 1, ["backspace", "a"])
+  press_at(tab, 5, ["backspace"; 2])
+  expect tab.value("Verse") == "*Pour *tea " and is_locked(tab, "Note 2, tea")
+}
+
 test "deleting the first of two like words keeps the lock on the second" {
   tab = open_tab("/")
   tab.type("Verse", "Row Row on")
