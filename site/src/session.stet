@@ -107,6 +107,9 @@ pub fn Session.reword(edit self, words: Verse, after_caret: Int, seed: Int) {
 // Syllables can't be followed reliably through changes in two places at once, so typing somewhere
 // else begins a new run. But the old one goes on while a lock is waiting for its syllable.
 pub fn Session.type_elsewhere(edit self) {
+  // So the claims of the next `reword` are about the locks that are showing.
+  claim @current == old @current and @run_of(:words, 0).start == @current
+
   if @run is some(run) and run.start.tune().lock_count() <= @tune().lock_count() { @run = none }
 }
 
