@@ -7,6 +7,7 @@ import ./music/verse { Verse }
 import ./search/edits
 import ./search/grow { keeps_lock, keeps_locked_rhythm, keeps_locks, keeps_rhythm }
 import ./search/outcome { Outcome }
+import ./search/waiting { WaitingLock }
 import ./song { Song }
 
 // A control that can be adjusted back and forth.
@@ -16,7 +17,14 @@ pub type Dial = singers | gap | range | intervals | key | meter | leaps | bounce
 // A run of changes to one control is a single step, and each search starts again from `start`, the
 // song as it was before that step. So a half-typed word loses no lock. `stops` has the tune at each
 // setting where a dial has rested during the run.
-type Run { control: Control, seed: Int, start: Song, stops: List<Outcome> }
+type Run {
+  control: Control,
+  seed: Int,
+  start: Song,
+  stops: List<Outcome>,
+  waiting_at_start: List<WaitingLock> = [],
+  waiting_now: List<WaitingLock> = [],
+}
   claim every stop in @stops { stop.is_well_made() }
 
 pub type Session {
@@ -94,23 +102,33 @@ pub fn Session.rename(edit self, title: Str) {
 }
 
 pub fn Session.reword(edit self, words: Verse, after_caret: Int, seed: Int) {
-  spec before_typing = (old self).run_of(:words, seed).start.tune()
+  spec burst = (old self).run_of(:words, seed)
   claim @tune().verse == words and @tune().dials == old @tune().dials
-  claim edits.locks_follow_words(before_typing, @tune(), after_caret)
-  claim edits.keeps_untouched_locks(before_typing, @tune())
+  claim edits.locks_follow_words(burst.start.tune(), @tune(), after_caret, burst.waiting_at_start)
+  claim edits.keeps_untouched_locks(burst.start.tune(), @tune())
 
-  run = @run_of(:words, seed)
-  reworded = edits.reword(run.start.tune(), words, run.seed, after_caret: after_caret)
+  var run = @run_of(:words, seed)
+  reworded = edits.reword(
+    run.start.tune(),
+    words,
+    run.seed,
+    after_caret: after_caret,
+    waiting_locks: run.waiting_at_start,
+  )
+  run.waiting_now = waiting.left_by(run.waiting_at_start, run.start.tune(), words, after_caret)
   @adjust(run, Song(@current.title, reworded))
 }
 
 // Syllables can't be followed reliably through changes in two places at once, so typing somewhere
-// else begins a new run. But the old one goes on while a lock is waiting for its syllable.
+// else begins a new run. Any locks that are waiting are handed on to it.
 pub fn Session.type_elsewhere(edit self) {
   // So the claims of the next `reword` are about the locks that are showing.
   claim @current == old @current and @run_of(:words, 0).start == @current
 
-  if @run is some(run) and run.start.tune().lock_count() <= @tune().lock_count() { @run = none }
+  if edit @run is some(run) and run.control == :words {
+    run.start = @current
+    run.waiting_at_start = run.waiting_now
+  }
 }
 
 pub fn Session.flip_stress(edit self, position: Int, seed: Int) {

@@ -167,3 +167,60 @@ test "abandoning a run that changed nothing leaves the step before it alone" {
   work.abandon_run()
   expect work.current == before and work.history.can_undo()
 }
+
+// Changes the verse at one place, which has `after_caret` syllables after it.
+fn type_at(edit work: Session, syllables: [Text], after_caret: Int) {
+  work.type_elsewhere()
+  work.reword(Verse.parse(syllables.join(" ")), after_caret, 1)
+}
+
+fn all_locked(syllables: [Text]) -> Session {
+  words = Verse.parse(syllables.join(" "))
+  var work = Session(Song("", edits.compose(words, Dials {}, 1)))
+  work.toggle_locks(work.tune().positions(), 1)
+  work
+}
+
+type Stroke = insert | delete | respell
+
+test "typing in one place after another moves no other syllable's lock" (
+  strokes: [(Stroke, Position, Bool); 6],
+) {
+  set_time_limit(2m)
+  var syllables: List<Text> = ["fa", "la", "la", "fa", "la", "la", "la"]
+  var work = all_locked(syllables)
+  for (stroke, pick, is_fa) in strokes {
+    at = pick % syllables.size
+    sound: Text = if is_fa { "fa" } else { "la" }
+    before = locked_pitches(work.tune())
+    after_caret = syllables.size - at - if stroke == :insert { 0 } else { 1 }
+    if stroke != :insert { _ = syllables.remove(at) }
+    if stroke != :delete { syllables.insert(at, sound) }
+    type_at(edit work, syllables, after_caret)
+
+    after = locked_pitches(work.tune())
+    expect after[..at] == before[..at]
+    expect after.last_items(after_caret) == before.last_items(after_caret)
+  }
+}
+
+test "two deleted syllables get their locks back, whichever is retyped first" {
+  var work = all_locked(["a", "b", "c", "d", "e"])
+  before = locked_pitches(work.tune())
+  type_at(edit work, ["a", "c", "d", "e"], 3)
+  type_at(edit work, ["a", "c", "e"], 1)
+  expect work.tune().lock_count() == 3
+  if each(false, true) {
+    type_at(edit work, ["a", "b", "c", "e"], 2)
+    type_at(edit work, ["a", "b", "c", "d", "e"], 1)
+  } else {
+    type_at(edit work, ["a", "c", "d", "e"], 1)
+    type_at(edit work, ["a", "b", "c", "d", "e"], 3)
+  }
+
+  expect locked_pitches(work.tune()) == before
+
+  // A lock that has come back doesn't come again.
+  type_at(edit work, ["a", "b", "b", "c", "d", "e"], 3)
+  expect work.tune().lock_count() == 5
+}

@@ -8,6 +8,7 @@ import ../music/round { Round }
 import ../music/verse { Verse }
 import ./grow { grow, keeps_lock, keeps_locked_rhythm, keeps_locks, keeps_rhythm }
 import ./outcome { Outcome }
+import ./waiting { WaitingLock }
 
 pub fn compose(words: Verse, setting: Dials, seed: Int) -> Outcome {
   claim result.is_well_made()
@@ -66,14 +67,21 @@ pub spec fn still_fits(tune: Draft, setting: Dials) -> Bool {
     and round.keeps_the_rules(Draft { ..tune, dials: setting })
 }
 
-// Each syllable has the lock of the one that it came from, and a new one has none.
-pub spec fn locks_follow_words(before: Draft, after: Draft, after_caret: Int) -> Bool {
+// Each syllable has the lock of the one that it came from, and a new one has none unless
+// it was waiting.
+pub spec fn locks_follow_words(
+  before: Draft,
+  after: Draft,
+  after_caret: Int,
+  waiting_locks: [WaitingLock],
+) -> Bool {
   origins = after.verse.origins_in(before.verse, after_caret)
   origins.size == after.notes.size and every to, origin in origins {
     match origin {
       some(from) =>
         0 <= from < before.notes.size and keeps_lock(before.notes[from], after.notes[to])
       none => not after.notes[to].is_locked()
+        or any lock in waiting_locks { keeps_lock(lock.note, after.notes[to]) }
     }
   }
 }
@@ -88,17 +96,25 @@ pub spec fn keeps_untouched_locks(before: Draft, after: Draft) -> Bool {
 }
 
 // Sets new words. A lock follows its syllable, and goes if the syllable does.
-pub fn reword(tune: Draft, words: Verse, seed: Int, after_caret: Int = 0) -> Outcome {
+pub fn reword(
+  tune: Draft,
+  words: Verse,
+  seed: Int,
+  after_caret: Int = 0,
+  waiting_locks: [WaitingLock] = [],
+) -> Outcome {
   claim result.tune().verse == words and result.tune().dials == tune.dials
   claim result.is_well_made()
-  claim locks_follow_words(tune, result.tune(), after_caret)
+  claim locks_follow_words(tune, result.tune(), after_caret, waiting_locks)
   claim keeps_untouched_locks(tune, result.tune())
 
   // Changing only the stresses or the breaks touches no lock.
   claim if words.is_spelled_like(tune.verse) { keeps_locks(tune.notes, result.tune().notes) }
 
   origins = words.origins_in(tune.verse, after_caret)
-  notes = origins.map(origin => origin.map(i => tune.notes[i]) else draft.new_note)
+  if_new = waiting.notes_for(waiting_locks, words, after_caret)
+  notes =
+    List.filled_by(origins.size, to => origins[to].map(from => tune.notes[from]) else if_new[to])
   if notes.size != tune.notes.size { return sow(words, tune.dials, notes, seed) }
 
   var rng = random.new(seed)
