@@ -45,6 +45,14 @@ test "one Undo takes back a whole burst of typing, and Redo restores it" {
   expect tab.value("Verse") == "*Pour the *tea" and tab.is_disabled("Redo")
 }
 
+test "Undo brings back a new verse that was typed over" {
+  tab = open_tab("/")
+  tab.type("Verse", "*Pour the *tea")
+  tab.type("Verse", "x")
+  tab.click("Undo")
+  expect tab.value("Verse") == "*Pour the *tea"
+}
+
 test "an example replaces the song, even over a mistake" {
   tab = open_tab("/")
   tab.type("Verse", "-")
