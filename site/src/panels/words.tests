@@ -53,6 +53,30 @@ test "Undo brings back a new verse that was typed over" {
   expect tab.value("Verse") == "*Pour the *tea"
 }
 
+type Slip = type_over | paste_over | wipe | come_back_and_add
+
+test "one Undo takes back any slip in the verse, and leaves the words and tune from before it" {
+  set_time_limit(3m)
+  tab = open_tab("/")
+  tab.type("Verse", "*Pour the *tea")
+  tune = tab.texts(css(".note"))
+  slip = each(Slip.type_over, Slip.paste_over, Slip.wipe, Slip.come_back_and_add)
+  if slip != :come_back_and_add { tab.press("ctrl+a") }
+  match slip {
+    :type_over => tab.press("x")
+    :paste_over => tab.paste("Verse", "a much long-er thing")
+    :wipe => tab.press("backspace")
+    :come_back_and_add => {
+      tab.click("Hear singer 2")
+      press_at(tab, 0, ["space", "o"])
+    }
+  }
+
+  tab.press("h")
+  tab.click("Undo")
+  expect tab.value("Verse") == "*Pour the *tea" and tab.texts(css(".note")) == tune
+}
+
 test "an example replaces the song, even over a mistake" {
   tab = open_tab("/")
   tab.type("Verse", "-")
