@@ -15,3 +15,8 @@ test "a doubled letter doesn't look like a move, or hide one" {
 test "going to another word, or to the other end of this one, is a move" {
   expect not marked(each("|tea z", "a s|tea z", "a tea zz|")).goes_on_from(marked("a tea| z"))
 }
+
+test "only what's gone was typed over" {
+  expect typed_over("a b c d", "a x d") == "b c"
+  expect typed_over("la la", "la la la") == ""
+}

@@ -119,9 +119,9 @@ pub fn Session.reword(edit self, words: Verse, after_caret: Int, seed: Int) {
   @adjust(run, Song(@current.title, reworded))
 }
 
-// Syllables can't be followed reliably through changes in two places at once, so typing somewhere
-// else begins a new run. Any locks that are waiting are handed on to it.
-pub fn Session.type_elsewhere(edit self) {
+// Syllables can't be followed reliably through changes in two places at once, so typing is cut into
+// bursts, each of which is one step. Any locks that are waiting are handed on to the next.
+pub fn Session.end_burst(edit self) {
   // So the claims of the next `reword` are about the locks that are showing.
   claim @current == old @current and @run_of(:words, 0).start == @current
 

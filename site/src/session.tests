@@ -170,7 +170,7 @@ test "abandoning a run that changed nothing leaves the step before it alone" {
 
 // Changes the verse at one place, which has `after_caret` syllables after it.
 fn type_at(edit work: Session, syllables: [Text], after_caret: Int) {
-  work.type_elsewhere()
+  work.end_burst()
   work.reword(Verse.parse(syllables.join(" ")), after_caret, 1)
 }
 

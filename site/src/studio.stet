@@ -44,7 +44,10 @@ pub fn rename(title: Str) { @work.rename(title) }
 
 pub fn type_verse(text: Str, caret_at: Int) {
   here = Caret(text, caret_at)
-  if not here.goes_on_from(@last_caret) { @work.type_elsewhere() }
+
+  // Wiping out several syllables may be a slip, so Undo has to be able to take back just that.
+  wipes_out_words = verse.count_syllables(caret.typed_over(@typed, text)) > 1
+  if wipes_out_words or not here.goes_on_from(@last_caret) { end_burst() }
   @last_caret = here
   @typed = text
   @mistake = none
@@ -55,6 +58,8 @@ pub fn type_verse(text: Str, caret_at: Int) {
 
   @work.reword(words, verse.count_syllables(here.after), new_seed())
 }
+
+pub fn end_burst() { @work.end_burst() }
 
 pub fn flip_stress(position: Int) {
   @work.flip_stress(position, new_seed())

@@ -40,6 +40,7 @@ pub view WordsPanel() {
         aria-invalid={studio.mistake is not none}
         value={studio.typed}
         on.input={studio.type_verse(value, event.selection.map(range => range.1) else value.size)}
+        on.blur={studio.end_burst()}
       ></textarea>
     </label>
     if studio.mistake is some(mistake) {
