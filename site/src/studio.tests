@@ -28,3 +28,10 @@ test "the page opens on its example if what's saved can't be read" {
   tab.visit("/")
   expect tab.value("Title") == "Light the Lantern" and letters(tab).size == 28
 }
+
+test "a verse with a word that's too long is still there after a reload" {
+  tab = open_tab("/")
+  tab.type("Verse", "Congratulations, *dear *Gran")
+  tab.reload()
+  expect tab.value("Verse") == "Congratulations, *dear *Gran"
+}
