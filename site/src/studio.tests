@@ -1,4 +1,4 @@
-import test_tabs { open_blank_tab, open_tab }
+import test_tabs { css, open_blank_tab, open_tab }
 import ./page_helpers { letters, locked_letters, red_bars }
 
 with test_tabs
@@ -34,4 +34,27 @@ test "a verse with a word that's too long is still there after a reload" {
   tab.type("Verse", "Congratulations, *dear *Gran")
   tab.reload()
   expect tab.value("Verse") == "Congratulations, *dear *Gran"
+}
+
+test "whatever words are in the field, they outlast the other controls, Undo and a reload" {
+  set_time_limit(2m)
+  (text, alerts): (Text, Int) =
+    each(("*Oh my", 0), ("Congratulations all", 1), ("la ".repeat(81), 1))
+  tab = open_tab("/")
+  tab.press_in("Verse", "ctrl+a")
+  tab.paste("Verse", text)
+  tab.click("Undo")
+  expect tab.value("Verse").starts_with("*Light") and tab.count(css(".alert")) == 0
+
+  for control in ["Redo", "Regrow", "3/4", "Lock bar 1", "Unlock all"] { tab.click(control) }
+  tab.type("Title", "A")
+  tab.reload()
+  expect tab.value("Verse") == text and tab.count(css(".alert")) == alerts
+}
+
+test "a field that was emptied has the score's verse again after a reload" {
+  tab = open_tab("/")
+  tab.type("Verse", "*")
+  tab.reload()
+  expect tab.value("Verse").starts_with("*Light")
 }
