@@ -92,13 +92,13 @@ pub fn Session.regrow(edit self, seed: Int) {
   claim keeps_locks(before.notes, @tune().notes) and keeps_locked_rhythm(before, @tune())
   claim if (old @current.outcome) is :found(_) { @current.outcome is :found(_) }
 
-  @commit(Song(@current.title, edits.regrow(@tune(), seed)))
+  @commit(@current.with_tune(edits.regrow(@tune(), seed)))
 }
 
 pub fn Session.rename(edit self, title: Str) {
   claim @current.title == title and @current.outcome == old @current.outcome
 
-  @adjust(@run_of(:title, 0), Song(title, @current.outcome))
+  @adjust(@run_of(:title, 0), Song(title, @current.outcome, unfit_text: @current.unfit_text))
 }
 
 pub fn Session.reword(edit self, words: Verse, after_caret: Int, seed: Int) {
@@ -117,6 +117,12 @@ pub fn Session.reword(edit self, words: Verse, after_caret: Int, seed: Int) {
   )
   run.waiting_now = waiting.left_by(run.waiting_at_start, run.start.tune(), words, after_caret)
   @adjust(run, Song(@current.title, reworded))
+}
+
+pub fn Session.hold_unfit_text(edit self, text: Str, seed: Int) {
+  claim @current.unfit_text == text and @current.outcome == old @current.outcome
+
+  @adjust(@run_of(:words, seed), Song(@current.title, @current.outcome, unfit_text: text))
 }
 
 // Syllables can't be followed reliably through changes in two places at once, so typing is cut into
@@ -188,7 +194,7 @@ pub fn Session.turn(edit self, dial: Dial, setting: Dials, seed: Int, is_passing
   // A tune that gives way although it fits gets a step of its own, so that Undo brings it back.
   if refitted is some(fitting) and turned != :found(fitting) { run.start = @current }
   if stop is none and not is_passing { run.stops.push(turned) }
-  @adjust(run, Song(@current.title, turned))
+  @adjust(run, @current.with_tune(turned))
 }
 
 pub fn Session.pin(edit self, position: Int, chosen: Pitch, seed: Int) {
@@ -198,7 +204,7 @@ pub fn Session.pin(edit self, position: Int, chosen: Pitch, seed: Int) {
 
   run = @run_of(:note(position), seed)
   pinned = edits.pin(run.start.tune(), position, chosen, run.seed)
-  @adjust(run, Song(@current.title, pinned))
+  @adjust(run, @current.with_tune(pinned))
 }
 
 // While the search is stuck the other notes have no pitch to keep, so this then only unlocks.
@@ -224,9 +230,9 @@ pub fn Session.toggle_locks(edit self, positions: [Int], seed: Int) {
   locked = positions.filter(i => @tune().notes[i].is_locked())
   prove is_locking == (@current.outcome is :found(_) and locked.size < positions.size)
   if @current.outcome is :found(_) and locked.size < positions.size {
-    @commit(Song(@current.title, edits.set_locked(@tune(), positions, true, seed)))
+    @commit(@current.with_tune(edits.set_locked(@tune(), positions, true, seed)))
   } else if not locked.is_empty() {
-    @commit(Song(@current.title, edits.set_locked(@tune(), locked, false, seed)))
+    @commit(@current.with_tune(edits.set_locked(@tune(), locked, false, seed)))
   }
 }
 

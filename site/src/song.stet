@@ -8,13 +8,24 @@ import ./search/outcome { Outcome }
 
 pub const longest_title = 40
 
-pub type Song { pub readonly title: Text, pub readonly outcome: Outcome }
+// `unfit_text` is what's been typed, if that has a mistake. The tune then has the last good verse.
+pub type Song {
+  pub readonly title: Text,
+  pub readonly outcome: Outcome,
+  pub readonly unfit_text: Text?,
+}
   claim @outcome.is_well_made()
 
-pub fn Song.new(title: Str, take made: Outcome) -> Song {
+pub fn Song.new(title: Str, take made: Outcome, unfit_text: Text? = none) -> Song {
   proved require made.is_well_made()
 
-  Song { title, outcome: made }
+  Song { title, outcome: made, unfit_text }
+}
+
+pub fn Song.with_tune(self, take made: Outcome) -> Song {
+  proved require made.is_well_made()
+
+  Song { ..self, outcome: made }
 }
 
 pub fn Song.tune(self) -> read Draft { @outcome.tune() }

@@ -12,11 +12,10 @@ import ./song { Song }
 live autosave = storage.slot<Saved?>("song", none)
 
 var work = Session(@autosave.value?.song() else song.examples[0].song())
-
-// What's in the verse's field. While that has a mistake, the song keeps its last good verse.
-pub var typed = @work.tune().verse.typed()
-pub var mistake: Mistake? = none
 var last_caret = Caret("", 0)
+
+// The song's verse as it was typed, with any stray spaces and stars.
+var good_text = @work.tune().verse.typed()
 
 pub live current = @work.current
 pub live can_undo = @work.history.can_undo()
@@ -24,6 +23,8 @@ pub live can_redo = @work.history.can_redo()
 pub live tune = @current.tune()
 pub live finished = if @current.outcome is :found(round) { some(round) } else { none }
 pub live locks = @tune.positions().filter(note => @tune.notes[note].is_locked())
+pub live typed = @current.unfit_text else @good_text
+pub live mistake = if @current.unfit_text is some(text) { mistake_in(text) } else { none }
 
 task save_changes {
   loop {
@@ -49,13 +50,9 @@ pub fn type_verse(text: Str, caret_at: Int) {
   wipes_out_words = verse.count_syllables(caret.typed_over(@typed, text)) > 1
   if wipes_out_words or not here.goes_on_from(@last_caret) { end_burst() }
   @last_caret = here
-  @typed = text
-  @mistake = none
-  words = Verse.parse(text) catch found {
-    @mistake = found
-    return
-  }
 
+  words = Verse.parse(text) catch _ { return @work.hold_unfit_text(text, new_seed()) }
+  @good_text = text
   @work.reword(words, verse.count_syllables(here.after), new_seed())
 }
 
@@ -92,9 +89,11 @@ pub fn end_adjustment() { @work.end_run() }
 
 pub fn abandon_adjustment() { @work.abandon_run() }
 
-fn retype() {
-  @typed = @tune.verse.typed()
-  @mistake = none
+fn retype() { @good_text = @tune.verse.typed() }
+
+fn mistake_in(text: Str) -> Mistake? {
+  _ = Verse.parse(text) catch found { return found }
+  none
 }
 
 fn new_seed() -> Int { Random.below(1_000_000_000) }

@@ -13,17 +13,27 @@ import ../search/grow { keeps_locked_rhythm, keeps_locks }
 import ../song { Song }
 
 // Each note is a pitch, a length and a standing, without names, which keeps a link short.
-pub data Saved { title: Text, verse: Text, dials: Dials, notes: List<(Pitch, Int, Standing)> }
+pub data Saved {
+  title: Text,
+  verse: Text,
+  dials: Dials,
+  notes: List<(Pitch, Int, Standing)>,
+  unfit_text: Text? = none,
+}
 
 pub Saved is Json
 
 pub fn Saved.of(kept: Song) -> Saved {
   tune = kept.tune()
+
+  // An emptied field has nothing to lose, and would only hide the score's verse.
+  has_words = verse.count_syllables(kept.unfit_text else "") > 0
   Saved {
     title: kept.title,
     verse: tune.verse.typed(),
     dials: tune.dials,
     notes: tune.notes.map(note => (note.pitch, note.length, note.standing)),
+    unfit_text: if has_words { kept.unfit_text } else { none },
   }
 }
 
@@ -60,10 +70,13 @@ pub fn Saved.song(self) -> Song? {
   }
 
   outcome = edits.mend(timed, 0)
-  Song(unicode.first_graphemes(@title, song.longest_title), outcome)
+  Song(unicode.first_graphemes(@title, song.longest_title), outcome, unfit_text: @unfit_text)
 }
 
-pub fn to_code(kept: Song) -> Text { codec.base64_url(json.encode(Saved.of(kept))) }
+// A link has just what's on the score.
+pub fn to_code(kept: Song) -> Text {
+  codec.base64_url(json.encode(Saved { ..Saved.of(kept), unfit_text: none }))
+}
 
 pub fn from_code(code: Str) -> Song? {
   bytes = try codec.from_base64(code)

@@ -12,6 +12,12 @@ test "a round comes back from its link note for note" (
   expect from_code(to_code(kept)) == kept
 }
 
+test "a link leaves out words that aren't on the score yet" {
+  finished = song.examples[0].song()
+  expect to_code(Song(finished.title, finished.outcome, unfit_text: "Congratulations"))
+    == to_code(finished)
+}
+
 test "a saved song with notes missing is refused" {
   var damaged = Saved.of(song.examples[0].song())
   _ = damaged.notes.pop()
