@@ -58,3 +58,12 @@ test "a field that was emptied has the score's verse again after a reload" {
   tab.reload()
   expect tab.value("Verse").starts_with("*Light")
 }
+
+test "each tab still has its own song after a reload" {
+  (one, other) = (open_tab("/"), open_tab("/"))
+  one.type("Title", "A")
+  other.type("Title", "B")
+  one.reload()
+  other.reload()
+  expect [one, other, open_tab("/")].map(tab => tab.value("Title")) == ["A", "B", "B"]
+}

@@ -54,3 +54,12 @@ test "opening a friend's link puts your own round in the songbook" {
   opened = open_tab("/#round={saved.to_code(song.examples[1].song())}")
   expect opened.value("Title") == "Pancake Morning" and titles(opened) == ["Mine"]
 }
+
+test "looking at an example doesn't cost you your own round" {
+  tab = open_tab("/")
+  tab.type("Title", "Mine")
+  tab.click("Examples")
+  tab.click("Moon Song")
+  tab.reload()
+  expect titles(tab) == ["Mine"]
+}
