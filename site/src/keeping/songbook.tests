@@ -1,4 +1,4 @@
-import test_tabs { BrowserTab, css, open_tab }
+import test_tabs { BrowserTab, css, open_tab, role }
 import ../page_helpers { letters }
 
 with test_tabs
@@ -62,4 +62,43 @@ test "looking at an example doesn't cost you your own round" {
   tab.click("Moon Song")
   tab.reload()
   expect titles(tab) == ["Mine"]
+}
+
+type Move = make | example | songbook | link | reload | reopen
+
+test "whatever is opened in whichever tab, no round that was made is lost" (
+  moves: [(Bool, Move); 6],
+) {
+  set_time_limit(3m)
+  var tabs = [open_tab("/"), open_tab("/")], made = List<Text>()
+  for step, (is_second, move) in moves {
+    edit tab = tabs[if is_second { 1 } else { 0 }]
+    match move {
+      :make => {
+        // Renaming a round is meant to replace it.
+        replaced = tab.value("Title")
+        made.retain(title => title != replaced)
+        tab.type("Title", "{step}")
+        made.push("{step}")
+      }
+      :example => {
+        tab.click("Examples")
+        tab.click(role(:menuitem, "Moon Song"))
+      }
+      :songbook => if not titles(tab).is_empty() { tab.click(css("li:last-child .cover")) }
+      :link => tab.visit("/#round={saved.to_code(song.examples[1].song())}")
+      :reload => tab.reload()
+      :reopen => {
+        tab.close()
+        tab = open_tab("/")
+      }
+    }
+  }
+
+  for tab in tabs { tab.close() }
+  next_visit = open_tab("/")
+  expect made.all(title => next_visit.value("Title") == title or titles(next_visit).has(title))
+
+  // The examples are always to hand, so they don't clutter the songbook.
+  expect titles(next_visit).all(title => title.to_int() is not none)
 }
