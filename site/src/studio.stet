@@ -2,6 +2,7 @@
 import storage
 import ./caret { Caret }
 import ./keeping/saved { Saved }
+import ./keeping/songbook
 import ./music/dials { Dials }
 import ./music/pitch { Pitch }
 import ./music/verse { Mistake, Verse }
@@ -9,9 +10,12 @@ import ./session { Dial, Session }
 import ./song { Song }
 
 // Each tab works on its own song, and the next visit opens the one that was changed last.
-live autosave = storage.slot<Saved?>("song", none)
+live saved_here = storage.slot<Saved?>("song-in-tab", none, area: :tab)
+live saved_last = storage.slot<Saved?>("song", none)
 
-var work = Session(@autosave.value?.song() else song.examples[0].song())
+var work =
+  Session(@saved_here.value?.song() else @saved_last.value?.song() else song.examples[0].song())
+
 var last_caret = Caret("", 0)
 
 // The song's verse as it was typed, with any stray spaces and stars.
@@ -27,14 +31,24 @@ pub live typed = @current.unfit_text else @good_text
 pub live mistake = if @current.unfit_text is some(text) { mistake_in(text) } else { none }
 
 task save_changes {
+  if @saved_here.value is none { @saved_here.set(@saved_last.value) }
   loop {
     last = @current
     await until @current != last
-    @autosave.set(Saved.of(@current))
+
+    // Another tab's song is about to be overwritten, and that tab may have been closed.
+    @saved_last.read_again()
+    if @saved_last.value != @saved_here.value and @saved_last.value is some(other) {
+      songbook.put_away(other)
+    }
+
+    @saved_here.set(Saved.of(@current))
+    @saved_last.set(@saved_here.value)
   }
 }
 
 pub fn open(take chosen: Song) {
+  if chosen != @current { songbook.put_away(Saved.of(@current)) }
   @work.open(chosen)
   retype()
 }

@@ -2,10 +2,8 @@
 import browser
 import router
 import widgets/toasts
-import ../song
 import ../studio
 import ./saved
-import ./songbook
 
 const marker = "round="
 
@@ -25,7 +23,6 @@ task open_link {
 
   code = router.fragment().strip_prefix(marker) else return
   if saved.from_code(code) is some(shared) {
-    if shared != studio.current { put_away_own_song() }
     studio.open(shared)
   } else {
     toasts.show("That link is damaged, so its round can't be opened.", kind: :error)
@@ -33,11 +30,4 @@ task open_link {
 
   // Otherwise a reload would open the link again, over any changes made since.
   router.replace("?")
-}
-
-fn put_away_own_song() {
-  if song.examples.any(example => example.song() == studio.current) { return }
-  if songbook.add(studio.current) {
-    toasts.show("The round that you were making is in your songbook.")
-  }
 }

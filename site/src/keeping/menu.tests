@@ -46,6 +46,8 @@ test "a link opens the same round for a friend, who can then make it their own" 
 
   friend = open_tab("/#{link.cut('#').1 else ""}", browser: "friend")
   expect letters(friend) == letters(tab)
+  friend.reload()
+  expect letters(friend) == letters(tab)
   expect friend.texts(css(".legend")) == tab.texts(css(".legend"))
   friend.type("Title", "Mine")
   friend.reload()

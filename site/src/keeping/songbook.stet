@@ -1,25 +1,34 @@
 // A shelf of finished rounds, kept in this browser.
 import icons { Icon }
+import json
 import storage
 import widgets/toasts
 import ../player
 import ../score/engraving { Engraving }
-import ../song { Song }
+import ../song
 import ../studio
 import ./saved { Saved }
 
 live shelf = storage.slot("songbook", List<Saved>())
 
 // Returns false if the song was there already, or couldn't be saved.
-pub fn add(kept: Song) -> Bool { shelve(Saved.of(kept)) and not @shelf.has_failed }
+fn add(entry: Saved) -> Bool { shelve(entry) and not @shelf.has_failed }
 
 pub fn add_current() {
-  is_new = add(studio.current)
+  is_new = add(Saved.of(studio.current))
   if @shelf.has_failed { return }
   toasts.show(
     if is_new { "It's in your songbook." } else { "It's in your songbook already." },
     kind: :success,
   )
+}
+
+// Keeps a song that another is about to replace, unless it's just an example.
+pub fn put_away(entry: Saved) {
+  if song.examples.any(example => Saved.of(example.song()) == entry) { return }
+  if add(entry) {
+    toasts.show("The round that you were making is in your songbook.")
+  }
 }
 
 fn shelve(entry: Saved) -> Bool {
@@ -50,7 +59,7 @@ pub view Songbook() {
       <p class="hint">"Found one you love? Press Keep, and add it here."</p>
     } else {
       <ul>
-        for i, entry in @shelf.value key i { <Entry entry={entry}/> }
+        for entry in @shelf.value key json.encode(entry) { <Entry entry={entry}/> }
       </ul>
     }
   </section>

@@ -1,4 +1,5 @@
-import test_tabs { BrowserTab, css, open_tab, role }
+import random
+import test_tabs { BrowserTab, css, open_tab, role, wait }
 import ../page_helpers { letters }
 
 with test_tabs
@@ -64,15 +65,30 @@ test "looking at an example doesn't cost you your own round" {
   expect titles(tab) == ["Mine"]
 }
 
+test "a double click acts on one round, though the shelf shifts under it" {
+  tab = open_tab("/")
+  for title in ["A", "B"] {
+    tab.type("Title", title)
+    keep(tab)
+  }
+
+  tab.type("Title", "C")
+  tab.double_click("Open B")
+  expect tab.value("Title") == "B"
+  wait(1s)
+  tab.double_click("Remove C")
+  expect titles(tab) == ["B", "A"]
+}
+
 type Move = make | example | songbook | link | reload | reopen
 
-test "whatever is opened in whichever tab, no round that was made is lost" (
-  moves: [(Bool, Move); 6],
-) {
+test "whatever is opened in whichever tab, no round that was made is lost" {
   set_time_limit(3m)
   var tabs = [open_tab("/"), open_tab("/")], made = List<Text>()
-  for step, (is_second, move) in moves {
-    edit tab = tabs[if is_second { 1 } else { 0 }]
+  var rng = random.new(each(0..4))
+  for step in 0..16 {
+    edit tab = tabs[rng.below(2)]
+    move: Move = if step % 3 == 0 { :make } else { Move.all[rng.below(Move.all.size)] }
     match move {
       :make => {
         // Renaming a round is meant to replace it.
