@@ -1,4 +1,5 @@
 import test_tabs { becomes_true, css, open_tab }
+import xml
 import ../page_helpers { letters }
 
 with test_tabs
@@ -14,6 +15,14 @@ test "the downloaded score has the title, the words and the notes, and no contro
   expect picture.contains(">Us &amp; &lt;co&gt;</text>") and picture.contains(">boots</text>")
   expect picture.split_text(`class="head"`).list().size == 28 + 1
   expect picture.contains(".score .paper") and not picture.contains("Lock bar")
+}
+
+test "the downloaded score opens even if its title was pasted with a soft line break" {
+  tab = open_tab("/")
+  tab.paste("Title", "\u{b}")
+  tab.click("Keep")
+  tab.click("Download the score")
+  expect xml.read_all(tab.downloads()[0].text(), xml.Limits {}) succeeds
 }
 
 test "the recording lasts until the third singer has been round twice" {
