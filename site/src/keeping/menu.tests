@@ -25,6 +25,20 @@ test "the downloaded score opens even if its title was pasted with a soft line b
   expect xml.read_all(tab.downloads()[0].text(), xml.Limits {}) succeeds
 }
 
+test "the downloaded score opens whatever characters its words have" {
+  codes = List.filled_by(159, code => code + 1) + [0xfffe, 0xffff, 0x1f3b5]
+  syllables =
+    codes.chunks(8).map(eight => eight.filter_map(code => Char.of(code)).map(c => "{c}").join(""))
+  tab = open_tab("/")
+  tab.press_in("Verse", "ctrl+a")
+  tab.paste("Verse", "a" + syllables.join(" a"))
+  tab.click("Keep")
+  tab.click("Download the score")
+  picture = tab.downloads()[0].text()
+  expect xml.read_all(picture, xml.Limits {}) succeeds
+  expect picture.contains("🎵")
+}
+
 test "the recording lasts until the third singer has been round twice" {
   tab = open_tab("/")
   tab.type("Tempo", "160")
