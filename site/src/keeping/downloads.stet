@@ -13,7 +13,22 @@ pub fn download_score() {
   engraving = document.get_element_by_id("engraving") else panic("the score is always drawn")
   picture = `<svg xmlns="http://www.w3.org/2000/svg" viewBox="-410 -410 820 820">`
     + "<style>{score_styles}</style>{XMLSerializer().serialize_to_string(engraving)}</svg>"
-  Files.download(Files.from_bytes(file_name(studio.current.title, "svg"), "image/svg+xml", picture))
+  name = file_name(studio.current.title, "svg")
+  Files.download(Files.from_bytes(name, "image/svg+xml", fit_for_xml(picture)))
+}
+
+// Pasted words can have unseen characters that XML forbids, and one would stop the file opening.
+fn fit_for_xml(text: Str) -> Text {
+  var fit = ""
+  for c in text.chars {
+    if c == '\n' or (c >= ' ' and c is not '\u{fffe}' | '\u{ffff}') {
+      fit.push_char(c)
+    } else {
+      fit.push(' ')
+    }
+  }
+
+  fit
 }
 
 pub action download_recording() {
