@@ -22,6 +22,7 @@ type Run {
   seed: Int,
   start: Song,
   stops: List<Outcome>,
+  // Only typing has these, which are the locks of the syllables that it has deleted.
   waiting_at_start: List<WaitingLock> = [],
   waiting_now: List<WaitingLock> = [],
 }

@@ -4,7 +4,7 @@ import ./music/pitch
 import ./search/outcome { Stuck }
 
 pub fn headline(stuck: Stuck) -> Text {
-  kept = if stuck.draft.notes.any(note => note.is_locked()) { " Your locks are kept." } else { "" }
+  kept = if stuck.draft.lock_count() > 0 { " Your locks are kept." } else { "" }
   "The search gave up at {name_bars(stuck.bars(), stuck.draft)}.{kept}"
 }
 

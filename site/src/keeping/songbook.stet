@@ -1,4 +1,4 @@
-// A shelf of finished rounds, kept in this browser.
+// A shelf of rounds, kept in this browser.
 import icons { Icon }
 import json
 import storage
