@@ -23,15 +23,17 @@ Where the brief is silent, the page decides as follows.
 - The strong beats are the first and third of 4/4, the first of 3/4, and the first and fourth of 6/8. A note that's held over one counts.
 - An interval is measured up from the lower note, and whole octaves are ignored, so a tenth is a third.
 - A lock holds its exact pitch, even in a new key or outside a new range. It holds its rhythm too, unless the time or the words change. It goes if its syllable is deleted.
-- Syllables are followed by their spelling, from the verse as it was before a burst of typing. Typing in another place begins a new burst, and a new step for Undo, unless a deleted syllable's lock is still waiting for it to be retyped.
+- Locking a bar also locks a note that's held into it. Unlocking the bar leaves that note to the bar where it starts, unless it's the only one.
+- Syllables are followed by the caret and their spelling, from the verse as it was before a burst of typing. One that's typed over another takes its lock. A deleted one's lock waits for it to be retyped, until another control is used.
+- A burst is one step for Undo, which has 200. It ends when you type in another place, wipe out several syllables at once, or leave the field.
 - A tune that still fits stays when you change the singers, gap, range, intervals or tempo. The exception is turning a dial straight back to where it has rested, which brings back the tune that it had there. Undo then returns the one that gave way.
 - While the search is stuck, only the locked notes show, and nothing can be sung or exported.
-- The song is saved as you go. Each tab has its own, and the next visit opens the one that changed last. Opening a link first puts your own song in the songbook.
+- The song is saved as you go, even while its verse is too long to set. Each tab has its own, and the next visit opens the one that changed last. Your song goes in the songbook before another replaces it, whether that's a link, an example, a round from the songbook or another tab's.
 - Vowels are guessed from English spelling, and are sometimes wrong.
 
 ## The rules, and how they're kept
 
-The search only proposes a tune. It becomes a `Round`, which is all that the choir can sing, by passing the check in `site/src/music/round.stet`. So the first two rules are checked on every search, and that check is proved to accept exactly the tunes that keep them.
+The search only proposes a tune. It becomes a `Round`, which is all that the choir can sing, by passing the check in `site/src/music/round.stet`. So the first two rules are checked on every search, and that check is proved to accept only tunes that keep them. That it refuses no lawful harmony is only tested.
 
 The proofs cover calls that return. They don't rule out a panic, which would undo that one click.
 
@@ -40,11 +42,12 @@ The proofs cover calls that return. They don't rule out a panic, which would und
 | Every syllable gets exactly one note, within the range. | A round has as many notes as syllables, all in range, and they fill the circle with no gap or overlap. | Reading the typed verse, and putting its stresses on strong beats, are only tested. |
 | Notes that sound together on strong beats form only the allowed intervals, even as the tune wraps. | In a round, this holds for every pair of singers, however many times they go round. Each interval is named by the semitones that it spans. | Which beats each time signature makes strong is only tested. |
 | The controls keep the locks, even if the search gives up. | Regrow, the dials, the title, and moving or locking other notes keep each lock that's showing, with its pitch, start and length. Changing the time or tapping a stress keeps its pitch. All of that holds in the middle of a run of changes to one control too. | That each button calls the right change, and that Undo and Redo retrace the history, are only tested. |
-| A lock follows its syllable. | Each syllable has the lock of the one that it's matched with, and a new one has none. Before and after the changed stretch, each is matched with itself, unless repeated words leave that in doubt. | This compares with the verse before the burst of typing. Where a burst ends, and the matching of changed or repeated words, are guesses that are only tested. |
-| A saved song keeps its locks. | What's saved or put in a link opens with the same words and dials, and each lock at its pitch, start and length. A finished round opens note for note. | This supposes that the verse reads back as it's typed, which is only tested. So are the title and the browser's storage. |
+| A locked bar is locked all through. | Tapping an open bar of a finished round locks every note that's heard in it, at the pitch that shows, and changes no lock outside it. A bar counts as locked only if all those notes are. | Which of them a second tap frees, and the padlock's drawing, are only tested. |
+| A lock follows its syllable. | Each syllable has the lock of the one that it's matched with, and a new one has none or a waiting one. Before and after the changed stretch, each is matched with itself. Among repeated words, that's proved if syllables were just added or removed at the caret. | This compares with the song that showed when the burst of typing began. Reading the caret, where a burst ends, which locks wait and where they return, and the matching within a changed stretch are only tested. |
+| A saved song keeps its locks. | What's saved or put in a link opens with the same words and dials, and each lock at its pitch, start and length. A finished round opens note for note. | This supposes that the verse reads back as it's typed, which is only tested. So are the title, a verse that's too long to set, the browser's storage, and putting a replaced song in the songbook. |
 | A dial doesn't lose a tune that fits. | The tune stays, unless the dial goes back to where it has rested since it was taken up. Then the tune from there returns, and one Undo brings back the other. Regrowing a finished round never ends stuck. | Telling a slider that's let go from one that's passing is only tested. |
-| If the search gives up, it points to the troublesome bars. | It names just the bars in which blamed notes start. A lock is blamed for its range, or two for clashing, only when that's so, and every such lock is blamed. Any other blamed note is in a *knot*, a group that's tied together by meeting on strong beats, for which the solver found nothing. | That it names at least one bar is checked on every call. That every unsolved knot is named, and which of a knot's notes are picked out, are only tested, by trying every tune on small cases. |
-| The choir sings the score. | Each singer has a note from their entry on and none before, and never aims at another note's pitch. | The sound and its timing are only tested, by measuring the pitches in the samples, with up to four singers, upbeats, uneven rhythms and each time signature. |
+| If the search gives up, it points to the troublesome bars. | It names just the bars in which blamed notes start. A lock is blamed for its range, or two for clashing, only when that's so, and every such lock is blamed. The step that solves the *knots*, which are groups of notes tied together by meeting on strong beats, blames other notes only in a knot for which it found nothing. | That it names at least one bar is checked on every call. That the search gives up only on that step's word, that every unsolved knot is named, and which of a knot's notes are picked out, are only tested, by trying every tune on small cases. |
+| The choir sings the score. | Each singer has a note from their entry on and none before, and never aims at another note's pitch. | A silent singer would pass. The sound and its timing are only tested, by measuring the pitches in the samples, with up to four singers, upbeats, uneven rhythms and each time signature. |
 
 The search has a budget, so it can give up on a round that's possible. Until that runs out, the solver is proved to miss no way of fitting the key's notes to a knot.
 
