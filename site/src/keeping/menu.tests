@@ -1,5 +1,4 @@
 import test_tabs { becomes_true, css, open_tab }
-import xml
 import ../page_helpers { letters }
 
 with test_tabs
@@ -17,12 +16,23 @@ test "the downloaded score has the title, the words and the notes, and no contro
   expect picture.contains(".score .paper") and not picture.contains("Lock bar")
 }
 
+// These ranges are from section 2.2 of XML 1.0.
+fn has_only_xml_characters(text: Str) -> Bool {
+  for c in text.chars {
+    if Int(c) is not 0x9 | 0xa | 0xd | 0x20..=0xd7ff | 0xe000..=0xfffd | 0x10000..=0x10ffff {
+      return false
+    }
+  }
+
+  true
+}
+
 test "the downloaded score opens even if its title was pasted with a soft line break" {
   tab = open_tab("/")
   tab.paste("Title", "\u{b}")
   tab.click("Keep")
   tab.click("Download the score")
-  expect xml.read_all(tab.downloads()[0].text(), xml.Limits {}) succeeds
+  expect has_only_xml_characters(tab.downloads()[0].text())
 }
 
 test "the downloaded score opens whatever characters its words have" {
@@ -35,7 +45,7 @@ test "the downloaded score opens whatever characters its words have" {
   tab.click("Keep")
   tab.click("Download the score")
   picture = tab.downloads()[0].text()
-  expect xml.read_all(picture, xml.Limits {}) succeeds
+  expect has_only_xml_characters(picture)
   expect picture.contains("🎵")
 }
 
