@@ -1,7 +1,9 @@
 // Reads the drawn score back, as a singer would, using none of the page's own arithmetic.
+import json
 import math { tau }
 import test_tabs { BrowserTab, css }
-import ./music/draft { Draft }
+import ./keeping/saved { Saved }
+import ./music/draft { Draft, Note }
 import ./music/pitch { Pitch }
 import ./singing/speakers { Progress, Speakers }
 
@@ -35,6 +37,12 @@ pub fn head_of(tab: BrowserTab, note: Int) -> Spot {
 pub fn letters(tab: BrowserTab) -> List<Text> { tab.texts(css("#engraving .note")) }
 
 pub fn locked_letters(tab: BrowserTab) -> List<Text> { tab.texts(css("#engraving .note.locked")) }
+
+// The notes that the next visit would open, with their exact pitches and times.
+pub fn saved_notes(tab: BrowserTab) -> List<Note> {
+  kept = json.decode<Saved>(tab.stored(:local, "song") else "").song() else panic("it should open")
+  kept.tune().notes
+}
 
 pub fn report(tab: BrowserTab) -> Text { tab.texts(css(".report")).join("") }
 

@@ -1,5 +1,6 @@
 import random
 import test_tabs { BrowserTab, css, open_tab, role }
+import ../page_helpers { letters, locked_letters, saved_notes }
 
 with test_tabs
 
@@ -179,4 +180,44 @@ test "the caret is found among accents and emoji" {
   tab.press_in("Note 3, é", "enter")
   press_at(tab, 1, ["backspace"; 2])
   expect tab.value("Verse") == "é🎵 é" and is_locked(tab, "Note 2, é")
+}
+
+// It has the opening verse's shape and stresses, and shares "on" and "the" in other places.
+const rain = """
+  *Rain is *fall-ing *on our *roof
+  *Gran-ny *calls it *wa-ter-*proof
+  *Drip and *drop and *drip a-*gain
+  *Fetch the *mop and *count to *ten
+  """
+
+test "new words of the same shape leave a locked tune as it was, and are one step for Undo" {
+  set_time_limit(2m)
+  tab = open_tab("/")
+  for bar in 1..=8 { tab.click("Lock bar {bar}") }
+  (words, tune, notes) = (tab.value("Verse"), letters(tab), saved_notes(tab))
+  if each(false, true) {
+    tab.press_in("Verse", "ctrl+a")
+    tab.paste("Verse", rain)
+  } else {
+    tab.type("Verse", rain)
+  }
+
+  expect tab.value("Verse") == rain and tab.texts(css(".lyric"))[4..7] == ["on", "our", "roof"]
+  expect locked_letters(tab) == tune and tune.size == 28 and saved_notes(tab) == notes
+  tab.click("Undo")
+  expect tab.value("Verse") == words and locked_letters(tab) == tune
+}
+
+test "new words of the same shape keep the whole tune when only some bars are locked" {
+  set_time_limit(2m)
+  tab = open_tab("/")
+  for bar in [1, 3, 6] { tab.click("Lock bar {bar}") }
+  (tune, notes) = (letters(tab), saved_notes(tab))
+  tab.type("Verse", rain)
+  expect letters(tab) == tune and saved_notes(tab) == notes
+  expect locked_letters(tab).join(" ") == "F♯ D E D F♯ G A B A G A"
+
+  lyrics = tab.texts(css(".lyric"))
+  locked = List.filled_by(28, i => i).filter(i => notes[i].is_locked())
+  expect locked.map(i => lyrics[i]).join(" ") == "Rain is fall- ing Gran- ny calls it drip a- gain"
 }
