@@ -108,6 +108,11 @@ pub fn Session.reword(edit self, words: Verse, after_caret: Int, seed: Int) {
   claim edits.locks_follow_words(burst.start.tune(), @tune(), after_caret, burst.waiting_at_start)
   claim edits.keeps_untouched_locks(burst.start.tune(), @tune())
 
+  // Words of the same shape never move or lose a lock.
+  claim if words.is_shaped_like(burst.start.tune().verse) {
+    keeps_locks(burst.start.tune().notes, @tune().notes)
+  }
+
   var run = @run_of(:words, seed)
   reworded = edits.reword(
     run.start.tune(),

@@ -1,4 +1,5 @@
 // Uses the controls in any order, and compares what shows before and after each.
+import ./helpers { Shape, verse_of }
 import ./keeping/saved
 import ./music/dials { Amount, Gap, Meter, Singers }
 import ./music/draft { Note }
@@ -223,4 +224,38 @@ test "two deleted syllables get their locks back, whichever is retyped first" {
   // A lock that has come back doesn't come again.
   type_at(edit work, ["a", "b", "b", "c", "d", "e"], 3)
   expect work.tune().lock_count() == 5
+}
+
+// With so few spellings, any two verses share some.
+type Sound = fa | la | lo | mi
+
+fn spelled(shapes: [Shape], sounds: [Sound]) -> Verse {
+  var syllables = verse_of(shapes).syllables
+  for i, sound in sounds { syllables[i].text = sound.name }
+  Verse { syllables }
+}
+
+test "typing any words of the same shape keeps the locks, and with the same stresses, the tune" (
+  shapes: [Shape; 9],
+  sounds: ([Sound; 10], [Sound; 10]),
+  locked: [Position; 4],
+  flipped: Position?,
+  meter: Meter,
+) {
+  set_time_limit(2m)
+  first = edits.compose(spelled(shapes, sounds.0), Dials { meter, bounce: 2 }, 1)
+  var work = Session(Song("", first))
+  work.toggle_locks(locked.map(position => Int(position)), 1)
+  before = copy work.tune()
+
+  var words = spelled(shapes, sounds.1)
+  if flipped is some(position) { words = words.with_stress_flipped(position) }
+  for typed in 1..=10 {
+    work.reword(Verse { syllables: words.syllables[..typed] }, 0, 2)
+  }
+
+  expect locked_pitches(work.tune()) == locked_pitches(before)
+  if flipped is none and first is :found(_) {
+    expect work.current.outcome is :found(_) and work.tune().notes == before.notes
+  }
 }

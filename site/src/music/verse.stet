@@ -91,6 +91,11 @@ pub fn Verse.lines(self) -> List<List<Int>> {
   lines
 }
 
+// Whether they have as many lines, and as many syllables on each.
+pub fn Verse.is_shaped_like(self, other: Verse) -> Bool {
+  @syllables.size == other.syllables.size and @lines() == other.lines()
+}
+
 pub spec fn Verse.is_spelled_like(self, other: Verse) -> Bool {
   @syllables.map(it => it.text) == other.syllables.map(it => it.text)
 }
