@@ -24,7 +24,9 @@ Where the brief is silent, the page decides as follows.
 - An interval is measured up from the lower note, and whole octaves are ignored, so a tenth is a third.
 - A lock holds its exact pitch, even in a new key or outside a new range. It holds its rhythm too, unless the time or the words change. It goes if its syllable is deleted.
 - Locking a bar also locks a note that's held into it. Unlocking the bar leaves that note to the bar where it starts, unless it's the only one.
-- Syllables are followed by the caret and their spelling, from the verse as it was before a burst of typing. One that's typed over another takes its lock. A deleted one's lock waits for it to be retyped, until another control is used.
+- If a paste or a burst of typing leaves as many lines as before, and as many syllables on each, every lock stays at its position, whatever the spelling. If the stresses are the same too, a finished tune stays whole, rhythm included.
+- Otherwise syllables are followed by the caret and their spelling, from the verse as it was before the burst. One that's typed over another takes its lock. A deleted one's lock waits until another control is used. It returns if the syllable is retyped, or if other words fill the gap and give the verse its old shape.
+- A wholly new verse doesn't clear the locks. Unlock all does that. A line that's cut and pasted elsewhere counts as deleted, and may lose its locks.
 - A burst is one step for Undo, which has 200. It ends when you type in another place, wipe out several syllables at once, or leave the field.
 - A tune that still fits stays when you change the singers, gap, range, intervals or tempo. The exception is turning a dial straight back to where it has rested, which brings back the tune that it had there. Undo then returns the one that gave way.
 - While the search is stuck, only the locked notes show, and nothing can be sung or exported.
@@ -44,6 +46,7 @@ The proofs cover calls that return. They don't rule out a panic, which would und
 | The controls keep the locks, even if the search gives up. | Regrow, the dials, the title, and moving or locking other notes keep each lock that's showing, with its pitch, start and length. Changing the time or tapping a stress keeps its pitch. All of that holds in the middle of a run of changes to one control too. | That each button calls the right change, and that Undo and Redo retrace the history, are only tested. |
 | A locked bar is locked all through. | Tapping an open bar of a finished round locks every note that's heard in it, at the pitch that shows, and changes no lock outside it. A bar counts as locked only if all those notes are. | Which of them a second tap frees, and the padlock's drawing, are only tested. |
 | A lock follows its syllable. | Each syllable has the lock of the one that it's matched with, and a new one has none or a waiting one. Before and after the changed stretch, each is matched with itself. Among repeated words, that's proved if syllables were just added or removed at the caret. | This compares with the song that showed when the burst of typing began. Reading the caret, where a burst ends, which locks wait and where they return, and the matching within a changed stretch are only tested. |
+| New words of the same shape never move or lose a lock. | With as many syllables on each line, each lock keeps its position and pitch. With the same stresses too, a finished tune keeps every note's pitch, start and length. | This too compares with the song from when the burst began. Sorting the syllables into lines is only tested. |
 | A saved song keeps its locks. | What's saved or put in a link opens with the same words and dials, and each lock at its pitch, start and length. A finished round opens note for note. | This supposes that the verse reads back as it's typed, which is only tested. So are the title, a verse that's too long to set, the browser's storage, and putting a replaced song in the songbook. |
 | A dial doesn't lose a tune that fits. | The tune stays, unless the dial goes back to where it has rested since it was taken up. Then the tune from there returns, and one Undo brings back the other. Regrowing a finished round never ends stuck. | Telling a slider that's let go from one that's passing is only tested. |
 | If the search gives up, it points to the troublesome bars. | It names just the bars in which blamed notes start. A lock is blamed for its range, or two for clashing, only when that's so, and every such lock is blamed. The step that solves the *knots*, which are groups of notes tied together by meeting on strong beats, blames other notes only in a knot for which it found nothing. | That it names at least one bar is checked on every call. That the search gives up only on that step's word, that every unsolved knot is named, and which of a knot's notes are picked out, are only tested, by trying every tune on small cases. |

@@ -113,6 +113,13 @@ pub fn Session.reword(edit self, words: Verse, after_caret: Int, seed: Int) {
     keeps_locks(burst.start.tune().notes, @tune().notes)
   }
 
+  // If they have the same stresses too, a finished tune stays whole.
+  claim if words.is_shaped_like(burst.start.tune().verse)
+      and words.stresses() == burst.start.tune().verse.stresses()
+      and burst.start.outcome is :found(_) {
+    @still_sings(burst.start.tune())
+  }
+
   var run = @run_of(:words, seed)
   reworded = edits.reword(
     run.start.tune(),

@@ -259,3 +259,28 @@ test "typing any words of the same shape keeps the locks, and with the same stre
     expect work.current.outcome is :found(_) and work.tune().notes == before.notes
   }
 }
+
+test "waiting locks go back to their positions when other words fill their gap" {
+  var work = all_locked(["a", "b", "c", "d", "e"])
+  before = locked_pitches(work.tune())
+  type_at(edit work, ["a", "e"], 1)
+  type_at(edit work, ["a", "d", "x", "y", "e"], 1)
+  expect locked_pitches(work.tune()) == before
+}
+
+test "a waiting lock finds its retyped syllable, though the others have shifted" {
+  var work = all_locked(["a", "b", "c", "d"])
+  before = locked_pitches(work.tune())
+  type_at(edit work, ["a", "d"], 1)
+  type_at(edit work, ["x", "a", "d"], 2)
+  type_at(edit work, ["x", "a", "b", "d"], 1)
+  expect locked_pitches(work.tune()) == [none, before[0], before[1], before[3]]
+}
+
+test "a line that's cut and pasted elsewhere leaves the other lines their own locks" {
+  var work = all_locked(["a b\n", "c d\n", "e f\n"])
+  before = locked_pitches(work.tune())
+  type_at(edit work, ["c d\n", "e f\n"], 4)
+  type_at(edit work, ["c d\n", "e f\n", "a b\n"], 0)
+  expect locked_pitches(work.tune())[..4] == before[2..] and work.tune().lock_count() == 4
+}

@@ -71,7 +71,7 @@ pub fn lay_out(words: Verse, setting: Dials, earlier: [Note], edit rng: Rng) -> 
 
   claim is_laid_out(result)
 
-  // If the lengths come from a draft with these words in this meter, only seeds can move.
+  // If the lengths come from a draft with these stresses in this meter, only seeds can move.
   claim every source: Draft {
     if has_timing_of(source, words, setting.meter, earlier) {
       result.bars == source.bars and every i, note in earlier {
@@ -93,7 +93,7 @@ pub fn lay_out(words: Verse, setting: Dials, earlier: [Note], edit rng: Rng) -> 
 
 pub spec fn has_timing_of(source: Draft, words: Verse, meter: Meter, notes: [Note]) -> Bool {
   is_laid_out(source)
-    and source.verse == words
+    and source.verse.stresses() == words.stresses()
     and source.dials.meter == meter
     and lengths_of(source.notes) == lengths_of(notes)
 }
@@ -128,7 +128,7 @@ spec fn only_seeds_move(earlier: [Note], lengths: [Int]) -> Bool {
 
 // Returns the ticks that come before the first bar line, and the groups.
 fn scan(words: Verse, meter: Meter) -> (Int, List<Group>) {
-  lines = words.lines().map(line => line.map(i => words.syllables[i].is_stressed))
+  lines = words.stresses()
   upbeats = lines.map(stresses => upbeat_of(stresses, meter))
   var groups = List<Group>()
   for i, stresses in lines {

@@ -91,6 +91,11 @@ pub fn Verse.lines(self) -> List<List<Int>> {
   lines
 }
 
+// Which of each line's syllables are stressed. The rhythm depends on nothing else in a verse.
+pub fn Verse.stresses(self) -> List<List<Bool>> {
+  @lines().map(line => line.map(i => @syllables[i].is_stressed))
+}
+
 // Whether they have as many lines, and as many syllables on each.
 pub fn Verse.is_shaped_like(self, other: Verse) -> Bool {
   @syllables.size == other.syllables.size and @lines() == other.lines()
@@ -128,10 +133,14 @@ pub spec fn is_spliced_at(earlier: Verse, later: Verse, after_caret: Int) -> Boo
 }
 
 // For each syllable, the position that it had in an earlier version of the verse, or none if it's
-// new. A syllable that replaces another takes over its position, so mending a typo keeps the note.
-// `after_caret` counts the syllables that follow the place where the change was typed.
+// new. In a verse of the same shape, none has moved, whatever the spelling. `after_caret` counts
+// the syllables that follow the place where the change was typed.
 pub fn Verse.origins_in(self, earlier: Verse, after_caret: Int) -> List<Int?> {
   claim result.size == @syllables.size
+  claim if @is_shaped_like(earlier) {
+    every to, origin in result { origin == to }
+  }
+
   claim every to in 0..@syllables.size {
     every from in 0..earlier.syllables.size {
       if is_untouched(earlier, from, self, to) { result[to] == from }
@@ -149,6 +158,12 @@ pub fn Verse.origins_in(self, earlier: Verse, after_caret: Int) -> List<Int?> {
     }
   }
 
+  if @is_shaped_like(earlier) { return List.filled_by(@syllables.size, i => some(i)) }
+  @origins_by_spelling(earlier, after_caret)
+}
+
+// A syllable that replaces another takes over its position, so mending a typo keeps the note.
+pub fn Verse.origins_by_spelling(self, earlier: Verse, after_caret: Int) -> List<Int?> {
   (before, after) = (earlier.syllables.map(it => it.text), @syllables.map(it => it.text))
 
   // The unchanged ends are matched first, since a diff of "la la la" may slide along by one.

@@ -108,17 +108,45 @@ pub fn reword(
   claim locks_follow_words(tune, result.tune(), after_caret, waiting_locks)
   claim keeps_untouched_locks(tune, result.tune())
 
-  // Changing only the stresses or the breaks touches no lock.
+  // Changing only the stresses or the breaks touches no lock, and nor do words of the same shape.
   claim if words.is_spelled_like(tune.verse) { keeps_locks(tune.notes, result.tune().notes) }
+  claim if words.is_shaped_like(tune.verse) { keeps_locks(tune.notes, result.tune().notes) }
+
+  claim if can_take_words(tune, words) { result is :found(_) and result.tune().notes == tune.notes }
 
   origins = words.origins_in(tune.verse, after_caret)
-  if_new = waiting.notes_for(waiting_locks, words, after_caret)
+  if_new = waiting.notes_for(waiting_locks, words, origins, after_caret)
   notes =
     List.filled_by(origins.size, to => origins[to].map(from => tune.notes[from]) else if_new[to])
   if notes.size != tune.notes.size { return sow(words, tune.dials, notes, seed) }
+  prove if can_take_words(tune, words) { notes == tune.notes }
+  retime(Draft { ..tune, notes }, words, seed)
+}
+
+// Puts as many other syllables under a tune's notes.
+fn retime(tune: Draft, words: Verse, seed: Int) -> Outcome {
+  claim result.tune().verse == words and result.tune().dials == tune.dials
+  claim result.is_well_made() and keeps_locks(tune.notes, result.tune().notes)
+  claim if can_take_words(tune, words) { result is :found(_) and result.tune().notes == tune.notes }
 
   var rng = random.new(seed)
-  keep_or_regrow(rhythm.lay_out(words, tune.dials, notes, edit rng), seed)
+  timed = rhythm.lay_out(words, tune.dials, tune.notes, edit rng)
+  prove if can_take_words(tune, words) {
+    rhythm.has_timing_of(tune, words, tune.dials.meter, tune.notes)
+  }
+
+  prove if can_take_words(tune, words) { timed == Draft { ..tune, verse: words } }
+  prove if can_take_words(tune, words) { round.keeps_the_rules(timed) }
+  keep_or_regrow(timed, seed)
+}
+
+// The tune is finished, and the words have the shape and the stresses of its own.
+spec fn can_take_words(tune: Draft, words: Verse) -> Bool {
+  words.is_shaped_like(tune.verse)
+    and words.stresses() == tune.verse.stresses()
+    and is_laid_out(tune)
+    and round.keeps_the_rules(tune)
+    and every note in tune.notes { note.standing != :seed }
 }
 
 // Locks one note at a pitch of the family's choosing, and moves the notes that are in its way.

@@ -5,20 +5,31 @@ import ../music/verse { Verse }
 // The note was at this position in this version of the verse.
 pub data WaitingLock { verse: Verse, position: Int, note: Note }
 
-fn WaitingLock.place_in(self, words: Verse, after_caret: Int) -> Int? {
-  words.origins_in(@verse, after_caret).find(some(@position))
+// Where each lock belongs in these words, whose new syllables have no origin. If those fill the gap
+// that the locks left, and give the verse its old shape, each goes back to its position.
+fn places_in(locks: [WaitingLock], words: Verse, origins: [Int?], after_caret: Int) -> List<Int?> {
+  if locks.all(lock => words.is_shaped_like(lock.verse) and origins[lock.position] is none) {
+    return locks.map(lock => some(lock.position))
+  }
+
+  locks.map(lock => words.origins_by_spelling(lock.verse, after_caret).find(some(lock.position)))
 }
 
 // The note that each syllable gets if it's new.
-pub fn notes_for(locks: [WaitingLock], words: Verse, after_caret: Int) -> List<Note> {
+pub fn notes_for(
+  locks: [WaitingLock],
+  words: Verse,
+  origins: [Int?],
+  after_caret: Int,
+) -> List<Note> {
   claim result.size == words.syllables.size
   claim every note in result {
     not note.is_locked() or any lock in locks { lock.note == note }
   }
 
   var notes = List.filled(words.syllables.size, draft.new_note)
-  for lock in locks {
-    if lock.place_in(words, after_caret) is some(at) { notes[at] = lock.note }
+  for i, place in places_in(locks, words, origins, after_caret) {
+    if place is some(at) { notes[at] = locks[i].note }
   }
 
   notes
@@ -32,9 +43,11 @@ pub fn left_by(
   after_caret: Int,
 ) -> List<WaitingLock> {
   origins = words.origins_in(tune.verse, after_caret)
-  var left = locks.filter(
-    lock => not (lock.place_in(words, after_caret) is some(at) and origins[at] is none)
-  )
+  var left = List<WaitingLock>()
+  for i, place in places_in(locks, words, origins, after_caret) {
+    if not (place is some(at) and origins[at] is none) { left.push(locks[i]) }
+  }
+
   for position, note in tune.notes {
     if note.is_locked() and not origins.has(some(position)) {
       left.push(WaitingLock { verse: tune.verse, position, note })
