@@ -1,5 +1,6 @@
 import test_tabs { BrowserTab, css, open_tab, role }
-import ../page_helpers { head_of, letters, nth, red_bars, report, spot }
+import ../page_helpers { head_of, letters, nth, red_bars, report, saved_notes, spot }
+import ../song
 
 with test_tabs
 
@@ -90,6 +91,40 @@ test "a range brings its tune back if the slider was let go there, but not if it
   narrow = letters(tab)
   tab.type("Highest note", "71")
   expect narrow != wider and letters(tab) == if is_let_go { wider } else { narrow }
+}
+
+// Picks the upper thumb up at the first of these pitches, and lets it go at the last.
+fn drag_highest(tab: BrowserTab, path: [Int]) {
+  point_at_highest(tab, path[0])
+  tab.pointer_down()
+  for highest in path[1..] { point_at_highest(tab, highest) }
+  tab.pointer_up()
+}
+
+test "a drag that dips too low on its way keeps the tune that fits where it ends" {
+  tab = open_tab("/")
+  first = letters(tab)
+  drag_highest(tab, [74, 66, 76])
+  expect tab.texts(css("output")) == ["C4–E5"] and letters(tab) == first
+  expect saved_notes(tab) == song.examples[0].song().tune().notes
+  tab.click("Undo")
+  expect tab.texts(css("output")) == ["C4–D5"] and letters(tab) == first
+}
+
+test "a drag brings back an old resting place's tune only if it ends there" {
+  tab = open_tab("/")
+  first = letters(tab)
+  drag_highest(tab, [74, 66])
+  narrow = letters(tab)
+  expect narrow != first
+
+  end = each(77, 74)
+  drag_highest(tab, List.filled_by(end - 65, i => 66 + i))
+  expect tab.value("Highest note") == "{end}"
+  expect letters(tab) == if end == 74 { first } else { narrow }
+  tab.click("Undo")
+  expect tab.texts(css("output"))[0] == if end == 74 { "C4–F♯4" } else { "C4–D5" }
+  expect letters(tab) == if end == 74 { narrow } else { first }
 }
 
 test "when turning back replaces a tune that still fits, Undo brings that one back" {
