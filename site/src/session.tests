@@ -160,6 +160,35 @@ test "retracing a dial's steps brings back each tune in turn" (highs: [Highest; 
   }
 }
 
+// The song, and then each one that Undo goes back to.
+fn trail(take work: Session) -> List<Song> {
+  var songs: List<Song> = [work.current]
+  while work.history.can_undo() {
+    work.step_back()
+    songs.push(work.current)
+  }
+
+  songs
+}
+
+test "wherever drags pass, they leave the song and the history that going straight there would" (
+  drags: [([Highest; 3], Highest); 4],
+  seed: u8,
+) {
+  set_time_limit(2m)
+  var dragged = opening(), straight = opening()
+  for (path, end) in drags {
+    setting = Dials { ..straight.tune().dials, high: end }
+    for high in path {
+      dragged.turn(:range, Dials { ..setting, high }, seed, is_passing: true)
+    }
+
+    dragged.turn(:range, setting, seed)
+    straight.turn(:range, setting, seed)
+    expect trail(dragged) == trail(straight)
+  }
+}
+
 test "abandoning a run that changed nothing leaves the step before it alone" {
   var work = opening()
   work.regrow(2)
