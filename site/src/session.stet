@@ -25,6 +25,8 @@ type Run {
   // Only typing has these, which are the locks of the syllables that it has deleted.
   waiting_at_start: List<WaitingLock> = [],
   waiting_now: List<WaitingLock> = [],
+  // What shows while a slider is held. It's no part of the song or its history.
+  preview: Song? = none,
 }
   claim every stop in @stops { stop.is_well_made() }
 
@@ -80,6 +82,10 @@ pub fn Session.new(first: Song) -> Session {
 }
 
 pub fn Session.tune(self) -> read Draft { @current.tune() }
+
+pub fn Session.shown(self) -> read Song {
+  if @run is some(run) and run.preview is some(preview) { preview } else { @current }
+}
 
 pub fn Session.open(edit self, take chosen: Song) {
   claim @current == old chosen
@@ -161,9 +167,30 @@ pub fn Session.flip_stress(edit self, position: Int, seed: Int) {
   @adjust(run, Song(@current.title, edits.reword(run.start.tune(), words, run.seed)))
 }
 
+// Shows the score at a setting that a slider is passing. Nothing else changes until it's let go.
+pub fn Session.pass(edit self, dial: Dial, setting: Dials, seed: Int) {
+  require dial == :meter or setting.meter == @tune().dials.meter
+  claim @current == old @current and identical(@history, old @history)
+  claim @run_of(:dial(dial), 0) == (old self).run_of(:dial(dial), seed)
+  claim @shown().tune().dials == setting and locks_survive(dial, @tune(), @shown().tune())
+  claim if edits.still_fits(@tune(), setting) { @shown().tune().notes == @tune().notes }
+
+  run = @run_of(:dial(dial), seed)
+  prove locks_survive(dial, @tune(), @tune())
+  prove run.agrees_with(@tune())
+  passed: Outcome = match edits.refit(@tune(), setting) {
+    some(fitting) => :found(fitting)
+    none => run.stops.first_where(it => it.tune().dials == setting)
+      else edits.turn(run.start.tune(), setting, run.seed)
+  }
+
+  prove locks_survive(dial, @tune(), passed.tune())
+  @run = Run { ..run, preview: @current.with_tune(passed) }
+}
+
 // Turning back to where the dial has rested brings back the tune that it had there. Anywhere else,
-// a tune that still fits stays. `is_passing` is for a slider that hasn't been let go yet.
-pub fn Session.turn(edit self, dial: Dial, setting: Dials, seed: Int, is_passing: Bool = false) {
+// a tune that still fits stays.
+pub fn Session.turn(edit self, dial: Dial, setting: Dials, seed: Int) {
   require dial == :meter or setting.meter == @tune().dials.meter
   claim @tune().dials == setting and locks_survive(dial, old @tune(), @tune())
 
@@ -176,11 +203,7 @@ pub fn Session.turn(edit self, dial: Dial, setting: Dials, seed: Int, is_passing
   // Resting here is all that it adds to what the run remembers.
   claim every other: Dials {
     @rested_on(dial, other)
-      == if other == setting and not is_passing {
-        some(@current.outcome)
-      } else {
-        (old self).rested_on(dial, other)
-      }
+      == if other == setting { some(@current.outcome) } else { (old self).rested_on(dial, other) }
   }
 
   // No tune that fits is ever lost.
@@ -206,7 +229,7 @@ pub fn Session.turn(edit self, dial: Dial, setting: Dials, seed: Int, is_passing
 
   // A tune that gives way although it fits gets a step of its own, so that Undo brings it back.
   if refitted is some(fitting) and turned != :found(fitting) { run.start = @current }
-  if stop is none and not is_passing { run.stops.push(turned) }
+  if stop is none { run.stops.push(turned) }
   @adjust(run, @current.with_tune(turned))
 }
 
@@ -268,9 +291,11 @@ pub fn Session.toggle_bar(edit self, bar: Int, seed: Int) {
   @toggle_locks(if is_locking or starting.is_empty() { heard } else { starting }, seed)
 }
 
+// In the middle of a drag, this takes back just the drag.
 pub fn Session.step_back(edit self) {
+  is_dragging = @shown() != @current
   @run = none
-  @history.undo(edit @current)
+  if not is_dragging { @history.undo(edit @current) }
 }
 
 pub fn Session.step_forward(edit self) {
@@ -303,7 +328,7 @@ fn Session.after_undo(self) -> Song {
 
 // The run that this control is in the middle of, or else a new one.
 fn Session.run_of(self, control: Control, seed: Int) -> Run {
-  if @run is some(run) and run.control == control { return run }
+  if @run is some(run) and run.control == control { return Run { ..run, preview: none } }
   Run { control, seed, start: @current, stops: [@current.outcome] }
 }
 
@@ -315,7 +340,8 @@ fn Session.adjust(edit self, take run: Run, take changed: Song) {
     @after_undo() == old @current
   }
 
-  if @current != run.start { @step_back() }
+  @run = none
+  if @current != run.start { @history.undo(edit @current) }
   @commit(changed)
   @run = run
 }

@@ -41,17 +41,11 @@ fn locks(tune: Draft) -> List<Note?> {
 fn locked_pitches(tune: Draft) -> List<Pitch?> { locks(tune).map(lock => lock?.pitch) }
 
 // `seen` has every song that has shown so far.
-fn check_turn(
-  edit work: Session,
-  edit seen: List<Song>,
-  dial: Dial,
-  change: fn(edit Dials),
-  is_passing: Bool = false,
-) {
+fn check_turn(edit work: Session, edit seen: List<Song>, dial: Dial, change: fn(edit Dials)) {
   before = copy work.current
   var setting = copy before.tune().dials
   change(edit setting)
-  work.turn(dial, setting, seen.size, is_passing: is_passing)
+  work.turn(dial, setting, seen.size)
 
   expect work.tune().dials == setting
     and locked_pitches(work.tune()) == locked_pitches(before.tune())
@@ -66,6 +60,17 @@ fn check_turn(
   }
 
   seen.push(work.current)
+}
+
+fn check_pass(edit work: Session, setting: Dials, seed: Int) {
+  before = copy work.current
+  work.pass(:range, setting, seed)
+  expect work.current == before and work.shown().tune().dials == setting
+  expect_same_bars(before.tune(), work.shown().tune())
+  if before.outcome is :found(_)
+      and Round.of(Draft { ..before.tune(), dials: setting }) is some(fitting) {
+    expect work.shown().outcome == :found(fitting)
+  }
 }
 
 // The locks are where they were, and no note has crossed into or out of any bar.
@@ -95,7 +100,11 @@ fn check_use(edit work: Session, edit seen: List<Song>, use: Use) {
       seen.push(work.current)
     }
     :range(moves) => for (high, is_passing) in moves {
-      check_turn(edit work, edit seen, :range, it => it.high = high, is_passing: is_passing)
+      if is_passing {
+        check_pass(edit work, Dials { ..work.tune().dials, high }, seen.size)
+      } else {
+        check_turn(edit work, edit seen, :range, it => it.high = high)
+      }
     }
     :intervals(ticks) => for tick in ticks {
       allowed = Interval.all.filter(it => work.tune().dials.allowed.has(it) != (it == tick))
@@ -179,9 +188,7 @@ test "wherever drags pass, they leave the song and the history that going straig
   var dragged = opening(), straight = opening()
   for (path, end) in drags {
     setting = Dials { ..straight.tune().dials, high: end }
-    for high in path {
-      dragged.turn(:range, Dials { ..setting, high }, seed, is_passing: true)
-    }
+    for high in path { dragged.pass(:range, Dials { ..setting, high }, seed) }
 
     dragged.turn(:range, setting, seed)
     straight.turn(:range, setting, seed)

@@ -21,7 +21,7 @@ var last_caret = Caret("", 0)
 // The song's verse as it was typed, with any stray spaces and stars.
 var good_text = @work.tune().verse.typed()
 
-pub live current = @work.current
+pub live current = @work.shown()
 pub live can_undo = @work.history.can_undo()
 pub live can_redo = @work.history.can_redo()
 pub live tune = @current.tune()
@@ -33,8 +33,8 @@ pub live mistake = if @current.unfit_text is some(text) { mistake_in(text) } els
 task save_changes {
   if @saved_here.value is none { @saved_here.set(@saved_last.value) }
   loop {
-    last = @current
-    await until @current != last
+    last = @work.current
+    await until @work.current != last
 
     // Another tab's song is about to be overwritten, and that tab may have been closed.
     @saved_last.read_again()
@@ -42,13 +42,13 @@ task save_changes {
       songbook.put_away(other)
     }
 
-    @saved_here.set(Saved.of(@current))
+    @saved_here.set(Saved.of(@work.current))
     @saved_last.set(@saved_here.value)
   }
 }
 
 pub fn open(take chosen: Song) {
-  if chosen != @current { songbook.put_away(Saved.of(@current)) }
+  if chosen != @work.current { songbook.put_away(Saved.of(@work.current)) }
   @work.open(chosen)
   retype()
 }
@@ -78,9 +78,13 @@ pub fn flip_stress(position: Int) {
 }
 
 pub fn turn(dial: Dial, change: fn(edit Dials), is_passing: Bool = false) {
-  var setting = copy @tune.dials
+  var setting = copy @work.tune().dials
   change(edit setting)
-  @work.turn(dial, setting, new_seed(), is_passing: is_passing)
+  if is_passing {
+    @work.pass(dial, setting, new_seed())
+  } else {
+    @work.turn(dial, setting, new_seed())
+  }
 }
 
 pub fn pin(note: Int, chosen: Pitch) { @work.pin(note, chosen, new_seed()) }

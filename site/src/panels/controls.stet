@@ -67,6 +67,8 @@ view VocalRange() {
       value={edit @thumbs}
       on.input={set_range(Pitch(@thumbs.low), Pitch(@thumbs.high), is_passing: true)}
       on.change={set_range(@setting.low, @setting.high)}
+      // A touch that's interrupted leaves the thumb where it is, but the browser reports no change.
+      on.touchcancel={set_range(@setting.low, @setting.high)}
     />
   </div>
   <div class="dial">

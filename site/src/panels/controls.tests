@@ -65,12 +65,14 @@ test "a tune that was grown without thirds stays when more intervals are allowed
   expect letters(tab) == bare
 }
 
-// Points at the middle of the range's upper thumb, as it stands for this pitch. Each thumb is 16
-// pixels wide, and the 38 semitones lie between them.
+// The middle of the range's upper thumb, as it stands for this pitch. Each thumb is 16 pixels wide,
+// and the 38 semitones lie between them.
+fn thumb_x(highest: Int, width: F64) -> F64 { 24.0 + F64(highest - 43) / 38.0 * (width - 32.0) }
+
 fn point_at_highest(tab: BrowserTab, highest: Int) {
   slider = role(:group, "Range")
   box = tab.bounding_box(slider)
-  tab.point_at(slider, 24.0 + F64(highest - 43) / 38.0 * (box.width - 32.0), box.height / 2.0)
+  tab.point_at(slider, thumb_x(highest, box.width), box.height / 2.0)
 }
 
 test "a range brings its tune back if the slider was let go there, but not if it only passed" {
@@ -102,6 +104,7 @@ fn drag_highest(tab: BrowserTab, path: [Int]) {
 }
 
 test "a drag that dips too low on its way keeps the tune that fits where it ends" {
+  set_time_limit(2m)
   tab = open_tab("/")
   first = letters(tab)
   drag_highest(tab, [74, 66, 76])
@@ -112,6 +115,7 @@ test "a drag that dips too low on its way keeps the tune that fits where it ends
 }
 
 test "a drag brings back an old resting place's tune only if it ends there" {
+  set_time_limit(2m)
   tab = open_tab("/")
   first = letters(tab)
   drag_highest(tab, [74, 66])
@@ -125,6 +129,67 @@ test "a drag brings back an old resting place's tune only if it ends there" {
   tab.click("Undo")
   expect tab.texts(css("output"))[0] == if end == 74 { "C4–F♯4" } else { "C4–D5" }
   expect letters(tab) == if end == 74 { narrow } else { first }
+}
+
+test "the score follows a drag, and one that ends where it began leaves Undo and Redo alone" {
+  set_time_limit(2m)
+  tab = open_tab("/")
+  first = letters(tab)
+  for control in ["Regrow", "Undo"] { tab.click(control) }
+  point_at_highest(tab, 74)
+  tab.pointer_down()
+  point_at_highest(tab, 66)
+  expect tab.texts(css("output")) == ["C4–F♯4"]
+  expect letters(tab).size == 28 and letters(tab).all(it => it is "C♯" | "D" | "E" | "F♯")
+  point_at_highest(tab, 74)
+  tab.pointer_up()
+  expect letters(tab) == first and tab.is_disabled("Undo") and not tab.is_disabled("Redo")
+}
+
+test "letting go keeps and saves what the drag showed, even against the other thumb" {
+  set_time_limit(2m)
+  tab = open_tab("/")
+  (pointed, reached) = each((66, "66"), (50, "60"))
+  point_at_highest(tab, 74)
+  tab.pointer_down()
+  for highest in [70, pointed + 1, pointed] { point_at_highest(tab, highest) }
+  shown = letters(tab)
+  tab.pointer_up()
+  tab.reload()
+  expect tab.value("Highest note") == reached and letters(tab) == shown
+}
+
+test "a finger's drag is saved, whether it's lifted or interrupted" {
+  set_time_limit(2m)
+  tab = open_tab("/")
+  slider = role(:group, "Range")
+  box = tab.bounding_box(slider)
+  tab.finger_down(slider, thumb_x(74, box.width), box.height / 2.0)
+  tab.finger_move(slider, thumb_x(66, box.width), box.height / 2.0)
+  if each(false, true) { tab.cancel_touch() } else { tab.finger_up() }
+  tab.reload()
+  expect tab.value("Highest note") == "66"
+}
+
+test "a key in the middle of a drag leaves no step at a range that was only passed" {
+  set_time_limit(2m)
+  tab = open_tab("/")
+  tab.click("Regrow")
+  regrown = letters(tab)
+  key = each("r", "ctrl+z")
+  point_at_highest(tab, 74)
+  tab.pointer_down()
+  point_at_highest(tab, 66)
+  tab.press(key)
+  point_at_highest(tab, 76)
+  tab.pointer_up()
+  expect tab.value("Highest note") == "76"
+  for _ in 0..if key == "r" { 2 } else { 1 } {
+    tab.click("Undo")
+    expect tab.value("Highest note") == "74"
+  }
+
+  expect letters(tab) == regrown
 }
 
 test "when turning back replaces a tune that still fits, Undo brings that one back" {
