@@ -12,6 +12,18 @@ test "stray spaces, hyphens, stars and punctuation get no notes" {
   expect lyrics("さ-く-ら & 2") == ["さ-", "く-", "ら", "&", "2"]
 }
 
+test "a dash or an ellipsis ends a word, and other punctuation doesn't" {
+  expect lyrics("*wait…the *moon") == ["wait…", "the", "moon"]
+  expect lyrics("*sky–the *moon") == ["sky–", "the", "moon"]
+  expect lyrics("*sky — the *moon") == ["sky—", "the", "moon"]
+  expect lyrics("*day/*night") == ["day/night"]
+}
+
+test "every kind of hyphen splits a word" {
+  text = "*Un-der-*stand-ing *comes".replace("-", each("-", "\u{2010}", "\u{2011}", "\u{ad}"))
+  expect lyrics(text) == ["Un-", "der-", "stand-", "ing", "comes"]
+}
+
 test "a verse that can't be set says why" {
   expect Verse.parse(" - * …\n") fails :empty
   expect Verse.parse("la ".repeat(80)).syllables.size == 80

@@ -221,3 +221,12 @@ test "new words of the same shape keep the whole tune when only some bars are lo
   locked = List.filled_by(28, i => i).filter(i => notes[i].is_locked())
   expect locked.map(i => lyrics[i]).join(" ") == "Rain is fall- ing Gran- ny calls it drip a- gain"
 }
+
+test "a dash between two syllables gives each its own note" {
+  tab = open_tab("/")
+  tab.press_in("Verse", "ctrl+a")
+  tab.paste("Verse", "*Stars in the *sky—the *moon is *high")
+  expect tab.texts(css(".lyric")) == ["Stars", "in", "the", "sky—", "the", "moon", "is", "high"]
+  expect tab.texts(css(".lyric.stressed")) == ["Stars", "sky—", "moon", "high"]
+  expect letters(tab).size == 8
+}
