@@ -24,6 +24,35 @@ test "every kind of hyphen splits a word" {
   expect lyrics(text) == ["Un-", "der-", "stand-", "ing", "comes"]
 }
 
+// What can stand between two syllables, and what the score prints after the first.
+table Divider       | typed: Str | printed: Str {
+  space             | " "        | ""
+  hyphen            | "-"        | "-"
+  true_hyphen       | "\u{2010}" | "-"
+  unbreaking_hyphen | "\u{2011}" | "-"
+  soft_hyphen       | "\u{ad}"   | "-"
+  en_dash           | "–"        | "–"
+  em_dash           | "—"        | "—"
+  ellipsis          | "…"        | "…"
+  spaced_dash       | " — "      | "—"
+  late_dash         | " —"       | "—"
+  two_dashes        | "——"       | "——"
+  comma_and_dash    | ",–"       | ",–"
+  dash_and_hyphen   | "—-"       | "—"
+  hyphen_and_dash   | "-…"       | "…"
+}
+
+test "whatever divides them, each syllable is read once, with its own stress" (
+  written: [(Bool, Divider); 6],
+) {
+  text = written
+    .map(((is_stressed, divider)) => "{if is_stressed { "*" } else { "" }}là{divider.typed}")
+    .join("")
+  verse = Verse.parse("{text}end")
+  expect verse.syllables.map(it => it.lyric()) == written.map(it => "là{it.1.printed}") + ["end"]
+  expect verse.stresses() == [written.map(it => it.0) + [false]]
+}
+
 test "a verse that can't be set says why" {
   expect Verse.parse(" - * …\n") fails :empty
   expect Verse.parse("la ".repeat(80)).syllables.size == 80
