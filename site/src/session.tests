@@ -144,6 +144,8 @@ test "any use of the controls keeps the locks, can be saved, and can be undone a
     expect locks(reopened.tune()) == locks(work.tune())
   }
 
+  // Undo would take back an unfinished drag first, and that's no step for Redo to retrace.
+  work.end_run()
   last = copy work.current
   var steps = 0
   while work.history.can_undo() {
