@@ -22,6 +22,7 @@ Where the brief is silent, the page decides as follows.
 
 - The strong beats are the first and third of 4/4, the first of 3/4, and the first and fourth of 6/8. A note that's held over one counts.
 - An interval is measured up from the lower note, and whole octaves are ignored, so a tenth is a third.
+- The hyphen U+2010, the non-breaking hyphen and the soft hyphen split syllables as "-" does. An en dash, an em dash or an ellipsis (…) between two syllables of a line ends a word, and is printed with the syllable before it. Other punctuation splits nothing, so `day/night` and `wait...the` each get one note.
 - A lock holds its exact pitch, even in a new key or outside a new range. It holds its rhythm too, unless the time or the words change. It goes if its syllable is deleted.
 - Locking a bar also locks a note that's held into it. Unlocking the bar leaves that note to the bar where it starts, unless it's the only one.
 - If a paste or a burst of typing leaves as many lines as before, and as many syllables on each, every lock stays at its position, whatever the spelling. If the stresses are the same too, a finished tune stays whole, rhythm included.

@@ -5,7 +5,7 @@ import ./keeping/saved { Saved }
 import ./keeping/songbook
 import ./music/dials { Dials }
 import ./music/pitch { Pitch }
-import ./music/verse { Mistake, Verse }
+import ./music/verse { Verse }
 import ./session { Dial, Session }
 import ./song { Song }
 
@@ -28,7 +28,7 @@ pub live tune = @current.tune()
 pub live finished = if @current.outcome is :found(round) { some(round) } else { none }
 pub live locks = @tune.positions().filter(note => @tune.notes[note].is_locked())
 pub live typed = @current.unfit_text else @good_text
-pub live mistake = if @current.unfit_text is some(text) { mistake_in(text) } else { none }
+pub live advice = @current.unfit_text.map(text => advice_on(text))
 
 task save_changes {
   if @saved_here.value is none { @saved_here.set(@saved_last.value) }
@@ -109,9 +109,11 @@ pub fn abandon_adjustment() { @work.abandon_run() }
 
 fn retype() { @good_text = @tune.verse.typed() }
 
-fn mistake_in(text: Str) -> Mistake? {
-  _ = Verse.parse(text) catch found { return found }
-  none
+fn advice_on(unfit_text: Str) -> Text {
+  _ = Verse.parse(unfit_text) catch mistake { return mistake.advice() }
+
+  // It was saved by an earlier version, which couldn't split it.
+  "These words can be set now, as soon as you type in them."
 }
 
 fn new_seed() -> Int { Random.below(1_000_000_000) }

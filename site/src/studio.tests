@@ -1,5 +1,6 @@
-import test_tabs { css, open_blank_tab, open_tab }
-import ./page_helpers { letters, locked_letters, red_bars }
+import codec
+import test_tabs { BrowserTab, css, open_blank_tab, open_tab, role }
+import ./page_helpers { letters, locked_letters, red_bars, saved_notes }
 
 with test_tabs
 
@@ -66,4 +67,59 @@ test "each tab still has its own song after a reload" {
   one.reload()
   other.reload()
   expect [one, other, open_tab("/")].map(tab => tab.value("Title")) == ["A", "B", "B"]
+}
+
+// The page wrote this when a dash still split nothing.
+const joined_song = `{"title":"Light the Lantern","verse":"*Stars in the *sky—the *moon is *high",`
+  + `"dials":{"singers":3,"gap":2,"low":60,"high":74,`
+  + `"allowed":["unison","third","fourth","fifth","sixth"],"key":{"home":"d","scale":"major"},`
+  + `"meter":"walking","leaps":1,"bounce":1,"tempo":112},"notes":[[62,12,"locked"],[64,6,"locked"],`
+  + `[66,6,"locked"],[67,24,"locked"],[69,18,"locked"],[66,6,"locked"],[62,24,"locked"]]}`
+
+fn expect_joined_song(tab: BrowserTab) {
+  expect tab.texts(css("#engraving .lyric")).join(" ") == "Stars in the sky—the moon is high"
+  expect locked_letters(tab).join(" ") == "D E F♯ G A F♯ D"
+  expect saved_notes(tab).map(note => note.length) == [12, 6, 6, 24, 18, 6, 24]
+}
+
+test "a song that was kept with a joined syllable stays so through saving and sharing" {
+  set_time_limit(2m)
+  tab = open_blank_tab()
+  match each("link", "song", "songbook") {
+    "link" => tab.visit("/#round={codec.base64_url(joined_song)}")
+    "song" => {
+      tab.store(:local, "song", joined_song)
+      tab.visit("/")
+    }
+    else => {
+      tab.store(:local, "songbook", "[{joined_song}]")
+      tab.visit("/")
+      tab.click("Open Light the Lantern")
+    }
+  }
+
+  expect_joined_song(tab)
+  tab.type("Tempo", "80")
+  tab.reload()
+  expect_joined_song(tab)
+  for control in ["Keep", "Copy a link"] { tab.click(control) }
+  link = tab.copied() else ""
+  expect_joined_song(open_tab("/#{link.cut('#').1 else ""}", browser: "friend"))
+}
+
+test "saved words that were refused for their hyphens wait to be typed in, and say so" {
+  tab = open_blank_tab()
+  refused = "*Un-der-*stand-ing".replace("-", "\u{2011}")
+  tab.store(
+    :local,
+    "song",
+    joined_song.replace(`"dials"`, `"unfit_text":"` + refused + `","dials"`),
+  )
+  tab.visit("/")
+  expect_joined_song(tab)
+  expect tab.value("Verse") == refused and tab.has_text(css("#verse-help"), "can be set now")
+  tab.press_in("Verse", "end")
+  tab.press("!")
+  expect tab.texts(css(".lyric")) == ["Un-", "der-", "stand-", "ing!"]
+  expect tab.count(css(".alert")) == 0
 }

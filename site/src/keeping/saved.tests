@@ -52,3 +52,15 @@ test "a song that was saved by an earlier version opens with the same notes at t
   expect opened.tune().notes.map(note => (note.pitch, note.start))
     == [(62, -6), (60, 0), (65, 18), (67, 24), (69, 36), (64, 48)]
 }
+
+test "a round that has any dash or hyphen inside a syllable comes back note for note" (
+  shapes: [Shape; 7],
+  joins: [(u8, u8); 3],
+) {
+  joined = ["sky—the", "a–b…c", "—the", "lan\u{2010}tern", "a\u{2011}", "a\u{ad}gain"]
+  var words = verse_of(shapes)
+  for (at, pick) in joins { words.syllables[at % 8].text = joined[pick % 6] }
+  tune = edits.compose(words, Dials {}, 1).tune()
+  kept = Song("", edits.set_locked(tune, [Int(joins[0].0 % 8)], true, 0))
+  expect from_code(to_code(kept)) == kept
+}

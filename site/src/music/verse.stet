@@ -28,8 +28,11 @@ pub fn Mistake.advice(self) -> Text {
   }
 }
 
-pub fn Verse.parse(text: Str) -> Verse fails Mistake {
-  syllables = text.lines().flat_map(line => parse_line(line))
+pub fn Verse.parse(text: Str) -> Verse fails Mistake { Verse.parse_plain(with_plain_breaks(text)) }
+
+// Splits only at "-" and at spaces, which are all that `typed` writes between syllables.
+pub fn Verse.parse_plain(text: Str) -> Verse fails Mistake {
+  syllables = parse_lines(text)
   if syllables.is_empty() { fail Mistake.empty }
   if syllables.size > most_syllables { fail Mistake.too_many(syllables.size) }
   if syllables.first_where(it => it.text.char_count() > longest_syllable) is some(long) {
@@ -39,7 +42,9 @@ pub fn Verse.parse(text: Str) -> Verse fails Mistake {
   Verse { syllables }
 }
 
-pub fn count_syllables(text: Str) -> Int { text.lines().sum(line => parse_line(line).size) }
+pub fn count_syllables(text: Str) -> Int { parse_lines(with_plain_breaks(text)).size }
+
+fn parse_lines(text: Str) -> List<Syllable> { text.lines().flat_map(line => parse_line(line)) }
 
 fn parse_line(line: Str) -> List<Syllable> {
   var syllables = List<Syllable>()
@@ -63,10 +68,50 @@ fn parse_line(line: Str) -> List<Syllable> {
 
 fn can_be_sung(text: Str) -> Bool {
   for c in text.chars {
-    if unicode.is_letter(c) or unicode.is_digit(c) or c == '&' { return true }
+    if is_sung(c) { return true }
   }
 
   false
+}
+
+fn is_sung(c: Char) -> Bool { unicode.is_letter(c) or unicode.is_digit(c) or c == '&' }
+
+// Writes each kind of hyphen as "-", and puts a space after a dash that's between two syllables.
+fn with_plain_breaks(text: Str) -> Text {
+  var plain = ""
+  for line in text.lines() {
+    var gap = "", has_begun = false
+    for c in unicode.words(line).join(" ").chars {
+      if not is_sung(c) {
+        gap.push_char(if c is '\u{2010}' | '\u{2011}' | '\u{ad}' { '-' } else { c })
+        continue
+      }
+
+      plain.add(if has_begun { with_space_after_dash(gap) } else { gap })
+      plain.push_char(c)
+      gap = ""
+      has_begun = true
+    }
+
+    plain.add("{gap}\n")
+  }
+
+  plain
+}
+
+// `gap` is all that stands between two letters.
+fn with_space_after_dash(gap: Str) -> Text {
+  var through_dash = "", rest = ""
+  for c in gap.chars {
+    rest.push_char(c)
+    if c is '–' | '—' | '…' { through_dash.add(replace(edit rest, "")) }
+  }
+
+  if through_dash.is_empty() or rest.has(' ') { return gap }
+
+  // In "sky *—the", the star stays with "the" although the dash leaves it.
+  lead_in = through_dash.replace("-", " ").cut_last(' ').1 else ""
+  "{through_dash} {if lead_in.has('*') { "*" } else { "" }}{rest}"
 }
 
 // The verse as someone would type it.

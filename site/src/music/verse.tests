@@ -19,6 +19,10 @@ test "a dash or an ellipsis ends a word, and other punctuation doesn't" {
   expect lyrics("*day/*night") == ["day/night"]
 }
 
+test "a dash at either end of a line stays with its syllable, and so does its star" {
+  expect Verse.parse("oh\n*…and high—*").typed() == "oh\n*…and *high—"
+}
+
 test "every kind of hyphen splits a word" {
   text = "*Un-der-*stand-ing *comes".replace("-", each("-", "\u{2010}", "\u{2011}", "\u{ad}"))
   expect lyrics(text) == ["Un-", "der-", "stand-", "ing", "comes"]
@@ -61,9 +65,9 @@ test "a verse that can't be set says why" {
 }
 
 test "a verse reads back from how it's typed" (keys: List<u8>) {
-  pieces = ["la", "é", "*", "-", " ", "\n", ","]
-  verse = Verse.parse(keys.map(key => "{pieces[key % 7]}").join("")) catch _ { return }
-  expect Verse.parse(verse.typed()) == verse
+  pieces = ["la", "é", "*", "-", " ", "\n", ",", "—", "…", "\u{ad}"]
+  verse = Verse.parse(keys.map(key => "{pieces[key % 10]}").join("")) catch _ { return }
+  expect Verse.parse(verse.typed()) == verse and Verse.parse_plain(verse.typed()) == verse
 }
 
 test "so does one with odd spaces, accents and symbols" (keys: List<u8>, pasted: Text) {
@@ -83,10 +87,11 @@ test "so does one with odd spaces, accents and symbols" (keys: List<u8>, pasted:
     "\u{feff}",
     "🎵",
     "&",
+    "–",
     pasted,
   ]
-  verse = Verse.parse(keys.map(key => "{pieces[key % 16]}").join("")) catch _ { return }
-  expect Verse.parse(verse.typed()) == verse
+  verse = Verse.parse(keys.map(key => "{pieces[key % 17]}").join("")) catch _ { return }
+  expect Verse.parse(verse.typed()) == verse and Verse.parse_plain(verse.typed()) == verse
 }
 
 test "flipping a stress changes only that syllable" {

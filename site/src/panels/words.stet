@@ -37,15 +37,15 @@ pub view WordsPanel() {
         rows="4"
         spellcheck="false"
         aria-describedby="verse-help"
-        aria-invalid={studio.mistake is not none}
+        aria-invalid={studio.advice is not none}
         value={studio.typed}
         on.input={studio.type_verse(value, event.selection.map(range => range.1) else value.size)}
         on.blur={studio.end_burst()}
       ></textarea>
     </label>
-    if studio.mistake is some(mistake) {
+    if studio.advice is some(advice) {
       <p id="verse-help" class="alert danger" role="alert">
-        "{mistake.advice()} Until then, the score keeps its last verse."
+        "{advice} Until then, the score keeps its last verse."
       </p>
     } else {
       <p id="verse-help" class="hint">
