@@ -99,12 +99,24 @@ test "a song that was kept with a joined syllable stays so through saving and sh
   }
 
   expect_joined_song(tab)
+  for _ in 0..2 { tab.click(role(:button, "sky—the")) }
   tab.type("Tempo", "80")
   tab.reload()
   expect_joined_song(tab)
   for control in ["Keep", "Copy a link"] { tab.click(control) }
   link = tab.copied() else ""
   expect_joined_song(open_tab("/#{link.cut('#').1 else ""}", browser: "friend"))
+}
+
+test "typing splits a joined syllable, whose first piece keeps its lock, and Undo joins it again" {
+  tab = open_tab("/#round={codec.base64_url(joined_song)}")
+  tab.press_in("Verse", "end")
+  tab.press("!")
+  expect tab.texts(css(".lyric")).join(" ") == "Stars in the sky— the moon is high!"
+  expect saved_notes(tab).map(note => if note.is_locked() { some(note.pitch) } else { none })
+    == [62, 64, 66, 67, none, 69, 66, 62]
+  tab.click("Undo")
+  expect_joined_song(tab)
 }
 
 test "saved words that were refused for their hyphens wait to be typed in, and say so" {

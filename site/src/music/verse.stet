@@ -129,7 +129,7 @@ pub fn Syllable.lyric(self) -> Text {
 pub fn Verse.lines(self) -> List<List<Int>> {
   var lines = List<List<Int>>()
   for i in 0..@syllables.size {
-    if @is_between_lines(i) { lines.push([]) }
+    if is_between_lines(@syllables, i) { lines.push([]) }
     lines[lines.size - 1].push(i)
   }
 
@@ -146,8 +146,16 @@ pub fn Verse.is_shaped_like(self, other: Verse) -> Bool {
   @syllables.size == other.syllables.size and @lines() == other.lines()
 }
 
-pub spec fn Verse.is_spelled_like(self, other: Verse) -> Bool {
+pub fn Verse.is_spelled_like(self, other: Verse) -> Bool {
   @syllables.map(it => it.text) == other.syllables.map(it => it.text)
+}
+
+// The syllables that typing the verse would give.
+fn Verse.pieces(self) -> List<Syllable> { parse_lines(with_plain_breaks(@typed())) }
+
+// This is false of a verse that an earlier version saved with "sky—the" on one note.
+fn Verse.is_split(self) -> Bool {
+  @pieces().map(it => it.text) == @syllables.map(it => it.text)
 }
 
 pub fn Verse.with_stress_flipped(self, position: Int) -> Verse {
@@ -165,7 +173,8 @@ pub spec fn is_untouched(earlier: Verse, from: Int, later: Verse, to: Int) -> Bo
   (head, tail) = (before.common_prefix(after).size, before.common_suffix(after).size)
   is_in_head = from < head or to < head
   is_in_tail = from >= before.size - tail or to >= after.size - tail
-  (is_in_head or is_in_tail)
+  earlier.is_split()
+    and (is_in_head or is_in_tail)
     and (not is_in_head or from == to)
     and (not is_in_tail or before.size - from == after.size - to)
 }
@@ -173,7 +182,8 @@ pub spec fn is_untouched(earlier: Verse, from: Int, later: Verse, to: Int) -> Bo
 // Whether syllables were just added or removed, at the place that has this many after it.
 pub spec fn is_spliced_at(earlier: Verse, later: Verse, after_caret: Int) -> Bool {
   (before, after) = (earlier.syllables.map(it => it.text), later.syllables.map(it => it.text))
-  0 <= after_caret <= before.common_suffix(after).size
+  earlier.is_split()
+    and 0 <= after_caret <= before.common_suffix(after).size
     and min(before.size, after.size) - after_caret <= before.common_prefix(after).size
 }
 
@@ -203,16 +213,39 @@ pub fn Verse.origins_in(self, earlier: Verse, after_caret: Int) -> List<Int?> {
     }
   }
 
-  if @is_shaped_like(earlier) { return List.filled_by(@syllables.size, i => some(i)) }
+  if @is_shaped_like(earlier) or @is_spelled_like(earlier) {
+    return List.filled_by(@syllables.size, i => some(i))
+  }
+
   @origins_by_spelling(earlier, after_caret)
 }
 
-// A syllable that replaces another takes over its position, so mending a typo keeps the note.
+// Typing splits every joined syllable, wherever it is. Its first piece takes over its position.
 pub fn Verse.origins_by_spelling(self, earlier: Verse, after_caret: Int) -> List<Int?> {
-  (before, after) = (earlier.syllables.map(it => it.text), @syllables.map(it => it.text))
+  if earlier.is_split() { return follow(earlier.syllables, @syllables, after_caret) }
+
+  var origins = List<Int?>()
+  for i, joined in earlier.syllables {
+    for piece in 0..count_syllables(joined.text) {
+      origins.push(if piece == 0 { i } else { none })
+    }
+  }
+
+  // There may be more pieces than a Verse can hold.
+  pieces = earlier.pieces()
+  if pieces.size == @syllables.size and @is_shaped_like(Verse { syllables: pieces }) {
+    return List.filled_by(pieces.size, piece => origins[piece])
+  }
+
+  follow(pieces, @syllables, after_caret).map(piece => origins[try piece])
+}
+
+// A syllable that replaces another takes over its position, so mending a typo keeps the note.
+fn follow(earlier: [Syllable], later: [Syllable], after_caret: Int) -> List<Int?> {
+  (before, after) = (earlier.map(it => it.text), later.map(it => it.text))
 
   // The unchanged ends are matched first, since a diff of "la la la" may slide along by one.
-  longer = if after.size > before.size { self } else { earlier }
+  longer = if after.size > before.size { later } else { earlier }
   head = unchanged_head(before, after, longer, after_caret)
   tail = before[head..].common_suffix(after[head..]).size
   middle = match_up(before[head..before.size - tail], after[head..after.size - tail])
@@ -223,7 +256,7 @@ pub fn Verse.origins_by_spelling(self, earlier: Verse, after_caret: Int) -> List
 
 // How many syllables come before the change. If repeated words leave that in doubt, the caret
 // settles it. If it can't, as after a paste over the verse, whole lines are taken to come or go.
-fn unchanged_head(before: [Text], after: [Text], longer: Verse, after_caret: Int) -> Int {
+fn unchanged_head(before: [Text], after: [Text], longer: [Syllable], after_caret: Int) -> Int {
   most = before.common_prefix(after).size
   least = min(before.size, after.size) - before.common_suffix(after).size
   at_caret = min(before.size, after.size) - after_caret
@@ -231,14 +264,14 @@ fn unchanged_head(before: [Text], after: [Text], longer: Verse, after_caret: Int
 
   extra = (before.size - after.size).abs()
   for head in reverse least..most + 1 {
-    if longer.is_between_lines(head) and longer.is_between_lines(head + extra) { return head }
+    if is_between_lines(longer, head) and is_between_lines(longer, head + extra) { return head }
   }
 
   most
 }
 
-fn Verse.is_between_lines(self, position: Int) -> Bool {
-  position == 0 or @syllables[position - 1].after == :line
+fn is_between_lines(syllables: [Syllable], position: Int) -> Bool {
+  position == 0 or syllables[position - 1].after == :line
 }
 
 fn match_up(before: [Text], after: [Text]) -> List<Int?> {

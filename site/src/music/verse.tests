@@ -154,3 +154,31 @@ test "respelling one syllable moves no other, however often the words repeat" (
   after[at % 8] = sounds[spelling % 3]
   expect origins(before.join(" "), after.join(" ")) == [0, 1, 2, 3, 4, 5, 6, 7]
 }
+
+test "each joined syllable's first piece has its position, wherever a word is typed" (
+  sizes: [u8; 5],
+  at: u8,
+  is_hyphen: Bool,
+) {
+  join = if is_hyphen { "\u{2011}" } else { "—" }
+  var words = sizes.map(size => "la{"{join}la".repeat(size % 3)}")
+  earlier = Verse.parse_plain(words.join(" "))
+  var expected = List.filled_by(5, i => [some(i)] + List<Int?>.filled(sizes[i] % 3, none))
+  words.insert(at % 6, "la")
+  expected.insert(at % 6, [none])
+  after_caret = expected[at % 6 + 1..].sum(it => it.size)
+  expect Verse.parse(words.join(" ")).origins_in(earlier, after_caret)
+    == expected.flat_map(it => it)
+}
+
+test "words with the shape of a joined verse, as it shows or once it's split, move nothing" {
+  earlier = Verse.parse_plain("a b—c d")
+  expect Verse.parse("d x y").origins_in(earlier, 0) == [0, 1, 2]
+  expect Verse.parse("d x y z").origins_in(earlier, 0) == [0, 1, none, 2]
+}
+
+test "a joined verse is followed even if it's too long once it's split" {
+  earlier = Verse.parse_plain("a—b—c {"la ".repeat(79)}")
+  found = Verse.parse("a—b—c {"la ".repeat(76)}").origins_in(earlier, 0)
+  expect found[..4] == [0, none, none, 1] and found[78] == 76
+}

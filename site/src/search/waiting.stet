@@ -12,7 +12,17 @@ fn places_in(locks: [WaitingLock], words: Verse, origins: [Int?], after_caret: I
     return locks.map(lock => some(lock.position))
   }
 
-  locks.map(lock => words.origins_by_spelling(lock.verse, after_caret).find(some(lock.position)))
+  // Locks that were deleted together share a verse, which is slow to match, so that's done once.
+  var places = List<Int?>(), matched = List<Int?>()
+  for i, lock in locks {
+    if i == 0 or lock.verse != locks[i - 1].verse {
+      matched = words.origins_by_spelling(lock.verse, after_caret)
+    }
+
+    places.push(matched.find(some(lock.position)))
+  }
+
+  places
 }
 
 // The note that each syllable gets if it's new.
