@@ -18,6 +18,7 @@ var listener = shortcuts.Listener()
 
 pub fn press(event: KeyEvent) {
   deed = @listener.press(event, commands) else return
+  if event.repeat and deed is :sing | :regrow { return }
   match deed {
     :sing => player.toggle()
     :regrow => studio.regrow()
@@ -25,6 +26,11 @@ pub fn press(event: KeyEvent) {
     :redo => studio.step_forward()
     :put_down => picking.put_down()
   }
+}
+
+// A browser clicks a button again and again while Enter is held on it.
+pub fn click_once(event: KeyEvent) {
+  if event.repeat { event.prevent_default() }
 }
 
 pub view KeysPanel() {

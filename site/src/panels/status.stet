@@ -1,5 +1,6 @@
 // What's under the score: how the search went, and the note that's picked.
 import icons { Icon }
+import ../keys
 import ../music/pitch
 import ../picking
 import ../studio
@@ -48,7 +49,7 @@ view NoteControls(note: Int) {
     >
       <Icon name={icons.arrow_up}/>"Higher"
     </button>
-    <button class="small lock" disabled={@shown is none} on.click={studio.toggle_locks([note])}>
+    <button class="small lock" disabled={@shown is none} on.click={studio.toggle_locks([note])} on.keydown.enter={keys.click_once(event)}>
       if studio.locks.has(note) {
         <Icon name={icons.lock_open}/> "Unlock"
       } else {

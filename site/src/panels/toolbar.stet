@@ -1,12 +1,13 @@
 // The buttons above the score.
 import icons { Icon }
 import ../keeping/menu { KeepMenu }
+import ../keys
 import ../player
 import ../studio
 
 pub view Toolbar() {
   <div class="toolbar">
-    <button class="primary sing" disabled={studio.finished is none} on.click={player.toggle()}>
+    <button class="primary sing" disabled={studio.finished is none} on.click={player.toggle()} on.keydown.enter={keys.click_once(event)}>
       if player.is_singing {
         <Icon name={icons.square}/> "Stop"
       } else {
@@ -14,7 +15,7 @@ pub view Toolbar() {
       }
     </button>
     <Mutes/>
-    <button disabled={studio.locks.size == studio.tune.notes.size} on.click={studio.regrow()}>
+    <button disabled={studio.locks.size == studio.tune.notes.size} on.click={studio.regrow()} on.keydown.enter={keys.click_once(event)}>
       <Icon name={icons.sprout}/>"Regrow"
     </button>
     <button

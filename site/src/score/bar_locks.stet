@@ -15,8 +15,8 @@ pub view BarLocks(places: Layout) {
       aria-label="Lock bar {bar + 1}"
       aria-pressed={studio.tune.is_bar_locked(bar)}
       on.click={studio.toggle_bar(bar)}
-      on.keydown.enter={studio.toggle_bar(bar)}
-      on.keydown.space.prevent={studio.toggle_bar(bar)}
+      on.keydown.enter={if not event.repeat { studio.toggle_bar(bar) }}
+      on.keydown.space.prevent={if not event.repeat { studio.toggle_bar(bar) }}
     >
       // The button reaches in toward the center, so that a finger can find it on a phone.
       <path fill="transparent" d={wedge(from, to, 0.65 * hub, hub)}/>

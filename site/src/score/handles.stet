@@ -73,7 +73,7 @@ fn press(note: Int, event: KeyEvent) {
   match event.key {
     "ArrowUp" => picking.nudge(note, 1)
     "ArrowDown" => picking.nudge(note, -1)
-    "Enter" | " " => studio.toggle_locks([note])
+    "Enter" | " " => if not event.repeat { studio.toggle_locks([note]) }
     "ArrowRight" => return step_to(note + 1, event)
     "ArrowLeft" => return step_to(note - 1, event)
     else => return
