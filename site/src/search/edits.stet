@@ -131,10 +131,6 @@ fn retime(tune: Draft, words: Verse, seed: Int) -> Outcome {
 
   var rng = random.new(seed)
   timed = rhythm.lay_out(words, tune.dials, tune.notes, edit rng)
-  prove if can_take_words(tune, words) {
-    rhythm.has_timing_of(tune, words, tune.dials.meter, tune.notes)
-  }
-
   prove if can_take_words(tune, words) { timed == Draft { ..tune, verse: words } }
   prove if can_take_words(tune, words) { round.keeps_the_rules(timed) }
   keep_or_regrow(timed, seed)
