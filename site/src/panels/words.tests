@@ -230,3 +230,14 @@ test "a dash between two syllables gives each its own note" {
   expect tab.texts(css(".lyric.stressed")) == ["Stars", "sky—", "moon", "high"]
   expect letters(tab).size == 8
 }
+
+test "pasting a verse over the one just typed moves no lock, though only one syllable differs" {
+  tab = open_tab("/")
+  tab.type("Verse", "a b c")
+  tab.press_in("Note 2, b", "enter")
+  tab.type("Verse", "w x y z")
+  notes = saved_notes(tab)
+  tab.press("ctrl+a")
+  tab.paste("Verse", each("b x y z", "w x b z", "w x y b"))
+  expect is_locked(tab, "Note 2, x") and saved_notes(tab) == notes
+}
