@@ -70,6 +70,11 @@ pub fn type_verse(text: Str, caret_at: Int) {
   @work.reword(words, verse.count_syllables(here.after), new_seed())
 }
 
+// A paste replaces all the selected syllables, even those that the pasted text spells the same.
+pub fn paste_over(selected: Str) {
+  if verse.count_syllables(selected) > 1 { end_burst() }
+}
+
 pub fn end_burst() { @work.end_burst() }
 
 pub fn flip_stress(position: Int) {

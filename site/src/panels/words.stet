@@ -40,6 +40,7 @@ pub view WordsPanel() {
         aria-invalid={studio.advice is not none}
         value={studio.typed}
         on.input={studio.type_verse(value, event.selection.map(range => range.1) else value.size)}
+        on.paste={if event.selection is some((from, to)) { studio.paste_over(value[from..to]) }}
         on.blur={studio.end_burst()}
       ></textarea>
     </label>
