@@ -136,6 +136,7 @@ pub fn width_in_ems(text: Str) -> F64 {
     width += match c {
       'i' | 'l' | 'j' | 't' | 'f' | ' ' | ',' | '.' | '-' | '\'' => 0.35
       'm' | 'w' | 'A'..='Z' => 0.8
+      '—' | '…' => 1.0
       else => 0.55 * F64(unicode.char_width(c))
     }
   }
