@@ -23,7 +23,7 @@ Where the brief is silent, the page decides as follows.
 - The strong beats are the first and third of 4/4, the first of 3/4, and the first and fourth of 6/8. A note that's held over one counts.
 - An interval is measured up from the lower note, and whole octaves are ignored, so a tenth is a third.
 - The hyphen U+2010, the non-breaking hyphen and the soft hyphen split syllables as "-" does. An en dash, an em dash or an ellipsis (…) between two syllables of a line ends a word, and is printed with the syllable before it. Other punctuation splits nothing, so `day/night` and `wait...the` each get one note.
-- A song, round or link that an earlier version saved with `sky—the` on one note stays so until someone types in its verse. Then the syllable splits, and its first piece keeps any lock. Words that it saved as too long to set also wait for typing.
+- A song, round or link that an earlier version saved with `sky—the` on one note stays so until someone types in its verse. Then the syllable splits, and its first piece keeps any lock, unless each line is left with as many notes as it had, when every lock stays at its position. Words that were saved as too long to set also wait for typing.
 - A lock holds its exact pitch, even in a new key or outside a new range. It holds its rhythm too, unless the time or the words change. It goes if its syllable is deleted.
 - Locking a bar also locks a note that's held into it. Unlocking the bar leaves that note to the bar where it starts, unless it's the only one.
 - If a paste or a burst of typing leaves as many lines as before, and as many syllables on each, every lock stays at its position, whatever the spelling. If the stresses are the same too, a finished tune stays whole, rhythm included.
@@ -49,8 +49,8 @@ The proofs cover calls that return. They don't rule out a panic, which would und
 | Notes that sound together on strong beats form only the allowed intervals, even as the tune wraps. | In a round, this holds for every pair of singers, however many times they go round. Each interval is named by the semitones that it spans. | Which beats each time signature makes strong is only tested. |
 | The controls keep the locks, even if the search gives up. | Regrow, the dials, the title, and moving or locking other notes keep each lock that's showing, with its pitch, start and length. Changing the time or tapping a stress keeps its pitch. All of that holds in the middle of a run of changes to one control too. | That each button calls the right change, and that Undo and Redo retrace the history, are only tested. |
 | A locked bar is locked all through. | Tapping an open bar of a finished round locks every note that's heard in it, at the pitch that shows, and changes no lock outside it. A bar counts as locked only if all those notes are. | Which of them a second tap frees, and the padlock's drawing, are only tested. |
-| A lock follows its syllable. | Each syllable has the lock of the one that it's matched with, and a new one has none or a waiting one. Before and after the changed stretch, each is matched with itself. Among repeated words, that's proved if syllables were just added or removed at the caret. | This compares with the song that showed when the burst of typing began. Reading the caret, where a burst ends, which locks wait and where they return, the matching within a changed stretch, and all the matching in an old verse whose syllables are being split are only tested. |
-| New words of the same shape never move or lose a lock. | With as many syllables on each line, each lock keeps its position and pitch. With the same stresses too, a finished tune keeps every note's pitch, start and length. | This too compares with the song from when the burst began. Sorting the syllables into lines is only tested. |
+| A lock follows its syllable. | Each syllable has the lock of the one that it's matched with, and a new one has none or a waiting one. Before and after the changed stretch, each is matched with itself. Among repeated words, that's proved if syllables were just added or removed at the caret. | This compares with the song that showed when the burst of typing began. Reading the caret, where a burst ends, which locks wait and where they return, and the matching within a changed stretch are only tested. So are telling that an old verse has joined syllables, and all the matching when they split. |
+| New words of the same shape never move or lose a lock. | With as many syllables on each line, each lock keeps its position and pitch. With the same stresses too, a finished tune keeps every note's pitch, start and length. | This too compares with the song from when the burst began. Where a burst ends, and sorting the syllables into lines, are only tested. |
 | A saved song keeps its locks. | What's saved or put in a link opens with the same words and dials, and each lock at its pitch, start and length. A finished round opens note for note. | This supposes that the verse reads back as it's typed, which is only tested. So are the title, a verse that's too long to set, the browser's storage, and putting a replaced song in the songbook. |
 | A dial doesn't lose a tune that fits. | The tune stays, unless the dial goes back to where it has rested since it was taken up. Then the tune from there returns, and one Undo brings back the other. A range that's only passed changes neither the song, its history nor where the dial has rested, and shows every lock. Regrowing a finished round never ends stuck. | Telling a slider that's let go from one that's passing is only tested. |
 | If the search gives up, it points to the troublesome bars. | It names just the bars in which blamed notes start. A lock is blamed for its range, or two for clashing, only when that's so, and every such lock is blamed. The step that solves the *knots*, which are groups of notes tied together by meeting on strong beats, blames other notes only in a knot for which it found nothing. | That it names at least one bar is checked on every call. That the search gives up only on that step's word, that every unsolved knot is named, and which of a knot's notes are picked out, are only tested, by trying every tune on small cases. |

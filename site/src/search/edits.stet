@@ -111,7 +111,6 @@ pub fn reword(
   // Changing only the stresses or the breaks touches no lock, and nor do words of the same shape.
   claim if words.is_spelled_like(tune.verse) { keeps_locks(tune.notes, result.tune().notes) }
   claim if words.is_shaped_like(tune.verse) { keeps_locks(tune.notes, result.tune().notes) }
-
   claim if can_take_words(tune, words) { result is :found(_) and result.tune().notes == tune.notes }
 
   origins = words.origins_in(tune.verse, after_caret)
