@@ -49,7 +49,12 @@ view NoteControls(note: Int) {
     >
       <Icon name={icons.arrow_up}/>"Higher"
     </button>
-    <button class="small lock" disabled={@shown is none} on.click={studio.toggle_locks([note])} on.keydown.enter={keys.click_once(event)}>
+    <button
+      class="small lock"
+      disabled={@shown is none}
+      on.click={studio.toggle_locks([note])}
+      on.keydown.enter={keys.click_once(event)}
+    >
       if studio.locks.has(note) {
         <Icon name={icons.lock_open}/> "Unlock"
       } else {

@@ -7,7 +7,12 @@ import ../studio
 
 pub view Toolbar() {
   <div class="toolbar">
-    <button class="primary sing" disabled={studio.finished is none} on.click={player.toggle()} on.keydown.enter={keys.click_once(event)}>
+    <button
+      class="primary sing"
+      disabled={studio.finished is none}
+      on.click={player.toggle()}
+      on.keydown.enter={keys.click_once(event)}
+    >
       if player.is_singing {
         <Icon name={icons.square}/> "Stop"
       } else {
@@ -15,7 +20,11 @@ pub view Toolbar() {
       }
     </button>
     <Mutes/>
-    <button disabled={studio.locks.size == studio.tune.notes.size} on.click={studio.regrow()} on.keydown.enter={keys.click_once(event)}>
+    <button
+      disabled={studio.locks.size == studio.tune.notes.size}
+      on.click={studio.regrow()}
+      on.keydown.enter={keys.click_once(event)}
+    >
       <Icon name={icons.sprout}/>"Regrow"
     </button>
     <button
