@@ -11,14 +11,25 @@ It's written in Stet, whose pages are experimental. This one has been tried only
 ## Making a round
 
 1. **Type a verse** of up to 80 syllables, with hyphens between them and a star on each stressed one: `*Light the *lan-tern`. You can also tap a syllable to stress it. Four lines of four stresses work well.
-2. **Set the dials:** how many sing, their gap and range, the intervals that they may form, and the tune's key, time and character. Turning a dial straight back brings the tune back.
+2. **Set the dials:** how many sing, their gap and shared range, the intervals that they may form, and the tune's key, time and character. Under Voices, give any singer a name, and a range and octave of their own. Turning a dial straight back brings the tune back.
 3. **Press Sing.** Mute a singer to take that part yourself.
-4. **Lock what you like, and Regrow the rest.** Tap a bar's number to lock the bar. Drag a note, or pick it and press Higher or Lower, to lock it where you want it. The notes in its way then move.
+4. **Lock what you like, and Regrow the rest.** Tap a bar's number to lock the bar. Drag a note, or pick it and press Higher or Lower, to lock it where you want it. The notes in its way then move. Tune up and Tune down move the whole tune.
 5. **Keep it** as a printout, an SVG score, a WAV recording, a link, or in this browser's songbook.
 
 The score reads clockwise from the colored 1. Higher notes are further out, and a note's ribbon shows how long it lasts. Each singer begins when the first one reaches their number.
 
-Where the brief is silent, the page decides as follows.
+### Voices, and moving the tune
+
+- The score and the locks hold the written tune, which stays within G2–A5. A singer with their own range sings it as written, an octave lower or an octave higher. The others sing it as written, in the shared range, which limits only them. Ranges and intervals apply to what's really sung, and a note moves only where everyone can reach it.
+- When a singer's own range is set, the page tries their present octave, as written, lower and higher, and picks the first that keeps the tune. That includes a tune that a stuck search is holding on to. Failing that, it picks the one that leaves the most written pitches within everyone's reach, in the key or not, with ties in that order.
+- Each singer's range is a dial, of which Shared is one setting, and their octave is another. Turning the range straight back restores the octave too.
+- A name has up to 12 characters, where an emoji or a letter with its accents is one. A name of only spaces is none. Names never change the tune.
+- Singers who are dropped by How many keep their names and voices, but limit nothing and aren't listed. Once one of the rest has a name or a voice, the page, the printout and the SVG score list each one's number, name and first sung note. While the search is stuck, that note shows only if it's locked.
+- Tune up and Tune down move a finished tune, its locks and its key by a semitone, as one Undo step. A move out of anyone's reach, or beyond G2–A5, is refused with the reason.
+- When a run of changes to ranges, voices or How many has replaced a finished tune or left it stuck, Keep my tune offers the tune from before the run, by the smallest move that makes it a round for the singers as they now are. A run that begins while the search is stuck counts from its first finished tune. Taking the offer is one Undo step. Typing a name leaves the offer, and so does a press that changes nothing. Any other change to the song, Undo, Redo or a reload ends it.
+- There are twelve keys, and in minor, D♭ and A♭ are called C♯ and G♯. A key's notes are spelled as its signature has them, so F♯ major has E♯, and E♭ minor has C♭.
+
+### Where the brief is silent
 
 - The strong beats are the first and third of 4/4, the first of 3/4, and the first and fourth of 6/8. A note that's held over one counts.
 - An interval is measured up from the lower note, and whole octaves are ignored, so a tenth is a third.
@@ -30,8 +41,8 @@ Where the brief is silent, the page decides as follows.
 - Otherwise syllables are followed by the caret and their spelling, from the verse as it was before the burst. One that's typed over another takes its lock. A deleted one's lock waits until another control is used. It returns if the syllable is retyped, or if other words fill the gap and give the verse its old shape.
 - A wholly new verse doesn't clear the locks. Unlock all does that. A line that's cut and pasted elsewhere counts as deleted, and may lose its locks.
 - A burst is one step for Undo, which has 200. It ends when you type in another place, wipe out or paste over several syllables at once, or leave the field.
-- A tune that still fits stays when you change the singers, gap, range, intervals or tempo. The exception is turning a dial straight back to where it has rested, which brings back the tune that it had there. Undo then returns the one that gave way.
-- In a drag of the range, only where the thumb is picked up and let go count. The score follows it, keeping the tune from the pickup wherever that fits, but nothing on the way is saved or becomes a step. Undo in the middle of a drag takes back just the drag. An arrow key lets the thumb go at each step.
+- A tune that still fits stays when you change the singers, gap, ranges, octaves, intervals or tempo. The exception is turning a dial straight back to where it has rested, which brings back the tune that it had there. Undo then returns the one that gave way.
+- In a drag of a range, only where the thumb is picked up and let go count. The score follows it, keeping the tune from the pickup wherever that fits, but nothing on the way is saved or becomes a step. Undo in the middle of a drag takes back just the drag. An arrow key lets the thumb go at each step.
 - A key that regrows, sings or locks, such as R or S, acts once for each press. The keys for Undo, Redo and moving a note repeat while they're held.
 - While the search is stuck, only the locked notes show, and nothing can be sung or exported.
 - The song is saved as you go, even while its verse is too long to set. Each tab has its own, and the next visit opens the one that changed last. Your song goes in the songbook before another replaces it, whether that's a link, an example, a round from the songbook or another tab's.
