@@ -5,6 +5,7 @@ import json { Json }
 pub const lowest = 43
 pub const highest = 81
 pub const octave = 12
+const middle_c = 60
 
 pub type Pitch = Int where lowest <= it <= highest
 
@@ -49,15 +50,21 @@ pub fn interval(one: Pitch, other: Pitch) -> Interval {
   }
 }
 
-// `sharps` counts those of the major key's signature, and is negative for flats.
-pub table Home | label: Str | above_c: Int | sharps: Int {
-  c            | "C"        | 0            | 0
-  d            | "D"        | 2            | 2
-  e            | "E"        | 4            | 4
-  f            | "F"        | 5            | -1
-  g            | "G"        | 7            | 1
-  a            | "A"        | 9            | 3
-  b_flat       | "B♭"       | 10           | -2
+// The twelve home notes, a semitone apart. `major` and `minor` count the sharps in that key's
+// signature, and are negative for flats.
+pub table Home | above_c: Int | major: Int | minor: Int {
+  c            | 0            | 0          | -3
+  d_flat       | 1            | -5         | 4
+  d            | 2            | 2          | -1
+  e_flat       | 3            | -3         | -6
+  e            | 4            | 4          | 1
+  f            | 5            | -1         | -4
+  f_sharp      | 6            | 6          | 3
+  g            | 7            | 1          | -2
+  a_flat       | 8            | -4         | 5
+  a            | 9            | 3          | 0
+  b_flat       | 10           | -2         | -5
+  b            | 11           | 5          | 2
 }
 
 pub type Scale = major | minor | pentatonic
@@ -70,7 +77,9 @@ pub Key is Json
 
 pub const c_major = Key { home: :c, scale: :major }
 
-pub fn Key.label(self) -> Text { "{@home.label} {@scale.name}" }
+pub fn Key.home_letter(self) -> Text { @letter(middle_c + @home.above_c) }
+
+pub fn Key.label(self) -> Text { "{@home_letter()} {@scale.name}" }
 
 // How many semitones a pitch is above the nearest home note below it.
 pub fn Key.above_home(self, pitch: Pitch) -> Int { (pitch - @home.above_c) % octave }
@@ -89,15 +98,26 @@ const with_flats: List<Text> = ["C", "D♭", "D", "E♭", "E", "F", "G♭", "G",
 
 // A pitch's name without its octave, such as "F♯".
 pub fn Key.letter(self, pitch: Pitch) -> Text {
-  sharps = if @scale == :minor { @home.sharps - 3 } else { @home.sharps }
-  if sharps < 0 { with_flats[pitch % octave] } else { with_sharps[pitch % octave] }
+  sharps = if @scale == :minor { @home.minor } else { @home.major }
+
+  // A signature's sixth sharp or flat falls on a white key.
+  match (sharps, pitch % octave) {
+    (6, 5) => "E♯"
+    (-6, 11) => "C♭"
+    (_, above_c) => if sharps < 0 { with_flats[above_c] } else { with_sharps[above_c] }
+  }
 }
 
 // A pitch's full name, in which middle C is "C4".
-pub fn Key.spell(self, pitch: Pitch) -> Text { "{@letter(pitch)}{pitch / octave - 1}" }
+pub fn Key.spell(self, pitch: Pitch) -> Text { "{@letter(pitch)}{@octave_number(pitch)}" }
+
+// The number goes with the letter, so C♭4 is just below middle C.
+fn Key.octave_number(self, pitch: Pitch) -> Int {
+  if @letter(pitch) == "C♭" { pitch / octave } else { pitch / octave - 1 }
+}
 
 // How many lines and spaces a pitch is written above middle C. The even steps are lines.
 pub fn Key.staff_step(self, pitch: Pitch) -> Int {
   letter = "CDEFGAB".bytes.find(@letter(pitch)[0]) else panic("every name begins with a letter")
-  (pitch / octave - 5) * 7 + letter
+  (@octave_number(pitch) - 4) * 7 + letter
 }

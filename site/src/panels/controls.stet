@@ -126,7 +126,9 @@ pub view TunePanel() {
           value={@setting.key.home}
           on.change={studio.turn(:key, it => it.key.home = value)}
         >
-          for home in Home.all { <option value={home.name}>{home.label}</option> }
+          for home in Home.all {
+            <option value={home.name}>{Key { ..@setting.key, home }.home_letter()}</option>
+          }
         </select>
         <select
           aria-label="Scale"

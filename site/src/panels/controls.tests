@@ -223,6 +223,19 @@ test "the key, the time and the tempo reach the score" {
   expect tab.count(css(".bar-number")) == 16
 }
 
+test "the Key dial has twelve home notes, two of which have other names in minor" {
+  tab = open_tab("/")
+  homes = css(`[aria-label="Home note"] option`)
+  expect tab.texts(homes).join(" ") == "C D♭ D E♭ E F F♯ G A♭ A B♭ B"
+  tab.type("Home note", "A♭")
+  expect tab.texts(css(".legend"))[1].starts_with("A♭ major")
+  tab.type("Scale", "minor")
+  expect tab.texts(homes).join(" ") == "C C♯ D E♭ E F F♯ G G♯ A B♭ B"
+  expect tab.texts(css(".legend"))[1].starts_with("G♯ minor")
+  expect letters(tab).size == 28
+    and letters(tab).all(it => it is "G♯" | "A♯" | "B" | "C♯" | "D♯" | "E" | "F♯")
+}
+
 test "with no bounce, the notes are drawn a quarter note apart" {
   tab = open_tab("/")
   tab.type("Bounce", "0")
