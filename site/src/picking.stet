@@ -1,5 +1,5 @@
 // The note that has been picked on the score, and the ways of moving it.
-import ./music/partners
+import ./music/partners { Meeting }
 import ./music/pitch { Pitch }
 import ./music/verse { Verse }
 import ./player
@@ -14,12 +14,15 @@ pub live picked = if @choice is some((words, note)) and words == studio.tune.ver
   none
 }
 
-// The notes that the picked one meets on strong beats.
-pub live met: List<Int> = if @picked is some(note) {
+// The picked note's meetings on strong beats.
+pub live meetings: List<Meeting> = if @picked is some(note) {
   partners.strong(studio.tune)[note]
 } else {
   []
 }
+
+// The notes that it meets, each named once.
+pub live met = studio.tune.positions().filter(note => @meetings.any(it => it.note == note))
 
 pub fn pick(note: Int) {
   @choice = (studio.tune.verse, note)
@@ -34,7 +37,8 @@ pub fn shown_pitch(position: Int) -> Pitch? {
   if studio.finished is not none or note.is_locked() { note.pitch } else { none }
 }
 
-// The next note of the key that's in range, going up if `direction` is 1 and down if it's -1.
+// The next note of the key that everyone can reach, going up if `direction` is 1 and down if
+// it's -1.
 pub fn neighbor(note: Int, direction: Int) -> Pitch? {
   from = try shown_pitch(note)
   scale = studio.tune.dials.scale()

@@ -1,6 +1,7 @@
 // Works out which notes are sung at the same time, once everyone has come in.
-import ./dials { foot }
+import ./dials { Dials, foot }
 import ./draft { Draft }
+import ./pitch { Interval, Pitch }
 
 // Another note that sounds with this one. `ticks` is for how long in each lap. A note is its own
 // partner if two singers share it.
@@ -26,25 +27,35 @@ pub fn of(tune: Draft) -> List<List<Partner>> {
   partners.map(found => found.values().sorted_by(partner => partner.note))
 }
 
-// Whether the leader is on one of these notes on some strong beat, and a follower is on the other.
-pub spec fn are_partners(tune: Draft, one: Int, other: Int) -> Bool {
-  opaque
-  meet_before(tune, tune.feet(), one, other)
+// A note's meeting with another `note` on a strong beat. Its own singer is `octaves_above` the
+// other's, so two notes can meet in several ways as they pass from singer to singer.
+pub data Meeting { note: Int, octaves_above: Int = 0 }
+
+// The interval that's sung, if the two notes are written at these pitches.
+pub fn Meeting.heard(self, own: Pitch, theirs: Pitch) -> Interval {
+  pitch.interval(own + pitch.octave * @octaves_above, theirs)
 }
 
-spec fn meet_before(tune: Draft, beats: Int, one: Int, other: Int) -> Bool {
-  any beat in 0..beats { meet_among(tune, beat, tune.dials.singers, one, other) }
+pub fn Meeting.is_allowed(self, own: Pitch, theirs: Pitch, setting: Dials) -> Bool {
+  setting.allowed.has(@heard(own, theirs))
 }
 
-spec fn meet_among(tune: Draft, beat: Int, singers: Int, one: Int, other: Int) -> Bool {
-  any follower in 1..singers { meet_on(tune, beat, follower, one, other) }
+pub fn octaves_between(setting: Dials, singer: Int, partner: Int) -> Int {
+  setting.voice(singer).octave.shift - setting.voice(partner).octave.shift
 }
 
-spec fn meet_on(tune: Draft, beat: Int, follower: Int, one: Int, other: Int) -> Bool {
-  opaque
-  (ahead, behind) = (beat * foot, beat * foot - tune.dials.entry(follower))
-  (is_on(tune, one, ahead) and is_on(tune, other, behind))
-    or (is_on(tune, other, ahead) and is_on(tune, one, behind))
+// Whether on this strong beat a singer is on one of these notes, and their partner is on the other.
+pub spec fn meet_on(
+  tune: Draft,
+  beat: Int,
+  singer: Int,
+  one: Int,
+  partner: Int,
+  other: Int,
+) -> Bool {
+  singer != partner
+    and is_on(tune, one, beat * foot - tune.dials.entry(singer))
+    and is_on(tune, other, beat * foot - tune.dials.entry(partner))
 }
 
 spec fn is_on(tune: Draft, position: Int, tick: Int) -> Bool {
@@ -52,38 +63,90 @@ spec fn is_on(tune: Draft, position: Int, tick: Int) -> Bool {
   (tick - note.start).floor_mod(tune.lap()) < note.length
 }
 
-pub spec fn are_listed(tune: Draft, partners: [List<Int>]) -> Bool {
-  partners.size == tune.notes.size and every one, met in partners {
-    every other: Int { met.has(other) == are_partners(tune, one, other) }
+pub spec fn has_meeting(tune: Draft, one: Int, meeting: Meeting) -> Bool {
+  opaque
+  meets_before(tune, tune.feet(), one, meeting)
+}
+
+spec fn meets_before(tune: Draft, beats: Int, one: Int, meeting: Meeting) -> Bool {
+  any beat in 0..beats { meets_among(tune, beat, tune.dials.singers, one, meeting) }
+}
+
+spec fn meets_among(tune: Draft, beat: Int, singers: Int, one: Int, meeting: Meeting) -> Bool {
+  any singer in 0..singers {
+    meets_as(tune, beat, singer, tune.dials.singers, one, meeting)
   }
 }
 
-// For each note, the positions of those that it meets on a strong beat.
-pub fn strong(tune: Draft) -> List<List<Int>> {
+spec fn meets_as(
+  tune: Draft,
+  beat: Int,
+  singer: Int,
+  others: Int,
+  one: Int,
+  meeting: Meeting,
+) -> Bool {
+  any partner in 0..others {
+    meet_on(tune, beat, singer, one, partner, meeting.note)
+      and meeting.octaves_above == octaves_between(tune.dials, singer, partner)
+  }
+}
+
+pub spec fn are_listed(tune: Draft, meetings: [List<Meeting>]) -> Bool {
+  meetings.size == tune.notes.size and every one, met in meetings {
+    every meeting: Meeting { met.has(meeting) == has_meeting(tune, one, meeting) }
+  }
+}
+
+// Each note's meetings on strong beats.
+pub fn strong(tune: Draft) -> List<List<Meeting>> {
   claim are_listed(tune, result)
 
-  var partners = List.filled(tune.notes.size, List<Int>())
+  var meetings = List.filled(tune.notes.size, List<Meeting>())
   for beat in 0..tune.feet() {
-    invariant partners.size == tune.notes.size and every one, met in partners {
-      every other: Int { met.has(other) == meet_before(tune, beat, one, other) }
+    invariant meetings.size == tune.notes.size and every one, met in meetings {
+      every meeting: Meeting { met.has(meeting) == meets_before(tune, beat, one, meeting) }
     }
 
-    leading = notes_on(tune, beat * foot)
-    for follower in 1..tune.dials.singers {
-      invariant partners.size == tune.notes.size and every one, met in partners {
-        every other: Int {
-          met.has(other)
-            == (meet_before(tune, beat, one, other) or meet_among(tune, beat, follower, one, other))
-        }
-      }
+    add_beat(edit meetings, tune, beat)
+  }
 
-      following = notes_on(tune, beat * foot - tune.dials.entry(follower))
-      introduce(edit partners, leading, following)
-      introduce(edit partners, following, leading)
+  meetings.map(met => met.sorted_by(meeting => meeting.note))
+}
+
+fn add_beat(edit meetings: List<List<Meeting>>, tune: Draft, beat: Int) {
+  spec singers = tune.dials.singers
+  claim meetings.size == old meetings.size and every one, met in meetings {
+    every meeting: Meeting {
+      met.has(meeting)
+        == ((old meetings)[one].has(meeting) or meets_among(tune, beat, singers, one, meeting))
     }
   }
 
-  partners.map(met => met.sorted())
+  sounding =
+    List.filled_by(tune.dials.singers, it => notes_on(tune, beat * foot - tune.dials.entry(it)))
+  for singer in 0..tune.dials.singers {
+    invariant meetings.size == old meetings.size and every one, met in meetings {
+      every meeting: Meeting {
+        met.has(meeting)
+          == ((old meetings)[one].has(meeting) or meets_among(tune, beat, singer, one, meeting))
+      }
+    }
+
+    spec before = meetings
+    for partner in 0..tune.dials.singers {
+      invariant meetings.size == before.size and every one, met in meetings {
+        every meeting: Meeting {
+          met.has(meeting)
+            == (before[one].has(meeting) or meets_as(tune, beat, singer, partner, one, meeting))
+        }
+      }
+
+      if partner == singer { continue }
+      octaves_above = octaves_between(tune.dials, singer, partner)
+      introduce(edit meetings, sounding[singer], sounding[partner], octaves_above)
+    }
+  }
 }
 
 fn notes_on(tune: Draft, tick: Int) -> List<Int> {
@@ -97,16 +160,22 @@ fn notes_on(tune: Draft, tick: Int) -> List<Int> {
   found
 }
 
-fn introduce(edit partners: List<List<Int>>, hosts: [Int], guests: [Int]) {
-  claim partners.size == old partners.size
-  claim every one, met in partners {
-    every other: Int {
-      met.has(other) == ((old partners)[one].has(other) or (hosts.has(one) and guests.has(other)))
+fn introduce(edit meetings: List<List<Meeting>>, hosts: [Int], guests: [Int], octaves_above: Int) {
+  claim meetings.size == old meetings.size
+  claim every one, met in meetings {
+    every meeting: Meeting {
+      met.has(meeting)
+        == ((old meetings)[one].has(meeting)
+          or (hosts.has(one)
+            and guests.has(meeting.note)
+            and meeting.octaves_above == octaves_above))
     }
   }
 
   for host in hosts {
-    strangers = guests.filter(guest => not partners[host].has(guest))
-    partners[host].append(strangers)
+    for note in guests {
+      meeting = Meeting { note, octaves_above }
+      if not meetings[host].has(meeting) { meetings[host].push(meeting) }
+    }
   }
 }

@@ -9,6 +9,9 @@ const middle_c = 60
 
 pub type Pitch = Int where lowest <= it <= highest
 
+// A written pitch, or one that's an octave from it, which may be beyond any voice.
+pub type Sung = Int where lowest - octave <= it <= highest + octave
+
 pub table Interval | label: Str | phrase: Str {
   unison           | "Unisons"  | "a unison or octave"
   second           | "Seconds"  | "a second"
@@ -35,7 +38,7 @@ table span(heard: Interval) -> (Int, Int) {
 }
 
 // An interval is measured up from the lower note, and whole octaves don't count.
-pub fn interval(one: Pitch, other: Pitch) -> Interval {
+pub fn interval(one: Int, other: Int) -> Interval {
   claim span(result).0 <= (max(one, other) - min(one, other)) % 12 <= span(result).1
 
   match (one - other).abs() % octave {
@@ -97,7 +100,7 @@ const with_sharps: List<Text> = ["C", "C♯", "D", "D♯", "E", "F", "F♯", "G"
 const with_flats: List<Text> = ["C", "D♭", "D", "E♭", "E", "F", "G♭", "G", "A♭", "A", "B♭", "B"]
 
 // A pitch's name without its octave, such as "F♯".
-pub fn Key.letter(self, pitch: Pitch) -> Text {
+pub fn Key.letter(self, pitch: Sung) -> Text {
   sharps = if @scale == :minor { @home.minor } else { @home.major }
 
   // A signature's sixth sharp or flat falls on a white key.
@@ -109,10 +112,10 @@ pub fn Key.letter(self, pitch: Pitch) -> Text {
 }
 
 // A pitch's full name, in which middle C is "C4".
-pub fn Key.spell(self, pitch: Pitch) -> Text { "{@letter(pitch)}{@octave_number(pitch)}" }
+pub fn Key.spell(self, pitch: Sung) -> Text { "{@letter(pitch)}{@octave_number(pitch)}" }
 
 // The number goes with the letter, so C♭4 is just below middle C.
-fn Key.octave_number(self, pitch: Pitch) -> Int {
+fn Key.octave_number(self, pitch: Sung) -> Int {
   if @letter(pitch) == "C♭" { pitch / octave } else { pitch / octave - 1 }
 }
 

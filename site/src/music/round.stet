@@ -11,7 +11,9 @@ pub spec fn keeps_the_rules(tune: Draft) -> Bool {
 }
 
 spec fn is_in_range(tune: Draft) -> Bool {
-  every note in tune.notes { tune.dials.low <= note.pitch <= tune.dials.high }
+  every note in tune.notes {
+    every singer in 0..tune.dials.singers { tune.dials.can_sing(singer, note.pitch) }
+  }
 }
 
 // Each note takes some time and lasts until the next, and the last leads back to the first.
@@ -22,19 +24,23 @@ spec fn fills_the_circle(tune: Draft) -> Bool {
     and notes[notes.size - 1].end() == notes[0].start + tune.lap()
 }
 
-// On each strong beat of one lap, the leader agrees with everyone who follows.
+// On each strong beat of one lap, every two singers agree.
 spec fn harmonizes(tune: Draft) -> Bool {
   every beat in 0..tune.feet() {
-    every follower in 1..tune.dials.singers { agrees(tune, beat, follower) }
+    every second in 1..tune.dials.singers {
+      every first in 0..second { agree(tune, beat, first, second) }
+    }
   }
 }
 
-fn agrees(tune: Draft, beat: Int, follower: Int) -> Bool {
-  behind = beat * foot - tune.dials.entry(follower)
+fn agree(tune: Draft, beat: Int, first: Int, second: Int) -> Bool {
+  setting = tune.dials
+  (ahead, behind) = (beat * foot - setting.entry(first), beat * foot - setting.entry(second))
   tune.notes.all(
-    one => not tune.sounds(one, beat * foot)
+    one => not tune.sounds(one, ahead)
       or tune.notes.all(
-        other => not tune.sounds(other, behind) or tune.dials.allows(one.pitch, other.pitch)
+        other => not tune.sounds(other, behind)
+          or setting.allows(setting.sung(first, one.pitch), setting.sung(second, other.pitch))
       )
   )
 }
@@ -51,8 +57,10 @@ pub fn Round.of(tune: Draft) -> Round? {
 
   if notes[notes.size - 1].end() != notes[0].start + tune.lap() { return none }
   for beat in 0..tune.feet() {
-    for follower in 1..tune.dials.singers {
-      if not agrees(tune, beat, follower) { return none }
+    for second in 1..tune.dials.singers {
+      for first in 0..second {
+        if not agree(tune, beat, first, second) { return none }
+      }
     }
   }
 
@@ -100,16 +108,19 @@ pub proof fn nobody_ever_clashes(
   require round.draft.notes.has(one) and round.draft.notes.has(other)
   require is_singing(round.draft, first, first_laps, one, beat * foot)
   require is_singing(round.draft, second, second_laps, other, beat * foot)
-  claim round.draft.dials.allowed.has(pitch.interval(one.pitch, other.pitch))
+
+  spec setting = round.draft.dials
+  claim setting.allowed.has(
+    pitch.interval(setting.sung(first, one.pitch), setting.sung(second, other.pitch))
+  )
 
   // Wind the clock back to the same place in the leader's first lap, which was checked.
   tune = round.draft
-  own_beat = beat - first * tune.dials.gap * tune.dials.meter.feet
-  wound = own_beat.floor_div(tune.feet())
-  checked = own_beat.floor_mod(tune.feet())
-  prove agrees(tune, checked, second - first)
-  singing_is_heard(tune, 0, first_laps - wound, one, checked)
-  singing_is_heard(tune, second - first, second_laps - wound, other, checked)
+  wound = beat.floor_div(tune.feet())
+  checked = beat.floor_mod(tune.feet())
+  prove agree(tune, checked, first, second)
+  singing_is_heard(tune, first, first_laps - wound, one, checked)
+  singing_is_heard(tune, second, second_laps - wound, other, checked)
 }
 
 proof fn singing_is_heard(tune: Draft, singer: Int, laps: Int, note: Note, beat: Int) {

@@ -1,4 +1,4 @@
-import ./dials { Dials }
+import ./dials { Dials, Voice }
 import ./pitch { Pitch }
 import ./verse { Verse }
 
@@ -37,6 +37,33 @@ test "the range includes both of its ends, and nothing beyond" {
   expect is_round(slow_tune([60, 67], setting: Dials { ..duet, low: 60, high: 67 }))
   expect not is_round(slow_tune([60, 67], setting: Dials { ..duet, low: 61, high: 67 }))
   expect not is_round(slow_tune([60, 67], setting: Dials { ..duet, low: 60, high: 66 }))
+}
+
+test "each singer has to reach the notes in their own octave" {
+  tune =
+    slow_tune([60, 64], setting: duet.with_voice(1, Voice { low: 48, high: 52, octave: :lower }))
+  expect is_round(Draft { ..tune, dials: Dials { ..tune.dials, allowed: [:third, :sixth] } })
+
+  (low, high): (Pitch, Pitch) = each((49, 52), (48, 51), (60, 64))
+  setting =
+    Dials { ..duet, allowed: [:third, :sixth] }.with_voice(1, Voice { low, high, octave: :lower })
+  expect not is_round(Draft { ..tune, dials: setting })
+}
+
+test "an octave can turn a fifth into a fourth, even between two singers who follow" {
+  // Only the second and third singers are in different octaves and a bar apart.
+  (lower, higher) =
+    (Voice { low: 43, high: 81, octave: :lower }, Voice { low: 43, high: 81, octave: :higher })
+  trio = Dials { ..duet, singers: 3, allowed: [:unison, :fifth] }
+  expect is_round(slow_tune([60, 67], setting: trio))
+  expect is_round(slow_tune([60, 67], setting: trio.with_voice(3, lower)))
+
+  setting = trio.with_voice(2, each(lower, higher))
+  expect not is_round(slow_tune([60, 67], setting: setting))
+  expect is_round(slow_tune([60, 67], setting: Dials {
+    ..setting,
+    allowed: [:unison, :fourth, :fifth],
+  }))
 }
 
 test "a note between strong beats is free, unless it's held over one" {

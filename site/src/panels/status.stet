@@ -1,7 +1,7 @@
 // What's under the score: how the search went, and the note that's picked.
 import icons { Icon }
 import ../keys
-import ../music/pitch
+import ../music/pitch { Interval }
 import ../picking
 import ../studio
 import ../trouble
@@ -77,9 +77,15 @@ fn meetings(note: Int) -> Text {
     return "It falls between the strong beats, so any interval will do."
   }
 
-  notes = studio.tune.notes
-  met = picking.met.map(
-    other => "{pitch.interval(notes[note].pitch, notes[other].pitch).phrase} with {name(other)}"
-  )
+  met = picking.met.map(other => "{intervals_between(note, other)} with {name(other)}")
   "It makes {met.join(", ")}."
+}
+
+// Singers in different octaves can make different intervals from the same two notes.
+fn intervals_between(note: Int, other: Int) -> Text {
+  notes = studio.tune.notes
+  heard = picking.meetings
+    .filter(it => it.note == other)
+    .map(it => it.heard(notes[note].pitch, notes[other].pitch))
+  Interval.all.filter(it => heard.has(it)).map(it => "{it.phrase}").join(" or ")
 }

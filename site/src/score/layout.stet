@@ -55,8 +55,16 @@ pub type Layout { key: Key, lap: Int, bars: Int, bottom: Int, top: Int, pub read
 pub fn Layout.new(tune: Draft) -> Layout {
   key = tune.dials.key
 
-  // The staff also has room for any lock that's outside the range.
-  var bottom = key.staff_step(tune.dials.low), top = key.staff_step(tune.dials.high)
+  // While anyone sings in the shared range, the staff shows that, so a new voice doesn't redraw it.
+  setting = tune.dials
+  (low, high) = if setting.is_range_shared() {
+    (setting.low, setting.high)
+  } else {
+    setting.compass()
+  }
+
+  // It also has room for any lock that's out of reach.
+  var bottom = key.staff_step(low), top = key.staff_step(high)
   for note in tune.notes {
     if not note.is_locked() { continue }
     bottom = min(bottom, key.staff_step(note.pitch))

@@ -61,8 +61,8 @@ pub fn refit(tune: Draft, setting: Dials) -> Round? {
 
 pub spec fn still_fits(tune: Draft, setting: Dials) -> Bool {
   opaque
-  Dials { singers, gap, low, high, allowed, tempo, .. } = setting
-  setting == Dials { ..tune.dials, singers, gap, low, high, allowed, tempo }
+  Dials { singers, gap, low, high, voices, allowed, tempo, .. } = setting
+  setting == Dials { ..tune.dials, singers, gap, low, high, voices, allowed, tempo }
     and (every note in tune.notes { note.standing != :seed })
     and round.keeps_the_rules(Draft { ..tune, dials: setting })
 }

@@ -2,7 +2,7 @@
 // see that the locks are kept and the rules are met.
 import random { Rng }
 import ../music/draft { Draft, Note }
-import ../music/partners
+import ../music/partners { Meeting }
 import ../music/pitch { Pitch }
 import ../music/rhythm { lengths_of, starts_of }
 import ../music/round { Round }
@@ -78,7 +78,7 @@ fn search(tune: Draft, edit rng: Rng) -> Proposal {
 // Returns the pitches that it found, and the snags that stopped it from finding the rest.
 fn solve_knots(
   tune: Draft,
-  meetings: [List<Int>],
+  meetings: [List<Meeting>],
   choices: [List<Pitch>],
 ) -> (List<Pitch>, List<Snag>) {
   proved require partners.are_listed(tune, meetings)
@@ -100,7 +100,12 @@ fn solve_knots(
   (pitches, found)
 }
 
-spec fn is_earned(snag: Snag, tune: Draft, meetings: [List<Int>], choices: [List<Pitch>]) -> Bool {
+spec fn is_earned(
+  snag: Snag,
+  tune: Draft,
+  meetings: [List<Meeting>],
+  choices: [List<Pitch>],
+) -> Bool {
   snag.cause is :out_of_range | :clash or any knot in solver.knots(meetings) {
     solver.solve(knot, meetings, choices, tune.dials) is none
       and every note in snag.notes { knot.has(note) }
@@ -109,15 +114,15 @@ spec fn is_earned(snag: Snag, tune: Draft, meetings: [List<Int>], choices: [List
 
 fn choices_for(tune: Draft, note: Int, judge: Taste) -> List<Pitch> {
   require 0 <= note < tune.notes.size
-  claim every sung: Pitch {
-    result.has(sung)
+  claim every written: Pitch {
+    result.has(written)
       == if tune.notes[note].is_locked() {
-        sung == tune.notes[note].pitch
+        written == tune.notes[note].pitch
       } else {
-        tune.dials.low <= sung <= tune.dials.high and tune.dials.key.has(sung)
+        tune.dials.reaches(written) and tune.dials.key.has(written)
       }
   }
 
   if tune.notes[note].is_locked() { return [tune.notes[note].pitch] }
-  tune.dials.scale().sorted_by(sung => judge.cost_alone(note, sung))
+  tune.dials.scale().sorted_by(written => judge.cost_alone(note, written))
 }

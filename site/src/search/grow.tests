@@ -1,5 +1,5 @@
 import ../helpers { Shape, lantern, seeds, verse_of }
-import ../music/dials { Dials, Gap, Meter, Singers }
+import ../music/dials { Dials, Gap, Meter, Octave, Singers, Voice }
 import ../music/pitch { Interval, Key }
 
 // Each note has a bar to itself, and meets its two neighbors.
@@ -132,13 +132,20 @@ fn expect_it_sings(tune: Draft) {
   once = tune.notes.flat_map(note => List.filled(note.length, note.pitch))
   wait = setting.gap * bar
   expect once.size == tune.bars * bar
-  expect once.all(it => setting.low <= it <= setting.high)
+
+  var parts = List<List<Int>>()
+  for own in setting.voices[..setting.singers] {
+    shift = if own?.octave == :lower { -12 } else if own?.octave == :higher { 12 } else { 0 }
+    part = once.map(written => written + shift)
+    expect part.all(it => (own?.low else setting.low) <= it <= (own?.high else setting.high))
+    parts.push(part)
+  }
 
   for tick in -tune.notes[0].start..2 * once.size + 3 * wait by 24 {
-    var chord = List<Pitch>()
+    var chord = List<Int>()
     for singer in 0..setting.singers {
       if tick < singer * wait { continue }
-      sung = once[(tick - singer * wait) % once.size]
+      sung = parts[singer][(tick - singer * wait) % once.size]
       expect chord.all(other => setting.allowed.has(pitch.interval(sung, other)))
       chord.push(sung)
     }
@@ -178,6 +185,53 @@ test "whatever the dials and locks, a tune that's found can be sung" (
       expect stuck.draft == tune
     }
   }
+}
+
+type Slack = Int where 0 <= it <= 9
+
+// Most of these voices leave some pitches within everyone's reach, which random ones seldom would.
+test "whatever the voices, a tune that's found can be sung" (
+  shapes: [Shape; 15],
+  shape: (Singers, Gap, Meter),
+  voices: [(Octave, Slack, Slack)?; 4],
+  banned: [Interval; 2],
+) {
+  (singers, gap, meter) = shape
+  var setting = Dials {
+    singers,
+    gap,
+    meter,
+    allowed: Dials {}.allowed.filter(it => not banned.has(it)),
+  }
+
+  for singer, drawn in voices {
+    (octave, below, above) = drawn else continue
+    middle = 64 + 12 * octave.shift
+    setting.voices[singer] = Voice {
+      low: middle - below,
+      high: min(middle + above + 3, 81),
+      octave,
+    }
+  }
+
+  match grown(seeds(verse_of(shapes).typed(), setting)) {
+    :found(finished) => expect_it_sings(finished.draft)
+    :stuck(_) => expect banned.has(:unison)
+  }
+}
+
+test "locks are blamed for what's really sung" {
+  fifths = Dials { ..duet, allowed: [:unison, :third, :fifth, :sixth] }
+  locks: List<(Int, Pitch)> = [(0, 67), (1, 60)]
+  deep = Voice { low: 45, high: 62, octave: :lower }
+
+  // The follower's G is a fourth below the leader's C, but the leader's C would be a twelfth below
+  // G.
+  expect stuck_on(six_bars(fifths.with_voice(1, deep), locks)).snags
+    == [Snag { cause: :clash, notes: [0, 1] }]
+  expect grown(six_bars(fifths.with_voice(0, deep), locks)) is :found(_)
+  expect stuck_on(six_bars(fifths.with_voice(0, Voice { ..deep, high: 54 }), locks)).snags
+    == [Snag { cause: :out_of_range, notes: [0] }]
 }
 
 fn melody(setting: Dials, seed: Int) -> List<Pitch> {

@@ -40,9 +40,11 @@ fn choose_chords(tune: Draft, edit rng: Rng) -> List<Chord> {
 }
 
 fn choose_heights(tune: Draft, edit rng: Rng) -> List<F64> {
+  (low, high) = tune.dials.compass()
+
   // A very wide range isn't used to its ends, which would make the tune hard to sing.
-  span = min(F64(tune.dials.high - tune.dials.low), 19.0)
-  middle = F64(tune.dials.low + tune.dials.high) / 2.0
+  span = min(F64(high - low), 19.0)
+  middle = F64(low + high) / 2.0
   lean = 0.8 + rng.float()
   List.filled_by(tune.bars + 1, bar => {
     arch = (pi * (F64(bar) / F64(tune.bars)).pow(lean)).sin()

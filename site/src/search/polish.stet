@@ -2,6 +2,7 @@
 import random { Rng }
 import ../music/dials { Dials }
 import ../music/draft { Draft }
+import ../music/partners { Meeting }
 import ../music/pitch { Pitch }
 import ./taste { Taste }
 
@@ -12,7 +13,7 @@ const passes = 30
 pub fn polish(
   edit pitches: List<Pitch>,
   tune: Draft,
-  meetings: [List<Int>],
+  meetings: [List<Meeting>],
   judge: Taste,
   edit rng: Rng,
 ) {
@@ -47,8 +48,8 @@ fn was_moved(tune: Draft, solved: [Pitch], position: Int) -> Bool {
   note.standing == :grown and solved[position] != note.pitch
 }
 
-fn is_lawful(sung: Pitch, note: Int, pitches: [Pitch], met: [Int], setting: Dials) -> Bool {
-  met.all(other => other == note or setting.allows(sung, pitches[other]))
+fn is_lawful(sung: Pitch, note: Int, pitches: [Pitch], met: [Meeting], setting: Dials) -> Bool {
+  met.all(it => it.note == note or it.is_allowed(sung, pitches[it.note], setting))
 }
 
 // Picks the position of a cost, and favors the low ones more as the heat falls.

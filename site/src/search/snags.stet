@@ -1,11 +1,11 @@
 // Says why the search gave up, and where.
 import ../music/draft { Draft }
-import ../music/partners { are_listed, are_partners }
+import ../music/partners { Meeting, are_listed, meet_on }
 import ../music/pitch { Pitch }
 import ./solver
 
 pub type Cause =
-  // A locked note is outside the singers' range.
+  // A locked note is outside some singer's range.
   | out_of_range
   // Two locked notes meet at an interval that isn't allowed.
   | clash
@@ -19,17 +19,25 @@ pub data Snag { cause: Cause, notes: List<Int> } where notes.size > 0
 
 pub spec fn is_out_of_range(tune: Draft, position: Int) -> Bool {
   note = tune.notes.get(position) else return false
-  note.is_locked() and (note.pitch < tune.dials.low or note.pitch > tune.dials.high)
+  note.is_locked()
+    and any singer in 0..tune.dials.singers { not tune.dials.can_sing(singer, note.pitch) }
 }
 
 pub spec fn locks_clash(tune: Draft, first: Int, second: Int) -> Bool {
   one = tune.notes.get(first) else return false
   other = tune.notes.get(second) else return false
-  first < second
-    and one.is_locked()
-    and other.is_locked()
-    and are_partners(tune, first, second)
-    and not tune.dials.allowed.has(pitch.interval(one.pitch, other.pitch))
+  setting = tune.dials
+  first < second and one.is_locked() and other.is_locked() and any beat in 0..tune.feet() {
+    any singer in 0..setting.singers {
+      any partner in 0..setting.singers {
+        meet_on(tune, beat, singer, first, partner, second)
+          and not setting.allows(
+            setting.sung(singer, one.pitch),
+            setting.sung(partner, other.pitch),
+          )
+      }
+    }
+  }
 }
 
 pub spec fn Snag.is_true_of(self, tune: Draft) -> Bool {
@@ -58,7 +66,7 @@ pub spec fn blame(found: [Snag], position: Int) -> Bool {
 }
 
 // The snags that can be seen in the locks alone, without searching.
-pub fn among_locks(tune: Draft, meetings: [List<Int>]) -> List<Snag> {
+pub fn among_locks(tune: Draft, meetings: [List<Meeting>]) -> List<Snag> {
   proved require are_listed(tune, meetings)
   claim every snag in result {
     snag.cause is :out_of_range | :clash and snag.is_true_of(tune)
@@ -72,25 +80,39 @@ pub fn among_locks(tune: Draft, meetings: [List<Int>]) -> List<Snag> {
 
     if not note.is_locked() { continue }
     if not tune.dials.reaches(note.pitch) { found.push(Snag { cause: :out_of_range, notes: [i] }) }
-    for at, j in meetings[i] {
+    for j in i + 1..tune.notes.size {
       invariant every snag in found { snag.is_true_of(tune) }
-      invariant every met in meetings[i][..at] {
-        if locks_clash(tune, i, met) { blame(found, i) and blame(found, met) }
+      invariant every done in 0..j {
+        if locks_clash(tune, i, done) { blame(found, i) and blame(found, done) }
       }
 
-      other = tune.notes[j]
-      if i < j and other.is_locked() and not tune.dials.allows(note.pitch, other.pitch) {
-        found.push(Snag { cause: :clash, notes: [i, j] })
-      }
+      if is_clash(tune, meetings, i, j) { found.push(Snag { cause: :clash, notes: [i, j] }) }
     }
   }
 
   found
 }
 
+fn is_clash(tune: Draft, meetings: [List<Meeting>], first: Int, second: Int) -> Bool {
+  proved require are_listed(tune, meetings) and 0 <= first < second < tune.notes.size
+  claim result == locks_clash(tune, first, second)
+
+  (one, other) = (tune.notes[first], tune.notes[second])
+  one.is_locked()
+    and other.is_locked()
+    and meetings[first].any(
+      it => it.note == second and not it.is_allowed(one.pitch, other.pitch, tune.dials)
+    )
+}
+
 // Explains a knot that couldn't be solved. It lets go of each lock in turn, and blames only those
 // without which the knot comes undone.
-pub fn explain(tune: Draft, knot: [Int], meetings: [List<Int>], choices: [List<Pitch>]) -> Snag {
+pub fn explain(
+  tune: Draft,
+  knot: [Int],
+  meetings: [List<Meeting>],
+  choices: [List<Pitch>],
+) -> Snag {
   claim result.is_true_of(tune) and every note in result.notes { knot.has(note) }
 
   var loosened = choices.list(), blamed = List<Int>()
