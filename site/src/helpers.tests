@@ -1,11 +1,12 @@
 // Builds verses and drafts for the tests of several modules.
 import random
-import ./music/dials { Dials }
+import ./music/dials { Dials, Voice }
 import ./music/draft { Draft }
 import ./music/pitch { Pitch }
 import ./music/rhythm
 import ./music/round { Round }
 import ./music/verse { Break, Syllable, Verse }
+import ./song
 
 // Four lines of seven syllables, which fill eight bars of 4/4.
 pub const lantern = """
@@ -31,6 +32,15 @@ pub fn seeds(text: Str, setting: Dials) -> Draft {
   words = Verse.parse(text)
   var rng = random.new(1)
   rhythm.lay_out(words, setting, List.filled(words.syllables.size, draft.new_note), edit rng)
+}
+
+pub const deep_and_lower = Voice { low: 45, high: 62, octave: :lower }
+
+// The opening song, with its third singer an octave lower.
+pub fn with_dad() -> Round {
+  tune = song.examples[0].song().tune()
+  Round.of(Draft { ..tune, dials: tune.dials.with_voice(2, deep_and_lower) })
+    else panic("the opening song suits a deep voice")
 }
 
 // C, E and G for a bar each, with two singers a bar apart. A bar lasts two seconds.

@@ -1,4 +1,4 @@
-import ../helpers { broken_chord, quartet, quartet_chords }
+import ../helpers { broken_chord, quartet, quartet_chords, with_dad }
 import ../song
 import ./ear { heard, hertz_of, rate, strength }
 
@@ -52,6 +52,14 @@ test "the last singer of each example waits in silence, and then sings every not
     expect loudest == 0 and strength(held, hertz_of(note.pitch)) > 0.04
     begins += seconds
   }
+}
+
+test "a singer who's an octave lower comes in on F♯3, while the others are on A4 and F♯4" {
+  (singer, sung) = each((0, 69), (1, 66), (2, 54))
+  var singers = Choir(rate)
+  singers.follow(:sing(Part(with_dad()), [0, 1, 2].filter(other => other != singer)))
+  held = between(listen(edit singers, 5), 8.65, 8.9)
+  expect strength(held, hertz_of(sung)) > 0.04 and strength(held, hertz_of(sung - 12)) < 0.01
 }
 
 fn between(samples: [F64], from_seconds: F64, to_seconds: F64) -> [F64] {

@@ -1,4 +1,5 @@
 // Reads a round as a singer does, and says what to aim for at each moment.
+import ../music/pitch { Pitch }
 import ../music/round { Round }
 import ./voice { Aim }
 import ./vowels { Vowel }
@@ -19,11 +20,12 @@ pub fn Part.first_tick(self) -> F64 { F64(@round.draft.notes[0].start) }
 pub fn Part.pace(self) -> F64 { @round.draft.dials.ticks_per_second() }
 
 pub fn Part.aim(self, singer: Int, tick: F64) -> Aim? {
-  // A singer never aims at any pitch but the one that the score has for them at that moment.
+  // A singer never aims at any pitch but the score's at that moment, in their octave and range.
   claim if result is some(aimed) {
     tick.floor().to_int() is some(whole)
       and @round.sung_by(singer, whole) is some(i)
-      and aimed.pitch == @round.draft.notes[i].pitch
+      and aimed.pitch == @round.draft.dials.sung(singer, @round.draft.notes[i].pitch)
+      and @round.draft.dials.voice(singer).low <= aimed.pitch <= @round.draft.dials.voice(singer).high
   }
 
   tune = @round.draft
@@ -44,7 +46,7 @@ pub fn Part.aim(self, singer: Int, tick: F64) -> Aim? {
   (opening, closing) = @sounds[position]
   closed = ((seconds_held / seconds - 0.55) / 0.35).clamp(0.0, 1.0)
   Aim {
-    pitch: note.pitch,
+    pitch: Pitch(tune.dials.sung(singer, note.pitch)),
     mouth: opening.formants().toward(closing.formants(), closed),
     loudness,
     seconds_held,
