@@ -1,18 +1,32 @@
 // A sitting with one song: its history, and what each of the page's controls does to it.
 import extra/undo
-import ./music/dials { Dials }
+import ./music/dials { Dials, Voice }
 import ./music/draft { Draft }
 import ./music/pitch { Pitch }
 import ./music/verse { Verse }
 import ./search/edits
 import ./search/grow { keeps_lock, keeps_locked_rhythm, keeps_locks, keeps_rhythm }
+import ./search/octaves
 import ./search/outcome { Outcome }
 import ./search/waiting { WaitingLock }
 import ./song { Song }
 
 // A control that can be adjusted back and forth.
 type Control = title | words | stress(Int) | note(Int) | dial(Dial)
-pub type Dial = singers | gap | range | intervals | key | meter | leaps | bounce | tempo
+
+// `voice` is one singer's range, which brings an octave with it, and `octave` is just their octave.
+pub type Dial =
+  | singers
+  | gap
+  | range
+  | voice(Int)
+  | octave(Int)
+  | intervals
+  | key
+  | meter
+  | leaps
+  | bounce
+  | tempo
 
 // A run of changes to one control is a single step, and each search starts again from `start`, the
 // song as it was before that step. So a half-typed word loses no lock. `stops` has the tune at each
@@ -231,6 +245,20 @@ pub fn Session.turn(edit self, dial: Dial, setting: Dials, seed: Int) {
   if refitted is some(fitting) and turned != :found(fitting) { run.start = @current }
   if stop is none { run.stops.push(turned) }
   @adjust(run, @current.with_tune(turned))
+}
+
+// The voice that goes with a range for one singer. Where their dial has rested, that's the voice
+// that they had there. A slider can go back to the shared range, but a preset is always their own.
+pub fn Session.voice_for(self, singer: Int, low: Pitch, high: Pitch, is_preset: Bool) -> Voice? {
+  stops = @run_of(:dial(:voice(singer)), 0).stops
+  for rested in reverse stops.map(it => it.tune().dials) + [@tune().dials] {
+    if is_preset and rested.voices[singer] is none { continue }
+    if rested.voice(singer).low == low and rested.voice(singer).high == high {
+      return rested.voices[singer]
+    }
+  }
+
+  Voice { low, high, octave: octaves.choose(@tune(), singer, low, high) }
 }
 
 pub fn Session.pin(edit self, position: Int, chosen: Pitch, seed: Int) {

@@ -1,12 +1,14 @@
 // Uses the controls in any order, and compares what shows before and after each.
 import ./helpers { Shape, verse_of }
 import ./keeping/saved
-import ./music/dials { Amount, Gap, Meter, Singers }
+import ./music/dials { Amount, Gap, Meter, Octave, Singers }
 import ./music/draft { Note }
 import ./music/pitch { Home, Interval }
 import ./music/round { Round }
 
 type Position = Int where 0 <= it < 10
+type Singer = Int where 0 <= it < 4
+type Lowest = Int where 45 <= it <= 62
 type Highest = Int where 62 <= it <= 76
 
 // A case with a list is a run of changes to one control.
@@ -16,6 +18,8 @@ type Use =
   | stress(Position)
   | drag(Position, [Highest; 2])
   | range([(Highest, Bool); 4])
+  | voice(Singer, [(Lowest, Highest)?; 3])
+  | octave(Singer, [Octave; 2])
   | intervals([Interval; 3])
   | singers([Singers; 3])
   | gap([Gap; 3])
@@ -54,7 +58,7 @@ fn check_turn(edit work: Session, edit seen: List<Song>, dial: Dial, change: fn(
   fits =
     before.outcome is :found(_) and Round.of(Draft { ..before.tune(), dials: setting }) is not none
   if fits
-      and dial is :range | :intervals | :singers | :gap
+      and dial is :range | :voice(_) | :octave(_) | :intervals | :singers | :gap
       and work.tune().notes != before.tune().notes {
     expect seen.has(work.current) and work.after_undo() == before
   }
@@ -105,6 +109,17 @@ fn check_use(edit work: Session, edit seen: List<Song>, use: Use) {
       } else {
         check_turn(edit work, edit seen, :range, it => it.high = high)
       }
+    }
+    :voice(singer, ranges) => for range in ranges {
+      own = if range is some((low, high)) { work.voice_for(singer, low, high, false) } else { none }
+      check_turn(edit work, edit seen, :voice(singer), it => it.voices[singer] = own)
+    }
+    :octave(singer, all) => for octave in all {
+      own = work.tune().dials.voices[singer] else continue
+      check_turn(edit work, edit seen, :octave(singer), it => it.voices[singer] = Voice {
+        ..own,
+        octave,
+      })
     }
     :intervals(ticks) => for tick in ticks {
       allowed = Interval.all.filter(it => work.tune().dials.allowed.has(it) != (it == tick))
@@ -169,6 +184,39 @@ test "retracing a dial's steps brings back each tune in turn" (highs: [Highest; 
     work.turn(:range, earlier.tune().dials, 0)
     expect work.current == earlier
   }
+}
+
+fn slide(edit work: Session, singer: Int, low: Pitch, high: Pitch, seed: Int) {
+  own = work.voice_for(singer, low, high, false)
+  work.turn(:voice(singer), work.tune().dials.with_voice(singer, own), seed)
+}
+
+test "retracing a singer's ranges brings back each tune and octave, and then the shared range" (
+  ranges: [(Lowest, Highest); 4],
+  seed: u8,
+) {
+  set_time_limit(2m)
+  var work = opening(), shown = List<Song>()
+  for (low, high) in ranges {
+    shown.push(work.current)
+    slide(edit work, 1, low, high, seed + shown.size)
+  }
+
+  for earlier in reverse shown {
+    voice = earlier.tune().dials.voice(1)
+    slide(edit work, 1, voice.low, voice.high, 0)
+    expect work.current == earlier
+  }
+}
+
+test "turning a range back restores its octave, though the present one would keep the tune" {
+  var work = Session(song.examples[0].song())
+  slide(edit work, 2, 45, 74, 1)
+  before = copy work.current
+  slide(edit work, 2, 45, 62, 1)
+  expect work.tune().dials.voice(2).octave == :lower
+  slide(edit work, 2, 45, 74, 1)
+  expect work.current == before and work.tune().dials.voice(2).octave == :as_written
 }
 
 // The song, and then each one that Undo goes back to.
