@@ -4,7 +4,7 @@ import widgets/tooltips
 import ./keeping/printout { Printout }
 import ./keeping/songbook { Songbook }
 import ./keys { KeysPanel }
-import ./panels/controls { HarmonyPanel, SingersPanel, TunePanel }
+import ./panels/controls { HarmonyPanel, SingersPanel, TunePanel, VoicesPanel }
 import ./panels/status { Status }
 import ./panels/toolbar { Toolbar }
 import ./panels/words { WordsPanel }
@@ -29,7 +29,7 @@ view Page() {
       <Printout/>
     </section>
     <div class="left"><WordsPanel/><Songbook/></div>
-    <div class="right"><SingersPanel/><HarmonyPanel/><TunePanel/><KeysPanel/></div>
+    <div class="right"><SingersPanel/><VoicesPanel/><HarmonyPanel/><TunePanel/><KeysPanel/></div>
     <toasts.ToastList/>
     <tooltips.Tooltips/>
   </main>

@@ -1,7 +1,7 @@
 // Reads the drawn score back, as a singer would, using none of the page's own arithmetic.
 import json
 import math { tau }
-import test_tabs { BrowserTab, css }
+import test_tabs { BrowserTab, css, open_tab }
 import ./keeping/saved { Saved }
 import ./music/draft { Draft, Note }
 import ./music/pitch { Pitch }
@@ -45,6 +45,24 @@ pub fn saved_notes(tab: BrowserTab) -> List<Note> {
 }
 
 pub fn report(tab: BrowserTab) -> Text { tab.texts(css(".report")).join("") }
+
+pub const opening_letters = "F♯ D E D C♯ E F♯ F♯ G A B C♯ B A A B C♯ B A G A D B A G E E D"
+
+// The opening song, with a deep voice for the third singer.
+pub fn open_with_dad() -> BrowserTab {
+  tab = open_tab("/")
+  for control in ["Singer 3", "Deep for singer 3"] { tab.click(control) }
+  tab
+}
+
+pub fn lock_all_bars(tab: BrowserTab) {
+  for bar in 1..=8 { tab.click("Lock bar {bar}") }
+}
+
+// What the Voices panel shows for its singer: their range, and then each button that's pressed.
+pub fn voice(tab: BrowserTab) -> Text {
+  tab.texts(css(`.voice output, .voice [aria-pressed="true"]`)).join(", ")
+}
 
 // The bars that are marked in red, counted from 1, on a score of eight.
 pub fn red_bars(tab: BrowserTab) -> List<F64> {

@@ -92,6 +92,11 @@ pub fn turn(dial: Dial, change: fn(edit Dials), is_passing: Bool = false) {
   }
 }
 
+pub fn set_own_range(singer: Int, low: Pitch, high: Pitch, is_preset: Bool, is_passing: Bool) {
+  own = @work.voice_for(singer, low, high, is_preset)
+  turn(:voice(singer), it => it.voices[singer] = own, is_passing: is_passing)
+}
+
 pub fn pin(note: Int, chosen: Pitch) { @work.pin(note, chosen, new_seed()) }
 
 pub fn toggle_locks(notes: [Int]) { @work.toggle_locks(notes, new_seed()) }

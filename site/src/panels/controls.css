@@ -14,6 +14,13 @@ output { color: var(--muted-foreground) }
 .segmented button { flex: 1 1 auto; min-width: 0; padding-inline: 0.2rem; font-size: 0.8rem }
 .segmented button[aria-pressed="true"] { background: var(--primary); color: var(--primary-foreground) }
 
+.voice { display: grid; grid-template-columns: minmax(0, 1fr); gap: 0.7rem }
+.range { row-gap: 0.7rem }
+
+/* A singer has four presets, which need the whole row. */
+.own output { order: -1 }
+.own .segmented { grid-column: 1 / -1 }
+
 .key { display: grid; grid-template-columns: 3.9rem minmax(0, 1fr); gap: 0.3rem }
 .key select { width: 100%; min-width: 0; padding-left: 0.5rem; font-size: 0.85rem }
 

@@ -1,10 +1,12 @@
-// The panels of dials: who sings, which intervals they may form, and the tune's character.
+// The panels of dials: who sings and in what voice, which intervals they may form, and the tune's
+// character.
 import widgets/range_slider { Range }
-import ../music/dials { Amount, Dials, Gap, Meter, Singers, Tempo }
+import widgets/tabs
+import ../music/dials { Amount, Dials, Gap, Meter, Octave, Singers, Tempo, Voice }
 import ../music/pitch { Home, Interval, Key, Pitch, Scale }
 import ../studio
 
-table Voices | label: Str | low: Pitch | high: Pitch {
+table Preset | label: Str | low: Pitch | high: Pitch {
   children   | "Children" | 60         | 74
   mixed      | "Mixed"    | 57         | 72
   deep       | "Deep"     | 45         | 62
@@ -42,12 +44,69 @@ pub view SingersPanel() {
         "Two singers would be on the same words. Try fewer singers, another gap or a longer verse."
       </p>
     }
-    <VocalRange/>
+    <VocalRange singer={none}/>
+    if not @setting.is_range_shared() {
+      <p class="hint">"Everyone has their own range, so this one limits nobody."</p>
+    }
   </section>
 }
 
-view VocalRange() {
-  live reach = Range { low: @setting.low, high: @setting.high }
+pub view VoicesPanel() {
+  var chosen = 0
+  live singer = min(@chosen, @setting.singers - 1)
+
+  <section class="panel" aria-label="Voices">
+    <header>
+      <h2>"Voices"</h2>
+      <tabs.Tabs
+        id="voices"
+        aria-label="Whose voice"
+        items={@setting.everyone()}
+        selected={@singer}
+        on.select={@chosen = value}
+      >
+        view label(tab) {
+          <span class="sr-only">"Singer "</span>
+          <span class="singer-badge singer-{tab}">"{tab + 1}"</span>
+        }
+      </tabs.Tabs>
+    </header>
+    <tabs.Panel id="voices"><OneVoice key={@singer} singer={@singer}/></tabs.Panel>
+  </section>
+}
+
+view OneVoice(singer: Int) {
+  <div class="voice">
+    <VocalRange singer={singer}/>
+    if @setting.voices[singer] is some(own) {
+      <Choice label="Octave">
+        for octave in Octave.all {
+          <button
+            aria-label="{octave.label} for singer {singer + 1}"
+            aria-pressed={own.octave == octave}
+            on.click={studio.turn(:octave(singer), it => it.voices[singer] = Voice {
+              ..own,
+              octave,
+            })}
+          >
+            {octave.label}
+          </button>
+        }
+      </Choice>
+    }
+  </div>
+}
+
+// The range of one singer, or with none, the shared range.
+view VocalRange(singer: Int?) {
+  live reach = if singer is some(one) {
+    Range { low: @setting.voice(one).low, high: @setting.voice(one).high }
+  } else {
+    Range { low: @setting.low, high: @setting.high }
+  }
+
+  live is_shared = singer is some(one) and @setting.voices[one] is none
+  live whose = if singer is some(one) { " for singer {one + 1}" } else { "" }
   var thumbs = @reach
 
   task follow_the_song {
@@ -56,38 +115,53 @@ view VocalRange() {
     @thumbs = @reach
   }
 
-  <div class="dial">
-    <span>"Range"</span>
+  fn set_range(chosen: Range, is_preset: Bool = false, is_passing: Bool = false) {
+    (low, high) = (Pitch(chosen.low), Pitch(chosen.high))
+    match singer {
+      some(one) => studio.set_own_range(one, low, high, is_preset, is_passing)
+      none => studio.turn(:range, it => it = Dials { ..it, low, high }, is_passing: is_passing)
+    }
+  }
+
+  <div class="dial range" class.own={singer is not none}>
+    if singer is none { <span>"Shared range"</span> }
     <range_slider.Slider
-      aria-label="Range"
-      low_label="Lowest note"
-      high_label="Highest note"
+      aria-label="Range{@whose}"
+      low_label="Lowest note{@whose}"
+      high_label="Highest note{@whose}"
       min={pitch.lowest}
       max={pitch.highest}
       value={edit @thumbs}
-      on.input={set_range(Pitch(@thumbs.low), Pitch(@thumbs.high), is_passing: true)}
-      on.change={set_range(@setting.low, @setting.high)}
+      on.input={set_range(@thumbs, is_passing: true)}
+      on.change={set_range(@reach)}
       // A touch that's interrupted leaves the thumb where it is, but the browser reports no change.
-      on.touchcancel={set_range(@setting.low, @setting.high)}
+      on.touchcancel={set_range(@reach)}
     />
-  </div>
-  <div class="dial">
-    <output>"{@setting.key.spell(@setting.low)}–{@setting.key.spell(@setting.high)}"</output>
-    <div class="segmented" role="group" aria-label="Usual ranges">
-      for voices in Voices.all {
+    <output>
+      "{@setting.key.spell(Pitch(@reach.low))}–{@setting.key.spell(Pitch(@reach.high))}"
+    </output>
+    <div class="segmented" role="group" aria-label="Usual ranges{@whose}">
+      if singer is some(one) {
         <button
-          aria-pressed={@reach == Range { low: voices.low, high: voices.high }}
-          on.click={set_range(voices.low, voices.high)}
+          aria-label="Shared{@whose}"
+          aria-pressed={@is_shared}
+          on.click={studio.turn(:voice(one), it => it.voices[one] = none)}
         >
-          {voices.label}
+          "Shared"
+        </button>
+      }
+      for preset in Preset.all {
+        usual = Range { low: preset.low, high: preset.high }
+        <button
+          aria-label="{preset.label}{@whose}"
+          aria-pressed={@reach == usual and not @is_shared}
+          on.click={set_range(usual, is_preset: true)}
+        >
+          {preset.label}
         </button>
       }
     </div>
   </div>
-}
-
-fn set_range(low: Pitch, high: Pitch, is_passing: Bool = false) {
-  studio.turn(:range, it => it = Dials { ..it, low, high }, is_passing: is_passing)
 }
 
 pub view HarmonyPanel() {

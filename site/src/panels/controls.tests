@@ -4,6 +4,8 @@ import ../song
 
 with test_tabs
 
+fn shared_range(tab: BrowserTab) -> List<Text> { tab.texts(css(`[aria-label="Singers"] output`)) }
+
 test "the singers' numbers stand at their entries" {
   tab = open_tab("/")
   tab.click("4 singers")
@@ -28,12 +30,12 @@ test "with an upbeat, the numbers stand where the first word begins" {
 test "a narrow range holds the tune in, and Undo moves the slider back" {
   tab = open_tab("/")
   tab.type("Highest note", "66")
-  expect tab.texts(css("output")) == ["C4–F♯4"]
+  expect shared_range(tab) == ["C4–F♯4"]
   expect letters(tab).size == 28 and letters(tab).all(it => it is "C♯" | "D" | "E" | "F♯")
   tab.click("Undo")
   expect tab.value("Highest note") == "74"
   tab.click("Deep")
-  expect tab.texts(css("output")) == ["A2–D4"] and tab.value("Lowest note") == "45"
+  expect shared_range(tab) == ["A2–D4"] and tab.value("Lowest note") == "45"
 }
 
 test "turning a dial back brings the tune back" {
@@ -51,7 +53,7 @@ test "a tune that was grown for a new range stays when that range is widened" {
   tab.click("Deep")
   deep = letters(tab)
   tab.type("Highest note", "66")
-  expect tab.texts(css("output")) == ["A2–F♯4"] and letters(tab) == deep and deep != first
+  expect shared_range(tab) == ["A2–F♯4"] and letters(tab) == deep and deep != first
   tab.click("Undo")
   expect letters(tab) == first and tab.is_disabled("Undo")
 }
@@ -108,10 +110,10 @@ test "a drag that dips too low on its way keeps the tune that fits where it ends
   tab = open_tab("/")
   first = letters(tab)
   drag_highest(tab, [74, 66, 76])
-  expect tab.texts(css("output")) == ["C4–E5"] and letters(tab) == first
+  expect shared_range(tab) == ["C4–E5"] and letters(tab) == first
   expect saved_notes(tab) == song.examples[0].song().tune().notes
   tab.click("Undo")
-  expect tab.texts(css("output")) == ["C4–D5"] and letters(tab) == first
+  expect shared_range(tab) == ["C4–D5"] and letters(tab) == first
 }
 
 test "a drag brings back an old resting place's tune only if it ends there" {
@@ -127,7 +129,7 @@ test "a drag brings back an old resting place's tune only if it ends there" {
   expect tab.value("Highest note") == "{end}"
   expect letters(tab) == if end == 74 { first } else { narrow }
   tab.click("Undo")
-  expect tab.texts(css("output"))[0] == if end == 74 { "C4–F♯4" } else { "C4–D5" }
+  expect shared_range(tab)[0] == if end == 74 { "C4–F♯4" } else { "C4–D5" }
   expect letters(tab) == if end == 74 { narrow } else { first }
 }
 
@@ -139,7 +141,7 @@ test "the score follows a drag, and one that ends where it began leaves Undo and
   point_at_highest(tab, 74)
   tab.pointer_down()
   point_at_highest(tab, 66)
-  expect tab.texts(css("output")) == ["C4–F♯4"]
+  expect shared_range(tab) == ["C4–F♯4"]
   expect letters(tab).size == 28 and letters(tab).all(it => it is "C♯" | "D" | "E" | "F♯")
   point_at_highest(tab, 74)
   tab.pointer_up()

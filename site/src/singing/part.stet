@@ -25,7 +25,9 @@ pub fn Part.aim(self, singer: Int, tick: F64) -> Aim? {
     tick.floor().to_int() is some(whole)
       and @round.sung_by(singer, whole) is some(i)
       and aimed.pitch == @round.draft.dials.sung(singer, @round.draft.notes[i].pitch)
-      and @round.draft.dials.voice(singer).low <= aimed.pitch <= @round.draft.dials.voice(singer).high
+      and @round.draft.dials.voice(singer).low
+        <= aimed.pitch
+        <= @round.draft.dials.voice(singer).high
   }
 
   tune = @round.draft

@@ -1,0 +1,127 @@
+// Tests the Voices panel, and how it works with the other dials.
+import test_tabs { BrowserTab, css, open_tab, role }
+import ../page_helpers {
+  head_of, letters, lock_all_bars, locked_letters, open_with_dad, opening_letters, red_bars, report,
+  saved_notes, voice,
+}
+import ../song
+
+with test_tabs
+
+fn has_opening_tune(tab: BrowserTab) -> Bool {
+  letters(tab).join(" ") == opening_letters and tab.is_enabled("Sing")
+}
+
+test "a deep singer sings an octave lower, and the score is unchanged" {
+  tab = open_tab("/")
+  heads = List.filled_by(28, note => head_of(tab, note))
+  tab.click("Singer 3")
+  expect voice(tab) == "C4–D5, Shared"
+  tab.click("Deep for singer 3")
+  expect voice(tab) == "A2–D4, Deep, Lower" and has_opening_tune(tab)
+  expect List.filled_by(28, note => head_of(tab, note)) == heads
+  expect saved_notes(tab) == song.examples[0].song().tune().notes
+  tab.click("Singer 2")
+  expect voice(tab) == "C4–D5, Shared"
+}
+
+test "a singer can return to the shared range, and follows it from then on" {
+  tab = open_with_dad()
+  tab.click("Shared for singer 3")
+  expect voice(tab) == "C4–D5, Shared" and tab.is_disabled("Undo")
+  tab.click("Mixed")
+  expect voice(tab) == "A3–C5, Shared"
+}
+
+test "the shared range limits only those who sing in it" {
+  tab = open_with_dad()
+  for singer in [1, 2] {
+    tab.click("Singer {singer}")
+    tab.click("Children for singer {singer}")
+  }
+
+  tab.click("Deep")
+  expect voice(tab) == "C4–D5, Children, As written" and has_opening_tune(tab)
+  expect tab.is_visible("Everyone has their own range, so this one limits nobody.")
+}
+
+// Picks a singer's upper thumb up at the first of these pitches, and lets it go at the last.
+fn drag_highest(tab: BrowserTab, singer: Int, path: [Int]) {
+  slider = role(:group, "Range for singer {singer}")
+  box = tab.bounding_box(slider)
+  for i, highest in path {
+    tab.point_at(slider, 24.0 + F64(highest - 43) / 38.0 * (box.width - 32.0), box.height / 2.0)
+    if i == 0 { tab.pointer_down() }
+  }
+
+  tab.pointer_up()
+}
+
+test "only the ends of a drag count, for the tune and for the octave" {
+  set_time_limit(2m)
+  tab = open_with_dad()
+  drag_highest(tab, 3, [62, 48, 64])
+  expect voice(tab) == "A2–E4, Lower" and has_opening_tune(tab)
+}
+
+test "a drag that ends where it began leaves a singer in the shared range" {
+  set_time_limit(2m)
+  tab = open_tab("/")
+  drag_highest(tab, 1, [74, 66, 74])
+  expect voice(tab) == "C4–D5, Shared" and has_opening_tune(tab) and tab.is_disabled("Undo")
+}
+
+test "turning a range straight back restores the tune, and the octave that the family picked" {
+  tab = open_with_dad()
+  tab.click("As written for singer 3")
+  narrow = letters(tab)
+  expect narrow.size == 28 and narrow.all(it => it is "C♯" | "D")
+  tab.type("Lowest note for singer 3", "43")
+  tab.type("Highest note for singer 3", "57")
+  expect voice(tab) == "G2–A3, Lower"
+  tab.click("Deep for singer 3")
+  expect voice(tab) == "A2–D4, Deep, As written" and letters(tab) == narrow
+}
+
+test "an octave can make two locks clash, until their interval is allowed" {
+  tab = open_tab("/")
+  for control in ["2 singers", "4 bars apart", "Fourths"] { tab.click(control) }
+  expect has_opening_tune(tab)
+  lock_all_bars(tab)
+  tab.click("Deep for singer 1")
+  expect voice(tab) == "A2–D4, Deep, Lower"
+  expect red_bars(tab) == [4.0, 8.0] and locked_letters(tab).size == 28
+  tab.click("Fourths")
+  expect has_opening_tune(tab)
+}
+
+test "a dropped singer limits nothing, and comes back with their voice" {
+  tab = open_with_dad()
+  lock_all_bars(tab)
+  tab.type("Highest note for singer 3", "60")
+  expect red_bars(tab) == [4.0, 5.0, 7.0]
+  tab.click("2 singers")
+  expect has_opening_tune(tab) and voice(tab) == "C4–D5, Shared"
+  tab.reload()
+  for control in ["3 singers", "Singer 3"] { tab.click(control) }
+  expect voice(tab) == "A2–C4, Lower" and red_bars(tab) == [4.0, 5.0, 7.0]
+}
+
+test "a note moves only where everyone can reach it" {
+  tab = open_with_dad()
+  tab.type("Highest note", "81")
+  tab.click("Note 22, Ev")
+  expect tab.is_disabled("Higher")
+  tab.type("Highest note for singer 3", "64")
+  tab.click("Higher")
+  expect tab.texts(css(".picked-note")) == ["“Ev” on E5"] and tab.is_disabled("Higher")
+}
+
+test "a picked note's intervals are those that are really sung" {
+  tab = open_with_dad()
+  tab.click("Note 1, Light")
+
+  // The third singer's A3 and D4 are below F♯4, where the others' A4 and D5 are above it.
+  expect report(tab)
+    == "It makes a unison or octave with “Leave” on F♯4, a third or a sixth with “Round” on A4, a third or a sixth with “Ev” on D5."
+}
