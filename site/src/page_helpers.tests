@@ -48,10 +48,12 @@ pub fn report(tab: BrowserTab) -> Text { tab.texts(css(".report")).join("") }
 
 pub const opening_letters = "F♯ D E D C♯ E F♯ F♯ G A B C♯ B A A B C♯ B A G A D B A G E E D"
 
-// The opening song, with a deep voice for the third singer.
+// The opening song, whose third singer is Dad, with a deep voice.
 pub fn open_with_dad() -> BrowserTab {
   tab = open_tab("/")
-  for control in ["Singer 3", "Deep for singer 3"] { tab.click(control) }
+  tab.click("Singer 3")
+  tab.type("Name of singer 3", "Dad")
+  tab.click("Deep for singer 3")
   tab
 }
 

@@ -33,6 +33,19 @@ test "the singers come in two bars apart, and go round again" {
   expect 0.75 < spot(tab, ".singer-1 .hand", attribute: "d").turn < 0.78
 }
 
+test "a singer's name stands by their words, and the speakers are told their voice" {
+  tab = start_singing()
+  listen(8300ms)
+  tab.click("Singer 3")
+  tab.type("Name of singer 3", "Dad")
+  tab.click("Deep for singer 3")
+  listen(100ms)
+  expect tab.texts(css(".singer-2 > .name, .singer-2 > .word")) == ["Dad", "Light"]
+  expect tab.count(css(".name")) == 1
+  sung = Speakers.sing.calls.last() else panic("nothing is sung")
+  expect sung.args.tune.dials.voice(2).octave == :lower
+}
+
 test "after Stop, the round starts from the top" {
   tab = start_singing()
   listen(3s)

@@ -12,7 +12,7 @@ import ./search/waiting { WaitingLock }
 import ./song { Song }
 
 // A control that can be adjusted back and forth.
-type Control = title | words | stress(Int) | note(Int) | dial(Dial)
+type Control = title | name(Int) | words | stress(Int) | note(Int) | dial(Dial)
 
 // `voice` is one singer's range, which brings an octave with it, and `octave` is just their octave.
 pub type Dial =
@@ -57,7 +57,7 @@ pub type Session {
 spec fn Run.agrees_with(self, now: Draft) -> Bool {
   first = @start.tune()
   match @control {
-    :title => true
+    :title | :name(_) => true
     :words => first.dials == now.dials
     :stress(_) => first.dials == now.dials
       and first.verse.is_spelled_like(now.verse)
@@ -119,7 +119,15 @@ pub fn Session.regrow(edit self, seed: Int) {
 pub fn Session.rename(edit self, title: Str) {
   claim @current.title == title and @current.outcome == old @current.outcome
 
-  @adjust(@run_of(:title, 0), Song(title, @current.outcome, unfit_text: @current.unfit_text))
+  @adjust(@run_of(:title, 0), @current.with_title(title))
+}
+
+pub fn Session.name_singer(edit self, singer: Int, name: Str) {
+  claim @current.outcome == old @current.outcome
+
+  var names = copy @current.names
+  names[singer] = name
+  @adjust(@run_of(:name(singer), 0), @current.with_names(names))
 }
 
 pub fn Session.reword(edit self, words: Verse, after_caret: Int, seed: Int) {
@@ -149,13 +157,13 @@ pub fn Session.reword(edit self, words: Verse, after_caret: Int, seed: Int) {
     waiting_locks: run.waiting_at_start,
   )
   run.waiting_now = waiting.left_by(run.waiting_at_start, run.start.tune(), words, after_caret)
-  @adjust(run, Song(@current.title, reworded))
+  @adjust(run, @current.with_tune(reworded).with_unfit_text(none))
 }
 
 pub fn Session.hold_unfit_text(edit self, text: Str, seed: Int) {
   claim @current.unfit_text == text and @current.outcome == old @current.outcome
 
-  @adjust(@run_of(:words, seed), Song(@current.title, @current.outcome, unfit_text: text))
+  @adjust(@run_of(:words, seed), @current.with_unfit_text(text))
 }
 
 // Syllables can't be followed reliably through changes in two places at once, so typing is cut into
@@ -178,7 +186,8 @@ pub fn Session.flip_stress(edit self, position: Int, seed: Int) {
 
   run = @run_of(:stress(position), seed)
   words = @tune().verse.with_stress_flipped(position)
-  @adjust(run, Song(@current.title, edits.reword(run.start.tune(), words, run.seed)))
+  reworded = edits.reword(run.start.tune(), words, run.seed)
+  @adjust(run, @current.with_tune(reworded).with_unfit_text(none))
 }
 
 // Shows the score at a setting that a slider is passing. Nothing else changes until it's let go.

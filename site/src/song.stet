@@ -1,5 +1,6 @@
 // A titled round, and the examples that a family can start from.
-import ./music/dials { Dials }
+import unicode
+import ./music/dials { Dials, most_singers }
 import ./music/draft { Draft }
 import ./music/pitch { Key }
 import ./music/verse { Verse }
@@ -7,12 +8,18 @@ import ./search/edits
 import ./search/outcome { Outcome }
 
 pub const longest_title = 40
+const longest_name = 12
+
+// The singers' names as they were typed. They're no part of the dials, so they can't change a tune.
+pub type Names = [Text; most_singers]
+pub const no_names: Names = ["", "", "", ""]
 
 // `unfit_text` is what's been typed, if that has a mistake. The tune then has the last good verse.
 pub type Song {
   pub readonly title: Text,
   pub readonly outcome: Outcome,
   pub readonly unfit_text: Text?,
+  pub readonly names: Names = no_names,
 }
   claim @outcome.is_well_made()
 
@@ -26,6 +33,21 @@ pub fn Song.with_tune(self, take made: Outcome) -> Song {
   proved require made.is_well_made()
 
   Song { ..self, outcome: made }
+}
+
+pub fn Song.with_title(self, title: Str) -> Song { Song { ..self, title } }
+
+pub fn Song.with_unfit_text(self, unfit_text: Text?) -> Song { Song { ..self, unfit_text } }
+
+pub fn Song.with_names(self, typed: Names) -> Song {
+  var names = no_names
+  for singer, name in typed { names[singer] = unicode.first_graphemes(name, longest_name) }
+  Song { ..self, names }
+}
+
+pub fn Song.name_of(self, singer: Int) -> Text? {
+  name = unicode.trim(@names[singer])
+  if name.is_empty() { none } else { name }
 }
 
 pub fn Song.tune(self) -> read Draft { @outcome.tune() }

@@ -57,6 +57,8 @@ pub fn regrow() { @work.regrow(new_seed()) }
 
 pub fn rename(title: Str) { @work.rename(title) }
 
+pub fn name_singer(singer: Int, name: Str) { @work.name_singer(singer, name) }
+
 pub fn type_verse(text: Str, caret_at: Int) {
   here = Caret(text, caret_at)
 

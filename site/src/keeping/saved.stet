@@ -10,7 +10,7 @@ import ../music/rhythm
 import ../music/verse { Verse }
 import ../search/edits
 import ../search/grow { keeps_locked_rhythm, keeps_locks }
-import ../song { Song }
+import ../song { Names, Song }
 
 // Each note is a pitch, a length and a standing, without names, which keeps a link short.
 pub data Saved {
@@ -19,6 +19,7 @@ pub data Saved {
   dials: Dials,
   notes: List<(Pitch, Int, Standing)>,
   unfit_text: Text? = none,
+  names: Names = song.no_names,
 }
 
 pub Saved is Json
@@ -34,6 +35,7 @@ pub fn Saved.of(kept: Song) -> Saved {
     dials: tune.dials,
     notes: tune.notes.map(note => (note.pitch, note.length, note.standing)),
     unfit_text: if has_words { kept.unfit_text } else { none },
+    names: kept.names,
   }
 }
 
@@ -71,7 +73,8 @@ pub fn Saved.song(self) -> Song? {
   }
 
   outcome = edits.mend(timed, 0)
-  Song(unicode.first_graphemes(@title, song.longest_title), outcome, unfit_text: @unfit_text)
+  title = unicode.first_graphemes(@title, song.longest_title)
+  Song(title, outcome, unfit_text: @unfit_text).with_names(@names)
 }
 
 // A link has just what's on the score.

@@ -18,6 +18,12 @@ test "a link leaves out words that aren't on the score yet" {
     == to_code(finished)
 }
 
+test "a link's names are cut to twelve characters" {
+  var forged = Saved.of(song.examples[0].song())
+  forged.names[3] = "Great-grandmother"
+  expect forged.song()?.names == ["", "", "", "Great-grandm"]
+}
+
 test "a saved song with notes missing is refused" {
   var damaged = Saved.of(song.examples[0].song())
   _ = damaged.notes.pop()
@@ -49,6 +55,7 @@ test "a song that was saved by an earlier version opens with the same notes at t
     + `[65,6,"locked"],[67,12,"grown"],[69,12,"grown"],[64,42,"grown"]]}`
   opened = from_code(codec.base64_url(text)) else panic("it's well formed")
   expect opened.outcome is :found(_) and opened.title == "Up" and opened.tune().lock_count() == 2
+  expect opened.names == song.no_names and opened.tune().dials.voices.all(own => own is none)
   expect opened.tune().notes.map(note => (note.pitch, note.start))
     == [(62, -6), (60, 0), (65, 18), (67, 24), (69, 36), (64, 48)]
 }

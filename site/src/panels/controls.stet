@@ -77,6 +77,16 @@ pub view VoicesPanel() {
 
 view OneVoice(singer: Int) {
   <div class="voice">
+    <label class="dial">
+      "Name"
+      <input
+        aria-label="Name of singer {singer + 1}"
+        placeholder="Singer {singer + 1}"
+        autocomplete="off"
+        value={studio.current.names[singer]}
+        on.input={studio.name_singer(singer, value)}
+      />
+    </label>
     <VocalRange singer={singer}/>
     if @setting.voices[singer] is some(own) {
       <Choice label="Octave">

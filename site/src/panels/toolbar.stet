@@ -62,13 +62,12 @@ view Mutes() {
   <div class="mutes">
     for singer in 0..studio.tune.dials.singers {
       is_heard = not player.muted.has(singer)
+      part = if studio.current.name_of(singer) is some(name) { "{name}'s part" } else { "this part" }
       <button
         class="plain singer-{singer}"
         aria-label="Hear singer {singer + 1}"
         aria-pressed={is_heard}
-        data-tip={
-          if is_heard { "Mute this part, to sing it yourself" } else { "Hear this part again" }
-        }
+        data-tip={if is_heard { "Mute {part}, to sing it yourself" } else { "Hear {part} again" }}
         on.click={player.toggle_muted(singer)}
       >
         "{singer + 1}"

@@ -26,8 +26,8 @@ test "a deep singer sings an octave lower, and the score is unchanged" {
 }
 
 test "a singer can return to the shared range, and follows it from then on" {
-  tab = open_with_dad()
-  tab.click("Shared for singer 3")
+  tab = open_tab("/")
+  for control in ["Singer 3", "Deep for singer 3", "Shared for singer 3"] { tab.click(control) }
   expect voice(tab) == "C4–D5, Shared" and tab.is_disabled("Undo")
   tab.click("Mixed")
   expect voice(tab) == "A3–C5, Shared"
@@ -95,7 +95,7 @@ test "an octave can make two locks clash, until their interval is allowed" {
   expect has_opening_tune(tab)
 }
 
-test "a dropped singer limits nothing, and comes back with their voice" {
+test "a dropped singer limits nothing, and comes back with their name and voice" {
   tab = open_with_dad()
   lock_all_bars(tab)
   tab.type("Highest note for singer 3", "60")
@@ -105,6 +105,7 @@ test "a dropped singer limits nothing, and comes back with their voice" {
   tab.reload()
   for control in ["3 singers", "Singer 3"] { tab.click(control) }
   expect voice(tab) == "A2–C4, Lower" and red_bars(tab) == [4.0, 5.0, 7.0]
+  expect tab.value("Name of singer 3") == "Dad"
 }
 
 test "a note moves only where everyone can reach it" {
@@ -124,4 +125,47 @@ test "a picked note's intervals are those that are really sung" {
   // The third singer's A3 and D4 are below F♯4, where the others' A4 and D5 are above it.
   expect report(tab)
     == "It makes a unison or octave with “Leave” on F♯4, a third or a sixth with “Round” on A4, a third or a sixth with “Ev” on D5."
+}
+
+test "a name has up to twelve characters, however they're encoded" {
+  tab = open_tab("/")
+  letter = each("W", "e\u{301}", "👩‍👧")
+  for _ in 0..13 { tab.paste("Name of singer 1", letter) }
+  expect tab.value("Name of singer 1") == letter.repeat(12)
+  expect has_opening_tune(tab)
+  tab.click("Undo")
+  expect tab.value("Name of singer 1") == "" and tab.is_disabled("Undo")
+}
+
+test "a mute button's tip has its singer's name" {
+  tab = open_with_dad()
+  expect tab.attribute("Hear singer 2", "data-tip") == "Mute this part, to sing it yourself"
+  expect tab.attribute("Hear singer 3", "data-tip") == "Mute Dad's part, to sing it yourself"
+  tab.click("Hear singer 3")
+  expect tab.attribute("Hear singer 3", "data-tip") == "Hear Dad's part again"
+}
+
+test "names and voices outlast changes to the title and the words" {
+  tab = open_with_dad()
+  tab.type("Title", "Ours")
+  tab.click(role(:button, "Light"))
+  for verse in ["Congratulations", "*Oh my"] { tab.type("Verse", verse) }
+  expect tab.value("Name of singer 3") == "Dad" and voice(tab) == "A2–D4, Deep, Lower"
+}
+
+test "names and voices last through a reload, a link and the songbook" {
+  tab = open_with_dad()
+  for control in ["Keep", "Copy a link", "Keep", "Add to the songbook"] { tab.click(control) }
+  friend = open_tab("/#{(tab.copied() else "").cut('#').1 else ""}", browser: "friend")
+  if each(false, true) {
+    tab.reload()
+  } else {
+    for control in ["Examples", "Moon Song", "Open Light the Lantern"] { tab.click(control) }
+  }
+
+  for opened in [tab, friend] {
+    opened.click("Singer 3")
+    expect opened.value("Name of singer 3") == "Dad" and voice(opened) == "A2–D4, Deep, Lower"
+    expect has_opening_tune(opened)
+  }
 }

@@ -4,6 +4,7 @@
 .glow { fill: var(--singer); fill-opacity: 0.12; stroke: var(--singer); stroke-width: 4 }
 
 .word { fill: var(--singer); font-family: var(--font-heading); font-weight: 700 }
+.name { fill: var(--singer); font-family: var(--font-heading) }
 .waiting { font-size: 22px; font-style: italic; font-weight: 400 }
 
 .number-badge circle { fill: var(--singer); stroke: var(--singer); stroke-width: 2 }

@@ -12,8 +12,15 @@ pub view Singers(places: Layout, tick: F64) {
     <circle class="hub" r={hub - 2.0}/>
     for singer, sung in player.notes key singer {
       row = row_height * (F64(singer) - F64(player.notes.size - 1) / 2.0)
+      name = studio.current.name_of(singer)
+
+      // A name stands over its singer's word, which is then smaller and lower.
+      (largest, drop) = if name is none { (38.0, 0.0) } else { (26.0, 9.0) }
       <g class="singer-{singer}" class.silent={player.muted.has(singer)}>
         <Badge singer={singer} transform="translate(-92 {row})"/>
+        if name is some(shown) {
+          <text class="name" x="-64" y={row - 9.0} font-size={min(18.0, 150.0 / layout.width_in_ems(shown))}>{shown}</text>
+        }
         if sung is some(note) {
           angle = places.angle(tick - F64(@tune.dials.entry(singer)))
           lyric = @tune.verse.syllables[note].lyric()
@@ -27,13 +34,13 @@ pub view Singers(places: Layout, tick: F64) {
           <text
             class="word"
             x="-64"
-            y={row + 11.0}
-            font-size={min(38.0, 195.0 / layout.width_in_ems(lyric))}
+            y={row + 11.0 + drop}
+            font-size={min(largest, 195.0 / layout.width_in_ems(lyric))}
           >
             {lyric}
           </text>
         } else {
-          <text class="word waiting" x="-64" y={row + 7.0}>{countdown(singer, tick)}</text>
+          <text class="word waiting" x="-64" y={row + 7.0 + drop}>{countdown(singer, tick)}</text>
         }
       </g>
     }
