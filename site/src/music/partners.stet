@@ -45,7 +45,7 @@ pub fn octaves_between(setting: Dials, singer: Int, partner: Int) -> Int {
 }
 
 // Whether on this strong beat a singer is on one of these notes, and their partner is on the other.
-pub spec fn meet_on(
+pub fn meet_on(
   tune: Draft,
   beat: Int,
   singer: Int,
@@ -58,7 +58,7 @@ pub spec fn meet_on(
     and is_on(tune, other, beat * foot - tune.dials.entry(partner))
 }
 
-spec fn is_on(tune: Draft, position: Int, tick: Int) -> Bool {
+fn is_on(tune: Draft, position: Int, tick: Int) -> Bool {
   note = tune.notes.get(position) else return false
   (tick - note.start).floor_mod(tune.lap()) < note.length
 }
@@ -147,6 +147,14 @@ fn add_beat(edit meetings: List<List<Meeting>>, tune: Draft, beat: Int) {
       introduce(edit meetings, sounding[singer], sounding[partner], octaves_above)
     }
   }
+}
+
+// Each two singers who have these notes on some strong beat, in the order of the notes.
+pub fn singers_of(tune: Draft, one: Int, other: Int) -> List<(Int, Int)> {
+  everyone = tune.dials.everyone()
+  pairs = everyone.flat_map(singer => everyone.map(partner => (singer, partner)))
+  beats = List.filled_by(tune.feet(), beat => beat)
+  pairs.filter(((singer, partner)) => beats.any(beat => meet_on(tune, beat, singer, one, partner, other)))
 }
 
 fn notes_on(tune: Draft, tick: Int) -> List<Int> {

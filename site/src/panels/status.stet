@@ -11,7 +11,7 @@ pub view Status() {
     if picking.picked is some(note) { <NoteControls note={note}/> }
     <div class="report" role="status">
       if studio.current.outcome is :stuck(stuck) {
-        <p class="gave-up"><strong>{trouble.headline(stuck)}</strong> " {trouble.advice(stuck)}"</p>
+        <p class="gave-up"><strong>{trouble.headline(stuck)}</strong> " {trouble.advice(stuck, studio.current)}"</p>
       } else if picking.picked is some(note) {
         <p>{meetings(note)}</p>
       } else {

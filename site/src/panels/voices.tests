@@ -91,6 +91,8 @@ test "an octave can make two locks clash, until their interval is allowed" {
   tab.click("Deep for singer 1")
   expect voice(tab) == "A2–D4, Deep, Lower"
   expect red_bars(tab) == [4.0, 8.0] and locked_letters(tab).size == 28
+  expect report(tab)
+    .contains("singer 1's A3 on “floor.” is a fourth below singer 2's D4 on “long!”.")
   tab.click("Fourths")
   expect has_opening_tune(tab)
 }

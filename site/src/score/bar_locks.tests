@@ -79,7 +79,8 @@ test "a range that leaves out a locked note keeps the locks, and points to that 
   tab.type("Highest note", "73")
   expect report(tab)
     == "The search gave up at bar 7. Your locks are kept. "
-      + "In bar 7, “Ev” is locked on D5, outside your range. Unlock it, move it or widen the range."
+      + "In bar 7, “Ev” is locked on D5, so singers 1, 2 and 3 would sing D5, above their highest note, C♯5. "
+      + "Unlock it, move it or widen the range."
   expect red_bars(tab) == [7.0] and letters(tab) == locked
 
   // A bar that has no notes yet can't be locked.

@@ -39,7 +39,8 @@ test "two locks that clash across the wrap are both kept, and their bars turn re
   set_note(tab, "Note 22, Ev", 2)
   expect report(tab)
     == "The search gave up at bars 1 and 7. Your locks are kept. "
-      + "In bars 1 and 7, “Light” and “Ev” are locked a second apart. Move or unlock one, or allow seconds."
+      + "In bars 1 and 7, two locks clash: singer 1's D4 on “Light” is a second below singer 2's E4 on “Ev”. "
+      + "Move or unlock one, or allow seconds."
   expect red_bars(tab) == [1.0, 7.0] and letters(tab) == ["D", "E"]
   expect tab.count(css(".blamed")) == 2
 
