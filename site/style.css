@@ -43,7 +43,7 @@
 .panel > header { display: flex; align-items: center; justify-content: space-between }
 .panel h2 { margin: 0; font: 700 1.3rem var(--font-heading) }
 .panel p { margin: 0 }
-.singer-badge { display: inline-grid; flex: none; place-content: center; width: 1.5rem; height: 1.5rem; border-radius: 50%; background: var(--singer); color: #fff; font-size: 0.8rem; font-weight: 700 }
+.singer-badge { display: inline-grid; flex: none; place-content: center; width: 1.5rem; height: 1.5rem; border-radius: 50%; background: var(--singer); color: #fff; font-size: 0.8rem; font-weight: 700; print-color-adjust: exact }
 .hint { color: var(--muted-foreground); font-size: 0.8rem }
 
 @media screen and (min-width: 44rem) {

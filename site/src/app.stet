@@ -8,6 +8,7 @@ import ./panels/controls { HarmonyPanel, SingersPanel, TunePanel, VoicesPanel }
 import ./panels/status { Status }
 import ./panels/toolbar { Toolbar }
 import ./panels/words { WordsPanel }
+import ./score/roster { Roster }
 import ./score/wheel { Wheel }
 import ./singing/speakers { BrowserSpeakers, Speakers }
 
@@ -25,6 +26,7 @@ view Page() {
     <section class="stage dark" aria-label="Score">
       <Toolbar/>
       <Wheel/>
+      <Roster/>
       <Status/>
       <Printout/>
     </section>

@@ -66,6 +66,8 @@ pub fn voice(tab: BrowserTab) -> Text {
   tab.texts(css(`.voice output, .voice [aria-pressed="true"]`)).join(", ")
 }
 
+pub fn roster(tab: BrowserTab) -> List<Text> { tab.texts(css(".roster li")) }
+
 // The bars that are marked in red, counted from 1, on a score of eight.
 pub fn red_bars(tab: BrowserTab) -> List<F64> {
   List.filled_by(

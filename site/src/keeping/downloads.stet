@@ -3,16 +3,19 @@ import browser
 import unicode
 import worker
 import widgets/toasts
+import ../score/roster
 import ../singing/recording
 import ../studio
 
 const score_styles: Str = embed "../../score.css"
 
-// The file is the engraving that's on the screen, so the two can't differ.
+// The circle in the file is the engraving that's on the screen, so the two can't differ.
 pub fn download_score() {
   engraving = document.get_element_by_id("engraving") else panic("the score is always drawn")
-  picture = `<svg xmlns="http://www.w3.org/2000/svg" viewBox="-410 -410 820 820">`
-    + "<style>{score_styles}</style>{XMLSerializer().serialize_to_string(engraving)}</svg>"
+  (singers, extra_height) = roster.engrave(studio.current)
+  picture = `<svg xmlns="http://www.w3.org/2000/svg" viewBox="-410 -410 820 `
+    + "{820 + extra_height}\"><style>{score_styles}</style>"
+    + "{XMLSerializer().serialize_to_string(engraving)}{singers.text()}</svg>"
   name = file_name(studio.current.title, "svg")
   Files.download(Files.from_bytes(name, "image/svg+xml", fit_for_xml(picture)))
 }

@@ -7,6 +7,11 @@
   user-select: none;
 }
 
+/* The list of singers takes its room from the score. */
+@media screen {
+  .wheel:has(+ :global(.roster)) { width: min(100%, max(24rem, 100dvh - 14rem)) }
+}
+
 .trouble { fill: #d92d2024; stroke: #c4281c; stroke-width: 2.5; pointer-events: none }
 
 /* Locks belong to the workshop, so they don't show on paper or in a downloaded score. */

@@ -1,0 +1,69 @@
+// The list of singers that goes under the score, on the page, on paper and in a downloaded file.
+import markup
+import ../song { Song }
+import ../studio
+import ./layout
+
+data Row { key singer: Int, name: Text, first_note: Text? }
+
+// There's no list until some singer has a name or a voice.
+fn rows_of(theirs: Song) -> List<Row> {
+  setting = theirs.tune().dials
+  everyone = setting.everyone()
+  if everyone.all(singer => theirs.name_of(singer) is none and setting.voices[singer] is none) {
+    return []
+  }
+
+  first = theirs.tune().notes[0]
+  is_shown = theirs.outcome is :found(_) or first.is_locked()
+  everyone.map(singer => Row {
+    singer,
+    name: theirs.name_of(singer) else "Singer {singer + 1}",
+    first_note: if is_shown { setting.key.spell(setting.sung(singer, first.pitch)) } else { none },
+  })
+}
+
+pub view Roster() {
+  live rows = rows_of(studio.current)
+
+  if not @rows.is_empty() {
+    <ul class="roster" aria-label="Singers and their first notes">
+      for row in @rows {
+        <li>
+          <span class="singer-badge singer-{row.singer}">"{row.singer + 1}"</span>
+          " " <bdi>{row.name}</bdi>
+          if row.first_note is some(note) { " " <span class="first-note">"from {note}"</span> }
+        </li>
+      }
+    </ul>
+  }
+}
+
+const row_height = 36
+const card_top = 416
+
+// Draws the list on a card below the circle, and returns how much taller that makes the picture.
+pub fn engrave(theirs: Song) -> (Html, Int) {
+  rows = rows_of(theirs)
+  if rows.is_empty() { return ("", 0) }
+
+  height = rows.size * row_height + 16
+  drawn = rows.map(row => engrave_row(row))
+  card: Html = """
+    <g class="score"><rect class="paper" x="-230" y="{card_top}" width="460" height="{height}" rx="14"></rect>{drawn}</g>
+    """
+  (card, height + 16)
+}
+
+fn engrave_row(row: Row) -> Html {
+  y = card_top + 26 + row.singer * row_height
+  font_size = min(22.0, 210.0 / layout.width_in_ems(row.name)).to_fixed(1)
+  from = row.first_note.map(note => "from {note}") else ""
+  """
+    <g transform="translate(0 {y})">
+    <g class="entry singer-{row.singer}" transform="translate(-200 0)"><circle r="13"></circle><text y="5.5">{row.singer + 1}</text></g>
+    <text x="-176" y="7" text-anchor="start" font-size="{font_size}">{row.name}</text>
+    <text class="legend" x="212" y="7" text-anchor="end">{from}</text>
+    </g>
+    """
+}
