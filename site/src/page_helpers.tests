@@ -68,6 +68,12 @@ pub fn voice(tab: BrowserTab) -> Text {
 
 pub fn roster(tab: BrowserTab) -> List<Text> { tab.texts(css(".roster li")) }
 
+// The key and the first note, as the middle of the score gives them.
+pub fn key_and_start(tab: BrowserTab) -> Text {
+  legend = tab.texts(css("#engraving .legend"))
+  "{legend[1].cut_text(" · ").0}. {legend[2]}"
+}
+
 // The bars that are marked in red, counted from 1, on a score of eight.
 pub fn red_bars(tab: BrowserTab) -> List<F64> {
   List.filled_by(

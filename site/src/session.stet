@@ -6,6 +6,7 @@ import ./music/pitch { Pitch }
 import ./music/verse { Verse }
 import ./search/edits
 import ./search/grow { keeps_lock, keeps_locked_rhythm, keeps_locks, keeps_rhythm }
+import ./search/moves
 import ./search/octaves
 import ./search/outcome { Outcome }
 import ./search/waiting { WaitingLock }
@@ -268,6 +269,24 @@ pub fn Session.voice_for(self, singer: Int, low: Pitch, high: Pitch, is_preset: 
   }
 
   Voice { low, high, octave: octaves.choose(@tune(), singer, low, high) }
+}
+
+// Returns false, and changes nothing, if the tune isn't finished or can't go there.
+pub fn Session.move_tune(edit self, semitones: Int) -> Bool {
+  require semitones != 0
+  claim result == ((old @current.outcome) is :found(_) and moves.is_lawful(old @tune(), semitones))
+  claim if result {
+    moves.is_moved(old @tune(), @tune(), semitones)
+      and @current.outcome is :found(_)
+      and @after_undo() == old @current
+  } else {
+    identical(self, old self)
+  }
+
+  if @current.outcome is :stuck(_) { return false }
+  after = moves.moved(@tune(), semitones) else return false
+  @commit(@current.with_tune(:found(after)))
+  true
 }
 
 pub fn Session.pin(edit self, position: Int, chosen: Pitch, seed: Int) {

@@ -26,6 +26,7 @@ type Use =
   | key([Home; 2])
   | meter([Meter; 3])
   | bounce([Amount; 3])
+  | move(Bool)
   | undo
   | redo
   | abandon
@@ -74,6 +75,21 @@ fn check_pass(edit work: Session, setting: Dials, seed: Int) {
   if before.outcome is :found(_)
       and Round.of(Draft { ..before.tune(), dials: setting }) is some(fitting) {
     expect work.shown().outcome == :found(fitting)
+  }
+}
+
+fn check_move(edit work: Session, semitones: Int) {
+  before = copy work.current
+  notes = before.tune().notes
+  can_move = before.outcome is :found(_)
+    and notes.all(note => before.tune().dials.reach().any(it => it == note.pitch + semitones))
+  expect work.move_tune(semitones) == can_move
+  if can_move {
+    expect work.tune().notes
+      == notes.map(note => Note { ..note, pitch: Pitch(note.pitch + semitones) })
+    expect work.after_undo() == before
+  } else {
+    expect work.current == before
   }
 }
 
@@ -138,6 +154,7 @@ fn check_use(edit work: Session, edit seen: List<Song>, use: Use) {
     :bounce(all) => for next in all {
       check_turn(edit work, edit seen, :bounce, it => it.bounce = next)
     }
+    :move(is_up) => check_move(edit work, if is_up { 1 } else { -1 })
     :undo => work.step_back()
     :redo => work.step_forward()
     :abandon => work.abandon_run()

@@ -8,6 +8,7 @@ import ./music/pitch { Pitch }
 import ./music/verse { Verse }
 import ./session { Dial, Session }
 import ./song { Song }
+import ./trouble
 
 // Each tab works on its own song, and the next visit opens the one that was changed last.
 live saved_here = storage.slot<Saved?>("song-in-tab", none, area: :tab)
@@ -97,6 +98,11 @@ pub fn turn(dial: Dial, change: fn(edit Dials), is_passing: Bool = false) {
 pub fn set_own_range(singer: Int, low: Pitch, high: Pitch, is_preset: Bool, is_passing: Bool) {
   own = @work.voice_for(singer, low, high, is_preset)
   turn(:voice(singer), it => it.voices[singer] = own, is_passing: is_passing)
+}
+
+// Returns the reason if the move is refused.
+pub fn move_tune(semitones: Int) -> Text? {
+  if @work.move_tune(semitones) { none } else { trouble.refusal(@work.current, semitones) }
 }
 
 pub fn pin(note: Int, chosen: Pitch) { @work.pin(note, chosen, new_seed()) }

@@ -1,4 +1,4 @@
-// Puts a search's snags into words.
+// Puts a search's snags into words, and the reason why a tune can't be moved.
 import ./music/draft { Draft }
 import ./music/partners
 import ./music/pitch { Interval, Key, Pitch, Sung }
@@ -33,6 +33,23 @@ pub fn advice(stuck: Stuck, theirs: Song) -> Text {
     :boxed_in => "Nothing was found to go with {words} in {bars}. Free a lock there, widen the range or allow more intervals."
     :too_tight => "No notes were found that agree. Allow more intervals, widen the range, or change the singers or the gap."
   }
+}
+
+// A move keeps every interval, so a finished tune can only be stopped by its highest or lowest note.
+pub fn refusal(theirs: Song, semitones: Int) -> Text {
+  if theirs.outcome is :stuck(_) { return "Only a finished tune can be moved." }
+
+  tune = theirs.tune()
+  furthest = tune.positions().max_by(note => tune.notes[note].pitch * semitones)
+    else panic("a tune has notes")
+  word = "“{tune.verse.syllables[furthest].lyric()}”"
+  (way, beyond) = if semitones > 0 { ("higher", "above A5") } else { ("lower", "below G2") }
+  reason = match Pitch.of(tune.notes[furthest].pitch + semitones) {
+    some(written) => "On {word}, {strains(theirs, written, tune.dials.key.moved(semitones))}"
+    none => "{word} would be written {beyond}, and the score stays within G2–A5"
+  }
+
+  "The tune can't go {way}. {reason}."
 }
 
 fn stranded_lock(theirs: Song, note: Int) -> Text {

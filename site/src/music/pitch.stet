@@ -84,6 +84,13 @@ pub fn Key.home_letter(self) -> Text { @letter(middle_c + @home.above_c) }
 
 pub fn Key.label(self) -> Text { "{@home_letter()} {@scale.name}" }
 
+pub fn Key.moved(self, semitones: Int) -> Key {
+  claim result.scale == @scale
+  claim result.home.above_c == (@home.above_c + semitones).floor_mod(12)
+
+  Key { ..self, home: Home.all[(@home.above_c + semitones).floor_mod(octave)] }
+}
+
 // How many semitones a pitch is above the nearest home note below it.
 pub fn Key.above_home(self, pitch: Pitch) -> Int { (pitch - @home.above_c) % octave }
 

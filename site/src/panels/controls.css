@@ -26,3 +26,6 @@ output { color: var(--muted-foreground) }
 
 .intervals { display: grid; grid-template-columns: repeat(3, auto); gap: 0.35rem 0.3rem }
 .intervals label { gap: 0.3rem; font-size: 0.8rem }
+
+.moves { display: grid; grid-template-columns: 1fr 1fr; gap: 0.3rem }
+.refusal { font-size: 0.8rem }

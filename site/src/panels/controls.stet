@@ -1,5 +1,6 @@
 // The panels of dials: who sings and in what voice, which intervals they may form, and the tune's
 // character.
+import icons { Icon }
 import widgets/range_slider { Range }
 import widgets/tabs
 import ../music/dials { Amount, Dials, Gap, Meter, Octave, Singers, Tempo, Voice }
@@ -223,6 +224,7 @@ pub view TunePanel() {
         </select>
       </div>
     </div>
+    <MoveTune/>
     <Choice label="Time">
       for meter in Meter.all {
         <button
@@ -266,6 +268,27 @@ pub view TunePanel() {
       />
     </label>
   </section>
+}
+
+// A refusal shows here and not in a toast, which would cover these buttons.
+view MoveTune() {
+  var refusal: Text? = none
+
+  task forget_refusal {
+    restart on studio.current
+
+    @refusal = none
+  }
+
+  <div class="moves">
+    <button class="small" disabled={studio.finished is none} on.click={@refusal = studio.move_tune(-1)}>
+      <Icon name={icons.arrow_down}/>"Tune down"
+    </button>
+    <button class="small" disabled={studio.finished is none} on.click={@refusal = studio.move_tune(1)}>
+      <Icon name={icons.arrow_up}/>"Tune up"
+    </button>
+  </div>
+  if @refusal is some(reason) { <p class="alert warning refusal" role="alert">{reason}</p> }
 }
 
 view Choice(label: Str, children: view()) {

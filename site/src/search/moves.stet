@@ -1,0 +1,37 @@
+// Moves a whole tune up or down, with its locks and its key.
+import ../music/dials { Dials }
+import ../music/draft { Draft, Note }
+import ../music/pitch { Pitch }
+import ../music/rhythm { is_laid_out }
+import ../music/round { Round }
+
+// Every note is this many semitones higher, and so is the key. Nothing else differs.
+pub spec fn is_moved(before: Draft, after: Draft, semitones: Int) -> Bool {
+  after.verse == before.verse
+    and after.bars == before.bars
+    and after.dials == Dials { ..before.dials, key: after.dials.key }
+    and after.dials.key.scale == before.dials.key.scale
+    and after.dials.key.home.above_c == (before.dials.key.home.above_c + semitones).floor_mod(12)
+    and after.notes.size == before.notes.size
+    and every i, note in before.notes {
+      after.notes[i].pitch == note.pitch + semitones
+        and after.notes[i].has_time_of(note)
+        and after.notes[i].standing == note.standing
+    }
+}
+
+// Whether this move makes the tune a lawful round.
+pub spec fn is_lawful(tune: Draft, semitones: Int) -> Bool {
+  opaque
+  any after: Draft { is_moved(tune, after, semitones) and round.keeps_the_rules(after) }
+}
+
+pub fn moved(tune: Draft, semitones: Int) -> Round? {
+  claim (result is not none) == is_lawful(tune, semitones)
+  claim if result is some(after) { is_moved(tune, after.draft, semitones) }
+  claim if result is some(after) and is_laid_out(tune) { is_laid_out(after.draft) }
+
+  if tune.notes.any(note => Pitch.of(note.pitch + semitones) is none) { return none }
+  notes = tune.notes.map(note => Note { ..note, pitch: Pitch(note.pitch + semitones) })
+  Round.of(Draft { ..tune, notes, dials: Dials { ..tune.dials, key: tune.dials.key.moved(semitones) } })
+}
