@@ -6,7 +6,7 @@ import ./music/pitch { Pitch }
 import ./music/verse { Verse }
 import ./search/edits
 import ./search/grow { keeps_lock, keeps_locked_rhythm, keeps_locks, keeps_rhythm }
-import ./search/moves
+import ./search/moves { Move }
 import ./search/octaves
 import ./search/outcome { Outcome }
 import ./search/waiting { WaitingLock }
@@ -49,9 +49,20 @@ pub type Session {
   pub readonly current: Song,
   pub readonly history: undo.History<Song>,
   run: Run? = none,
+  // The finished song from before the present changes to ranges, voices and How many. These may
+  // span several runs and steps.
+  favorite: Song? = none,
 }
   claim @history.max_steps > 0
   claim if @run is some(run) { run.agrees_with(@current.tune()) }
+  claim if @favorite is some(favorite) { is_behind(favorite, @current.tune()) }
+
+// The favorite is a finished round with the words and the locks that are showing.
+spec fn is_behind(favorite: Song, now: Draft) -> Bool {
+  favorite.outcome is :found(_) and locks_survive(:singers, favorite.tune(), now)
+}
+
+fn Dial.is_about_singers(self) -> Bool { self is :singers | :range | :voice(_) | :octave(_) }
 
 // The earlier tunes that a run goes back to have the locks that are showing, apart from those that
 // its own control may change.
@@ -289,6 +300,39 @@ pub fn Session.move_tune(edit self, semitones: Int) -> Bool {
   true
 }
 
+// What Keep my tune would do, if changes to the singers have replaced a tune or left it stuck.
+pub fn Session.offer(self) -> Move? {
+  claim if result is some(offered) {
+    @favorite is some(favorite)
+      and moves.is_moved(
+        Draft { ..favorite.tune(), dials: @tune().dials },
+        offered.round.draft,
+        offered.semitones,
+      )
+      and Outcome.found(offered.round).is_well_made()
+  }
+
+  before = (try @favorite).tune()
+  if @current.outcome is :found(_) and @tune().notes == before.notes { return none }
+  moves.smallest(Draft { ..before, dials: @tune().dials })
+}
+
+pub fn Session.take_offer(edit self) {
+  // It changes neither the words, the singers nor which notes are locked, and moves all locks
+  // alike.
+  spec before = old @tune()
+  claim @tune().verse == before.verse
+    and @tune().dials == Dials { ..before.dials, key: @tune().dials.key }
+  claim if (old self).offer() is some(offered) {
+    @current.outcome == :found(offered.round) and every i, note in before.notes {
+      @tune().notes[i].is_locked() == note.is_locked()
+        and (not note.is_locked() or @tune().notes[i].pitch == note.pitch + offered.semitones)
+    }
+  }
+
+  if @offer() is some(offered) { @commit(@current.with_tune(:found(offered.round))) }
+}
+
 pub fn Session.pin(edit self, position: Int, chosen: Pitch, seed: Int) {
   require 0 <= position < @tune().notes.size
   claim keeps_other_locks(old @tune(), @tune(), [position])
@@ -351,11 +395,13 @@ pub fn Session.toggle_bar(edit self, bar: Int, seed: Int) {
 pub fn Session.step_back(edit self) {
   is_dragging = @shown() != @current
   @run = none
+  @favorite = none
   if not is_dragging { @history.undo(edit @current) }
 }
 
 pub fn Session.step_forward(edit self) {
   @run = none
+  if @history.can_redo() { @favorite = none }
   @history.redo(edit @current)
 }
 
@@ -396,13 +442,32 @@ fn Session.adjust(edit self, take run: Run, take changed: Song) {
     @after_undo() == old @current
   }
 
+  favorite = if changed == @current { @favorite } else { @favorite_after(run.control) }
   @run = none
+  @favorite = none
   if @current != run.start { @history.undo(edit @current) }
   @commit(changed)
   @run = run
+  @favorite = favorite
+}
+
+// The favorite once this control has changed the song.
+fn Session.favorite_after(self, control: Control) -> Song? {
+  match control {
+    :name(_) => @favorite
+    :dial(dial) if dial.is_about_singers() => if @favorite is none
+        and @current.outcome is :found(_) {
+      @current
+    } else {
+      @favorite
+    }
+    else => none
+  }
 }
 
 fn Session.commit(edit self, take changed: Song) {
   @run = none
-  if changed != @current { @history.record(replace(edit @current, changed)) }
+  if changed == @current { return }
+  @favorite = none
+  @history.record(replace(edit @current, changed))
 }

@@ -27,6 +27,7 @@ type Use =
   | meter([Meter; 3])
   | bounce([Amount; 3])
   | move(Bool)
+  | take_offer
   | undo
   | redo
   | abandon
@@ -155,9 +156,20 @@ fn check_use(edit work: Session, edit seen: List<Song>, use: Use) {
       check_turn(edit work, edit seen, :bounce, it => it.bounce = next)
     }
     :move(is_up) => check_move(edit work, if is_up { 1 } else { -1 })
+    :take_offer => if work.offer() is some(offered) {
+      semitones = offered.semitones
+      work.take_offer()
+      expect locks(work.tune()) == locks(before)
+        .map(lock => lock.map(note => Note { ..note, pitch: Pitch(note.pitch + semitones) }))
+      expect work.current.outcome is :found(_) and work.after_undo().tune() == before
+    }
     :undo => work.step_back()
     :redo => work.step_forward()
     :abandon => work.abandon_run()
+  }
+
+  if work.tune() != before and use is not :range(_) | :voice(_, _) | :octave(_, _) | :singers(_) {
+    expect work.offer() is none
   }
 
   if use is :undo | :redo | :abandon { expect seen.has(work.current) }
@@ -234,6 +246,37 @@ test "turning a range back restores its octave, though the present one would kee
   expect work.tune().dials.voice(2).octave == :lower
   slide(edit work, 2, 45, 74, 1)
   expect work.current == before and work.tune().dials.voice(2).octave == :as_written
+}
+
+type Recast = shared(Lowest, Highest) | own(Singer, Lowest, Highest) | count(Singers) | name(Singer)
+
+test "after any changes to the singers, the offer is the smallest move of the tune before them all" (
+  changes: [Recast; 4],
+) {
+  set_time_limit(2m)
+  var work = opening()
+  first = copy work.tune()
+  for seed, change in changes {
+    setting = copy work.tune().dials
+    match change {
+      :shared(low, high) => work.turn(:range, Dials { ..setting, low, high }, seed)
+      :own(singer, low, high) => slide(edit work, singer, low, high, seed)
+      :count(singers) => work.turn(:singers, Dials { ..setting, singers }, seed)
+      :name(singer) => work.name_singer(singer, "{seed}")
+    }
+
+    lawful = List.filled_by(77, i => i - 38).filter(semitones => {
+      var tried = Draft { ..first, dials: work.tune().dials }
+      for edit note in tried.notes {
+        note.pitch = Pitch.of(note.pitch + semitones) else return false
+      }
+
+      Round.of(tried) is not none
+    })
+
+    is_kept = work.current.outcome is :found(_) and work.tune().notes == first.notes
+    expect work.offer()?.semitones == if is_kept { none } else { lawful.min_by(it => it.abs()) }
+  }
 }
 
 // The song, and then each one that Undo goes back to.

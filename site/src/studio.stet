@@ -25,6 +25,7 @@ var good_text = @work.tune().verse.typed()
 pub live current = @work.shown()
 pub live can_undo = @work.history.can_undo()
 pub live can_redo = @work.history.can_redo()
+pub live offer = @work.offer()
 pub live tune = @current.tune()
 pub live finished = if @current.outcome is :found(round) { some(round) } else { none }
 pub live locks = @tune.positions().filter(note => @tune.notes[note].is_locked())
@@ -104,6 +105,8 @@ pub fn set_own_range(singer: Int, low: Pitch, high: Pitch, is_preset: Bool, is_p
 pub fn move_tune(semitones: Int) -> Text? {
   if @work.move_tune(semitones) { none } else { trouble.refusal(@work.current, semitones) }
 }
+
+pub fn take_offer() { @work.take_offer() }
 
 pub fn pin(note: Int, chosen: Pitch) { @work.pin(note, chosen, new_seed()) }
 

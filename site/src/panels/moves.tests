@@ -1,6 +1,9 @@
 // Tests the ways of moving a whole tune.
-import test_tabs { BrowserTab, css, open_tab }
-import ../page_helpers { key_and_start, letters, locked_letters, open_with_dad, saved_notes, voice }
+import test_tabs { BrowserTab, css, open_tab, role }
+import ../page_helpers {
+  key_and_start, letters, lock_all_bars, locked_letters, open_with_dad, opening_letters, red_bars,
+  report, roster, saved_notes, voice,
+}
 import ../song
 
 with test_tabs
@@ -73,4 +76,101 @@ test "a tune that isn't finished can't be moved" {
   tab = open_with_dad()
   tab.click("Higher for singer 3")
   expect tab.is_disabled("Tune up") and tab.is_disabled("Tune down")
+}
+
+fn offer(tab: BrowserTab) -> Text { tab.texts(css(".offer span")).join("") }
+
+test "a tune that's left stuck is offered lower, and taking that is one step" {
+  tab = open_with_dad()
+  lock_all_bars(tab)
+  tab.type("Highest note for singer 3", "61")
+  expect red_bars(tab) == [7.0] and report(tab).contains("Dad would sing D4")
+  expect offer(tab) == "Your earlier tune fits 1 semitone lower, in D♭ major."
+  tab.click("Keep my tune")
+  expect letters(tab)[..7].join(" ") == "F D♭ E♭ D♭ C E♭ F" and locked_letters(tab).size == 28
+  expect offer(tab) == "" and voice(tab) == "A2–D♭4, Lower"
+  tab.click("Undo")
+  expect red_bars(tab) == [7.0] and offer(tab) == ""
+  tab.type("Highest note for singer 3", "60")
+  expect red_bars(tab) == [4.0, 5.0, 7.0] and offer(tab) == ""
+}
+
+fn mixed_with_a_lock() -> BrowserTab {
+  tab = open_tab("/")
+  for control in ["Lock bar 1", "Mixed"] { tab.click(control) }
+  expect offer(tab) == "Your earlier tune fits 2 semitones lower, in C major."
+  tab
+}
+
+test "a tune that was replaced comes back moved, with its rhythm and its locks" {
+  tab = mixed_with_a_lock()
+  expect letters(tab).size == 28 and letters(tab).join(" ") != opening_letters
+  tab.click("Keep my tune")
+  expect letters(tab).join(" ") == "E C D C B D E E F G A B A G G A B A G F G C A G F D D C"
+  expect locked_letters(tab) == ["E", "C", "D", "C"]
+  expect saved_notes(tab).map(note => (note.start, note.length))
+    == song.examples[0].song().tune().notes.map(note => (note.start, note.length))
+}
+
+test "the offer is the tune from before the whole run, which a child can then sing an octave higher" {
+  tab = mixed_with_a_lock()
+  tab.click("Deep")
+  expect offer(tab) == "Your earlier tune fits 12 semitones lower, in D major."
+  tab.click("Keep my tune")
+  expect letters(tab).join(" ") == opening_letters and key_and_start(tab) == "D major. Start on F♯3"
+
+  notes = saved_notes(tab)
+  for control in ["Singer 2", "Children for singer 2"] { tab.click(control) }
+  expect voice(tab) == "C4–D5, Children, Higher" and roster(tab)[1] == "2 Singer 2 from F♯4"
+  expect saved_notes(tab) == notes
+  tab.click("Lower for singer 2")
+  expect report(tab).contains("No pitch is within everyone's reach.")
+  expect locked_letters(tab).size == 4 and offer(tab) == ""
+  tab.click("Higher for singer 2")
+  expect saved_notes(tab) == notes and tab.is_enabled("Sing")
+}
+
+test "the offer may be no move at all, or a move up, and a run spans several controls" {
+  tab = mixed_with_a_lock()
+  tab.click("2 singers")
+  tab.type("Highest note", "79")
+  expect offer(tab) == "Your earlier tune fits just as it was, in D major."
+  tab.type("Lowest note for singer 1", "64")
+  expect offer(tab) == "Your earlier tune fits 3 semitones higher, in F major."
+}
+
+test "a name, or a press that changes nothing, leaves the offer, and taking it keeps the name" {
+  tab = mixed_with_a_lock()
+  tab.type("Name of singer 1", "Jo")
+  for control in ["2 bars apart", "Note 5, close", "Hear singer 2"] { tab.click(control) }
+  tab.press("ctrl+shift+z")
+  tab.click("Keep my tune")
+  expect key_and_start(tab) == "C major. Start on E4" and tab.value("Name of singer 1") == "Jo"
+}
+
+test "any other change, Undo or a reload ends the offer" {
+  set_time_limit(2m)
+  tab = mixed_with_a_lock()
+  match each(0..7) {
+    0 => tab.type("Title", "Ours")
+    1 => tab.type("Tempo", "80")
+    2 => tab.click("Lock bar 2")
+    3 => tab.click(role(:button, "close"))
+    4 => for control in ["2 singers", "Undo"] { tab.click(control) }
+    5 => for control in ["Undo", "Redo"] { tab.click(control) }
+    else => tab.reload()
+  }
+
+  expect offer(tab) == ""
+}
+
+test "a run that begins while the search is stuck counts from its first finished tune" {
+  tab = open_with_dad()
+  lock_all_bars(tab)
+  tab.type("Highest note for singer 3", "61")
+  tab.reload()
+  tab.click("4 singers")
+  expect offer(tab) == ""
+  for control in ["2 singers", "3 singers"] { tab.click(control) }
+  expect offer(tab) == "Your earlier tune fits 1 semitone lower, in D♭ major."
 }

@@ -3,6 +3,7 @@ import icons { Icon }
 import ../keys
 import ../music/pitch { Interval }
 import ../picking
+import ../search/moves { Move }
 import ../studio
 import ../trouble
 
@@ -19,6 +20,21 @@ pub view Status() {
         <p>"Tap a bar's number to lock it, then regrow the rest. Drag a note to change it."</p>
       }
     </div>
+    <div role="status">if studio.offer is some(offered) { <Offer offered={offered}/> }</div>
+  </div>
+}
+
+view Offer(offered: Move) {
+  live distance = offered.semitones.abs().with_noun("semitone", "semitones")
+  live way = match offered.semitones.sign() {
+    0 => "just as it was"
+    1 => "{@distance} higher"
+    else => "{@distance} lower"
+  }
+
+  <div class="toolbar offer">
+    <span>"Your earlier tune fits {@way}, in {offered.round.draft.dials.key.label()}."</span>
+    <button class="small" on.click={studio.take_offer()}>"Keep my tune"</button>
   </div>
 }
 

@@ -93,6 +93,7 @@ test "an octave can make two locks clash, until their interval is allowed" {
   expect red_bars(tab) == [4.0, 8.0] and locked_letters(tab).size == 28
   expect report(tab)
     .contains("singer 1's A3 on “floor.” is a fourth below singer 2's D4 on “long!”.")
+  expect not tab.is_visible("Keep my tune")
   tab.click("Fourths")
   expect has_opening_tune(tab)
 }

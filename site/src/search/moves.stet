@@ -35,3 +35,26 @@ pub fn moved(tune: Draft, semitones: Int) -> Round? {
   notes = tune.notes.map(note => Note { ..note, pitch: Pitch(note.pitch + semitones) })
   Round.of(Draft { ..tune, notes, dials: Dials { ..tune.dials, key: tune.dials.key.moved(semitones) } })
 }
+
+// A move, and the round that it makes.
+pub data Move { semitones: Int, round: Round }
+
+// The smallest move that makes the tune a lawful round. The lawful moves lie side by side, so there
+// can't be a tie.
+pub fn smallest(tune: Draft) -> Move? {
+  claim match result {
+    some(found) => is_moved(tune, found.round.draft, found.semitones)
+      and (not is_laid_out(tune) or is_laid_out(found.round.draft))
+      and every other: Int { if is_lawful(tune, other) { other.abs() >= found.semitones.abs() } }
+    none => every other: Int { not is_lawful(tune, other) }
+  }
+
+  for distance in 0..=pitch.highest - pitch.lowest {
+    invariant every other: Int { if is_lawful(tune, other) { other.abs() >= distance } }
+
+    if moved(tune, -distance) is some(lower) { return Move { semitones: -distance, round: lower } }
+    if moved(tune, distance) is some(higher) { return Move { semitones: distance, round: higher } }
+  }
+
+  none
+}
