@@ -28,4 +28,4 @@ output { color: var(--muted-foreground) }
 .intervals label { gap: 0.3rem; font-size: 0.8rem }
 
 .moves { display: grid; grid-template-columns: 1fr 1fr; gap: 0.3rem }
-.refusal { font-size: 0.8rem }
+.refusal { font-size: 0.8rem; scroll-margin: 0.7rem }

@@ -280,15 +280,20 @@ view MoveTune() {
     @refusal = none
   }
 
+  fn move(semitones: Int) {
+    @refusal = studio.move_tune(semitones)
+    if @refusal is not none { Window.scroll_into_view("refusal") }
+  }
+
   <div class="moves">
-    <button class="small" disabled={studio.finished is none} on.click={@refusal = studio.move_tune(-1)}>
+    <button class="small" disabled={studio.finished is none} on.click={move(-1)}>
       <Icon name={icons.arrow_down}/>"Tune down"
     </button>
-    <button class="small" disabled={studio.finished is none} on.click={@refusal = studio.move_tune(1)}>
+    <button class="small" disabled={studio.finished is none} on.click={move(1)}>
       <Icon name={icons.arrow_up}/>"Tune up"
     </button>
   </div>
-  if @refusal is some(reason) { <p class="alert warning refusal" role="alert">{reason}</p> }
+  if @refusal is some(reason) { <p id="refusal" class="alert warning refusal" role="alert">{reason}</p> }
 }
 
 view Choice(label: Str, children: view()) {

@@ -28,6 +28,15 @@ test "a move out of reach is refused with the reason, and leaves nothing to undo
   expect saved_notes(tab) == song.examples[0].song().tune().notes
 }
 
+test "a refusal is in sight, though its button is at the bottom of the window" {
+  set_time_limit(2m)
+  tab = open_with_dad()
+  tab.resize(1366, 768)
+  tab.click("Tune up")
+  box = tab.bounding_box(css(".refusal"))
+  expect box.y + box.height <= 768.0
+}
+
 test "each move is one step, and its key is spelled as its signature has it, in a link too" {
   tab = open_tab("/")
   tab.type("Highest note", "81")
