@@ -35,7 +35,8 @@ pub fn advice(stuck: Stuck, theirs: Song) -> Text {
   }
 }
 
-// A move keeps every interval, so a finished tune can only be stopped by its highest or lowest note.
+// A move keeps every interval, so a finished tune can only be stopped by its highest or lowest
+// note.
 pub fn refusal(theirs: Song, semitones: Int) -> Text {
   if theirs.outcome is :stuck(_) { return "Only a finished tune can be moved." }
 

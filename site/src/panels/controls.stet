@@ -293,7 +293,9 @@ view MoveTune() {
       <Icon name={icons.arrow_up}/>"Tune up"
     </button>
   </div>
-  if @refusal is some(reason) { <p id="refusal" class="alert warning refusal" role="alert">{reason}</p> }
+  if @refusal is some(reason) {
+    <p id="refusal" class="alert warning refusal" role="alert">{reason}</p>
+  }
 }
 
 view Choice(label: Str, children: view()) {

@@ -12,7 +12,9 @@ pub view Status() {
     if picking.picked is some(note) { <NoteControls note={note}/> }
     <div class="report" role="status">
       if studio.current.outcome is :stuck(stuck) {
-        <p class="gave-up"><strong>{trouble.headline(stuck)}</strong> " {trouble.advice(stuck, studio.current)}"</p>
+        <p class="gave-up">
+          <strong>{trouble.headline(stuck)}</strong> " {trouble.advice(stuck, studio.current)}"
+        </p>
       } else if picking.picked is some(note) {
         <p>{meetings(note)}</p>
       } else {
@@ -20,7 +22,9 @@ pub view Status() {
         <p>"Tap a bar's number to lock it, then regrow the rest. Drag a note to change it."</p>
       }
     </div>
-    <div role="status">if studio.offer is some(offered) { <Offer offered={offered}/> }</div>
+    <div role="status">
+      if studio.offer is some(offered) { <Offer offered={offered}/> }
+    </div>
   </div>
 }
 

@@ -62,7 +62,11 @@ view Mutes() {
   <div class="mutes">
     for singer in 0..studio.tune.dials.singers {
       is_heard = not player.muted.has(singer)
-      part = if studio.current.name_of(singer) is some(name) { "{name}'s part" } else { "this part" }
+      part = if studio.current.name_of(singer) is some(name) {
+        "{name}'s part"
+      } else {
+        "this part"
+      }
       <button
         class="plain singer-{singer}"
         aria-label="Hear singer {singer + 1}"

@@ -19,7 +19,14 @@ pub view Singers(places: Layout, tick: F64) {
       <g class="singer-{singer}" class.silent={player.muted.has(singer)}>
         <Badge singer={singer} transform="translate(-92 {row})"/>
         if name is some(shown) {
-          <text class="name" x="-64" y={row - 9.0} font-size={min(18.0, 150.0 / layout.width_in_ems(shown))}>{shown}</text>
+          <text
+            class="name"
+            x="-64"
+            y={row - 9.0}
+            font-size={min(18.0, 150.0 / layout.width_in_ems(shown))}
+          >
+            {shown}
+          </text>
         }
         if sung is some(note) {
           angle = places.angle(tick - F64(@tune.dials.entry(singer)))
