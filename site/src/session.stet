@@ -62,8 +62,6 @@ spec fn is_behind(favorite: Song, now: Draft) -> Bool {
   favorite.outcome is :found(_) and locks_survive(:singers, favorite.tune(), now)
 }
 
-fn Dial.is_about_singers(self) -> Bool { self is :singers | :range | :voice(_) | :octave(_) }
-
 // The earlier tunes that a run goes back to have the locks that are showing, apart from those that
 // its own control may change.
 spec fn Run.agrees_with(self, now: Draft) -> Bool {
@@ -302,15 +300,13 @@ pub fn Session.move_tune(edit self, semitones: Int) -> Bool {
 
 // What Keep my tune would do, if changes to the singers have replaced a tune or left it stuck.
 pub fn Session.offer(self) -> Move? {
-  claim if result is some(offered) {
-    @favorite is some(favorite)
-      and moves.is_moved(
-        Draft { ..favorite.tune(), dials: @tune().dials },
-        offered.round.draft,
-        offered.semitones,
-      )
-      and Outcome.found(offered.round).is_well_made()
+  claim match @favorite {
+    some(favorite) if not @still_sings(favorite.tune()) =>
+      moves.is_smallest(result, Draft { ..favorite.tune(), dials: @tune().dials })
+    else => result is none
   }
+
+  claim if result is some(offered) { Outcome.found(offered.round).is_well_made() }
 
   before = (try @favorite).tune()
   if @current.outcome is :found(_) and @tune().notes == before.notes { return none }
@@ -329,6 +325,8 @@ pub fn Session.take_offer(edit self) {
         and (not note.is_locked() or @tune().notes[i].pitch == note.pitch + offered.semitones)
     }
   }
+
+  claim @current == old @current or @after_undo() == old @current
 
   if @offer() is some(offered) { @commit(@current.with_tune(:found(offered.round))) }
 }
@@ -437,12 +435,13 @@ fn Session.run_of(self, control: Control, seed: Int) -> Run {
 // Replaces the step that a run has made so far, if it has made one.
 fn Session.adjust(edit self, take run: Run, take changed: Song) {
   proved require run.agrees_with(changed.tune())
+  proved require run.control.spares_locks(@tune(), changed.tune())
   claim @current == old changed and @run == old run
   claim if @current != (old run).start and (old run).start == old @current {
     @after_undo() == old @current
   }
 
-  favorite = if changed == @current { @favorite } else { @favorite_after(run.control) }
+  favorite = @favorite_after(run.control, changed)
   @run = none
   @favorite = none
   if @current != run.start { @history.undo(edit @current) }
@@ -451,17 +450,21 @@ fn Session.adjust(edit self, take run: Run, take changed: Song) {
   @favorite = favorite
 }
 
-// The favorite once this control has changed the song.
-fn Session.favorite_after(self, control: Control) -> Song? {
-  match control {
-    :name(_) => @favorite
-    :dial(dial) if dial.is_about_singers() => if @favorite is none
-        and @current.outcome is :found(_) {
-      @current
-    } else {
-      @favorite
-    }
-    else => none
+// The favorite once this control has made this change.
+fn Session.favorite_after(self, control: Control, changed: Song) -> Song? {
+  proved require control.spares_locks(@tune(), changed.tune())
+  claim if result is some(favorite) { is_behind(favorite, changed.tune()) }
+
+  if changed == @current or control is :name(_) { return @favorite }
+  if control is not :dial(:singers | :range | :voice(_) | :octave(_)) { return none }
+  if @favorite is none and @current.outcome is :found(_) { @current } else { @favorite }
+}
+
+spec fn Control.spares_locks(self, before: Draft, after: Draft) -> Bool {
+  match self {
+    :name(_) => after == before
+    :dial(dial) => locks_survive(dial, before, after)
+    else => true
   }
 }
 

@@ -40,19 +40,12 @@ pub fn Meeting.is_allowed(self, own: Pitch, theirs: Pitch, setting: Dials) -> Bo
   setting.allowed.has(@heard(own, theirs))
 }
 
-pub fn octaves_between(setting: Dials, singer: Int, partner: Int) -> Int {
+fn octaves_between(setting: Dials, singer: Int, partner: Int) -> Int {
   setting.voice(singer).octave.shift - setting.voice(partner).octave.shift
 }
 
 // Whether on this strong beat a singer is on one of these notes, and their partner is on the other.
-pub fn meet_on(
-  tune: Draft,
-  beat: Int,
-  singer: Int,
-  one: Int,
-  partner: Int,
-  other: Int,
-) -> Bool {
+fn meet_on(tune: Draft, beat: Int, singer: Int, one: Int, partner: Int, other: Int) -> Bool {
   singer != partner
     and is_on(tune, one, beat * foot - tune.dials.entry(singer))
     and is_on(tune, other, beat * foot - tune.dials.entry(partner))
@@ -63,7 +56,7 @@ fn is_on(tune: Draft, position: Int, tick: Int) -> Bool {
   (tick - note.start).floor_mod(tune.lap()) < note.length
 }
 
-pub spec fn has_meeting(tune: Draft, one: Int, meeting: Meeting) -> Bool {
+spec fn has_meeting(tune: Draft, one: Int, meeting: Meeting) -> Bool {
   opaque
   meets_before(tune, tune.feet(), one, meeting)
 }
@@ -149,12 +142,121 @@ fn add_beat(edit meetings: List<List<Meeting>>, tune: Draft, beat: Int) {
   }
 }
 
+// Whether two singers have these notes on a strong beat, and really sing a forbidden interval.
+pub spec fn clash(tune: Draft, one: Int, other: Int) -> Bool {
+  opaque
+  any beat in 0..tune.feet() {
+    any singer in 0..tune.dials.singers {
+      any partner in 0..tune.dials.singers {
+        meet_on(tune, beat, singer, one, partner, other) and jar(tune, singer, one, partner, other)
+      }
+    }
+  }
+}
+
+spec fn jar(tune: Draft, singer: Int, one: Int, partner: Int, other: Int) -> Bool {
+  opaque
+  setting = tune.dials
+  own = tune.notes.get(one) else return false
+  theirs = tune.notes.get(other) else return false
+  not setting.allows(setting.sung(singer, own.pitch), setting.sung(partner, theirs.pitch))
+}
+
+pub fn is_clash(tune: Draft, meetings: [List<Meeting>], one: Int, other: Int) -> Bool {
+  proved require are_listed(tune, meetings)
+  require 0 <= one < tune.notes.size and 0 <= other < tune.notes.size
+  claim result == clash(tune, one, other)
+
+  (own, theirs) = (tune.notes[one].pitch, tune.notes[other].pitch)
+  prove every meeting in meetings[one] {
+    meeting.note != other or meeting.is_allowed(own, theirs, tune.dials) or clash(tune, one, other)
+  } by {
+    bad_meeting_is_clash(tune, one, meeting)
+  }
+
+  prove if clash(tune, one, other) {
+    any meeting in meetings[one] {
+      meeting.note == other and not meeting.is_allowed(own, theirs, tune.dials)
+    }
+  } by {
+    clash_is_listed(tune, meetings, one, other)
+  }
+
+  meetings[one].any(it => it.note == other and not it.is_allowed(own, theirs, tune.dials))
+}
+
+proof fn bad_meeting_is_clash(tune: Draft, one: Int, meeting: Meeting) {
+  require has_meeting(tune, one, meeting)
+  require 0 <= one < tune.notes.size and 0 <= meeting.note < tune.notes.size
+  claim meeting.is_allowed(tune.notes[one].pitch, tune.notes[meeting.note].pitch, tune.dials)
+    or clash(tune, one, meeting.note)
+
+  prove every singer in 0..tune.dials.singers {
+    every partner in 0..tune.dials.singers {
+      if meeting.octaves_above == octaves_between(tune.dials, singer, partner) {
+        jar(tune, singer, one, partner, meeting.note)
+          != meeting.is_allowed(tune.notes[one].pitch, tune.notes[meeting.note].pitch, tune.dials)
+      }
+    }
+  }
+}
+
+proof fn clash_is_listed(tune: Draft, meetings: [List<Meeting>], one: Int, other: Int) {
+  require are_listed(tune, meetings)
+  require 0 <= one < tune.notes.size and 0 <= other < tune.notes.size
+  claim if clash(tune, one, other) {
+    any meeting in meetings[one] { is_bad(tune, one, other, meeting) }
+  }
+
+  prove every beat in 0..tune.feet() {
+    every singer in 0..tune.dials.singers {
+      every partner in 0..tune.dials.singers {
+        if meet_on(tune, beat, singer, one, partner, other)
+            and jar(tune, singer, one, partner, other) {
+          any meeting in meetings[one] { is_bad(tune, one, other, meeting) }
+        }
+      }
+    }
+  } by {
+    jar_is_listed(tune, meetings, beat, singer, one, partner, other)
+  }
+}
+
+spec fn is_bad(tune: Draft, one: Int, other: Int, meeting: Meeting) -> Bool {
+  require 0 <= one < tune.notes.size and 0 <= other < tune.notes.size
+
+  meeting.note == other
+    and not meeting.is_allowed(tune.notes[one].pitch, tune.notes[other].pitch, tune.dials)
+}
+
+proof fn jar_is_listed(
+  tune: Draft,
+  meetings: [List<Meeting>],
+  beat: Int,
+  singer: Int,
+  one: Int,
+  partner: Int,
+  other: Int,
+) {
+  require are_listed(tune, meetings) and 0 <= beat < tune.feet()
+  require 0 <= singer < tune.dials.singers and 0 <= partner < tune.dials.singers
+  require meet_on(tune, beat, singer, one, partner, other)
+    and jar(tune, singer, one, partner, other)
+  claim any meeting in meetings[one] { is_bad(tune, one, other, meeting) }
+
+  found = Meeting { note: other, octaves_above: octaves_between(tune.dials, singer, partner) }
+  prove has_meeting(tune, one, found)
+  prove meetings[one].has(found) and is_bad(tune, one, other, found)
+}
+
 // Each two singers who have these notes on some strong beat, in the order of the notes.
 pub fn singers_of(tune: Draft, one: Int, other: Int) -> List<(Int, Int)> {
   everyone = tune.dials.everyone()
   pairs = everyone.flat_map(singer => everyone.map(partner => (singer, partner)))
   beats = List.filled_by(tune.feet(), beat => beat)
-  pairs.filter(((singer, partner)) => beats.any(beat => meet_on(tune, beat, singer, one, partner, other)))
+  pairs.filter(
+    ((singer, partner)) => beats.any(beat => meet_on(tune, beat, singer, one, partner, other))
+  )
 }
 
 fn notes_on(tune: Draft, tick: Int) -> List<Int> {
@@ -180,10 +282,9 @@ fn introduce(edit meetings: List<List<Meeting>>, hosts: [Int], guests: [Int], oc
     }
   }
 
+  offered = guests.map(note => Meeting { note, octaves_above })
   for host in hosts {
-    for note in guests {
-      meeting = Meeting { note, octaves_above }
-      if not meetings[host].has(meeting) { meetings[host].push(meeting) }
-    }
+    strangers = offered.filter(meeting => not meetings[host].has(meeting))
+    meetings[host].append(strangers)
   }
 }

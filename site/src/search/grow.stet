@@ -90,6 +90,8 @@ fn solve_knots(
   lock_snags = snags.among_locks(tune, meetings)
   var pitches = tune.notes.map(note => note.pitch), found = lock_snags
   for knot in solver.knots(meetings) {
+    invariant every snag in found { snag.is_true_of(tune) }
+
     if lock_snags.any(snag => knot.has(snag.notes[0])) { continue }
     match solver.solve(knot, meetings, choices, tune.dials) {
       some(solved) => for i, note in knot { pitches[note] = solved[i] }

@@ -23,7 +23,9 @@ pub spec fn is_moved(before: Draft, after: Draft, semitones: Int) -> Bool {
 // Whether this move makes the tune a lawful round.
 pub spec fn is_lawful(tune: Draft, semitones: Int) -> Bool {
   opaque
-  any after: Draft { is_moved(tune, after, semitones) and round.keeps_the_rules(after) }
+  any after: Draft {
+    is_moved(tune, after, semitones) and round.keeps_the_rules(after)
+  }
 }
 
 pub fn moved(tune: Draft, semitones: Int) -> Round? {
@@ -33,24 +35,35 @@ pub fn moved(tune: Draft, semitones: Int) -> Round? {
 
   if tune.notes.any(note => Pitch.of(note.pitch + semitones) is none) { return none }
   notes = tune.notes.map(note => Note { ..note, pitch: Pitch(note.pitch + semitones) })
-  Round.of(Draft { ..tune, notes, dials: Dials { ..tune.dials, key: tune.dials.key.moved(semitones) } })
+  Round.of(Draft {
+    ..tune,
+    notes,
+    dials: Dials { ..tune.dials, key: tune.dials.key.moved(semitones) },
+  })
 }
 
 // A move, and the round that it makes.
 pub data Move { semitones: Int, round: Round }
 
-// The smallest move that makes the tune a lawful round. The lawful moves lie side by side, so there
-// can't be a tie.
-pub fn smallest(tune: Draft) -> Move? {
-  claim match result {
-    some(found) => is_moved(tune, found.round.draft, found.semitones)
-      and (not is_laid_out(tune) or is_laid_out(found.round.draft))
-      and every other: Int { if is_lawful(tune, other) { other.abs() >= found.semitones.abs() } }
+// Whether this is the smallest move that makes the tune a lawful round, or none if no move does.
+pub spec fn is_smallest(found: Move?, tune: Draft) -> Bool {
+  match found {
+    some(move) => is_moved(tune, move.round.draft, move.semitones) and every other: Int {
+      if is_lawful(tune, other) { other.abs() >= move.semitones.abs() }
+    }
     none => every other: Int { not is_lawful(tune, other) }
   }
+}
+
+// The lawful moves lie side by side, so there can't be a tie.
+pub fn smallest(tune: Draft) -> Move? {
+  claim is_smallest(result, tune)
+  claim if result is some(move) and is_laid_out(tune) { is_laid_out(move.round.draft) }
 
   for distance in 0..=pitch.highest - pitch.lowest {
-    invariant every other: Int { if is_lawful(tune, other) { other.abs() >= distance } }
+    invariant every other: Int {
+      if is_lawful(tune, other) { other.abs() >= distance }
+    }
 
     if moved(tune, -distance) is some(lower) { return Move { semitones: -distance, round: lower } }
     if moved(tune, distance) is some(higher) { return Move { semitones: distance, round: higher } }

@@ -1,6 +1,6 @@
 // Says why the search gave up, and where.
 import ../music/draft { Draft }
-import ../music/partners { Meeting, are_listed, meet_on }
+import ../music/partners { Meeting, are_listed }
 import ../music/pitch { Pitch }
 import ./solver
 
@@ -26,18 +26,7 @@ pub spec fn is_out_of_range(tune: Draft, position: Int) -> Bool {
 pub spec fn locks_clash(tune: Draft, first: Int, second: Int) -> Bool {
   one = tune.notes.get(first) else return false
   other = tune.notes.get(second) else return false
-  setting = tune.dials
-  first < second and one.is_locked() and other.is_locked() and any beat in 0..tune.feet() {
-    any singer in 0..setting.singers {
-      any partner in 0..setting.singers {
-        meet_on(tune, beat, singer, first, partner, second)
-          and not setting.allows(
-            setting.sung(singer, one.pitch),
-            setting.sung(partner, other.pitch),
-          )
-      }
-    }
-  }
+  first < second and one.is_locked() and other.is_locked() and partners.clash(tune, first, second)
 }
 
 pub spec fn Snag.is_true_of(self, tune: Draft) -> Bool {
@@ -86,23 +75,13 @@ pub fn among_locks(tune: Draft, meetings: [List<Meeting>]) -> List<Snag> {
         if locks_clash(tune, i, done) { blame(found, i) and blame(found, done) }
       }
 
-      if is_clash(tune, meetings, i, j) { found.push(Snag { cause: :clash, notes: [i, j] }) }
+      if tune.notes[j].is_locked() and partners.is_clash(tune, meetings, i, j) {
+        found.push(Snag { cause: :clash, notes: [i, j] })
+      }
     }
   }
 
   found
-}
-
-fn is_clash(tune: Draft, meetings: [List<Meeting>], first: Int, second: Int) -> Bool {
-  proved require are_listed(tune, meetings) and 0 <= first < second < tune.notes.size
-  claim result == locks_clash(tune, first, second)
-
-  (one, other) = (tune.notes[first], tune.notes[second])
-  one.is_locked()
-    and other.is_locked()
-    and meetings[first].any(
-      it => it.note == second and not it.is_allowed(one.pitch, other.pitch, tune.dials)
-    )
 }
 
 // Explains a knot that couldn't be solved. It lets go of each lock in turn, and blames only those
