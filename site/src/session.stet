@@ -254,11 +254,8 @@ pub fn Session.turn(edit self, dial: Dial, setting: Dials, seed: Int) {
   }
 
   prove locks_survive(dial, @tune(), turned.tune())
-  prove locks_survive(dial, turned.tune(), turned.tune())
   proof share_locks(dial, run.start.tune(), turned.tune(), @tune())
-  prove every other in run.stops { locks_survive(dial, other.tune(), turned.tune()) } by {
-    share_locks(dial, other.tune(), turned.tune(), @tune())
-  }
+  prove every other in run.stops { locks_survive(dial, other.tune(), turned.tune()) }
 
   // A tune that gives way although it fits gets a step of its own, so that Undo brings it back.
   if refitted is some(fitting) and turned != :found(fitting) { run.start = @current }

@@ -246,7 +246,6 @@ proof fn jar_is_listed(
 
   found = Meeting { note: other, octaves_above: octaves_between(tune.dials, singer, partner) }
   prove has_meeting(tune, one, found)
-  prove meetings[one].has(found) and is_bad(tune, one, other, found)
 }
 
 // Each two singers who have these notes on some strong beat, in the order of the notes.
