@@ -46,9 +46,6 @@ pub view SingersPanel() {
       </p>
     }
     <VocalRange singer={none}/>
-    if not @setting.is_range_shared() {
-      <p class="hint">"Everyone has their own range, so this one limits nobody."</p>
-    }
   </section>
 }
 
@@ -73,6 +70,9 @@ pub view VoicesPanel() {
       </tabs.Tabs>
     </header>
     <tabs.Panel id="voices"><OneVoice key={@singer} singer={@singer}/></tabs.Panel>
+    if not @setting.is_range_shared() {
+      <p class="hint">"Everyone has their own range, so the shared one limits nobody."</p>
+    }
   </section>
 }
 

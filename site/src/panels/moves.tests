@@ -183,3 +183,26 @@ test "a run that begins while the search is stuck counts from its first finished
   for control in ["2 singers", "3 singers"] { tab.click(control) }
   expect offer(tab) == "Your earlier tune fits 1 semitone lower, in D♭ major."
 }
+
+test "the longest verse can be sung in three octaves, and moved, and kept" {
+  set_time_limit(3m)
+  tab = open_tab("/")
+  tab.press_in("Verse", "ctrl+a")
+  tab.paste("Verse", "*la\n".repeat(80))
+  for control in ["4 singers", "1 bar apart", "Singer 4", "Deep for singer 4", "Singer 2"] {
+    tab.click(control)
+  }
+
+  tab.type("Highest note for singer 2", "81")
+  tab.click("Higher for singer 2")
+  expect letters(tab).size == 80 and voice(tab) == "C4–A5, Higher"
+
+  // Everyone reaches C4–A4, of which D major leaves C4 free.
+  tab.click("Tune down")
+  lowered = saved_notes(tab)
+  expect key_and_start(tab).starts_with("D♭ major")
+  tab.click("Deep")
+  tab.click("Mixed")
+  tab.click("Keep my tune")
+  expect saved_notes(tab) == lowered
+}

@@ -42,7 +42,7 @@ test "the shared range limits only those who sing in it" {
 
   tab.click("Deep")
   expect voice(tab) == "C4–D5, Children, As written" and has_opening_tune(tab)
-  expect tab.is_visible("Everyone has their own range, so this one limits nobody.")
+  expect tab.is_visible("Everyone has their own range, so the shared one limits nobody.")
 }
 
 // Picks a singer's upper thumb up at the first of these pitches, and lets it go at the last.
