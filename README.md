@@ -20,9 +20,9 @@ The score reads clockwise from the colored 1. Higher notes are further out, and 
 
 ### Voices, and moving the tune
 
-- The score and the locks hold the written tune, which stays within G2–A5. A singer with their own range sings it as written, an octave lower or an octave higher. The others sing it as written, in the shared range, which limits only them. Ranges and intervals apply to what's really sung, and a note moves only where everyone can reach it.
+- The score and the locks hold the written tune, which stays within G2–A5. A singer with their own range sings it as written, an octave lower or an octave higher. The others sing it as written, in the shared range, which limits only them. The score's "Start on", and the hum of a picked note, are as written. Ranges and intervals apply to what's really sung, and a note moves only where everyone can reach it.
 - When a singer's own range is set, the page tries their present octave, as written, lower and higher, and picks the first that keeps the tune. That includes a tune that a stuck search is holding on to. Failing that, it picks the one that leaves the most written pitches within everyone's reach, in the key or not, with ties in that order.
-- Each singer's range is a dial, of which Shared is one setting, and their octave is another. Turning the range straight back restores the octave too.
+- Each singer's range is a dial, of which Shared is one setting, and their octave is another. Turning the range straight back restores the octave too, and sliding it straight back to the shared range returns the singer to that. A preset always gives them their own.
 - A name has up to 12 characters, where an emoji or a letter with its accents is one. A name of only spaces is none. Names never change the tune.
 - Singers who are dropped by How many keep their names and voices, but limit nothing and aren't listed. Once one of the rest has a name or a voice, the page, the printout and the SVG score list each one's number, name and first sung note. While the search is stuck, that note shows only if it's locked.
 - Tune up and Tune down move a finished tune, its locks and its key by a semitone, as one Undo step. A move out of anyone's reach, or beyond G2–A5, is refused with the reason.
@@ -35,7 +35,7 @@ The score reads clockwise from the colored 1. Higher notes are further out, and 
 - An interval is measured up from the lower note, and whole octaves are ignored, so a tenth is a third.
 - The hyphen U+2010, the non-breaking hyphen and the soft hyphen split syllables as "-" does. An en dash, an em dash or an ellipsis (…) between two syllables of a line ends a word, and is printed with the syllable before it. Other punctuation splits nothing, so `day/night` and `wait...the` each get one note.
 - A song, round or link that an earlier version saved with `sky—the` on one note stays so until someone types in its verse. Then the syllable splits, and its first piece keeps any lock, unless each line is left with as many notes as it had, when every lock stays at its position. Words that were saved as too long to set also wait for typing.
-- A lock holds its exact pitch, even in a new key or outside a new range. It holds its rhythm too, unless the time or the words change. It goes if its syllable is deleted.
+- A lock holds its exact pitch, even in a new key or outside a new range, unless the whole tune is moved. It holds its rhythm too, unless the time or the words change. It goes if its syllable is deleted.
 - Locking a bar also locks a note that's held into it. Unlocking the bar leaves that note to the bar where it starts, unless it's the only one.
 - If a paste or a burst of typing leaves as many lines as before, and as many syllables on each, every lock stays at its position, whatever the spelling. If the stresses are the same too, a finished tune stays whole, rhythm included.
 - Otherwise syllables are followed by the caret and their spelling, from the verse as it was before the burst. One that's typed over another takes its lock. A deleted one's lock waits until another control is used. It returns if the syllable is retyped, or if other words fill the gap and give the verse its old shape.
@@ -56,23 +56,26 @@ The proofs cover calls that return. They don't rule out a panic, which would und
 
 | Rule | Proved | Where the proof stops |
 |-|-|-|
-| Every syllable gets exactly one note, within the range. | A round has as many notes as syllables, all in range, and they fill the circle with no gap or overlap. | Reading the typed verse, and putting its stresses on strong beats, are only tested. |
-| Notes that sound together on strong beats form only the allowed intervals, even as the tune wraps. | In a round, this holds for every pair of singers, however many times they go round. Each interval is named by the semitones that it spans. | Which beats each time signature makes strong is only tested. |
-| The controls keep the locks, even if the search gives up. | Regrow, the dials, the title, and moving or locking other notes keep each lock that's showing, with its pitch, start and length. Changing the time or tapping a stress keeps its pitch. All of that holds in the middle of a run of changes to one control too. | That each button calls the right change, and that Undo and Redo retrace the history, are only tested. |
+| Every syllable gets exactly one note, which every singer sings within their range. | A round has as many notes as syllables, each within every singer's range in that singer's octave, and they fill the circle with no gap or overlap. | Reading the typed verse, and putting its stresses on strong beats, are only tested. |
+| Notes that sound together on strong beats form only the allowed intervals, even as the tune wraps. | In a round, this holds for the pitches that every pair of singers really sings, however many times they go round. Each interval is named by the semitones that it spans. | Which beats each time signature makes strong is only tested. |
+| The controls keep the locks, even if the search gives up. | Regrow, the dials, a singer's range, octave or name, the title, and moving or locking other notes keep each lock that's showing, with its pitch, start and length. Changing the time or tapping a stress keeps its pitch. All of that holds in the middle of a run of changes to one control too. | That each button calls the right change, and that Undo and Redo retrace the history, are only tested. |
 | A locked bar is locked all through. | Tapping an open bar of a finished round locks every note that's heard in it, at the pitch that shows, and changes no lock outside it. A bar counts as locked only if all those notes are. | Which of them a second tap frees, and the padlock's drawing, are only tested. |
 | A lock follows its syllable. | Each syllable has the lock of the one that it's matched with, and a new one has none or a waiting one. Before and after the changed stretch, each is matched with itself. Among repeated words, that's proved if syllables were just added or removed at the caret. | This compares with the song that showed when the burst of typing began. Reading the caret, where a burst ends, which locks wait and where they return, and the matching within a changed stretch are only tested. So are telling that an old verse has joined syllables, and all the matching when they split. |
 | New words of the same shape never move or lose a lock. | With as many syllables on each line, each lock keeps its position and pitch. With the same stresses too, a finished tune keeps every note's pitch, start and length. | This too compares with the song from when the burst began. Where a burst ends, and sorting the syllables into lines, are only tested. |
-| A saved song keeps its locks. | What's saved or put in a link opens with the same words and dials, and each lock at its pitch, start and length. A finished round opens note for note. | This supposes that the verse reads back as it's typed, which is only tested. So are the title, a verse that's too long to set, the browser's storage, and putting a replaced song in the songbook. |
+| A saved song keeps its locks. | What's saved or put in a link opens with the same words, dials and voices, and each lock at its pitch, start and length. A finished round opens note for note. | This supposes that the verse reads back as it's typed, which is only tested. So are the title, the names, songs from older versions, a verse that's too long to set, the browser's storage, and putting a replaced song in the songbook. |
 | A dial doesn't lose a tune that fits. | The tune stays, unless the dial goes back to where it has rested since it was taken up. Then the tune from there returns, and one Undo brings back the other. A range that's only passed changes neither the song, its history nor where the dial has rested, and shows every lock. Regrowing a finished round never ends stuck. | Telling a slider that's let go from one that's passing is only tested. |
-| If the search gives up, it points to the troublesome bars. | It names just the bars in which blamed notes start. A lock is blamed for its range, or two for clashing, only when that's so, and every such lock is blamed. The step that solves the *knots*, which are groups of notes tied together by meeting on strong beats, blames other notes only in a knot for which it found nothing. | That it names at least one bar is checked on every call. That the search gives up only on that step's word, that every unsolved knot is named, and which of a knot's notes are picked out, are only tested, by trying every tune on small cases. |
-| The choir sings the score. | Each singer has a note from their entry on and none before, and never aims at another note's pitch. | A silent singer would pass. The sound and its timing are only tested, by measuring the pitches in the samples, with up to four singers, upbeats, uneven rhythms and each time signature. |
+| A singer's new range keeps the tune if it can. | If any octave keeps the tune, the one that's picked does. | The order in which they're tried, the choice when none does, and restoring the octave on turning back are only tested. |
+| Moving a tune shifts every note alike. | Every note and the key move by the same number of semitones. The rhythm, which notes are locked, the words and the other dials stay, and one Undo takes it back. A finished tune's move is refused only if the result wouldn't be a round, and then nothing changes. | That only reach or G2–A5 can stop a move, and the wording of the reason, are only tested. |
+| Keep my tune offers the smallest move that works. | While the remembered tune isn't the finished one that's showing, there's an offer just if some move makes it a round for the present singers, and no smaller move does. Taking it keeps the same notes locked, moves them all alike, and one Undo takes it back. | Which tune is remembered, and what ends the offer, are only tested. |
+| If the search gives up, it points to the troublesome bars. | It names just the bars in which blamed notes start. A lock is blamed as out of someone's reach, or two for clashing as they're really sung, only when that's so, and every such lock is blamed. The step that solves the *knots*, which are groups of notes tied together by meeting on strong beats, blames other notes only in a knot for which it found nothing. | That it names at least one bar is checked on every call. That the search gives up only on that step's word, that every unsolved knot is named, and which of a knot's notes are picked out, are only tested, by trying every tune on small cases. The singers and pitches that the advice names are only tested too. |
+| The choir sings the score. | Each singer has a note from their entry on and none before, and never aims at any pitch but that note's, in their own octave and range. | A silent singer would pass. The sound and its timing are only tested, by measuring the pitches in the samples, with up to four singers, upbeats, uneven rhythms and each time signature. |
 
 The search has a budget, so it can give up on a round that's possible. Until that runs out, the solver is proved to miss no way of fitting the key's notes to a knot.
 
-Everything else is only tested: that the tunes are singable, the drawing, and the downloads. No test judges whether the voices are pleasant.
+Everything else is only tested: that the tunes are singable, how notes are spelled, the drawing, the list of singers, and the downloads. No test judges whether the voices are pleasant.
 
 ## The code
 
-In site/src, `music/` has the rules, `search/` finds tunes, and `singing/` makes the sound. `session.stet` says what each control does to the song and its history, and `studio.stet` holds the page's session. `score/` and `panels/` draw the page, and `keeping/` saves and exports.
+In site/src, `music/` has the rules, `search/` finds and moves tunes, and `singing/` makes the sound. `session.stet` says what each control does to the song and its history, and `studio.stet` holds the page's session. `score/` and `panels/` draw the page, and `keeping/` saves and exports.
 
-The page uses Stet's look, icons, menus, toasts, tooltips, shortcuts, range slider and undo. It leaves out dialogs, since each change can be undone, and tabs, since all the dials fit beside the score. The songbook is a shelf of pictures with nothing to sort, so it isn't a data table.
+The page uses Stet's look, icons, menus, tabs, toasts, tooltips, shortcuts, range slider and undo. It leaves out dialogs, since each change can be undone. A refused move isn't a toast, which would cover its button. The songbook is a shelf of pictures, and the list of singers is a caption of up to four names. Neither has anything to sort, so neither is a data table.
