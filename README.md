@@ -29,6 +29,13 @@ The score reads clockwise from the colored 1. Higher notes are further out, and 
 - When a run of changes to ranges, voices or How many has replaced a finished tune or left it stuck, Keep my tune offers the tune from before the run, by the smallest move that makes it a round for the singers as they now are. A run that begins while the search is stuck counts from its first finished tune. Taking the offer is one Undo step. Typing a name leaves the offer, and so does a press that changes nothing. Any other change to the song, Undo, Redo or a reload ends it.
 - There are twelve keys, and in minor, D♭ and A♭ are called C♯ and G♯. A key's notes are spelled as its signature has them, so F♯ major has E♯, and E♭ minor has C♭.
 
+### Ending together
+
+- In the recording nobody drops out. The earlier singers keep going round until the last singer reaches the verse's last syllable for the second time. Then everyone holds the note that they're on, in their own octave, for two bars. They all stop at once, and the echo has a second to die away. Sing still goes round until it's stopped.
+- **One exception, for the owner to confirm.** A last syllable that's off the strong beat, as in `*ring-ing`, can come with a chord that has a forbidden interval. Held for two bars, it would sound on strong beats, which the brief forbids. Just then, everyone sings on to the next strong beat, which is the first of the last singer's third time round, and holds that chord instead.
+- A hold is one unbroken sound. Someone who's partway through a note carries it on, with no dip or breath. A vowel that glides, as in "sky", stays open and closes at the very end.
+- Under the directions for coming in, the printout gives the cue, and then each singer's name or number, syllable and sung pitch. A song that isn't finished has no such directions.
+
 ### Where the brief is silent
 
 - The strong beats are the first and third of 4/4, the first of 3/4, and the first and fourth of 6/8. A note that's held over one counts.
