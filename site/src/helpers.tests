@@ -58,6 +58,22 @@ pub fn broken_chord() -> Round {
     else panic("a broken chord is a round")
 }
 
+// Like the broken chord, but on E, G and C, with one more note on the last bar's third beat. When the
+// second singer gets there, the first is two thirds of the way through the E.
+pub fn off_beat(last: Pitch) -> Round {
+  written: List<(Pitch, Int)> = [(64, 24), (67, 24), (60, 16), (last, 8)]
+  notes = List.filled_by(4, i => draft.Note {
+    pitch: written[i].0,
+    start: written[..i].sum(it => it.1),
+    length: written[i].1,
+    standing: :grown,
+  })
+
+  setting = Dials { singers: 2, gap: 1, meter: :waltzing, tempo: 90, key: pitch.c_major }
+  Round.of(Draft { verse: Verse.parse("*one\n*two *three four"), dials: setting, bars: 3, notes })
+    else panic("the last note is on no strong beat")
+}
+
 // Four bars of 4/4 for four singers, a bar apart. It has an upbeat, dotted notes and one that's
 // held over a strong beat. No two singers ever share a pitch, so each can be heard.
 pub fn quartet() -> Round {
