@@ -107,10 +107,10 @@ const quartet_eighths: List<Int> = [67]
   + [67, 67, 69, 69, 69, 71, 71, 71]
   + [69, 69, 67, 67, 60, 60, 60]
 
-// What these singers should sound like together on each eighth note, if they go round `laps` times.
-pub fn quartet_chords(singers: [Int], eighths: Int, laps: Int = 99) -> List<List<Int>> {
+// What these singers should sound like together on each eighth note.
+pub fn quartet_chords(singers: [Int], eighths: Int) -> List<List<Int>> {
   List.filled_by(eighths, now => {
-    places = singers.map(singer => now - 8 * singer).filter(place => 0 <= place < 32 * laps)
+    places = singers.map(singer => now - 8 * singer).filter(place => place >= 0)
     places.map(place => quartet_eighths[place % 32]).sorted()
   })
 }

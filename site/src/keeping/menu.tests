@@ -49,16 +49,16 @@ test "the downloaded score opens whatever characters its words have" {
   expect picture.contains("🎵")
 }
 
-test "the recording lasts until the third singer has been round twice" {
+test "the recording lasts until the third singer's last syllable has been held for two bars" {
   tab = open_tab("/")
   tab.type("Tempo", "160")
   tab.click("Keep")
   tab.click("Download a recording")
   expect becomes_true(5s, () => tab.downloads().size == 1)
 
-  // Twenty bars last 30 seconds, and the echo takes one more.
+  // Nineteen and a half bars and the held two last 32.25 seconds, and the echo takes one more.
   file = tab.downloads()[0]
-  expect file.name == "Light-the-Lantern.wav" and file.body.size / (24_000 * 4) == 31
+  expect file.name == "Light-the-Lantern.wav" and file.body.size / (240 * 4) == 3325
 }
 
 test "a printout has the score and the poem, and no controls" {

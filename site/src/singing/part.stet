@@ -1,16 +1,17 @@
 // Reads a round as a singer does, and says what to aim for at each moment.
+import ../music/ending { Ending }
 import ../music/pitch { Pitch }
 import ../music/round { Round }
 import ./voice { Aim }
 import ./vowels { Vowel }
 
-// With no `laps`, the singers go round for ever.
-pub type Part { pub readonly round: Round, laps: Int?, sounds: List<(Vowel, Vowel)> }
+// With no ending, the singers go round for ever.
+pub type Part { pub readonly round: Round, ending: Ending?, sounds: List<(Vowel, Vowel)> }
 
-pub fn Part.new(finished: Round, laps: Int? = none) -> Part {
+pub fn Part.new(finished: Round, ends: Bool = false) -> Part {
   Part {
     round: finished,
-    laps,
+    ending: if ends { Ending.of(finished) } else { none },
     sounds: finished.draft.verse.syllables.map(it => vowels.guess(it.text)),
   }
 }
@@ -21,9 +22,10 @@ pub fn Part.pace(self) -> F64 { @round.draft.dials.ticks_per_second() }
 
 pub fn Part.aim(self, singer: Int, tick: F64) -> Aim? {
   // A singer never aims at any pitch but the score's at that moment, in their octave and range.
+  // The score stands still once the last chord has begun.
   claim if result is some(aimed) {
     tick.floor().to_int() is some(whole)
-      and @round.sung_by(singer, whole) is some(i)
+      and @round.sung_by(singer, min(whole, @ending?.begins else whole)) is some(i)
       and aimed.pitch == @round.draft.dials.sung(singer, @round.draft.notes[i].pitch)
       and @round.draft.dials.voice(singer).low
         <= aimed.pitch
@@ -31,22 +33,33 @@ pub fn Part.aim(self, singer: Int, tick: F64) -> Aim? {
   }
 
   tune = @round.draft
-  position = try @round.sung_by(singer, try tick.floor().to_int())
-  own_tick = tick - F64(tune.dials.entry(singer))
-  if @laps is some(laps) and own_tick >= @first_tick() + F64(laps * tune.lap()) { return none }
+  now = try tick.floor().to_int()
+  if @ending is some(close) and now >= close.stops { return none }
 
+  place = min(now, @ending?.begins else now)
+  position = try @round.sung_by(singer, place)
   note = tune.notes[position]
   syllable = tune.verse.syllables[position]
-  seconds_held = (own_tick - F64(note.start)) % F64(tune.lap()) / @pace()
+  began = place - (place - tune.dials.entry(singer) - note.start).floor_mod(tune.lap())
+
+  // A singer's last note is a long one from its start, so nothing breaks it as the chord begins.
+  (is_last, ends) = match @ending {
+    some(close) if close.begins < began + note.length => (true, close.stops)
+    else => (false, began + note.length)
+  }
+
+  seconds_held = (tick - F64(began)) / @pace()
+  seconds_left = (F64(ends) - tick) / @pace()
   seconds = F64(note.length) / @pace()
 
   // The voice dips between syllables, and stops for a breath at the end of a line.
   (pause, dip) = if syllable.after == :line { (0.16, 0.0) } else { (0.055, 0.15) }
-  is_pausing = seconds - seconds_held < min(pause, seconds / 3.0)
+  is_pausing = not is_last and seconds_left < min(pause, seconds / 3.0)
   loudness = if is_pausing { dip } else if syllable.is_stressed { 1.0 } else { 0.8 }
 
+  // The vowel closes as the note ends, however long it has been held.
   (opening, closing) = @sounds[position]
-  closed = ((seconds_held / seconds - 0.55) / 0.35).clamp(0.0, 1.0)
+  closed = ((0.45 - seconds_left / seconds) / 0.35).clamp(0.0, 1.0)
   Aim {
     pitch: Pitch(tune.dials.sung(singer, note.pitch)),
     mouth: opening.formants().toward(closing.formants(), closed),

@@ -1,9 +1,9 @@
-// Makes a WAV file in which each singer goes round twice, and then drops out.
+// Makes a WAV file in which everyone goes round at least twice, and they end on a held chord.
+import ../music/ending { Ending }
 import ../music/round { Round }
 import ./choir { Choir }
 import ./part { Part }
 
-const laps = 2
 const seconds_of_echo = 1.0
 const frames_a_block = 64
 const channels = 2
@@ -11,11 +11,11 @@ const bytes_a_frame = 2 * channels
 
 pub fn record(finished: Round, rate: u32 = 24_000) -> List<u8> {
   tune = finished.draft
-  ticks = tune.dials.entry(tune.dials.singers - 1) + laps * tune.lap()
+  ticks = Ending.of(finished).stops - tune.notes[0].start
   seconds = F64(ticks) / tune.dials.ticks_per_second() + seconds_of_echo
 
   var singers = Choir(F64(rate))
-  singers.follow(:sing(Part(finished, laps: laps), []))
+  singers.follow(:sing(Part(finished, ends: true), []))
   var block = List.filled(frames_a_block * channels, F32(0.0)), samples = List<u8>()
   while F64(samples.size / bytes_a_frame) < seconds * F64(rate) {
     singers.fill(edit block)
