@@ -62,5 +62,6 @@
 @media print {
   .masthead, .left, .right, .toolbar, .below, .wheel > :not(.score) { display: none !important }
   .workshop, .stage { background: none; color: #33281e }
+  .stage { padding-block: 0 }
   .stage .wheel { width: min(100%, 17.5cm); box-shadow: none }
 }

@@ -33,6 +33,14 @@ test "the singers come in two bars apart, and go round again" {
   expect 0.75 < spot(tab, ".singer-1 .hand", attribute: "d").turn < 0.78
 }
 
+test "the singers are still going round after the recording would have ended" {
+  tab = open_tab("/")
+  tab.set_frame_rate(10)
+  tab.click("Sing")
+  listen(50s)
+  expect words(tab) == ["sing", "the", "the"]
+}
+
 test "a singer's name stands by their words, and the speakers are told their voice" {
   tab = start_singing()
   listen(8300ms)

@@ -1,5 +1,5 @@
 import test_tabs { becomes_true, css, open_tab }
-import ../page_helpers { letters }
+import ../page_helpers { letters, opening_letters }
 
 with test_tabs
 
@@ -59,6 +59,14 @@ test "the recording lasts until the third singer's last syllable has been held f
   // Nineteen and a half bars and the held two last 32.25 seconds, and the echo takes one more.
   file = tab.downloads()[0]
   expect file.name == "Light-the-Lantern.wav" and file.body.size / (240 * 4) == 3325
+}
+
+test "making a recording leaves the song as it was, with nothing to undo" {
+  tab = open_tab("/")
+  for control in ["Keep", "Download a recording"] { tab.click(control) }
+  expect becomes_true(5s, () => tab.downloads().size == 1)
+  expect tab.downloads()[0].body.size / (240 * 4) == 4707
+  expect letters(tab).join(" ") == opening_letters and tab.is_disabled("Undo")
 }
 
 test "a printout has the score and the poem, and no controls" {
