@@ -58,8 +58,8 @@ pub fn broken_chord() -> Round {
     else panic("a broken chord is a round")
 }
 
-// Like the broken chord, but on E, G and C, with one more note on the last bar's third beat. When the
-// second singer gets there, the first is two thirds of the way through the E.
+// Like the broken chord, but on E, G and C, with one more note on the last bar's third beat. When
+// the second singer gets there, the first is two thirds of the way through the E.
 pub fn off_beat(last: Pitch) -> Round {
   written: List<(Pitch, Int)> = [(64, 24), (67, 24), (60, 16), (last, 8)]
   notes = List.filled_by(4, i => draft.Note {

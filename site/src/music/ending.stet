@@ -19,6 +19,31 @@ pub type Ending {
 }
 
 pub fn Ending.of(finished: Round) -> Ending {
+  spec setting = finished.draft.dials
+  spec due = reaches_the_end_twice(finished.draft, setting.singers - 1)
+
+  // The hold begins on the last singer's last syllable, unless that clashes, and lasts two bars.
+  claim result.is_put_off == clashes_at(finished, due)
+  claim if result.is_put_off {
+    due < result.begins < due + foot and result.begins.floor_mod(foot) == 0
+  } else {
+    result.begins == due
+  }
+
+  claim result.stops == result.begins + 2 * setting.meter.feet * foot
+  claim result.is_sung_in(finished)
+
+  // Nobody is cut short, and nobody is left holding a forbidden interval.
+  claim every singer in 0..setting.singers {
+    result.begins >= reaches_the_end_twice(finished.draft, singer)
+  }
+
+  claim every second in 1..setting.singers {
+    every first in 0..second {
+      setting.allowed.has(pitch.interval(result.chord[first].pitch, result.chord[second].pitch))
+    }
+  }
+
   tune = finished.draft
   cue = tune.dials.entry(tune.dials.singers - 1)
     + tune.lap()
@@ -35,15 +60,64 @@ pub fn Ending.of(finished: Round) -> Ending {
   }
 }
 
-fn chord_at(finished: Round, tick: Int) -> List<Hold> {
+// The tick at which a singer starts the verse's last syllable for the second time.
+spec fn reaches_the_end_twice(tune: Draft, singer: Int) -> Int {
+  bars_gone = singer * tune.dials.gap + tune.bars
+  bars_gone * tune.dials.meter.feet * foot + tune.notes[tune.notes.size - 1].start
+}
+
+spec fn clashes_at(finished: Round, tick: Int) -> Bool {
   tune = finished.draft
-  List.filled_by(tune.dials.singers, singer => {
+  any second in 1..tune.dials.singers {
+    any first in 0..second {
+      finished.sung_by(first, tick) is some(one)
+        and finished.sung_by(second, tick) is some(other)
+        and not tune.dials.allows(
+          tune.dials.sung(first, tune.notes[one].pitch),
+          tune.dials.sung(second, tune.notes[other].pitch),
+        )
+    }
+  }
+}
+
+// The chord has each singer in order, with the note that they're on as it begins, in their octave.
+pub spec fn Ending.is_sung_in(self, finished: Round) -> Bool {
+  tune = finished.draft
+  @chord.size == tune.dials.singers and every singer, hold in @chord {
+    hold.singer == singer
+      and finished.sung_by(singer, @begins) == hold.note
+      and hold.pitch == tune.dials.sung(singer, tune.notes[hold.note].pitch)
+  }
+}
+
+fn chord_at(finished: Round, tick: Int) -> List<Hold> {
+  claim is_allowed(finished.draft, result) == not clashes_at(finished, tick)
+  claim if tick.floor_mod(foot) == 0 { is_allowed(finished.draft, result) }
+
+  tune = finished.draft
+  chord = List.filled_by(tune.dials.singers, singer => {
     note = finished.sung_by(singer, tick) else panic("everyone has come in by the end")
     Hold { singer, note, pitch: Pitch(tune.dials.sung(singer, tune.notes[note].pitch)) }
   })
+
+  prove every second in 1..chord.size {
+    every first in 0..second {
+      if tick.floor_mod(foot) == 0 { tune.dials.allows(chord[first].pitch, chord[second].pitch) }
+    }
+  } by {
+    if tick.floor_mod(foot) == 0 {
+      round.sung_notes_agree(finished, tick, first, chord[first].note, second, chord[second].note)
+    }
+  }
+
+  chord
 }
 
 fn is_allowed(tune: Draft, chord: [Hold]) -> Bool {
+  claim result == every second in 1..chord.size {
+    every first in 0..second { tune.dials.allows(chord[first].pitch, chord[second].pitch) }
+  }
+
   for second in 1..chord.size {
     for first in 0..second {
       if not tune.dials.allows(chord[first].pitch, chord[second].pitch) { return false }

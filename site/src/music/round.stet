@@ -123,6 +123,40 @@ pub proof fn nobody_ever_clashes(
   singing_is_heard(tune, second, second_laps - wound, other, checked)
 }
 
+// The same, for the notes that `sung_by` finds.
+pub proof fn sung_notes_agree(
+  round: Round,
+  tick: Int,
+  first: Int,
+  one: Int,
+  second: Int,
+  other: Int,
+) {
+  spec tune = round.draft
+
+  require 0 <= first < second < tune.dials.singers and tick.floor_mod(foot) == 0
+  require round.sung_by(first, tick) == one and round.sung_by(second, tick) == other
+
+  claim tune.dials.allows(
+    tune.dials.sung(first, tune.notes[one].pitch),
+    tune.dials.sung(second, tune.notes[other].pitch),
+  )
+
+  (ahead, behind) = (tune.notes[one], tune.notes[other])
+  first_laps = (tick - tune.dials.entry(first) - ahead.start).floor_div(tune.lap())
+  second_laps = (tick - tune.dials.entry(second) - behind.start).floor_div(tune.lap())
+  nobody_ever_clashes(
+    round,
+    tick.floor_div(foot),
+    first,
+    first_laps,
+    ahead,
+    second,
+    second_laps,
+    behind,
+  )
+}
+
 proof fn singing_is_heard(tune: Draft, singer: Int, laps: Int, note: Note, beat: Int) {
   require 0 <= singer < tune.dials.singers and 0 <= beat < tune.feet()
   require is_singing(tune, singer, laps, note, beat * foot)

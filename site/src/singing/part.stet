@@ -7,8 +7,12 @@ import ./vowels { Vowel }
 
 // With no ending, the singers go round for ever.
 pub type Part { pub readonly round: Round, ending: Ending?, sounds: List<(Vowel, Vowel)> }
+  claim if @ending is some(close) { close.is_sung_in(@round) }
 
 pub fn Part.new(finished: Round, ends: Bool = false) -> Part {
+  claim result.round == finished
+  claim if ends { result.ending == Ending.of(finished) } else { result.ending is none }
+
   Part {
     round: finished,
     ending: if ends { Ending.of(finished) } else { none },
@@ -30,6 +34,23 @@ pub fn Part.aim(self, singer: Int, tick: F64) -> Aim? {
       and @round.draft.dials.voice(singer).low
         <= aimed.pitch
         <= @round.draft.dials.voice(singer).high
+  }
+
+  // Each singer sings from their entry until the one moment at which they all stop.
+  claim if tick.floor().to_int() is some(whole) {
+    (result is not none)
+      == (singer < @round.draft.dials.singers
+        and whole >= round.comes_in_at(@round.draft, singer)
+        and (@ending is not some(close) or whole < close.stops))
+  }
+
+  // Through the hold they sing the ending's chord, which is what's printed, and never dip.
+  claim if @ending is some(close)
+      and tick.floor().to_int() is some(whole)
+      and result is some(aimed) {
+    if whole >= close.begins {
+      aimed.pitch == close.chord[singer].pitch and aimed.loudness >= 0.8
+    }
   }
 
   tune = @round.draft
