@@ -75,7 +75,8 @@ The proofs cover calls that return. They don't rule out a panic, which would und
 | Moving a tune shifts every note alike. | Every note and the key move by the same number of semitones. The rhythm, which notes are locked, the words and the other dials stay, and one Undo takes it back. A finished tune's move is refused only if the result wouldn't be a round, and then nothing changes. | That only reach or G2–A5 can stop a move, and the wording of the reason, are only tested. |
 | Keep my tune offers the smallest move that works. | While the remembered tune isn't the finished one that's showing, there's an offer just if some move makes it a round for the present singers, and no smaller move does. Taking it keeps the same notes locked, moves them all alike, and one Undo takes it back. | Which tune is remembered, and what ends the offer, are only tested. |
 | If the search gives up, it points to the troublesome bars. | It names just the bars in which blamed notes start. A lock is blamed as out of someone's reach, or two for clashing as they're really sung, only when that's so, and every such lock is blamed. The step that solves the *knots*, which are groups of notes tied together by meeting on strong beats, blames other notes only in a knot for which it found nothing. | That it names at least one bar is checked on every call. That the search gives up only on that step's word, that every unsolved knot is named, and which of a knot's notes are picked out, are only tested, by trying every tune on small cases. The singers and pitches that the advice names are only tested too. |
-| The choir sings the score. | Each singer has a note from their entry on and none before, and never aims at any pitch but that note's, in their own octave and range. | A silent singer would pass. The sound and its timing are only tested, by measuring the pitches in the samples, with up to four singers, upbeats, uneven rhythms and each time signature. |
+| The choir sings the score. | Each singer has a note from their entry on and none before, and never aims at any pitch but that note's, in their own octave and range. In the recording, the score stands still once the last chord begins. | Until that chord, a singer who aimed at no loudness would pass. The sound and its timing are only tested, by measuring the pitches in the samples, with up to four singers, upbeats, uneven rhythms and each time signature. |
+| The recording ends together, on a held chord. | The hold begins as the last singer reaches the last syllable for the second time, or, just if that chord would clash, on the next strong beat. By then everyone has reached that syllable twice. Each aims at the note that they were on, in their octave, with no dip, for two bars, and all stop at the same moment. The chord has only allowed intervals. | The printout and the recording get their ending from one function, but what's printed is only tested. So are that every round can be recorded, that a hold has no fresh start, its vowel, and the file's length. |
 
 The search has a budget, so it can give up on a round that's possible. Until that runs out, the solver is proved to miss no way of fitting the key's notes to a knot.
 
@@ -83,6 +84,6 @@ Everything else is only tested: that the tunes are singable, how notes are spell
 
 ## The code
 
-In site/src, `music/` has the rules, `search/` finds and moves tunes, and `singing/` makes the sound. `session.stet` says what each control does to the song and its history, and `studio.stet` holds the page's session. `score/` and `panels/` draw the page, and `keeping/` saves and exports.
+In site/src, `music/` has the rules, including the ending, `search/` finds and moves tunes, and `singing/` makes the sound. `session.stet` says what each control does to the song and its history, and `studio.stet` holds the page's session. `score/` and `panels/` draw the page, and `keeping/` saves and exports.
 
-The page uses Stet's look, icons, menus, tabs, toasts, tooltips, shortcuts, range slider and undo. It leaves out dialogs, since each change can be undone. A refused move isn't a toast, which would cover its button. The songbook is a shelf of pictures, and the list of singers is a caption of up to four names. Neither has anything to sort, so neither is a data table.
+The page uses Stet's look, icons, menus, tabs, toasts, tooltips, shortcuts, range slider and undo. It leaves out dialogs, since each change can be undone. A refused move isn't a toast, which would cover its button. The songbook is a shelf of pictures, and the list of singers and the printout's last chord are captions of up to four names. None has anything to sort, so none is a data table.
