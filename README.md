@@ -57,30 +57,37 @@ The score reads clockwise from the colored 1. Higher notes are further out, and 
 
 ## The rules, and how they're kept
 
-The search only proposes a tune. It becomes a `Round`, which is all that the choir can sing, by passing the check in `site/src/music/round.stet`. So the first two rules are checked on every search, and that check is proved to accept only tunes that keep them. That it refuses no lawful harmony is only tested.
+The search only proposes a tune. Before it can be sung, it has to pass the check in `site/src/music/round.stet`, which makes it a *round*. So the first two rules below are checked on every search, and the check is proved to pass only tunes that keep them. That it refuses no good harmony is only tested.
 
-The proofs cover calls that return. They don't rule out a panic, which would undo that one click.
+Three gaps apply to all the rules:
 
-| Rule | Proved | Where the proof stops |
+- The proofs are about the changes to a song, and what the singers aim to sing. That each control makes the right change, that Undo and Redo retrace the history, and all that's drawn, printed or heard, are only tested.
+- The proofs about typing compare the song with how it was when the burst of typing began. Where a burst ends is only tested.
+- The proofs don't rule out a panic, which is an error that undoes that one click.
+
+| Rule | Proved | Only tested |
 |-|-|-|
-| Every syllable gets exactly one note, which every singer sings within their range. | A round has as many notes as syllables, each within every singer's range in that singer's octave, and they fill the circle with no gap or overlap. | Reading the typed verse, and putting its stresses on strong beats, are only tested. |
-| Notes that sound together on strong beats form only the allowed intervals, even as the tune wraps. | In a round, this holds for the pitches that every pair of singers really sings, however many times they go round. Each interval is named by the semitones that it spans. | Which beats each time signature makes strong is only tested. |
-| The controls keep the locks, even if the search gives up. | Regrow, the dials, a singer's range, octave or name, the title, and moving or locking other notes keep each lock that's showing, with its pitch, start and length. Changing the time or tapping a stress keeps its pitch. All of that holds in the middle of a run of changes to one control too. | That each button calls the right change, and that Undo and Redo retrace the history, are only tested. |
-| A locked bar is locked all through. | Tapping an open bar of a finished round locks every note that's heard in it, at the pitch that shows, and changes no lock outside it. A bar counts as locked only if all those notes are. | Which of them a second tap frees, and the padlock's drawing, are only tested. |
-| A lock follows its syllable. | Each syllable has the lock of the one that it's matched with, and a new one has none or a waiting one. Before and after the changed stretch, each is matched with itself. Among repeated words, that's proved if syllables were just added or removed at the caret. | This compares with the song that showed when the burst of typing began. Reading the caret, where a burst ends, which locks wait and where they return, and the matching within a changed stretch are only tested. So are telling that an old verse has joined syllables, and all the matching when they split. |
-| New words of the same shape never move or lose a lock. | With as many syllables on each line, each lock keeps its position and pitch. With the same stresses too, a finished tune keeps every note's pitch, start and length. | This too compares with the song from when the burst began. Where a burst ends, and sorting the syllables into lines, are only tested. |
-| A saved song keeps its locks. | What's saved or put in a link opens with the same words, dials and voices, and each lock at its pitch, start and length. A finished round opens note for note. | This supposes that the verse reads back as it's typed, which is only tested. So are the title, the names, songs from older versions, a verse that's too long to set, the browser's storage, and putting a replaced song in the songbook. |
-| A dial doesn't lose a tune that fits. | The tune stays, unless the dial goes back to where it has rested since it was taken up. Then the tune from there returns, and one Undo brings back the other. A range that's only passed changes neither the song, its history nor where the dial has rested, and shows every lock. Regrowing a finished round never ends stuck. | Telling a slider that's let go from one that's passing is only tested. |
-| A singer's new range keeps the tune if it can. | If any octave keeps the tune, the one that's picked does. | The order in which they're tried, the choice when none does, and restoring the octave on turning back are only tested. |
-| Moving a tune shifts every note alike. | Every note and the key move by the same number of semitones. The rhythm, which notes are locked, the words and the other dials stay, and one Undo takes it back. A finished tune's move is refused only if the result wouldn't be a round, and then nothing changes. | That only reach or G2–A5 can stop a move, and the wording of the reason, are only tested. |
-| Keep my tune offers the smallest move that works. | While the remembered tune isn't the finished one that's showing, there's an offer just if some move makes it a round for the present singers, and no smaller move does. Taking it keeps the same notes locked, moves them all alike, and one Undo takes it back. | Which tune is remembered, and what ends the offer, are only tested. |
-| If the search gives up, it points to the troublesome bars. | It names just the bars in which blamed notes start. A lock is blamed as out of someone's reach, or two for clashing as they're really sung, only when that's so, and every such lock is blamed. The step that solves the *knots*, which are groups of notes tied together by meeting on strong beats, blames other notes only in a knot for which it found nothing. | That it names at least one bar is checked on every call. That the search gives up only on that step's word, that every unsolved knot is named, and which of a knot's notes are picked out, are only tested, by trying every tune on small cases. The singers and pitches that the advice names are only tested too. |
-| The choir sings the score. | Each singer has a note from their entry on and none before, and never aims at any pitch but that note's, in their own octave and range. In the recording, the score stands still once the last chord begins. | Until that chord, a singer who aimed at no loudness would pass. The sound and its timing are only tested, by measuring the pitches in the samples, with up to four singers, upbeats, uneven rhythms and each time signature. |
-| The recording ends together, on a held chord. | The hold begins as the last singer reaches the last syllable for the second time, or, just if that chord would clash, on the next strong beat. By then everyone has reached that syllable twice. Each aims at the note that they were on, in their octave, with no dip, for two bars, and all stop at the same moment. The chord has only allowed intervals. | The printout and the recording get their ending from one function, but what's printed is only tested. So are that every round can be recorded, that a hold has no fresh start, its vowel, and the file's length. |
+| Every syllable gets exactly one note, within the singers' ranges. | A round has as many notes as syllables, and they fill the circle with no gap or overlap. Every singer can reach each one, in their own octave. | Splitting the typed verse into syllables, and putting its stresses on strong beats. |
+| Notes that sound together on strong beats form only the allowed intervals. | This holds for what every pair of singers really sings, however many times they go round. Each interval has the right name for its semitones. | Which beats are strong in each time signature. |
+| The controls keep the locks, even if the search gives up. | A lock keeps its pitch, start and length through Regrow, the dials, a change of voice, name or title, and moving or locking other notes. Changing the time or tapping a stress is proved to keep just its pitch. | Nothing beyond the gaps above. |
+| A locked bar is locked all through. | In a finished round, tapping an open bar locks every note that's heard in it, at the pitch that shows, and changes no other lock. A bar counts as locked only if all those notes are. | Which notes a second tap frees. |
+| A lock follows its syllable. | The syllables before and after an edit keep their locks, at the same pitches. Among repeated words, that's proved only for adding or removing syllables at the caret. | Which lock goes where inside the edit, when a deleted lock returns, reading the caret, and old verses with two syllables on one note. |
+| New words of the same shape never move or lose a lock. | With as many syllables on each line, each lock keeps its position and pitch. With the same stresses too, a finished tune stays whole, rhythm included. | Sorting the syllables into lines. |
+| A saved song keeps its locks. | What's saved or put in a link opens with the same dials and voices, and each lock at its pitch, start and length. A finished round opens note for note. All this supposes that the verse reads back the same. | That the verse does read back. Also the title, the names, older versions' songs, a verse that's too long to set, the browser's storage and the songbook. |
+| Changing the singers, gap, ranges, octaves, intervals or tempo doesn't lose a tune that fits. | The tune stays, unless a dial is turned straight back. Then its earlier tune returns, and one Undo brings back the other. A range that a drag only passes changes neither the song nor its history. Key, Time, Leaps and Bounce aren't covered, since they regrow the tune. | Telling when a slider is let go. |
+| Regrow never leaves a finished round stuck. | It always gives a finished round, though that may be the same one. | That it finds a new tune. |
+| A singer's new range keeps the tune if it can. | When the page chooses their octave, it picks one that keeps the tune, if any does. | The order in which octaves are tried, the choice when none keeps the tune, and restoring the octave on turning back. |
+| Moving a tune shifts every note alike. | Every note and the key move by the same number of semitones. The rhythm, which notes are locked, the words and the other dials stay, and one Undo takes it back. A finished tune's move is refused only if the result wouldn't be a round, and then nothing changes. | That only someone's reach or G2–A5 can stop a move, and the reason that's given. |
+| Keep my tune offers the smallest move that works. | Once the tune that the page remembers is replaced or stuck, there's an offer whenever some move makes it a round for the present singers, and it's the smallest such move. Taking it keeps the same notes locked and moves them all alike, and one Undo takes it back. | Which tune the page remembers, and what ends the offer. |
+| If the search gives up, it points to the troublesome bars. | It names just the bars where the notes that it blames start. It blames every lock that's out of someone's reach or clashes with another lock, and never gives those reasons falsely. That it names at least one bar is checked on every call. | That it gives up only after failing to find a harmony, that it names every place where it failed, and which notes it blames there. These are tested by trying every tune on small cases. Also the singers and pitches in the advice. |
+| The choir sings the score. | No singer has a note before their entry. From then on each aims at the score's pitch, in their own octave and range, until the recording's last chord. | That they can be heard, in tune and in time, which is tested by measuring the sound. Also muting. |
+| The recording ends together, on a held chord. | The ending that's worked out has only allowed intervals. It begins as the last singer reaches the last syllable for the second time, or on the next strong beat if that chord would clash. By then everyone has reached that syllable twice. A choir that's given this ending holds those notes for two bars with no dip, and stops at one moment. | That the recording sings this ending and the printout gives it, and that every round can be recorded. Also a hold's vowel, that it has no fresh start, and the file's length. |
 
-The search has a budget, so it can give up on a round that's possible. Until that runs out, the solver is proved to miss no way of fitting the key's notes to a knot.
+The last two rules are proved for singers who come in one after another, a gap apart. The numbers round the circle and the printed directions aren't covered, and they bring a singer in too soon if the wait is a whole verse or more. REVIEWS.md has the case.
 
-Everything else is only tested: that the tunes are singable, how notes are spelled, the drawing, the list of singers, and the downloads. No test judges whether the voices are pleasant.
+The search has a budget of guesses, so it can give up on a round that's possible. It solves each group of notes that meet on strong beats by itself. Until the budget runs out, it's proved to miss no way of fitting the key's notes to such a group.
+
+Everything else is only tested, such as that the tunes are singable, how notes are spelled, and the downloads. No test judges whether the voices are pleasant.
 
 ## The code
 
