@@ -157,6 +157,20 @@ test "a name, or a press that changes nothing, leaves the offer, and taking it k
   expect key_and_start(tab) == "C major. Start on E4" and tab.value("Name of singer 1") == "Jo"
 }
 
+test "a Regrow that leaves the search stuck leaves the offer, and is no step for Undo" {
+  tab = open_tab("/")
+  for control in ["Lock bar 7", "Mixed", "Regrow", "Regrow", "Regrow"] { tab.click(control) }
+  expect offer(tab) == "Your earlier tune fits 2 semitones lower, in C major."
+  if each(true, false) {
+    tab.click("Keep my tune")
+    expect letters(tab)[..4] == ["E", "C", "D", "C"]
+  } else {
+    tab.click("Undo")
+    expect letters(tab).join(" ") == opening_letters and key_and_start(tab).starts_with("D major")
+    expect locked_letters(tab) == ["D", "B", "A", "G"]
+  }
+}
+
 test "any other change, Undo or a reload ends the offer" {
   set_time_limit(2m)
   tab = mixed_with_a_lock()
