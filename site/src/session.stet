@@ -123,6 +123,9 @@ pub fn Session.regrow(edit self, seed: Int) {
   claim keeps_locks(before.notes, @tune().notes) and keeps_locked_rhythm(before, @tune())
   claim if (old @current.outcome) is :found(_) { @current.outcome is :found(_) }
 
+  // If it finds no round, it costs the family nothing: not their tune, the offer or a step of Undo.
+  claim if @current.outcome is :stuck(_) { identical(self, old self) }
+
   @commit(@current.with_tune(edits.regrow(@tune(), seed)))
 }
 

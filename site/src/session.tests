@@ -306,6 +306,42 @@ test "wherever drags pass, they leave the song and the history that going straig
   }
 }
 
+// The words, the dials and the notes that have a head on the score.
+fn in_sight(shown: Song) -> (Verse, Dials, List<Note?>) {
+  tune = shown.tune()
+  notes = if shown.outcome is :found(_) { tune.notes.map(note => some(note)) } else { locks(tune) }
+  (tune.verse, tune.dials, notes)
+}
+
+type Press = regrow | lock_bar(u8) | unlock_all | same_setting(Dial) | move(Bool) | take_offer
+
+test "a press that changes nothing in sight leaves the offer and the history, even while stuck" (
+  range: (Lowest, Highest),
+  presses: [Press; 4],
+) {
+  set_time_limit(2m)
+  var work = opening()
+  work.turn(:range, Dials { ..work.tune().dials, low: range.0, high: range.1 }, 1)
+  for seed, press in presses {
+    before = copy work
+    match press {
+      :regrow => work.regrow(seed)
+      :lock_bar(pick) => work.toggle_bar(pick % before.tune().bars, seed)
+      :unlock_all => work.toggle_locks(
+        before.tune().positions().filter(i => before.tune().notes[i].is_locked()),
+        seed,
+      )
+      :same_setting(dial) => work.turn(dial, before.tune().dials, seed)
+      :move(is_up) => _ = work.move_tune(if is_up { 1 } else { -1 })
+      :take_offer => work.take_offer()
+    }
+
+    if in_sight(work.current) == in_sight(before.current) {
+      expect work.offer() == before.offer() and trail(work) == trail(before)
+    }
+  }
+}
+
 test "abandoning a run that changed nothing leaves the step before it alone" {
   var work = opening()
   work.regrow(2)
