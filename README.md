@@ -26,7 +26,7 @@ The score reads clockwise from the colored 1. Higher notes are further out, and 
 - A name has up to 12 characters, where an emoji or a letter with its accents is one. A name of only spaces is none. Names never change the tune.
 - Singers who are dropped by How many keep their names and voices, but limit nothing and aren't listed. Once one of the rest has a name or a voice, the page, the printout and the SVG score list each one's number, name and first sung note. While the search is stuck, that note shows only if it's locked.
 - Tune up and Tune down move a finished tune, its locks and its key by a semitone, as one Undo step. A move out of anyone's reach, or beyond G2–A5, is refused with the reason.
-- When a run of changes to ranges, voices or How many has replaced a finished tune or left it stuck, Keep my tune offers the tune from before the run, by the smallest move that makes it a round for the singers as they now are. A run that begins while the search is stuck counts from its first finished tune. Taking the offer is one Undo step. Typing a name leaves the offer, and so does a press that changes nothing. Any other change to the song, Undo, Redo or a reload ends it.
+- When a run of changes to ranges, voices or How many has replaced a finished tune or left it stuck, Keep my tune offers the tune from before the run, by the smallest move that makes it a round for the singers as they now are. A run that begins while the search is stuck counts from its first finished tune. Taking the offer is one Undo step. Typing a name leaves the offer, and so does a press that changes nothing, such as a Regrow that stays stuck. Any other change to the song, Undo, Redo or a reload ends it.
 - There are twelve keys, and in minor, D♭ and A♭ are called C♯ and G♯. A key's notes are spelled as its signature has them, so F♯ major has E♯, and E♭ minor has C♭.
 
 ### Ending together
@@ -51,7 +51,7 @@ The score reads clockwise from the colored 1. Higher notes are further out, and 
 - A tune that still fits stays when you change the singers, gap, ranges, octaves, intervals or tempo. The exception is turning a dial straight back to where it has rested, which brings back the tune that it had there. Undo then returns the one that gave way.
 - In a drag of a range, only where the thumb is picked up and let go count. The score follows it, keeping the tune from the pickup wherever that fits, but nothing on the way is saved or becomes a step. Undo in the middle of a drag takes back just the drag. An arrow key lets the thumb go at each step.
 - A key that regrows, sings or locks, such as R or S, acts once for each press. The keys for Undo, Redo and moving a note repeat while they're held.
-- While the search is stuck, only the locked notes show, and nothing can be sung or exported.
+- While the search is stuck, only the locked notes show, and nothing can be sung or exported. A Regrow that still finds no round is as if it hadn't been pressed.
 - The song is saved as you go, even while its verse is too long to set. Each tab has its own, and the next visit opens the one that changed last. Your song goes in the songbook before another replaces it, whether that's a link, an example, a round from the songbook or another tab's.
 - Vowels are guessed from English spelling, and are sometimes wrong.
 
@@ -76,6 +76,7 @@ Three gaps apply to all the rules:
 | A saved song keeps its locks. | What's saved or put in a link opens with the same dials and voices, and each lock at its pitch, start and length. A finished round opens note for note. All this supposes that the verse reads back the same. | That the verse does read back. Also the title, the names, older versions' songs, a verse that's too long to set, the browser's storage and the songbook. |
 | Changing the singers, gap, ranges, octaves, intervals or tempo doesn't lose a tune that fits. | The tune stays, unless a dial is turned straight back. Then its earlier tune returns, and one Undo brings back the other. A range that a drag only passes changes neither the song nor its history. Key, Time, Leaps and Bounce aren't covered, since they regrow the tune. | Telling when a slider is let go. |
 | Regrow never leaves a finished round stuck. | It always gives a finished round, though that may be the same one. | That it finds a new tune. |
+| A Regrow that stays stuck costs nothing. | The song, its history and the offer of Keep my tune are just as they were. | That other presses which change nothing in sight leave them too. |
 | A singer's new range keeps the tune if it can. | When the page chooses their octave, it picks one that keeps the tune, if any does. | The order in which octaves are tried, the choice when none keeps the tune, and restoring the octave on turning back. |
 | Moving a tune shifts every note alike. | Every note and the key move by the same number of semitones. The rhythm, which notes are locked, the words and the other dials stay, and one Undo takes it back. A finished tune's move is refused only if the result wouldn't be a round, and then nothing changes. | That only someone's reach or G2–A5 can stop a move, and the reason that's given. |
 | Keep my tune offers the smallest move that works. | Once the tune that the page remembers is replaced or stuck, there's an offer whenever some move makes it a round for the present singers, and it's the smallest such move. Taking it keeps the same notes locked and moves them all alike, and one Undo takes it back. | Which tune the page remembers, and what ends the offer. |

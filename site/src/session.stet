@@ -126,7 +126,8 @@ pub fn Session.regrow(edit self, seed: Int) {
   // If it finds no round, it costs the family nothing: not their tune, the offer or a step of Undo.
   claim if @current.outcome is :stuck(_) { identical(self, old self) }
 
-  @commit(@current.with_tune(edits.regrow(@tune(), seed)))
+  regrown = edits.regrow(@tune(), seed)
+  if regrown is :found(_) { @commit(@current.with_tune(regrown)) }
 }
 
 pub fn Session.rename(edit self, title: Str) {
