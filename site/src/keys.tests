@@ -1,5 +1,5 @@
 import test_tabs { BrowserTab, open_tab }
-import ./page_helpers { FakeSpeakers, letters, locked_letters }
+import ./page_helpers { FakeSpeakers, letters, locked_letters, opening_letters, saved_notes }
 import ./singing/speakers { Speakers }
 
 with test_tabs, Speakers = FakeSpeakers {}
@@ -84,4 +84,38 @@ test "the keys for Undo, Redo and moving a note repeat" {
   tab.focus("Note 1, Light")
   hold(tab, "up", 2)
   expect locked_letters(tab) == ["B"]
+}
+
+fn type_on(tab: BrowserTab, field: Str, keys: Str) {
+  tab.press_in(field, "ctrl+end")
+  for key in keys.chars {
+    tab.press(if key == ' ' { "space" } else { "{key}" })
+  }
+}
+
+test "Ctrl+Z in the verse brings back the tune with the words, and Ctrl+Shift+Z the later one" {
+  set_time_limit(2m)
+  tab = open_tab("/")
+  words = tab.value("Verse")
+  type_on(tab, "Verse", " la la")
+  longer = saved_notes(tab)
+  tab.press("ctrl+z")
+  expect tab.value("Verse") == words and letters(tab).join(" ") == opening_letters
+  expect tab.is_disabled("Undo") and tab.is_focused("Verse")
+  tab.press("ctrl+shift+z")
+  expect tab.value("Verse") == "{words} la la" and saved_notes(tab) == longer
+}
+
+test "Ctrl+Z in the title takes back the song's last change, and the focus stays there" {
+  set_time_limit(2m)
+  tab = open_tab("/")
+  words = tab.value("Verse")
+  type_on(tab, "Verse", " la")
+  tab.click("2 singers")
+  tab.press_in("Title", "ctrl+z")
+  expect tab.attribute("3 singers", "aria-pressed") == "true"
+  expect tab.value("Verse") == "{words} la" and tab.is_focused("Title")
+  tab.press("ctrl+z")
+  expect tab.value("Verse") == words and letters(tab).join(" ") == opening_letters
+  expect tab.is_focused("Title")
 }
