@@ -1,4 +1,5 @@
-import test_tabs { BrowserTab, open_tab }
+import random
+import test_tabs { BrowserTab, css, open_tab }
 import ./page_helpers { FakeSpeakers, letters, locked_letters, opening_letters, saved_notes }
 import ./singing/speakers { Speakers }
 
@@ -118,4 +119,59 @@ test "Ctrl+Z in the title takes back the song's last change, and the focus stays
   tab.press("ctrl+z")
   expect tab.value("Verse") == words and letters(tab).join(" ") == opening_letters
   expect tab.is_focused("Title")
+}
+
+const fields: List<Text> = ["Verse", "Title", "Name of singer 1"]
+
+// All that Undo or Redo could change.
+fn state(tab: BrowserTab) -> (List<Text>, List<Text>, Text?, Bool, Bool) {
+  (
+    fields.map(field => tab.value(field)),
+    tab.texts(css("#engraving text, .offer")),
+    tab.stored(:local, "song"),
+    tab.is_disabled("Undo"),
+    tab.is_disabled("Redo"),
+  )
+}
+
+// With this, two tabs that make the same changes grow the same tunes.
+data OneSeed {}
+
+OneSeed is Random {
+  fn below(self, _n: Int) -> Int { 0 }
+  fn bytes(self, n: Int) -> List<u8> { List.filled(n, u8(0)) }
+}
+
+test "after any changes, a key for Undo or Redo in any field does just what its button does"
+    with Random = OneSeed {} {
+  set_time_limit(3m)
+  var rng = random.new(each(0..4))
+  (by_key, by_button) = (open_tab("/", browser: "key"), open_tab("/", browser: "button"))
+  for _ in 0..24 {
+    field = fields[rng.below(fields.size)]
+    match rng.below(6) {
+      0 | 1 => {
+        typed = [" la la", "s", " "][rng.below(3)]
+        for tab in [by_key, by_button] { type_on(tab, field, typed) }
+      }
+      2 => {
+        control = ["2 singers", "Mixed", "Lock bar 7", "Regrow"][rng.below(4)]
+        for tab in [by_key, by_button] { tab.click(control) }
+      }
+      else => {
+        (button, key) = [
+          ("Undo", "ctrl+z"),
+          ("Undo", "meta+z"),
+          ("Redo", "ctrl+shift+z"),
+          ("Redo", "ctrl+y"),
+        ][rng.below(4)]
+        by_key.press_in(field, key)
+        expect by_key.is_focused(field)
+        by_button.focus(field)
+        if by_button.is_enabled(button) { by_button.click(button) }
+      }
+    }
+
+    expect state(by_key) == state(by_button)
+  }
 }
