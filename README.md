@@ -50,6 +50,7 @@ The score reads clockwise from the colored 1. Higher notes are further out, and 
 - A burst is one step for Undo, which has 200. It ends when you type in another place, wipe out or paste over several syllables at once, or leave the field.
 - A tune that still fits stays when you change the singers, gap, ranges, octaves, intervals or tempo. The exception is turning a dial straight back to where it has rested, which brings back the tune that it had there. Undo then returns the one that gave way.
 - In a drag of a range, only where the thumb is picked up and let go count. The score follows it, keeping the tune from the pickup wherever that fits, but nothing on the way is saved or becomes a step. Undo in the middle of a drag takes back just the drag. An arrow key lets the thumb go at each step.
+- The keys for Undo and Redo do just what those buttons do, in the verse, the title and a name too, and leave the focus where it is. In a field, Ctrl+Y also redoes, and the browser's own Undo is the page's.
 - A key that regrows, sings or locks, such as R or S, acts once for each press. The keys for Undo, Redo and moving a note repeat while they're held.
 - While the search is stuck, only the locked notes show, and nothing can be sung or exported. A Regrow that still finds no round is as if it hadn't been pressed.
 - The song is saved as you go, even while its verse is too long to set. Each tab has its own, and the next visit opens the one that changed last. Your song goes in the songbook before another replaces it, whether that's a link, an example, a round from the songbook or another tab's.

@@ -14,10 +14,23 @@ const commands: List<Command<Deed>> = [
   Command { id: :put_down, label: "Put a note down", keys: "escape" },
 ]
 
+// The listener would leave these to a text field, whose own history has the words but not the tune.
+const taken_from_fields: List<Command<Deed>> = commands.filter(it => it.id is :undo | :redo)
+  + [Command { id: :redo, label: "Redo a change", keys: "mod+y" }]
+
 var listener = shortcuts.Listener()
 
+fn deed_of(event: KeyEvent) -> Deed? {
+  if event.in_text_field {
+    outside = KeyEvent { ..event, in_text_field: false }
+    if @listener.press(outside, taken_from_fields) is some(deed) { return deed }
+  }
+
+  @listener.press(event, commands)
+}
+
 pub fn press(event: KeyEvent) {
-  deed = @listener.press(event, commands) else return
+  deed = deed_of(event) else return
   if event.repeat and deed is :sing | :regrow { return }
   match deed {
     :sing => player.toggle()
@@ -26,6 +39,17 @@ pub fn press(event: KeyEvent) {
     :redo => studio.step_forward()
     :put_down => picking.put_down()
   }
+}
+
+// The browser has other ways into a field's own history, such as its Edit menu.
+pub fn take_over_history(event: TextEvent) {
+  match event.input_type {
+    "historyUndo" => studio.step_back()
+    "historyRedo" => studio.step_forward()
+    else => return
+  }
+
+  event.prevent_default()
 }
 
 // A browser clicks a button again and again while Enter is held on it.

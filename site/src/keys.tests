@@ -121,6 +121,23 @@ test "Ctrl+Z in the title takes back the song's last change, and the focus stays
   expect tab.is_focused("Title")
 }
 
+test "with nothing to undo or redo, the keys leave even a space that was just typed" {
+  set_time_limit(2m)
+  tab = open_tab("/")
+  words = tab.value("Verse")
+  type_on(tab, "Verse", " ")
+  for key in ["ctrl+z", "ctrl+shift+z"] { tab.press(key) }
+  expect tab.value("Verse") == "{words} "
+}
+
+test "after Ctrl+Z in the verse, typing goes on where the change was" {
+  set_time_limit(2m)
+  tab = open_tab("/")
+  tab.press_in("Verse", "ctrl+home")
+  for key in ["end", "space", "o", "h", "ctrl+z", "!"] { tab.press(key) }
+  expect tab.value("Verse").lines()[0] == "*Light the *lan-tern, *close the *door,!"
+}
+
 const fields: List<Text> = ["Verse", "Title", "Name of singer 1"]
 
 // All that Undo or Redo could change.

@@ -23,7 +23,9 @@ var last_caret = Caret("", 0)
 var good_text = @work.tune().verse.typed()
 
 pub live current = @work.shown()
-pub live can_undo = @work.history.can_undo()
+
+// A drag can be taken back, though it's no step yet.
+pub live can_undo = @work.history.can_undo() or @current != @work.current
 pub live can_redo = @work.history.can_redo()
 pub live offer = @work.offer()
 pub live tune = @current.tune()
@@ -115,11 +117,13 @@ pub fn toggle_locks(notes: [Int]) { @work.toggle_locks(notes, new_seed()) }
 pub fn toggle_bar(bar: Int) { @work.toggle_bar(bar, new_seed()) }
 
 pub fn step_back() {
+  if not @can_undo { return }
   @work.step_back()
   retype()
 }
 
 pub fn step_forward() {
+  if not @can_redo { return }
   @work.step_forward()
   retype()
 }
