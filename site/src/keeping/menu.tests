@@ -61,6 +61,19 @@ test "the recording lasts until the third singer's last syllable has been held f
   expect file.name == "Light-the-Lantern.wav" and file.body.size / (240 * 4) == 3325
 }
 
+test "a recording that's asked for while another is being made arrives after it" {
+  set_time_limit(2m)
+  tab = open_tab("/")
+  for tempo in ["60", "160"] {
+    tab.type("Tempo", tempo)
+    for control in ["Keep", "Download a recording"] { tab.click(control) }
+  }
+
+  expect tab.downloads().is_empty()
+  expect becomes_true(5s, () => tab.downloads().size == 2)
+  expect tab.downloads().map(file => file.body.size / (240 * 4)) == [8700, 3325]
+}
+
 test "making a recording leaves the song as it was, with nothing to undo" {
   tab = open_tab("/")
   for control in ["Keep", "Download a recording"] { tab.click(control) }
