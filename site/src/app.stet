@@ -2,6 +2,7 @@ import site
 import widgets/toasts
 import widgets/tooltips
 import ./keeping/printout { Printout }
+import ./keeping/recorder { Recorder, WorkerRecorder }
 import ./keeping/songbook { Songbook }
 import ./keys { KeysPanel }
 import ./panels/controls { HarmonyPanel, SingersPanel, TunePanel, VoicesPanel }
@@ -15,7 +16,7 @@ import ./singing/speakers { BrowserSpeakers, Speakers }
 // The built site works from any folder.
 const config = site.Config { base: "./" }
 
-with Speakers = BrowserSpeakers {}
+with Speakers = BrowserSpeakers {}, Recorder = WorkerRecorder {}
 
 view Page() {
   <main class="workshop" on.keydown={keys.press(event)} on.beforeinput={keys.take_over_history(event)}>

@@ -1,11 +1,10 @@
 // Gives the family its round as a file.
 import browser
 import unicode
-import worker
 import widgets/toasts
 import ../score/roster
-import ../singing/recording
 import ../studio
+import ./recorder { Recorder }
 
 const score_styles: Str = embed "../../score.css"
 
@@ -40,7 +39,7 @@ pub action download_recording() {
   round = studio.finished else return
   name = file_name(studio.current.title, "wav")
   toasts.show("Making the recording…", duration: 2s)
-  if await worker.run(() => recording.record(round)) is some(bytes) {
+  if await Recorder.record(round.draft) is :made(bytes) {
     Files.download(Files.from_bytes(name, "audio/wav", bytes))
   } else {
     toasts.show("The recording couldn't be made.", kind: :error)
