@@ -53,6 +53,7 @@ The score reads clockwise from the colored 1. Higher notes are further out, and 
 - The keys for Undo and Redo do just what those buttons do, in the verse, the title and a name too, and leave the focus where it is. In a field, Ctrl+Y also redoes, and the browser's own Undo is the page's.
 - A key that regrows, sings or locks, such as R or S, acts once for each press. The keys for Undo, Redo and moving a note repeat while they're held.
 - While the search is stuck, only the locked notes show, and nothing can be sung or exported. A Regrow that still finds no round is as if it hadn't been pressed.
+- Each request for a recording gives its own file, in the order asked, of the song as it was at that press. The page shows that it's making one until the last has arrived or failed. A failure names its file, stays until it's dismissed, and doesn't stop the rest.
 - The song is saved as you go, even while its verse is too long to set. Each tab has its own, and the next visit opens the one that changed last. Your song goes in the songbook before another replaces it, whether that's a link, an example, a round from the songbook or another tab's.
 - Vowels are guessed from English spelling, and are sometimes wrong.
 

@@ -1,6 +1,7 @@
 import site
 import widgets/toasts
 import widgets/tooltips
+import ./keeping/downloads { RecordingNotice }
 import ./keeping/printout { Printout }
 import ./keeping/recorder { Recorder, WorkerRecorder }
 import ./keeping/songbook { Songbook }
@@ -33,6 +34,7 @@ view Page() {
     </section>
     <div class="left"><WordsPanel/><Songbook/></div>
     <div class="right"><SingersPanel/><VoicesPanel/><HarmonyPanel/><TunePanel/><KeysPanel/></div>
+    <RecordingNotice/>
     <toasts.ToastList/>
     <tooltips.Tooltips/>
   </main>

@@ -2,6 +2,7 @@
 import browser
 import unicode
 import widgets/toasts
+import ../music/round { Round }
 import ../score/roster
 import ../studio
 import ./recorder { Recorder }
@@ -33,17 +34,26 @@ fn fit_for_xml(text: Str) -> Text {
   fit
 }
 
-pub action download_recording() {
-  skip if running
+// The song is taken at the press, since it may have changed by the time that its turn comes.
+pub fn download_recording() {
+  finished = studio.finished else return
+  make_recording(finished, file_name(studio.current.title, "wav"))
+}
 
-  round = studio.finished else return
-  name = file_name(studio.current.title, "wav")
-  toasts.show("Making the recording…", duration: 2s)
-  if await Recorder.record(round.draft) is :made(bytes) {
+action make_recording(finished: Round, name: Text) {
+  queue if running
+
+  if await Recorder.record(finished.draft) is :made(bytes) {
     Files.download(Files.from_bytes(name, "audio/wav", bytes))
   } else {
-    toasts.show("The recording couldn't be made.", kind: :error)
+    toasts.show("The recording {name} couldn't be made.", kind: :error, duration: 0s)
   }
+}
+
+pub view RecordingNotice() {
+  <div class="notice" role="status">
+    if make_recording.running { <p><span class="spinner"></span>"Making a recording…"</p> }
+  </div>
 }
 
 fn file_name(title: Str, extension: Str) -> Text {

@@ -53,11 +53,11 @@ test "each failure is reported by name, and stops no other" with Recorder = Fail
     ask(tab, title)
   }
 
-  // Someone who has walked away still finds out.
+  // Someone who has walked away still finds out. The newest toast comes first.
   wait(1m)
   expect not is_busy(tab)
   expect tab.downloads().map(file => file.name)
     == requests.filter(it => it.1 == 3).map(it => "{it.0}.wav")
-  expect tab.texts(css(`[data-kind="error"]`))
+  expect tab.texts(css(`[data-kind="error"]`)).reversed()
     == requests.filter(it => it.1 == 2).map(it => "The recording {it.0}.wav couldn't be made. ×")
 }

@@ -8,7 +8,7 @@ import ./saved
 const marker = "round="
 
 pub action copy_link() {
-  skip if running
+  overlap if running
 
   page_address = window.location.href.cut('#').0
   if await Clipboard.write("{page_address}#{marker}{saved.to_code(studio.current)}") {

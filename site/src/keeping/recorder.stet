@@ -1,4 +1,5 @@
 // Makes a recording on another core. It's behind a port so that a test can make it fail.
+import tasks
 import worker
 import ../music/draft { Draft }
 import ../music/round { Round }
@@ -14,6 +15,10 @@ pub data WorkerRecorder {}
 pub WorkerRecorder is Recorder {
   fn record(self, tune: Draft) -> Recorder.record {
     finished = Round.of(tune) else panic("only a round is recorded")
-    :made(await worker.run(() => recording.record(finished)) else return :failed)
+    bytes = await tasks.isolated(() => await worker.run(() => recording.record(finished))) catch _ {
+      return :failed
+    }
+
+    :made(bytes else return :failed)
   }
 }
