@@ -34,6 +34,13 @@ pub fn head_of(tab: BrowserTab, note: Int) -> Spot {
   spot(tab, "#engraving {nth(".note", note)} .head")
 }
 
+pub fn open_with_verse(words: Str) -> BrowserTab {
+  tab = open_tab("/")
+  tab.press_in("Verse", "ctrl+a")
+  tab.paste("Verse", words)
+  tab
+}
+
 pub fn letters(tab: BrowserTab) -> List<Text> { tab.texts(css("#engraving .note")) }
 
 pub fn locked_letters(tab: BrowserTab) -> List<Text> { tab.texts(css("#engraving .note.locked")) }
