@@ -1,5 +1,6 @@
 // Measures the words and the numbers where Chromium really draws them.
 import math { tau }
+import random { Rng }
 import test_tabs { BrowserTab, css }
 import ../page_helpers { FakeSpeakers, nth, open_with_verse }
 import ../singing/speakers { Speakers }
@@ -35,10 +36,7 @@ data Mark { x: F64, y: F64, width: F64, height: F64 }
 
 fn marks(tab: BrowserTab, selector: Str) -> List<Mark> {
   paper = tab.bounding_box(css("#engraving .paper"))
-  radius = tab.attribute(css("#engraving .paper"), "r")?.to_float() else panic("it has a radius")
-
-  // The paper's box takes in half of its outline.
-  scale = 2.0 * (radius + 1.0) / paper.width
+  scale = 2.0 * number_in(tab, ".paper", "r") / paper.width
   tab.bounding_boxes(css("#engraving {selector}")).map(box => Mark {
     x: scale * (box.x + box.width / 2.0 - paper.x - paper.width / 2.0),
     y: scale * (box.y + box.height / 2.0 - paper.y - paper.height / 2.0),
@@ -102,4 +100,98 @@ test "Are You Sleeping has the 3 at Morn-, on the screen, on paper and in the fi
     place = tab.attribute(css("#engraving {drawn}"), "transform") else panic("it has a place")
     expect tab.downloads()[0].text().contains("transform=\"{place}\"")
   }
+}
+
+fn number_in(tab: BrowserTab, selector: Str, attribute: Str) -> F64 {
+  tab.attribute(css("#engraving {selector}"), attribute)?.to_float()
+    else panic("{selector} has no {attribute}")
+}
+
+fn word_size(tab: BrowserTab) -> F64 { number_in(tab, "g:has(> .lyric)", "font-size") }
+
+// A word's own box, which is turned by `slant` radians.
+data Slab { x: F64, y: F64, slant: F64, length: F64, height: F64 }
+
+fn slabs(tab: BrowserTab) -> List<Slab> {
+  (words, height) = (marks(tab, ".lyric"), 1.1 * word_size(tab))
+  List.filled_by(words.size, i => {
+    moves = tab.attribute(css("#engraving {nth(".lyric", i)}"), "transform") else ""
+    degrees = moves.split_text("rotate(").list().filter_map(it => it.cut(')').0.to_float()).sum()
+    (word, slant) = (words[i], degrees * tau / 360.0)
+    length = (word.width + word.height) / (slant.cos().abs() + slant.sin().abs()) - height
+    Slab { x: word.x, y: word.y, slant, length, height }
+  })
+}
+
+// How far it reaches from its middle, in this direction.
+fn Slab.reach(self, way: F64) -> F64 {
+  (@length * (way - @slant).cos().abs() + @height * (way - @slant).sin().abs()) / 2.0
+}
+
+// Two boxes are apart just if some side of one has all of the other beyond it.
+fn are_apart(a: Slab, b: Slab) -> Bool {
+  [a.slant, a.slant + tau / 4.0, b.slant, b.slant + tau / 4.0].any(
+    way => ((a.x - b.x) * way.cos() + (a.y - b.y) * way.sin()).abs() > a.reach(way) + b.reach(way)
+  )
+}
+
+fn expect_readable(tab: BrowserTab) {
+  expect_words_at_their_notes(tab)
+  words = slabs(tab)
+  for i, word in words {
+    expect words[..i].all(other => are_apart(word, other))
+    outward = word.y.atan2(word.x)
+    expect word.x.hypot(word.y) + word.reach(outward) < number_in(tab, ".paper", "r")
+  }
+
+  expect numbered(tab)[0] == 0
+  expect word_size(tab) >= 1.15 * number_in(tab, "{nth(".note", 0)} circle", "r") - 0.05
+}
+
+const plain_words: List<Text> = ["a", "I", "the", "mum-my", "Wow!", "through", "strengths,", "café"]
+
+const wide_words: List<Text> = [
+  "WWWWWWWWWWWWWW", "mmmmmmmmmmmmmm", "ЩЖЮШ", "щюжм", "a🎵🎵🎵", "H@%&", "2027", "OHOHOH", "o",
+]
+
+// Its lines are long or short, and slow or quick.
+fn any_verse(words: [Text], edit rng: Rng) -> Text {
+  var typed = ""
+  for _ in 0..1 + rng.below(8) {
+    pace = 1 + rng.below(4)
+    for i in 0..1 + rng.below(8) {
+      typed.add("{if i % pace == pace / 3 { "*" } else { "" }}{words[rng.below(words.size)]} ")
+    }
+
+    typed.add("\n")
+  }
+
+  typed
+}
+
+test "any verse has each word at its own note, clear of the others, and as large as the letters" {
+  set_time_limit(3m)
+  var rng = random.new(each(0..12))
+  tab = open_still(any_verse(if rng.below(3) == 0 { wide_words } else { plain_words }, edit rng))
+  tab.click(["4/4", "3/4", "6/8"][rng.below(3)])
+  tab.type("Bounce", "{rng.below(5)}")
+  expect tab.count(css(".alert")) == 0
+  expect_readable(tab)
+  expect_taps_pick_their_notes(tab)
+}
+
+test "so do the longest verses, however slow, quick or wide their syllables are" {
+  set_time_limit(3m)
+  wide = "W".repeat(14)
+  tab = open_still(
+    each(
+      "*la\n".repeat(80),
+      "*{wide} {wide} {wide} {wide} ".repeat(20),
+      "*la\n".repeat(72) + "*a b c d *{wide} {wide} {wide} {wide}\n",
+    )
+  )
+
+  tab.type("Bounce", "4")
+  expect tab.count(css(".lyric")) == 80
+  expect_readable(tab)
 }
