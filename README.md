@@ -18,6 +18,8 @@ It's written in Stet, whose pages are experimental. This one has been tried only
 
 The score reads clockwise from the colored 1. Higher notes are further out, and a note's ribbon shows how long it lasts. Each singer begins when the first one reaches their number.
 
+Round the circle, each syllable is nearer to its own note than to any other, and overlaps no other. Tapping it picks that note. The words run along the circle where they fit, and otherwise point outward. They're never smaller than the notes' letters. A word on a very quick note may stand further out, and so does a number that shares its place with another. The paper grows to hold them, so no verse within the limits of 80 syllables and 14 characters to a syllable is too crowded, but a crowded score shows and prints smaller. The words' widths are guessed generously, so an unusually wide font could still make two touch.
+
 ### Voices, and moving the tune
 
 - The score and the locks hold the written tune, which stays within G2–A5. A singer with their own range sings it as written, an octave lower or an octave higher. The others sing it as written, in the shared range, which limits only them. The score's "Start on", and the hum of a picked note, are as written. Ranges and intervals apply to what's really sung, and a note moves only where everyone can reach it.

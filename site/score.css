@@ -9,6 +9,8 @@
 .score .bar-number, .score .legend { fill: #6d5b40 }
 .score .legend { font-size: 18px }
 .score .title { font-style: italic; font-weight: 700 }
+/* Otherwise a small score's words are rounded to whole pixels, and outgrow their room. */
+.score .lyric { text-rendering: geometricPrecision }
 .score .stressed { font-weight: 700 }
 .score .seed { fill: #bfae8a }
 

@@ -20,7 +20,11 @@ const config = site.Config { base: "./" }
 with Speakers = BrowserSpeakers {}, Recorder = WorkerRecorder {}
 
 view Page() {
-  <main class="workshop" on.keydown={keys.press(event)} on.beforeinput={keys.take_over_history(event)}>
+  <main
+    class="workshop"
+    on.keydown={keys.press(event)}
+    on.beforeinput={keys.take_over_history(event)}
+  >
     <hgroup class="masthead">
       <h1>"A Round for Us"</h1>
       <p>"Grow one tune that harmonizes with itself when you each start a few bars apart."</p>

@@ -3,6 +3,7 @@ import browser
 import unicode
 import widgets/toasts
 import ../music/round { Round }
+import ../score/lettering { Lettering }
 import ../score/roster
 import ../studio
 import ./recorder { Recorder }
@@ -12,9 +13,10 @@ const score_styles: Str = embed "../../score.css"
 // The circle in the file is the engraving that's on the screen, so the two can't differ.
 pub fn download_score() {
   engraving = document.get_element_by_id("engraving") else panic("the score is always drawn")
-  (singers, extra_height) = roster.engrave(studio.current)
-  picture = `<svg xmlns="http://www.w3.org/2000/svg" viewBox="-410 -410 820 `
-    + "{820 + extra_height}\"><style>{score_styles}</style>"
+  edge = Lettering(studio.tune).rim + 10.0
+  (singers, extra_height) = roster.engrave(studio.current, edge + 6.0)
+  picture = `<svg xmlns="http://www.w3.org/2000/svg" viewBox="`
+    + "{-edge} {-edge} {2.0 * edge} {2.0 * edge + F64(extra_height)}\"><style>{score_styles}</style>"
     + "{XMLSerializer().serialize_to_string(engraving)}{singers.text()}</svg>"
   name = file_name(studio.current.title, "svg")
   Files.download(Files.from_bytes(name, "image/svg+xml", fit_for_xml(picture)))

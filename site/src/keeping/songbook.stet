@@ -5,6 +5,7 @@ import storage
 import widgets/toasts
 import ../player
 import ../score/engraving { Engraving }
+import ../score/lettering { Lettering }
 import ../song
 import ../studio
 import ./saved { Saved }
@@ -70,6 +71,7 @@ view Entry(entry: Saved) {
 
   <li>
     if @restored is some(kept) {
+      labels = Lettering(kept.tune())
       <button
         class="plain cover"
         aria-label="Open {name(entry)}"
@@ -78,11 +80,12 @@ view Entry(entry: Saved) {
           studio.open(kept)
         }
       >
-        <svg viewBox="-400 -400 800 800" aria-hidden="true">
+        <svg viewBox={labels.view_box()} aria-hidden="true">
           <g class="score">
             <Engraving
               title={kept.title}
               tune={kept.tune()}
+              labels={labels}
               is_finished={kept.outcome is :found(_)}
             />
           </g>

@@ -3,14 +3,15 @@ import unicode/wrapping
 import ../music/draft { Draft, Note }
 import ../music/pitch { Key }
 import ./layout { Layout, hub, move_to, spoke, staff_inner, staff_outer }
+import ./lettering { Lettering, number_radius }
 
 // Until a tune is finished, only its locked notes have a pitch to show.
-pub view Engraving(title: Str, tune: Draft, is_finished: Bool) {
+pub view Engraving(title: Str, tune: Draft, labels: Lettering, is_finished: Bool) {
   live places = Layout(tune)
 
-  <circle class="paper" r={layout.rim - 2.0}/>
+  <circle class="paper" r={labels.rim - 2.0}/>
   <Staff tune={tune} places={@places}/>
-  <Words tune={tune} places={@places}/>
+  <Words tune={tune} labels={labels}/>
   for i, note in tune.notes key i {
     if is_finished or note.is_locked() {
       <NoteMark note={note} in_key={tune.dials.key} places={@places}/>
@@ -22,7 +23,7 @@ pub view Engraving(title: Str, tune: Draft, is_finished: Bool) {
       />
     }
   }
-  <Entries tune={tune} places={@places}/>
+  <Numbers labels={labels}/>
   <Heading title={title} tune={tune} is_finished={is_finished}/>
 }
 
@@ -53,16 +54,25 @@ view Staff(tune: Draft, places: Layout) {
   }
 }
 
-view Words(tune: Draft, places: Layout) {
-  live lyrics = places.lyrics(tune)
+view Words(tune: Draft, labels: Lettering) {
+  live em = labels.font_size
 
-  <g font-size={@lyrics.font_size.to_fixed(1)}>
+  <g font-size={@em} text-anchor={if labels.points_outward { "start" } else { "middle" }}>
     for i, syllable in tune.verse.syllables key i {
+      patch = labels.words[i]
+
+      // The start or the middle of its baseline, once it has been turned.
+      (turn, x, y) = if labels.points_outward {
+        (patch.angle - 90.0, patch.inner + 0.2 * @em, 0.34 * @em)
+      } else {
+        (patch.angle, 0.0, -patch.inner - 0.28 * @em)
+      }
       <text
         class="lyric"
         class.stressed={syllable.is_stressed}
-        y={-layout.lyric_ring}
-        transform="rotate({@lyrics.angles[i].to_fixed(2)})"
+        x={x.to_fixed(1)}
+        y={y.to_fixed(1)}
+        transform="rotate({turn.to_fixed(2)})"
       >
         {syllable.lyric()}
       </text>
@@ -72,7 +82,7 @@ view Words(tune: Draft, places: Layout) {
 
 view NoteMark(note: Note, in_key: Key, places: Layout) {
   live letter = in_key.letter(note.pitch)
-  live font_size = places.head * if @letter.size == 1 { 1.15 } else { 0.95 }
+  live font_size = if @letter.size == 1 { places.letter_size() } else { places.head * 0.95 }
 
   <g
     class="note letter-{in_key.staff_step(note.pitch).floor_mod(7)}"
@@ -86,17 +96,10 @@ view NoteMark(note: Note, in_key: Key, places: Layout) {
   </g>
 }
 
-// Each singer starts from the 1 when the leader reaches their number.
-view Entries(tune: Draft, places: Layout) {
-  live bars = List.filled_by(tune.dials.singers, singer => singer * tune.dials.gap % tune.bars)
-  live upbeat = places.angle(F64(tune.notes[0].start))
-
-  for singer, bar in @bars key singer {
-    // Numbers that share a bar line stand side by side.
-    angle =
-      places.bar_angle(bar) + @upbeat + 4.0 * F64(@bars[..singer].count(other => other == bar))
-    <g class="entry singer-{singer}" transform={move_to(angle, layout.entry_ring)}>
-      <circle r="13"/>
+view Numbers(labels: Lettering) {
+  for singer, patch in labels.numbers key singer {
+    <g class="entry singer-{singer}" transform={move_to(patch.angle, patch.inner + number_radius)}>
+      <circle r={number_radius}/>
       <text y="5.5">"{singer + 1}"</text>
     </g>
   }

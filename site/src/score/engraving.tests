@@ -78,11 +78,11 @@ test "Three Blind Mice has each word at its own note, in every time and after Re
   tab = open_still(blind_mice)
   expect tab.count(css(".lyric")) == 48 and tab.count(css(".alert")) == 0
   expect numbered(tab) == [0, 3, 6]
-  expect_words_at_their_notes(tab)
+  expect_readable(tab)
   expect_taps_pick_their_notes(tab)
   for control in ["Regrow", "3/4", "Regrow", "6/8", "Regrow"] {
     tab.click(control)
-    expect_words_at_their_notes(tab)
+    expect_readable(tab)
   }
 }
 
@@ -92,7 +92,7 @@ test "Are You Sleeping has the 3 at Morn-, on the screen, on paper and in the fi
   for control in ["Keep", "Download the score"] { tab.click(control) }
   for is_printing in [false, true] {
     tab.set_printing(is_printing)
-    expect_words_at_their_notes(tab)
+    expect_readable(tab)
     expect numbered(tab).map(i => tab.texts(css(".lyric"))[i]) == ["Are", "Broth-", "Morn-"]
   }
 
@@ -137,11 +137,11 @@ fn are_apart(a: Slab, b: Slab) -> Bool {
 
 fn expect_readable(tab: BrowserTab) {
   expect_words_at_their_notes(tab)
-  words = slabs(tab)
+  (words, rim) = (slabs(tab), number_in(tab, ".paper", "r"))
   for i, word in words {
     expect words[..i].all(other => are_apart(word, other))
     outward = word.y.atan2(word.x)
-    expect word.x.hypot(word.y) + word.reach(outward) < number_in(tab, ".paper", "r")
+    expect word.x.hypot(word.y) + word.reach(outward) < rim
   }
 
   expect numbered(tab)[0] == 0

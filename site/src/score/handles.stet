@@ -2,6 +2,7 @@
 import ../picking
 import ../studio
 import ./layout { Layout, Point, staff_inner, wedge }
+import ./lettering { Patch }
 
 // `at` is where the pointer has taken the note, which began at `from`.
 data Drag { note: Int, pointer: Int, from: Point, at: Point, has_left: Bool = false }
@@ -9,9 +10,12 @@ data Drag { note: Int, pointer: Int, from: Point, at: Point, has_left: Bool = fa
 // A click may wobble this far and still not be a drag.
 const wobble = 6.0
 
+// A slice reaches past the staff, which gives a finger more to find.
+const slice_outer = 373.0
+
 var drag: Drag? = none
 
-pub view Handles(places: Layout) {
+pub view Handles(places: Layout, words: [Patch]) {
   for i, note in studio.tune.notes key i {
     <g
       class="handle"
@@ -32,10 +36,24 @@ pub view Handles(places: Layout) {
           places.angle(F64(note.start)),
           places.angle(F64(note.end())),
           staff_inner,
-          layout.entry_ring - 11.0,
+          slice_outer,
         )}
       />
     </g>
+  }
+
+  // A word may lie in another note's slice, so it goes over them all.
+  for i, word in words key i {
+    <path
+      class="word-patch"
+      role="presentation"
+      class.picked-word={picking.picked == i}
+      d={wedge(word.angle - word.spread, word.angle + word.spread, word.inner, word.outer)}
+      on.click={
+        picking.pick(i)
+        Window.focus("note-{i}")
+      }
+    />
   }
 
   // A quick note's head lies in the next one's slice, and within its reach. So all the heads go
@@ -98,11 +116,11 @@ fn grab(note: Int, head: Point, event: PointerEvent) {
 }
 
 // The event has to be the whole drawing's, since its width gives the scale.
-pub fn follow(event: PointerEvent, places: Layout) {
+pub fn follow(event: PointerEvent, places: Layout, rim: F64) {
   var held = @drag else return
   if held.pointer != event.id or picking.picked != held.note { return }
 
-  scale = 2.0 * layout.rim / event.width
+  scale = 2.0 * rim / event.width
   held.at = Point { x: held.at.x + event.dx * scale, y: held.at.y + event.dy * scale }
   if (held.at.x - held.from.x).hypot(held.at.y - held.from.y) > wobble { held.has_left = true }
   @drag = held

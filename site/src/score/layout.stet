@@ -6,9 +6,6 @@ import ../music/draft { Draft, Note }
 import ../music/pitch { Key, Pitch }
 
 // These are distances from the center.
-pub const rim = 400.0
-pub const entry_ring = 384.0
-pub const lyric_ring = 351.0
 pub const staff_outer = 340.0
 pub const staff_inner = 200.0
 pub const hub = 168.0
@@ -46,7 +43,7 @@ fn sweep(from: F64, to: F64, radius: F64) -> Text {
   "{half} {point((from + to) / 2.0, radius).pair()} {half} {point(to, radius).pair()}"
 }
 
-fn degrees_across(width: F64, radius: F64) -> F64 { width / radius * 360.0 / tau }
+pub fn degrees_across(width: F64, radius: F64) -> F64 { width / radius * 360.0 / tau }
 
 // The measurements for one tune. `bottom` and `top` are steps of the staff, and `head` is the
 // radius of a note's head.
@@ -79,10 +76,15 @@ pub fn Layout.angle(self, tick: F64) -> F64 { 360.0 * tick / F64(@lap) }
 
 pub fn Layout.bar_angle(self, bar: Int) -> F64 { 360.0 * F64(bar) / F64(@bars) }
 
-// A head is drawn just after its note starts, so that it clears the bar line.
-pub fn Layout.head_angle(self, note: Note) -> F64 {
-  @angle(F64(note.start)) + degrees_across(@head, staff_inner)
+// What marks a tick is drawn just after it, so that a head clears the bar line.
+pub fn Layout.mark_angle(self, tick: Int) -> F64 {
+  @angle(F64(tick)) + degrees_across(@head, staff_inner)
 }
+
+pub fn Layout.head_angle(self, note: Note) -> F64 { @mark_angle(note.start) }
+
+// The font size of a head's letter, when it has no sharp or flat.
+pub fn Layout.letter_size(self) -> F64 { @head * 1.15 }
 
 pub fn Layout.radius(self, sung: Pitch) -> F64 { @step_radius(@key.staff_step(sung)) }
 
@@ -104,37 +106,6 @@ pub fn Layout.tail(self, note: Note) -> Text {
 pub fn Layout.staff_lines(self) -> List<F64> {
   steps = List.filled_by(@top - @bottom + 1, up => @bottom + up)
   steps.filter(step => step % 2 == 0).map(step => @step_radius(step))
-}
-
-pub data Lyrics { font_size: F64, angles: List<F64> }
-
-// Puts each syllable over its note, and then nudges apart those that would touch.
-pub fn Layout.lyrics(self, tune: Draft) -> Lyrics {
-  ems = tune.verse.syllables.map(it => width_in_ems(it.lyric()) + 0.3)
-  font_size = min(23.0, 0.92 * tau * lyric_ring / ems.sum())
-  widths = ems.map(em => degrees_across(em * font_size, lyric_ring))
-  var angles = tune.notes.map(note => @head_angle(note))
-  for _ in 0..200 {
-    if not nudge_apart(edit angles, widths) { break }
-  }
-
-  Lyrics { font_size, angles }
-}
-
-// Returns whether any had to move.
-fn nudge_apart(edit angles: List<F64>, widths: [F64]) -> Bool {
-  var has_moved = false
-  for i in 0..angles.size {
-    next = (i + 1) % angles.size
-    distance = angles[next] - angles[i] + if next == 0 { 360.0 } else { 0.0 }
-    overlap = (widths[i] + widths[next]) / 2.0 - distance
-    if overlap < 0.05 { continue }
-    angles[i] -= overlap * 0.6
-    angles[next] += overlap * 0.6
-    has_moved = true
-  }
-
-  has_moved
 }
 
 // A generous guess, since the page doesn't know which font a device will use.

@@ -40,23 +40,22 @@ pub view Roster() {
 }
 
 const row_height = 36
-const card_top = 416
 
 // Draws the list on a card below the circle, and returns how much taller that makes the picture.
-pub fn engrave(theirs: Song) -> (Html, Int) {
+pub fn engrave(theirs: Song, top: F64) -> (Html, Int) {
   rows = rows_of(theirs)
   if rows.is_empty() { return ("", 0) }
 
   height = rows.size * row_height + 16
   drawn = rows.map(row => engrave_row(row))
   card: Html = """
-    <g class="score"><rect class="paper" x="-230" y="{card_top}" width="460" height="{height}" rx="14"></rect>{drawn}</g>
+    <g class="score" transform="translate(0 {top})"><rect class="paper" x="-230" width="460" height="{height}" rx="14"></rect>{drawn}</g>
     """
   (card, height + 16)
 }
 
 fn engrave_row(row: Row) -> Html {
-  y = card_top + 26 + row.singer * row_height
+  y = 26 + row.singer * row_height
   font_size = min(22.0, 210.0 / layout.width_in_ems(row.name)).to_fixed(1)
   from = row.first_note.map(note => "from {note}") else ""
   """

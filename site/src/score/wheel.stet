@@ -5,18 +5,20 @@ import ./bar_locks { BarLocks }
 import ./engraving { Engraving }
 import ./handles { Handles }
 import ./layout { Layout, hub, staff_outer, wedge }
+import ./lettering { Lettering }
 import ./singers { Singers }
 import ./threads { Threads }
 
 live places = Layout(studio.tune)
+live labels = Lettering(studio.tune)
 
 pub view Wheel() {
   <svg
     class="wheel"
-    viewBox="-400 -400 800 800"
+    viewBox={@labels.view_box()}
     role="group"
     aria-label="Circular score"
-    on.pointermove={handles.follow(event, @places)}
+    on.pointermove={handles.follow(event, @places, @labels.rim)}
     on.pointerup={handles.release()}
     on.pointercancel={handles.cancel()}
   >
@@ -24,6 +26,7 @@ pub view Wheel() {
       <Engraving
         title={studio.current.title}
         tune={studio.tune}
+        labels={@labels}
         is_finished={studio.finished is not none}
       />
     </g>
@@ -36,7 +39,7 @@ pub view Wheel() {
       }
     }
     <Threads places={@places}/>
-    <Handles places={@places}/>
+    <Handles places={@places} words={@labels.words}/>
     <BarLocks places={@places}/>
     if player.tick is some(tick) { <Singers places={@places} tick={tick}/> }
   </svg>

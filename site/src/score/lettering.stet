@@ -1,0 +1,168 @@
+// Places the words and the singers' numbers, which go outside the staff. Nothing leaves its note to
+// make room. The words turn to point outward, and then whatever would still touch moves further
+// out, where the paper grows to hold it.
+import unicode
+import ../music/dials { foot }
+import ../music/draft { Draft }
+import ./layout { Layout, degrees_across }
+
+// These are distances from the center.
+const word_ring = layout.staff_outer + 2.0
+const number_ring = 371.0
+const least_rim = 400.0
+
+pub const number_radius = 13.0
+
+// The largest font for words that run along the circle, and for those that point outward.
+const largest_along = 23.0
+const largest_outward = 16.0
+
+// These are in ems.
+const line_height = 1.2
+const word_space = 0.25
+
+// The part of a ring that something is drawn in. It takes `spread` degrees on each side of `angle`.
+pub data Patch { angle: F64, spread: F64, inner: F64, outer: F64 }
+
+pub type Lettering {
+  pub readonly font_size: F64,
+  pub readonly points_outward: Bool,
+  pub readonly words: List<Patch>,
+  pub readonly numbers: List<Patch>,
+  pub readonly rim: F64,
+}
+
+pub fn Lettering.new(tune: Draft) -> Lettering {
+  places = Layout(tune)
+  notes = tune.notes.map(note => places.head_angle(note))
+  lengths = tune.verse.syllables.map(it => most_ems(it.lyric()) + word_space)
+  heights = List.filled(notes.size, line_height)
+  along = fit(notes, lengths, largest_along)
+  outward = fit(notes, heights, largest_outward)
+
+  // A few notes that are quicker than a quarter of a foot don't make all the words smaller.
+  usual = font_for(places.angle(F64(foot) / 4.0), line_height)
+  outward_size = max(outward.font_size, usual).clamp(places.letter_size(), largest_outward)
+  points_outward = along.font_size < outward_size
+  (font_size, angles, widths, depths) = if points_outward {
+    (outward_size, outward.angles, heights, lengths)
+  } else {
+    (along.font_size, along.angles, lengths, heights)
+  }
+
+  words = List.filled_by(notes.size, i => Room {
+    angle: angles[i],
+    ring: word_ring,
+    width: widths[i] * font_size,
+    depth: depths[i] * font_size,
+  })
+
+  // Each singer starts from the 1 when the leader reaches their number.
+  numbers = tune.dials.everyone().map(singer => Room {
+    angle: places.mark_angle(tune.notes[0].start + tune.dials.entry(singer) % tune.lap()),
+    ring: number_ring,
+    width: 2.0 * number_radius,
+    depth: 2.0 * number_radius,
+  })
+
+  var taken = List<Patch>()
+  word_patches = arrange(words, edit taken)
+  number_patches = arrange(numbers, edit taken)
+  furthest = taken.map(it => it.outer).max() else panic("a verse has words")
+  Lettering {
+    font_size,
+    points_outward,
+    words: word_patches,
+    numbers: number_patches,
+    rim: max(least_rim, furthest.ceil() + 2.0),
+  }
+}
+
+pub fn Lettering.view_box(self) -> Text { "{-@rim} {-@rim} {2.0 * @rim} {2.0 * @rim}" }
+
+data Fit { angles: List<F64>, font_size: F64 }
+
+// Lets each word lean away from a neighbor that crowds it, and finds the largest font in which
+// none then touch. `widths` are in ems.
+fn fit(notes: [F64], widths: [F64], largest: F64) -> Fit {
+  count = notes.size
+  needs = List.filled_by(count, i => (widths[i] + widths[(i + 1) % count]) / 2.0)
+  gaps = gaps_after(notes)
+  crowding =
+    List.filled_by(count, i => max(0.0, degrees_across(needs[i] * largest, word_ring) - gaps[i]))
+  angles = List.filled_by(count, i => {
+    before = (i - 1).floor_mod(count)
+
+    // So a word is always at least twice as near to its own note as to any other.
+    leeway = min(gaps[before], gaps[i]) / 3.0
+    notes[i] + ((crowding[before] - crowding[i]) / 2.0).clamp(-leeway, leeway)
+  })
+
+  var font_size = largest
+  for i, gap in gaps_after(angles) { font_size = min(font_size, font_for(gap, needs[i])) }
+  Fit { angles, font_size }
+}
+
+fn gaps_after(angles: [F64]) -> List<F64> {
+  List.filled_by(angles.size, i => (angles.get(i + 1) else angles[0] + 360.0) - angles[i])
+}
+
+// The largest whole font size at which this many ems fit in this many degrees.
+fn font_for(degrees: F64, ems: F64) -> F64 { (degrees / degrees_across(ems, word_ring)).floor() }
+
+// What a word or a number asks for: a box at this angle, as near to `ring` as it can go.
+data Room { angle: F64, ring: F64, width: F64, depth: F64 }
+
+// Those that fit on their ring go first, so that one that's moved out doesn't displace the next.
+fn arrange(rooms: [Room], edit taken: List<Patch>) -> List<Patch> {
+  var patches = rooms.map(room => room.patch_from(room.ring)), crowded = List<Int>()
+  for i, patch in patches {
+    if taken.any(other => other.overlaps(patch)) { crowded.push(i) } else { taken.push(patch) }
+  }
+
+  for i in crowded {
+    while taken.first_where(other => other.overlaps(patches[i])) is some(other) {
+      patches[i] = rooms[i].patch_from(other.outer)
+    }
+
+    taken.push(patches[i])
+  }
+
+  patches
+}
+
+// A box's corners reach further out than its middle.
+fn Room.patch_from(self, inner: F64) -> Patch {
+  Patch {
+    angle: @angle,
+    spread: degrees_across(@width / 2.0, inner),
+    inner,
+    outer: (inner + @depth).hypot(@width / 2.0),
+  }
+}
+
+fn Patch.overlaps(self, other: Patch) -> Bool {
+  if @outer <= other.inner or other.outer <= @inner { return false }
+  apart = (@angle - other.angle).abs()
+  min(apart, 360.0 - apart) < @spread + other.spread
+}
+
+// How wide a word may be in a bold serif. It errs on the wide side, even for a letter that it
+// doesn't know, since the page can't tell which font a device will use.
+fn most_ems(text: Str) -> F64 {
+  var width = 0.0
+  for c in text.chars {
+    width += match c {
+      'i' | 'l' | 'j' | 't' | 'f' | ',' | '.' | '-' | '\'' | '’' | '!' | ';' | ':' => 0.38
+      'm' | 'w' => 0.95
+      'M' | 'W' => 1.1
+      'a'..='z' | '0'..='9' | '?' | '"' | '“' | '”' => 0.62
+      'A'..='Z' => 0.82
+      _ if unicode.char_width(c) == 0 => 0.0
+      _ if unicode.is_lower(c) => 1.0
+      else => 1.3
+    }
+  }
+
+  width
+}
