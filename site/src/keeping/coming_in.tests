@@ -1,5 +1,8 @@
+import json
 import test_tabs { BrowserTab, css, open_tab }
-import ../page_helpers { open_with_verse }
+import ../page_helpers { open_with_verse, spot }
+import ../singing/part { Part }
+import ./saved { Saved }
 
 with test_tabs
 
@@ -46,4 +49,48 @@ test "with a short verse, each singer comes in on a later time round" {
     "Singer 3 comes in on the first singer's second time round, at “Leave”.",
     "Singer 4 comes in on the first singer's third time round, at “close”.",
   ]
+}
+
+const ordinals: List<Text> = "first second third fourth fifth sixth seventh eighth ninth tenth eleventh twelfth thirteenth".words()
+  .list()
+  .map(word => "{word}")
+
+// How many times round the circle a singer waits, going only by what they can read.
+fn laps_on_paper(tab: BrowserTab, singer: Int, line: Str) -> F64 {
+  (start, number) = (spot(tab, "#engraving .singer-0"), spot(tab, "#engraving .singer-{singer}"))
+  ahead = number.turn - start.turn
+
+  // With nothing said, anyone would come in the first time that their number is reached.
+  whole = ordinals.find_where(word => line.contains("{word} time round")) else 0
+  F64(whole) + ahead - (ahead + 0.001).floor()
+}
+
+test "whoever follows the paper comes in when the recording does, on the word that it gives" {
+  set_time_limit(3m)
+  tab = open_with_verse(
+    each("*Oh", "The *moon is *up,\n*high a-*bove the *hill", "*One *two\nand a *three *four *five")
+  )
+
+  tab.click(each("4/4", "3/4", "6/8"))
+  tab.click("4 singers")
+  for gap in ["1 bar", "2 bars", "3 bars", "4 bars"] {
+    tab.click("{gap} apart")
+    some(:found(finished)) = json.decode<Saved>(tab.stored(:local, "song") else "").song()?.outcome
+      else panic("it should be a round")
+    (tune, recorded) = (finished.draft, Part(finished, ends: true))
+    for singer in 1..4 {
+      var entry = tune.notes[0].start
+      while recorded.aim(singer, F64(entry)) is none { entry += 1 }
+
+      line = tab.texts(css(".entries li")).first_where(it => it.starts_with("Singer {singer + 1}"))
+        else ""
+      waited = laps_on_paper(tab, singer, line) * F64(tune.lap())
+      expect (waited - F64(entry - tune.notes[0].start)).abs() < 0.5
+
+      heard = finished.sung_by(0, entry) else panic("the first singer has begun")
+      is_fresh = (entry - tune.notes[heard].start) % tune.lap() == 0
+      word = if is_fresh { "at" } else { "partway through" }
+      expect line.is_empty() or line.ends_with("{word} “{tune.verse.syllables[heard].lyric()}”.")
+    }
+  }
 }
