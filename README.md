@@ -16,7 +16,7 @@ It's written in Stet, whose pages are experimental. This one has been tried only
 4. **Lock what you like, and Regrow the rest.** Tap a bar's number to lock the bar. Drag a note, or pick it and press Higher or Lower, to lock it where you want it. The notes in its way then move. Tune up and Tune down move the whole tune.
 5. **Keep it** as a printout, an SVG score, a WAV recording, a link, or in this browser's songbook.
 
-The score reads clockwise from the colored 1. Higher notes are further out, and a note's ribbon shows how long it lasts. Each singer begins when the first one reaches their number.
+The score reads clockwise from the colored 1. Higher notes are further out, and a note's ribbon shows how long it lasts. Each singer begins when the first one reaches their number. If anyone waits a whole verse or more, the page, the SVG score and the printout say under the score on which of the first singer's times round each of the others comes in, and at which syllable.
 
 Round the circle, each syllable is nearer to its own note than to any other, and overlaps no other. Tapping it picks that note. The words run along the circle where they fit, and otherwise point outward. They're never smaller than the notes' letters. A word on a very quick note may stand further out, and so does a number that shares its place with another. The paper grows to hold them, so no verse within the limits of 80 syllables and 14 characters to a syllable is too crowded, but a crowded score shows and prints smaller. The words' widths are guessed generously, so an unusually wide font could still make two touch.
 
@@ -86,16 +86,15 @@ Three gaps apply to all the rules:
 | Keep my tune offers the smallest move that works. | Once the tune that the page remembers is replaced or stuck, there's an offer whenever some move makes it a round for the present singers, and it's the smallest such move. Taking it keeps the same notes locked and moves them all alike, and one Undo takes it back. | Which tune the page remembers, and what ends the offer. |
 | If the search gives up, it points to the troublesome bars. | It names just the bars where the notes that it blames start. It blames every lock that's out of someone's reach or clashes with another lock, and never gives those reasons falsely. That it names at least one bar is checked on every call. | That it gives up only after failing to find a harmony, that it names every place where it failed, and which notes it blames there. These are tested by trying every tune on small cases. Also the singers and pitches in the advice. |
 | The choir sings the score. | No singer has a note before their entry. From then on each aims at the score's pitch, in their own octave and range, until the recording's last chord. | That they can be heard, in tune and in time, which is tested by measuring the sound. Also muting. |
+| The paper brings each singer in when the choir does. | The time round and the place in the tune that are worked out for a singer add up to the very moment of their first note. | That the number is drawn at that place, and the wording of the directions. |
 | The recording ends together, on a held chord. | The ending that's worked out has only allowed intervals. It begins as the last singer reaches the last syllable for the second time, or on the next strong beat if that chord would clash. By then everyone has reached that syllable twice. A choir that's given this ending holds those notes for two bars with no dip, and stops at one moment. | That the recording sings this ending and the printout gives it, and that every round can be recorded. Also a hold's vowel, that it has no fresh start, and the file's length. |
-
-The last two rules are proved for singers who come in one after another, a gap apart. The numbers round the circle and the printed directions aren't covered, and they bring a singer in too soon if the wait is a whole verse or more. REVIEWS.md has the case.
 
 The search has a budget of guesses, so it can give up on a round that's possible. It solves each group of notes that meet on strong beats by itself. Until the budget runs out, it's proved to miss no way of fitting the key's notes to such a group.
 
-Everything else is only tested, such as that the tunes are singable, how notes are spelled, and the downloads. No test judges whether the voices are pleasant.
+Everything else is only tested, such as that the tunes are singable, how notes are spelled, where the words stand, that Undo's keys and buttons agree, and the downloads. No test judges whether the voices are pleasant.
 
 ## The code
 
 In site/src, `music/` has the rules, including the ending, `search/` finds and moves tunes, and `singing/` makes the sound. `session.stet` says what each control does to the song and its history, and `studio.stet` holds the page's session. `score/` and `panels/` draw the page, and `keeping/` saves and exports.
 
-The page uses Stet's look, icons, menus, tabs, toasts, tooltips, shortcuts, range slider and undo. It leaves out dialogs, since each change can be undone. A refused move isn't a toast, which would cover its button. The songbook is a shelf of pictures, and the list of singers and the printout's last chord are captions of up to four names. None has anything to sort, so none is a data table.
+The page uses Stet's look, icons, menus, tabs, toasts, tooltips, shortcuts, range slider and undo. It leaves out dialogs, since each change can be undone. A refused move isn't a toast, which would cover its button, and nor is the notice of a recording, which has to last just as long as the work. The songbook is a shelf of pictures, and the list of singers, their entries and the printout's last chord are captions of up to four names. None has anything to sort, so none is a data table.

@@ -10,6 +10,7 @@ import ./panels/controls { HarmonyPanel, SingersPanel, TunePanel, VoicesPanel }
 import ./panels/status { Status }
 import ./panels/toolbar { Toolbar }
 import ./panels/words { WordsPanel }
+import ./score/entries { Entries }
 import ./score/roster { Roster }
 import ./score/wheel { Wheel }
 import ./singing/speakers { BrowserSpeakers, Speakers }
@@ -33,6 +34,7 @@ view Page() {
       <Toolbar/>
       <Wheel/>
       <Roster/>
+      <Entries/>
       <Status/>
       <Printout/>
     </section>

@@ -2,6 +2,7 @@
 // to end.
 import ../music/ending { Ending }
 import ../music/round { Round }
+import ../score/entries
 import ../studio
 
 pub view Printout() {
@@ -17,7 +18,8 @@ pub view Printout() {
     </p>
     <p class="coming-in">
       "Everyone starts at the colored 1 and sings clockwise, round and round. "
-      "Come in when the first singer reaches your number."
+      "Come in when the first singer reaches your number"
+      if entries.directions.is_empty() { "." } else { ", on the time round that's given above." }
     </p>
     if studio.finished is some(finished) { <HowToEnd finished={finished}/> }
   </div>

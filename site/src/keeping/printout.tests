@@ -104,6 +104,8 @@ test "four lines for four singers with long names still fit one sheet" {
     "/#round={saved.to_code(song.examples[1].song().with_names([long, long, long, long]))}"
   )
 
+  tab.click(each("2 bars apart", "3 bars apart"))
+
   // This is a Letter sheet, which is shorter than A4, less a margin of a centimeter.
   tab.resize(740, 980)
   tab.set_printing(true)

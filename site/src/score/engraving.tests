@@ -4,6 +4,7 @@ import random { Rng }
 import test_tabs { BrowserTab, css }
 import ../page_helpers { FakeSpeakers, nth, open_with_verse }
 import ../singing/speakers { Speakers }
+import ../song
 
 with test_tabs, Speakers = FakeSpeakers {}
 
@@ -100,6 +101,15 @@ test "Are You Sleeping has the 3 at Morn-, on the screen, on paper and in the fi
     place = tab.attribute(css("#engraving {drawn}"), "transform") else panic("it has a place")
     expect tab.downloads()[0].text().contains("transform=\"{place}\"")
   }
+}
+
+test "a late singer's number is at the word where they come in, even if it shares that word" {
+  set_time_limit(2m)
+  tab = open_still(song.examples[0].words)
+  for control in ["4 singers", "3 bars apart"] { tab.click(control) }
+  expect numbered(tab).map(i => tab.texts(css(".lyric"))[i]) == ["Light", "on", "Ev-", "close"]
+  tab.click("4 bars apart")
+  expect numbered(tab) == [0, 14, 0, 14]
 }
 
 fn number_in(tab: BrowserTab, selector: Str, attribute: Str) -> F64 {

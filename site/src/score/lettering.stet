@@ -4,6 +4,7 @@
 import unicode
 import ../music/dials { foot }
 import ../music/draft { Draft }
+import ../music/entry { Entry }
 import ./layout { Layout, degrees_across }
 
 // These are distances from the center.
@@ -59,7 +60,7 @@ pub fn Lettering.new(tune: Draft) -> Lettering {
 
   // Each singer starts from the 1 when the leader reaches their number.
   numbers = tune.dials.everyone().map(singer => Room {
-    angle: places.mark_angle(tune.notes[0].start + tune.dials.entry(singer) % tune.lap()),
+    angle: places.mark_angle(Entry.of(tune, singer).tick),
     ring: number_ring,
     width: 2.0 * number_radius,
     depth: 2.0 * number_radius,

@@ -1,13 +1,15 @@
 import json
 import test_tabs { BrowserTab, css, open_tab }
+import ../keeping/saved { Saved }
+import ../music/ending { Ending }
+import ../music/round { Round }
 import ../page_helpers { open_with_verse, spot }
 import ../singing/part { Part }
-import ./saved { Saved }
 
 with test_tabs
 
 // What's said of coming in, which has to be the same on the page, on paper and in the file.
-fn directions(tab: BrowserTab) -> List<Text> {
+fn told(tab: BrowserTab) -> List<Text> {
   shown = tab.texts(css(".entries li"))
   for control in ["Keep", "Download the score"] { tab.click(control) }
   picture = tab.downloads().last()?.text() else panic("it should be downloaded")
@@ -20,19 +22,28 @@ fn directions(tab: BrowserTab) -> List<Text> {
   shown
 }
 
+fn saved_round(tab: BrowserTab) -> Round {
+  kept = json.decode<Saved>(tab.stored(:local, "song") else "").song()
+  some(:found(finished)) = kept?.outcome else panic("it should be a round")
+  finished
+}
+
 test "a singer who waits a whole verse or more is told which time round" {
   set_time_limit(2m)
   tab = open_tab("/")
-  expect directions(tab).is_empty()
+  expect told(tab).is_empty()
   for control in ["4 singers", "3 bars apart"] { tab.click(control) }
-  expect directions(tab) == [
+  expect told(tab) == [
     "Singer 2 comes in on the first singer's first time round, at “on”.",
     "Singer 3 comes in on the first singer's first time round, at “Ev-”.",
     "Singer 4 comes in on the first singer's second time round, at “close”.",
   ]
 
+  finished = saved_round(tab)
+  expect F64(Ending.of(finished).begins) / finished.draft.dials.ticks_per_second() == 52.5
+
   for control in ["3 singers", "4 bars apart"] { tab.click(control) }
-  expect directions(tab) == [
+  expect told(tab) == [
     "Singer 2 comes in on the first singer's first time round, at “Round”.",
     "Singer 3 comes in as the first singer's second time round begins, at “Light”.",
   ]
@@ -44,16 +55,15 @@ test "with a short verse, each singer comes in on a later time round" {
     "*Light the *lan-tern, *close the *door,\n*Leave your *boots up-*on the *floor."
   )
   for control in ["4 singers", "3 bars apart"] { tab.click(control) }
-  expect directions(tab) == [
+  expect told(tab) == [
     "Singer 2 comes in on the first singer's first time round, at “on”.",
     "Singer 3 comes in on the first singer's second time round, at “Leave”.",
     "Singer 4 comes in on the first singer's third time round, at “close”.",
   ]
 }
 
-const ordinals: List<Text> = "first second third fourth fifth sixth seventh eighth ninth tenth eleventh twelfth thirteenth".words()
-  .list()
-  .map(word => "{word}")
+const times_round: Str =
+  "first second third fourth fifth sixth seventh eighth ninth tenth eleventh twelfth thirteenth"
 
 // How many times round the circle a singer waits, going only by what they can read.
 fn laps_on_paper(tab: BrowserTab, singer: Int, line: Str) -> F64 {
@@ -61,7 +71,7 @@ fn laps_on_paper(tab: BrowserTab, singer: Int, line: Str) -> F64 {
   ahead = number.turn - start.turn
 
   // With nothing said, anyone would come in the first time that their number is reached.
-  whole = ordinals.find_where(word => line.contains("{word} time round")) else 0
+  whole = times_round.words().list().find_where(word => line.contains("{word} time round")) else 0
   F64(whole) + ahead - (ahead + 0.001).floor()
 }
 
@@ -75,8 +85,7 @@ test "whoever follows the paper comes in when the recording does, on the word th
   tab.click("4 singers")
   for gap in ["1 bar", "2 bars", "3 bars", "4 bars"] {
     tab.click("{gap} apart")
-    some(:found(finished)) = json.decode<Saved>(tab.stored(:local, "song") else "").song()?.outcome
-      else panic("it should be a round")
+    finished = saved_round(tab)
     (tune, recorded) = (finished.draft, Part(finished, ends: true))
     for singer in 1..4 {
       var entry = tune.notes[0].start

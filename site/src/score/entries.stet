@@ -1,0 +1,78 @@
+// A number on the circle can't show a wait of a whole verse or more, so these directions do. They
+// go under the score, on the page, on paper and in a downloaded file.
+import markup
+import ../music/entry { Entry }
+import ../song { Song }
+import ../studio
+import ./layout
+
+// The longest wait is twelve bars, and a verse may have only one.
+const ordinals: List<Text> = [
+  "first", "second", "third", "fourth", "fifth", "sixth", "seventh", "eighth", "ninth", "tenth",
+  "eleventh", "twelfth", "thirteenth",
+]
+
+data Direction { key singer: Int, name: Text, when: Text, word: Text }
+
+// There are none while everyone comes in on the first time round.
+fn directions_for(theirs: Song) -> List<Direction> {
+  tune = theirs.tune()
+  followers = tune.dials.everyone()[1..].map(singer => Entry.of(tune, singer))
+  if followers.all(it => it.laps == 0) { return [] }
+
+  followers.map(it => {
+    time_round = "the first singer's {ordinals[it.laps]} time round"
+    note = tune.note_at(it.tick)
+    when = if it.tick == tune.notes[0].start {
+      "as {time_round} begins, at"
+    } else if it.tick == tune.notes[note].start {
+      "on {time_round}, at"
+    } else {
+      "on {time_round}, partway through"
+    }
+
+    Direction {
+      singer: it.singer,
+      name: theirs.name_of(it.singer) else "Singer {it.singer + 1}",
+      when,
+      word: tune.verse.syllables[note].lyric(),
+    }
+  })
+}
+
+pub live directions = directions_for(studio.current)
+
+pub view Entries() {
+  if not @directions.is_empty() {
+    <ul class="entries" aria-label="When to come in">
+      for line in @directions {
+        <li>
+          <bdi class="who">{line.name}</bdi> " comes in {line.when} “" <bdi>{line.word}</bdi> "”."
+        </li>
+      }
+    </ul>
+  }
+}
+
+const line_height = 30
+
+// Draws them on a card below the circle, and returns how much taller that makes the picture.
+pub fn engrave(theirs: Song, top: F64) -> (Html, Int) {
+  lines = directions_for(theirs)
+  if lines.is_empty() { return ("", 0) }
+
+  height = lines.size * line_height + 20
+  drawn = lines.map(line => engrave_line(line))
+  card: Html = """
+    <g class="score" transform="translate(0 {top})"><rect class="paper" x="-400" width="800" height="{height}" rx="14"></rect>{drawn}</g>
+    """
+  (card, height + 16)
+}
+
+fn engrave_line(line: Direction) -> Html {
+  sentence = "{line.name} comes in {line.when} “{line.word}”."
+  font_size = min(20.0, 760.0 / layout.width_in_ems(sentence)).to_fixed(1)
+  """
+    <text y="{line.singer * line_height}" font-size="{font_size}">{sentence}</text>
+    """
+}
