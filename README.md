@@ -34,7 +34,7 @@ Round the circle, each syllable is nearer to its own note than to any other, and
 ### Ending together
 
 - In the recording nobody drops out. The earlier singers keep going round until the last singer reaches the verse's last syllable for the second time. Then everyone holds the note that they're on, in their own octave, for two bars. They all stop at once, and the echo has a second to die away. Sing still goes round until it's stopped.
-- **One exception, for the owner to confirm.** A last syllable that's off the strong beat, as in `*ring-ing`, can come with a chord that has a forbidden interval. Held for two bars, it would sound on strong beats, which the brief forbids. Just then, everyone sings on to the next strong beat, which is the first of the last singer's third time round, and holds that chord instead.
+- There's one exception. A last syllable that's off the strong beat, as in `*ring-ing`, can come with a chord that has a forbidden interval. Held for two bars, it would sound on strong beats, which the brief forbids. Just then, everyone sings on to the next strong beat, which is the first of the last singer's third time round, and holds that chord instead, even if it's on the verse's first word.
 - A hold is one unbroken sound. Someone who's partway through a note carries it on, with no dip or breath. A vowel that glides, as in "sky", stays open and closes at the very end.
 - Under the directions for coming in, the printout gives the cue, and then each singer's name or number, syllable and sung pitch. A song that isn't finished has no such directions.
 
@@ -52,12 +52,19 @@ Round the circle, each syllable is nearer to its own note than to any other, and
 - A burst is one step for Undo, which has 200. It ends when you type in another place, wipe out or paste over several syllables at once, or leave the field.
 - A tune that still fits stays when you change the singers, gap, ranges, octaves, intervals or tempo. The exception is turning a dial straight back to where it has rested, which brings back the tune that it had there. Undo then returns the one that gave way.
 - In a drag of a range, only where the thumb is picked up and let go count. The score follows it, keeping the tune from the pickup wherever that fits, but nothing on the way is saved or becomes a step. Undo in the middle of a drag takes back just the drag. An arrow key lets the thumb go at each step.
-- The keys for Undo and Redo do just what those buttons do, in the verse, the title and a name too, and leave the focus where it is. In a field, Ctrl+Y also redoes, and the browser's own Undo is the page's.
+- The keys for Undo and Redo do just what those buttons do, in the verse, the title and a name too, and leave the focus where it is, unless they take away the singer whose name has it. In a field, Ctrl+Y also redoes, and the browser's own Undo is the page's.
 - A key that regrows, sings or locks, such as R or S, acts once for each press. The keys for Undo, Redo and moving a note repeat while they're held.
 - While the search is stuck, only the locked notes show, and nothing can be sung or exported. A Regrow that still finds no round is as if it hadn't been pressed.
 - Each request for a recording gives its own file, in the order asked, of the song as it was at that press. The page shows that it's making one until the last has arrived or failed. A failure names its file, stays until it's dismissed, and doesn't stop the rest.
 - The song is saved as you go, even while its verse is too long to set. Each tab has its own, and the next visit opens the one that changed last. Your song goes in the songbook before another replaces it, whether that's a link, an example, a round from the songbook or another tab's.
 - Vowels are guessed from English spelling, and are sometimes wrong.
+
+### Limits
+
+- Punctuation that stands alone and blank lines may be dropped, and `--` is one hyphen.
+- On a phone, a scroll that starts on a slider can set it. Undo takes that back.
+- A song that's removed from the songbook can be put back for only 10 seconds.
+- Touching a note's head between two turns of a dial means that it wasn't turned straight back.
 
 ## The rules, and how they're kept
 
@@ -97,4 +104,4 @@ Everything else is only tested, such as that the tunes are singable, how notes a
 
 In site/src, `music/` has the rules, including the ending, `search/` finds and moves tunes, and `singing/` makes the sound. `session.stet` says what each control does to the song and its history, and `studio.stet` holds the page's session. `score/` and `panels/` draw the page, and `keeping/` saves and exports.
 
-The page uses Stet's look, icons, menus, tabs, toasts, tooltips, shortcuts, range slider and undo. It leaves out dialogs, since each change can be undone. A refused move isn't a toast, which would cover its button, and nor is the notice of a recording, which has to last just as long as the work. The songbook is a shelf of pictures, and the list of singers, their entries and the printout's last chord are captions of up to four names. None has anything to sort, so none is a data table.
+The page uses Stet's look, icons, menus, tabs, toasts, tooltips, shortcuts, range slider and undo. It leaves out dialogs, since each change to a song can be undone. A refused move isn't a toast, which would cover its button, and nor is the notice of a recording, which has to last just as long as the work. The songbook is a shelf of pictures, and the list of singers, their entries and the printout's last chord are captions of up to four names. None has anything to sort, so none is a data table.
