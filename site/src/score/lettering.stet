@@ -89,8 +89,11 @@ fn fit(notes: [F64], widths: [F64], largest: F64) -> Fit {
   count = notes.size
   needs = List.filled_by(count, i => (widths[i] + widths[(i + 1) % count]) / 2.0)
   gaps = gaps_after(notes)
+
+  // They aim for a little more room than they need, or rounding would decide whether they touch.
+  aim = largest + 0.5
   crowding =
-    List.filled_by(count, i => max(0.0, degrees_across(needs[i] * largest, word_ring) - gaps[i]))
+    List.filled_by(count, i => max(0.0, degrees_across(needs[i] * aim, word_ring) - gaps[i]))
   angles = List.filled_by(count, i => {
     before = (i - 1).floor_mod(count)
 

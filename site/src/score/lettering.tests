@@ -38,6 +38,10 @@ test "long syllables on quick notes don't overlap, even across the top of the ci
   )
 }
 
+test "two words that lean just far enough apart stay in one line" {
+  expect_well_placed(seeds("oooooooooooooo *ooooo\n*o", Dials {}))
+}
+
 type Letters = Int where 1 <= it <= verse.longest_syllable
 
 test "every word is nearest to its own note, and nothing overlaps or leaves the paper" (
