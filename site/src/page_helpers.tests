@@ -1,11 +1,13 @@
-// Reads the drawn score back, as a singer would, using none of the page's own arithmetic.
+// What the page's tests share. These use the controls as a family would, and read the drawn score
+// back with none of the page's own arithmetic.
 import json
 import math { tau }
-import test_tabs { BrowserTab, css, open_tab }
+import test_tabs { BrowserTab, css, open_tab, role }
 import ./keeping/saved { Saved }
 import ./music/draft { Draft, Note }
 import ./music/pitch { Pitch }
 import ./singing/speakers { Progress, Speakers }
+import ./song { Song }
 
 // `turn` is how far clockwise from the top something is, from 0 to 1.
 pub data Spot { x: F64, y: F64, turn: F64, radius: F64 }
@@ -34,22 +36,76 @@ pub fn head_of(tab: BrowserTab, note: Int) -> Spot {
   spot(tab, "#engraving {nth(".note", note)} .head")
 }
 
-pub fn open_with_verse(words: Str) -> BrowserTab {
-  tab = open_tab("/")
+// `x` and `y` are in the score's units, from its center.
+pub fn click_at(tab: BrowserTab, x: F64, y: F64) {
+  tab.point_at(css(".wheel"), x, y)
+  tab.pointer_down()
+  tab.pointer_up()
+}
+
+pub fn paste_verse(tab: BrowserTab, words: Str) {
   tab.press_in("Verse", "ctrl+a")
   tab.paste("Verse", words)
+}
+
+pub fn open_with_verse(words: Str) -> BrowserTab {
+  tab = open_tab("/")
+  paste_verse(tab, words)
   tab
+}
+
+// Copies a link to the song, and opens it in a friend's browser.
+pub fn send_link(tab: BrowserTab) -> BrowserTab {
+  for control in ["Keep", "Copy a link"] { tab.click(control) }
+  link = tab.copied() else panic("a link should be copied")
+  open_tab(
+    "/#{link.cut('#').1 else panic("the song should be in the fragment")}",
+    browser: "friend",
+  )
+}
+
+// Downloads the score, and returns what's in the file.
+pub fn score_file(tab: BrowserTab) -> Text {
+  for control in ["Keep", "Download the score"] { tab.click(control) }
+  tab.downloads().last()?.text() else panic("it should be downloaded")
+}
+
+// What each of a score file's texts says, with any escapes as they're written.
+pub fn texts_in(picture: Str) -> List<Text> {
+  pieces = picture.split_text("</text>").list()
+  pieces[..pieces.size - 1].map(piece => "{piece.cut_last('>').1 else ""}")
+}
+
+// The middle of a range's upper thumb, as it stands for this pitch. Each thumb is 16 pixels wide,
+// and the 38 semitones lie between them.
+pub fn thumb_x(highest: Int, width: F64) -> F64 { 24.0 + F64(highest - 43) / 38.0 * (width - 32.0) }
+
+// `range` is a slider's label, which is "Range" for the shared one.
+pub fn point_at_highest(tab: BrowserTab, highest: Int, range: Str = "Range") {
+  slider = role(:group, range)
+  box = tab.bounding_box(slider)
+  tab.point_at(slider, thumb_x(highest, box.width), box.height / 2.0)
+}
+
+// Picks the upper thumb up at the first of these pitches, and lets it go at the last.
+pub fn drag_highest(tab: BrowserTab, path: [Int], range: Str = "Range") {
+  point_at_highest(tab, path[0], range: range)
+  tab.pointer_down()
+  for highest in path[1..] { point_at_highest(tab, highest, range: range) }
+  tab.pointer_up()
 }
 
 pub fn letters(tab: BrowserTab) -> List<Text> { tab.texts(css("#engraving .note")) }
 
 pub fn locked_letters(tab: BrowserTab) -> List<Text> { tab.texts(css("#engraving .note.locked")) }
 
-// The notes that the next visit would open, with their exact pitches and times.
-pub fn saved_notes(tab: BrowserTab) -> List<Note> {
-  kept = json.decode<Saved>(tab.stored(:local, "song") else "").song() else panic("it should open")
-  kept.tune().notes
+// The song that the next visit would open.
+pub fn saved_song(tab: BrowserTab) -> Song {
+  json.decode<Saved>(tab.stored(:local, "song") else "").song() else panic("it should open")
 }
+
+// Its notes, with their exact pitches and times.
+pub fn saved_notes(tab: BrowserTab) -> List<Note> { saved_song(tab).tune().notes }
 
 pub fn report(tab: BrowserTab) -> Text { tab.texts(css(".report")).join("") }
 

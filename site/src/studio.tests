@@ -1,6 +1,6 @@
 import codec
 import test_tabs { BrowserTab, css, open_blank_tab, open_tab, role }
-import ./page_helpers { letters, locked_letters, red_bars, saved_notes }
+import ./page_helpers { letters, locked_letters, open_with_verse, red_bars, saved_notes, send_link }
 
 with test_tabs
 
@@ -41,9 +41,7 @@ test "whatever words are in the field, they outlast the other controls, Undo and
   set_time_limit(2m)
   (text, alerts): (Text, Int) =
     each(("*Oh my", 0), ("Congratulations all", 1), ("la ".repeat(81), 1))
-  tab = open_tab("/")
-  tab.press_in("Verse", "ctrl+a")
-  tab.paste("Verse", text)
+  tab = open_with_verse(text)
   tab.click("Undo")
   expect tab.value("Verse").starts_with("*Light") and tab.count(css(".alert")) == 0
 
@@ -103,9 +101,7 @@ test "a song that was kept with a joined syllable stays so through saving and sh
   tab.type("Tempo", "80")
   tab.reload()
   expect_joined_song(tab)
-  for control in ["Keep", "Copy a link"] { tab.click(control) }
-  link = tab.copied() else ""
-  expect_joined_song(open_tab("/#{link.cut('#').1 else ""}", browser: "friend"))
+  expect_joined_song(send_link(tab))
 }
 
 test "typing splits a joined syllable, whose first piece keeps its lock, and Undo joins it again" {

@@ -1,16 +1,13 @@
 import test_tabs { becomes_true, css, open_tab }
-import ../page_helpers { letters, opening_letters }
+import ../page_helpers { letters, open_with_verse, opening_letters, score_file, send_link }
 
 with test_tabs
 
 test "the downloaded score has the title, the words and the notes, and no controls" {
   tab = open_tab("/")
   tab.type("Title", "Us & <co>")
-  tab.click("Keep")
-  tab.click("Download the score")
-  file = tab.downloads()[0]
-  picture = file.text()
-  expect file.name == "Us-co.svg"
+  picture = score_file(tab)
+  expect tab.downloads()[0].name == "Us-co.svg"
   expect picture.contains(">Us &amp; &lt;co&gt;</text>") and picture.contains(">boots</text>")
   expect picture.split_text(`class="head"`).list().size == 28 + 1
   expect picture.contains(".score .paper") and not picture.contains("Lock bar")
@@ -30,21 +27,15 @@ fn has_only_xml_characters(text: Str) -> Bool {
 test "the downloaded score opens even if its title was pasted with a soft line break" {
   tab = open_tab("/")
   tab.paste("Title", "\u{b}")
-  tab.click("Keep")
-  tab.click("Download the score")
-  expect has_only_xml_characters(tab.downloads()[0].text())
+  expect has_only_xml_characters(score_file(tab))
 }
 
 test "the downloaded score opens whatever characters its words have" {
   codes = List.filled_by(159, code => code + 1) + [0xfffe, 0xffff, 0x1f3b5]
   syllables =
     codes.chunks(8).map(eight => eight.filter_map(code => Char.of(code)).map(c => "{c}").join(""))
-  tab = open_tab("/")
-  tab.press_in("Verse", "ctrl+a")
-  tab.paste("Verse", "a" + syllables.join(" a"))
-  tab.click("Keep")
-  tab.click("Download the score")
-  picture = tab.downloads()[0].text()
+  tab = open_with_verse("a" + syllables.join(" a"))
+  picture = score_file(tab)
   expect has_only_xml_characters(picture)
   expect picture.contains("🎵")
 }
@@ -94,11 +85,7 @@ test "a printout has the score and the poem, and no controls" {
 test "a link opens the same round for a friend, who can then make it their own" {
   tab = open_tab("/")
   tab.click("6/8")
-  tab.click("Keep")
-  tab.click("Copy a link")
-  link = tab.copied() else ""
-
-  friend = open_tab("/#{link.cut('#').1 else ""}", browser: "friend")
+  friend = send_link(tab)
   expect letters(friend) == letters(tab)
   friend.reload()
   expect letters(friend) == letters(tab)

@@ -1,5 +1,8 @@
 import test_tabs { BrowserTab, css, open_tab, role }
-import ../page_helpers { head_of, letters, nth, red_bars, report, saved_notes, spot }
+import ../page_helpers {
+  drag_highest, head_of, letters, nth, point_at_highest, red_bars, report, saved_notes, spot,
+  thumb_x,
+}
 import ../song
 
 with test_tabs
@@ -67,16 +70,6 @@ test "a tune that was grown without thirds stays when more intervals are allowed
   expect letters(tab) == bare
 }
 
-// The middle of the range's upper thumb, as it stands for this pitch. Each thumb is 16 pixels wide,
-// and the 38 semitones lie between them.
-fn thumb_x(highest: Int, width: F64) -> F64 { 24.0 + F64(highest - 43) / 38.0 * (width - 32.0) }
-
-fn point_at_highest(tab: BrowserTab, highest: Int) {
-  slider = role(:group, "Range")
-  box = tab.bounding_box(slider)
-  tab.point_at(slider, thumb_x(highest, box.width), box.height / 2.0)
-}
-
 test "a range brings its tune back if the slider was let go there, but not if it only passed" {
   tab = open_tab("/")
   is_let_go = each(false, true)
@@ -95,14 +88,6 @@ test "a range brings its tune back if the slider was let go there, but not if it
   narrow = letters(tab)
   tab.type("Highest note", "71")
   expect narrow != wider and letters(tab) == if is_let_go { wider } else { narrow }
-}
-
-// Picks the upper thumb up at the first of these pitches, and lets it go at the last.
-fn drag_highest(tab: BrowserTab, path: [Int]) {
-  point_at_highest(tab, path[0])
-  tab.pointer_down()
-  for highest in path[1..] { point_at_highest(tab, highest) }
-  tab.pointer_up()
 }
 
 test "a drag that dips too low on its way keeps the tune that fits where it ends" {

@@ -1,8 +1,8 @@
 // Tests the ways of moving a whole tune.
 import test_tabs { BrowserTab, css, open_tab, role }
 import ../page_helpers {
-  key_and_start, letters, lock_all_bars, locked_letters, open_with_dad, opening_letters, red_bars,
-  report, roster, saved_notes, voice,
+  key_and_start, letters, lock_all_bars, locked_letters, open_with_dad, open_with_verse,
+  opening_letters, red_bars, report, roster, saved_notes, send_link, voice,
 }
 import ../song
 
@@ -41,8 +41,7 @@ test "each move is one step, and its key is spelled as its signature has it, in 
   tab = open_tab("/")
   tab.type("Highest note", "81")
   for _ in 0..4 { tab.click("Tune up") }
-  for control in ["Keep", "Copy a link"] { tab.click(control) }
-  friend = open_tab("/#{(tab.copied() else "").cut('#').1 else ""}", browser: "friend")
+  friend = send_link(tab)
   for shown in [tab, friend] {
     expect key_and_start(shown) == "F♯ major. Start on A♯4"
     expect letters(shown)[..7].join(" ") == "A♯ F♯ G♯ F♯ E♯ G♯ A♯"
@@ -200,9 +199,7 @@ test "a run that begins while the search is stuck counts from its first finished
 
 test "the longest verse can be sung in three octaves, and moved, and kept" {
   set_time_limit(3m)
-  tab = open_tab("/")
-  tab.press_in("Verse", "ctrl+a")
-  tab.paste("Verse", "*la\n".repeat(80))
+  tab = open_with_verse("*la\n".repeat(80))
   for control in ["4 singers", "1 bar apart", "Singer 4", "Deep for singer 4", "Singer 2"] {
     tab.click(control)
   }

@@ -1,8 +1,8 @@
 // Tests the Voices panel, and how it works with the other dials.
 import test_tabs { BrowserTab, css, open_tab, role }
 import ../page_helpers {
-  head_of, letters, lock_all_bars, locked_letters, open_with_dad, opening_letters, red_bars, report,
-  saved_notes, voice,
+  drag_highest, head_of, letters, lock_all_bars, locked_letters, open_with_dad, opening_letters,
+  red_bars, report, saved_notes, send_link, voice,
 }
 import ../song
 
@@ -45,29 +45,17 @@ test "the shared range limits only those who sing in it" {
   expect tab.is_visible("Everyone has their own range, so the shared one limits nobody.")
 }
 
-// Picks a singer's upper thumb up at the first of these pitches, and lets it go at the last.
-fn drag_highest(tab: BrowserTab, singer: Int, path: [Int]) {
-  slider = role(:group, "Range for singer {singer}")
-  box = tab.bounding_box(slider)
-  for i, highest in path {
-    tab.point_at(slider, 24.0 + F64(highest - 43) / 38.0 * (box.width - 32.0), box.height / 2.0)
-    if i == 0 { tab.pointer_down() }
-  }
-
-  tab.pointer_up()
-}
-
 test "only the ends of a drag count, for the tune and for the octave" {
   set_time_limit(2m)
   tab = open_with_dad()
-  drag_highest(tab, 3, [62, 48, 64])
+  drag_highest(tab, [62, 48, 64], range: "Range for singer 3")
   expect voice(tab) == "A2–E4, Lower" and has_opening_tune(tab)
 }
 
 test "a drag that ends where it began leaves a singer in the shared range" {
   set_time_limit(2m)
   tab = open_tab("/")
-  drag_highest(tab, 1, [74, 66, 74])
+  drag_highest(tab, [74, 66, 74], range: "Range for singer 1")
   expect voice(tab) == "C4–D5, Shared" and has_opening_tune(tab) and tab.is_disabled("Undo")
 }
 
@@ -158,8 +146,8 @@ test "names and voices outlast changes to the title and the words" {
 
 test "names and voices last through a reload, a link and the songbook" {
   tab = open_with_dad()
-  for control in ["Keep", "Copy a link", "Keep", "Add to the songbook"] { tab.click(control) }
-  friend = open_tab("/#{(tab.copied() else "").cut('#').1 else ""}", browser: "friend")
+  friend = send_link(tab)
+  for control in ["Keep", "Add to the songbook"] { tab.click(control) }
   if each(false, true) {
     tab.reload()
   } else {

@@ -1,6 +1,8 @@
 import random
 import test_tabs { BrowserTab, css, open_tab, role }
-import ../page_helpers { letters, locked_letters, saved_notes }
+import ../page_helpers {
+  letters, lock_all_bars, locked_letters, open_with_verse, paste_verse, saved_notes,
+}
 
 with test_tabs
 
@@ -193,14 +195,9 @@ const rain = """
 test "new words of the same shape leave a locked tune as it was, and are one step for Undo" {
   set_time_limit(2m)
   tab = open_tab("/")
-  for bar in 1..=8 { tab.click("Lock bar {bar}") }
+  lock_all_bars(tab)
   (words, tune, notes) = (tab.value("Verse"), letters(tab), saved_notes(tab))
-  if each(false, true) {
-    tab.press_in("Verse", "ctrl+a")
-    tab.paste("Verse", rain)
-  } else {
-    tab.type("Verse", rain)
-  }
+  if each(false, true) { paste_verse(tab, rain) } else { tab.type("Verse", rain) }
 
   expect tab.value("Verse") == rain and tab.texts(css(".lyric"))[4..7] == ["on", "our", "roof"]
   expect locked_letters(tab) == tune and tune.size == 28 and saved_notes(tab) == notes
@@ -223,9 +220,7 @@ test "new words of the same shape keep the whole tune when only some bars are lo
 }
 
 test "a dash between two syllables gives each its own note" {
-  tab = open_tab("/")
-  tab.press_in("Verse", "ctrl+a")
-  tab.paste("Verse", "*Stars in the *sky—the *moon is *high")
+  tab = open_with_verse("*Stars in the *sky—the *moon is *high")
   expect tab.texts(css(".lyric")) == ["Stars", "in", "the", "sky—", "the", "moon", "is", "high"]
   expect tab.texts(css(".lyric.stressed")) == ["Stars", "sky—", "moon", "high"]
   expect letters(tab).size == 8

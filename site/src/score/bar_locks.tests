@@ -1,5 +1,5 @@
 import test_tabs { css, open_tab }
-import ../page_helpers { head_of, letters, locked_letters, red_bars, report }
+import ../page_helpers { head_of, letters, lock_all_bars, locked_letters, red_bars, report }
 
 with test_tabs
 
@@ -68,7 +68,7 @@ test "unlocking changes no note" {
 
 test "with every bar locked, there's nothing to regrow" {
   tab = open_tab("/")
-  for bar in 1..=8 { tab.click("Lock bar {bar}") }
+  lock_all_bars(tab)
   expect tab.is_disabled("Regrow")
 }
 

@@ -2,7 +2,7 @@
 import math { tau }
 import random { Rng }
 import test_tabs { BrowserTab, css }
-import ../page_helpers { FakeSpeakers, nth, open_with_verse }
+import ../page_helpers { FakeSpeakers, click_at, nth, open_with_verse, score_file }
 import ../singing/speakers { Speakers }
 import ../song
 
@@ -67,9 +67,7 @@ fn numbered(tab: BrowserTab) -> List<Int> {
 
 fn expect_taps_pick_their_notes(tab: BrowserTab) {
   for i, word in marks(tab, ".lyric") {
-    tab.point_at(css(".wheel"), word.x, word.y)
-    tab.pointer_down()
-    tab.pointer_up()
+    click_at(tab, word.x, word.y)
     expect tab.attribute(css(".handle.picked"), "id") == "note-{i}"
   }
 }
@@ -90,7 +88,7 @@ test "Three Blind Mice has each word at its own note, in every time and after Re
 test "Are You Sleeping has the 3 at Morn-, on the screen, on paper and in the file" {
   set_time_limit(2m)
   tab = open_still(sleeping)
-  for control in ["Keep", "Download the score"] { tab.click(control) }
+  picture = score_file(tab)
   for is_printing in [false, true] {
     tab.set_printing(is_printing)
     expect_readable(tab)
@@ -99,7 +97,7 @@ test "Are You Sleeping has the 3 at Morn-, on the screen, on paper and in the fi
 
   for drawn in [nth(".lyric", 14), ".entry.singer-2"] {
     place = tab.attribute(css("#engraving {drawn}"), "transform") else panic("it has a place")
-    expect tab.downloads()[0].text().contains("transform=\"{place}\"")
+    expect picture.contains("transform=\"{place}\"")
   }
 }
 

@@ -1,9 +1,7 @@
-import json
 import test_tabs { BrowserTab, css, open_tab }
-import ../keeping/saved { Saved }
 import ../music/ending { Ending }
 import ../music/round { Round }
-import ../page_helpers { open_with_verse, spot }
+import ../page_helpers { open_with_verse, saved_song, score_file, spot, texts_in }
 import ../singing/part { Part }
 
 with test_tabs
@@ -11,9 +9,7 @@ with test_tabs
 // What's said of coming in, which has to be the same on the page, on paper and in the file.
 fn told(tab: BrowserTab) -> List<Text> {
   shown = tab.texts(css(".entries li"))
-  for control in ["Keep", "Download the score"] { tab.click(control) }
-  picture = tab.downloads().last()?.text() else panic("it should be downloaded")
-  engraved = picture.split_text("</text>").list().map(piece => "{piece.cut_last('>').1 else ""}")
+  engraved = texts_in(score_file(tab))
   expect engraved.filter(it => it.contains("comes in")).map(it => it.replace("&#39;", "'")) == shown
 
   tab.set_printing(true)
@@ -23,8 +19,7 @@ fn told(tab: BrowserTab) -> List<Text> {
 }
 
 fn saved_round(tab: BrowserTab) -> Round {
-  kept = json.decode<Saved>(tab.stored(:local, "song") else "").song()
-  some(:found(finished)) = kept?.outcome else panic("it should be a round")
+  :found(finished) = saved_song(tab).outcome else panic("it should be a round")
   finished
 }
 

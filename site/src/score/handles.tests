@@ -1,6 +1,6 @@
 import test_tabs { BrowserTab, css, open_tab }
 import ../page_helpers {
-  FakeSpeakers, head_of, letters, locked_letters, nth, red_bars, report, spot,
+  FakeSpeakers, click_at, head_of, letters, locked_letters, nth, red_bars, report, spot,
 }
 import ../singing/speakers { Speakers }
 
@@ -99,12 +99,6 @@ fn bouncy_pancakes() -> BrowserTab {
   tab.click("Pancake Morning")
   tab.type("Bounce", "4")
   tab
-}
-
-fn click_at(tab: BrowserTab, x: F64, y: F64) {
-  tab.point_at(css(".wheel"), x, y)
-  tab.pointer_down()
-  tab.pointer_up()
 }
 
 test "a click on a quick note's head picks that note, and gives it the keys" {

@@ -1,5 +1,5 @@
 import test_tabs { BrowserTab, css, open_tab, wait }
-import ../page_helpers { FakeSpeakers, nth, open_with_dad, roster }
+import ../page_helpers { FakeSpeakers, nth, open_with_dad, roster, score_file, texts_in }
 import ../singing/speakers { Speakers }
 
 with test_tabs, Speakers = FakeSpeakers {}
@@ -29,13 +29,7 @@ test "the printout and the downloaded score list the singers, with a name as it 
   set_time_limit(2m)
   tab = open_with_dad()
   tab.type("Name of singer 3", "<Jo & Al>")
-  for control in ["Keep", "Download the score"] { tab.click(control) }
-  texts = tab.downloads()[0]
-    .text()
-    .split_text("</text>")
-    .list()
-    .map(piece => piece.cut_last('>').1 else "")
-  expect texts.last_items(10)[..9].join("|")
+  expect texts_in(score_file(tab)).last_items(9).join("|")
     == "1|Singer 1|from F♯4|2|Singer 2|from F♯4|3|&lt;Jo &amp; Al&gt;|from F♯3"
 
   tab.set_printing(true)
