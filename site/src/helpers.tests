@@ -1,20 +1,15 @@
 // Builds verses and drafts for the tests of several modules.
 import random
 import ./music/dials { Dials, Voice }
-import ./music/draft { Draft }
+import ./music/draft { Draft, Note }
 import ./music/pitch { Pitch }
 import ./music/rhythm
 import ./music/round { Round }
 import ./music/verse { Break, Syllable, Verse }
 import ./song
 
-// Four lines of seven syllables, which fill eight bars of 4/4.
-pub const lantern = """
-  *Light the *lan-tern, *close the *door,
-  *Leave your *boots up-*on the *floor,
-  *Round the *ta-ble, *round the *song,
-  *Ev-ery-*bo-dy *sing a-*long.
-  """
+// Its four lines of seven syllables fill eight bars of 4/4.
+pub fn opening_tune() -> Draft { song.opening.song().tune() }
 
 pub data Shape { is_stressed: Bool, after: Break }
 
@@ -38,21 +33,24 @@ pub const deep_and_lower = Voice { low: 45, high: 62, octave: :lower }
 
 // The opening song, with its third singer an octave lower.
 pub fn with_dad() -> Round {
-  tune = song.examples[0].song().tune()
+  tune = opening_tune()
   Round.of(Draft { ..tune, dials: tune.dials.with_voice(2, deep_and_lower) })
     else panic("the opening song suits a deep voice")
 }
 
-// C, E and G for a bar each, with two singers a bar apart. A bar lasts two seconds.
-pub fn broken_chord() -> Round {
-  pitches: List<Pitch> = [60, 64, 67]
-  notes = List.filled_by(3, i => draft.Note {
-    pitch: pitches[i],
-    start: i * 24,
-    length: 24,
+// Makes a note of each pitch and length. The first starts at `from`, and each lasts until the next.
+fn end_to_end(written: [(Pitch, Int)], from: Int = 0) -> List<Note> {
+  List.filled_by(written.size, i => Note {
+    pitch: written[i].0,
+    start: from + written[..i].sum(it => it.1),
+    length: written[i].1,
     standing: :grown,
   })
+}
 
+// C, E and G for a bar each, with two singers a bar apart. A bar lasts two seconds.
+pub fn broken_chord() -> Round {
+  notes = end_to_end([(60, 24), (64, 24), (67, 24)])
   setting = Dials { singers: 2, gap: 1, meter: :waltzing, tempo: 90 }
   Round.of(Draft { verse: Verse.parse("*loo *loo *loo"), dials: setting, bars: 3, notes })
     else panic("a broken chord is a round")
@@ -61,14 +59,7 @@ pub fn broken_chord() -> Round {
 // Like the broken chord, but on E, G and C, with one more note on the last bar's third beat. When
 // the second singer gets there, the first is two thirds of the way through the E.
 pub fn off_beat(last: Pitch) -> Round {
-  written: List<(Pitch, Int)> = [(64, 24), (67, 24), (60, 16), (last, 8)]
-  notes = List.filled_by(4, i => draft.Note {
-    pitch: written[i].0,
-    start: written[..i].sum(it => it.1),
-    length: written[i].1,
-    standing: :grown,
-  })
-
+  notes = end_to_end([(64, 24), (67, 24), (60, 16), (last, 8)])
   setting = Dials { singers: 2, gap: 1, meter: :waltzing, tempo: 90, key: pitch.c_major }
   Round.of(Draft { verse: Verse.parse("*one\n*two *three four"), dials: setting, bars: 3, notes })
     else panic("the last note is on no strong beat")
@@ -82,12 +73,7 @@ pub fn quartet() -> Round {
     + [(64, 6), (65, 18), (67, 18), (65, 6)]
     + [(67, 12), (69, 18), (71, 18)]
     + [(69, 12), (67, 12), (60, 18)]
-  notes = List.filled_by(written.size, i => draft.Note {
-    pitch: written[i].0,
-    start: written[..i].sum(it => it.1) - 6,
-    length: written[i].1,
-    standing: :grown,
-  })
+  notes = end_to_end(written, from: -6)
 
   setting = Dials {
     singers: 4,

@@ -32,8 +32,8 @@ type Use =
   | redo
   | abandon
 
-// It has an upbeat, groups of one to four notes, and a lock on its first bar.
-fn opening() -> Session {
+// This short song has an upbeat, groups of one to four notes, and a lock on its first bar.
+fn sunrise() -> Session {
   words = Verse.parse("The *sun is up and *o-ver the *hill\na-*gain")
   var work = Session(Song("Up", edits.compose(words, Dials { singers: 2, gap: 1 }, 1)))
   work.toggle_bar(0, 1)
@@ -180,7 +180,7 @@ test "any use of the controls keeps the locks, can be saved, and can be undone a
   uses: [Use; 10],
 ) {
   set_time_limit(2m)
-  var work = opening()
+  var work = sunrise()
   var seen: List<Song> = [work.current]
   for use in uses {
     check_use(edit work, edit seen, use)
@@ -203,7 +203,7 @@ test "any use of the controls keeps the locks, can be saved, and can be undone a
 }
 
 test "retracing a dial's steps brings back each tune in turn" (highs: [Highest; 5], seed: u8) {
-  var work = Session(song.examples[0].song()), shown = List<Song>()
+  var work = Session(song.opening.song()), shown = List<Song>()
   for high in highs {
     shown.push(work.current)
     work.turn(:range, Dials { high }, seed + shown.size)
@@ -225,7 +225,7 @@ test "retracing a singer's ranges brings back each tune and octave, and then the
   seed: u8,
 ) {
   set_time_limit(2m)
-  var work = opening(), shown = List<Song>()
+  var work = sunrise(), shown = List<Song>()
   for (low, high) in ranges {
     shown.push(work.current)
     slide(edit work, 1, low, high, seed + shown.size)
@@ -239,7 +239,7 @@ test "retracing a singer's ranges brings back each tune and octave, and then the
 }
 
 test "turning a range back restores its octave, though the present one would keep the tune" {
-  var work = Session(song.examples[0].song())
+  var work = Session(song.opening.song())
   slide(edit work, 2, 45, 74, 1)
   before = copy work.current
   slide(edit work, 2, 45, 62, 1)
@@ -254,7 +254,7 @@ test "after any changes to the singers, the offer is the smallest move of the tu
   changes: [Recast; 4],
 ) {
   set_time_limit(2m)
-  var work = opening()
+  var work = sunrise()
   first = copy work.tune()
   for seed, change in changes {
     setting = copy work.tune().dials
@@ -295,7 +295,7 @@ test "wherever drags pass, they leave the song and the history that going straig
   seed: u8,
 ) {
   set_time_limit(2m)
-  var dragged = opening(), straight = opening()
+  var dragged = sunrise(), straight = sunrise()
   for (path, end) in drags {
     setting = Dials { ..straight.tune().dials, high: end }
     for high in path { dragged.pass(:range, Dials { ..setting, high }, seed) }
@@ -320,7 +320,7 @@ test "a press that changes nothing in sight leaves the offer and the history, ev
   presses: [Press; 4],
 ) {
   set_time_limit(2m)
-  var work = opening()
+  var work = sunrise()
   work.turn(:range, Dials { ..work.tune().dials, low: range.0, high: range.1 }, 1)
   for seed, press in presses {
     before = copy work
@@ -343,7 +343,7 @@ test "a press that changes nothing in sight leaves the offer and the history, ev
 }
 
 test "abandoning a run that changed nothing leaves the step before it alone" {
-  var work = opening()
+  var work = sunrise()
   work.regrow(2)
   before = copy work.current
   work.pin(1, before.tune().notes[1].pitch, 3)

@@ -59,18 +59,21 @@ pub fn Example.song(self) -> Song {
   Song(@title, edits.compose(words, @dials, @seed))
 }
 
+// What a first visit shows.
+pub const opening = Example {
+  title: "Light the Lantern",
+  words: """
+    *Light the *lan-tern, *close the *door,
+    *Leave your *boots up-*on the *floor.
+    *Round the *ta-ble, *round the *song,
+    *Ev-ery-*bod-y *sing a-*long!
+    """,
+  dials: Dials {},
+  seed: 5,
+}
+
 pub const examples: List<Example> = [
-  Example {
-    title: "Light the Lantern",
-    words: """
-      *Light the *lan-tern, *close the *door,
-      *Leave your *boots up-*on the *floor.
-      *Round the *ta-ble, *round the *song,
-      *Ev-ery-*bod-y *sing a-*long!
-      """,
-    dials: Dials {},
-    seed: 5,
-  },
+  opening,
   Example {
     title: "Pancake Morning",
     words: """

@@ -15,7 +15,7 @@ live saved_here = storage.slot<Saved?>("song-in-tab", none, area: :tab)
 live saved_last = storage.slot<Saved?>("song", none)
 
 var work =
-  Session(@saved_here.value?.song() else @saved_last.value?.song() else song.examples[0].song())
+  Session(@saved_here.value?.song() else @saved_last.value?.song() else song.opening.song())
 
 var last_caret = Caret("", 0)
 

@@ -1,11 +1,11 @@
-import ./helpers { deep_and_lower }
+import ./helpers { deep_and_lower, opening_tune }
 import ./music/dials { Dials, Voice }
 import ./music/draft { Note }
 import ./search/edits
 
 // The advice for the opening tune under these dials, with some notes locked. Singer 3 is Dad.
 fn advice_under(setting: Dials, locks: [(Int, Pitch)]) -> Text {
-  var tune = Draft { ..song.examples[0].song().tune(), dials: setting }
+  var tune = Draft { ..opening_tune(), dials: setting }
   for (note, locked) in locks {
     tune.notes[note] = Note { ..tune.notes[note], pitch: locked, standing: :locked }
   }

@@ -13,25 +13,25 @@ test "a round comes back from its link note for note" (
 }
 
 test "a link leaves out words that aren't on the score yet" {
-  finished = song.examples[0].song()
+  finished = song.opening.song()
   expect to_code(Song(finished.title, finished.outcome, unfit_text: "Congratulations"))
     == to_code(finished)
 }
 
 test "a link's names are cut to twelve characters" {
-  var forged = Saved.of(song.examples[0].song())
+  var forged = Saved.of(song.opening.song())
   forged.names[3] = "Great-grandmother"
   expect forged.song()?.names == ["", "", "", "Great-grandm"]
 }
 
 test "a saved song with notes missing is refused" {
-  var damaged = Saved.of(song.examples[0].song())
+  var damaged = Saved.of(song.opening.song())
   _ = damaged.notes.pop()
   expect damaged.song() is none
 }
 
 test "a saved song that breaks the rules is mended" {
-  var forged = Saved.of(song.examples[0].song())
+  var forged = Saved.of(song.opening.song())
   forged.notes[0] = (81, each(0, -5, Int.max_value()), :grown)
   mended = forged.song() else panic("it has the right number of notes")
   expect mended.outcome is :found(_) and mended.outcome.tune().notes[0].pitch <= 74

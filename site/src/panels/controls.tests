@@ -1,9 +1,9 @@
 import test_tabs { BrowserTab, css, open_tab, role }
+import ../helpers { opening_tune }
 import ../page_helpers {
   drag_highest, head_of, letters, nth, point_at_highest, red_bars, report, saved_notes, spot,
   thumb_x,
 }
-import ../song
 
 with test_tabs
 
@@ -96,7 +96,7 @@ test "a drag that dips too low on its way keeps the tune that fits where it ends
   first = letters(tab)
   drag_highest(tab, [74, 66, 76])
   expect shared_range(tab) == ["C4–E5"] and letters(tab) == first
-  expect saved_notes(tab) == song.examples[0].song().tune().notes
+  expect saved_notes(tab) == opening_tune().notes
   tab.click("Undo")
   expect shared_range(tab) == ["C4–D5"] and letters(tab) == first
 }

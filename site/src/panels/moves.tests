@@ -1,5 +1,6 @@
 // Tests the ways of moving a whole tune.
 import test_tabs { BrowserTab, css, open_tab, role }
+import ../helpers { opening_tune }
 import ../page_helpers {
   key_and_start, letters, lock_all_bars, locked_letters, open_with_dad, open_with_verse,
   opening_letters, red_bars, report, roster, saved_notes, send_link, voice,
@@ -25,7 +26,7 @@ test "a move out of reach is refused with the reason, and leaves nothing to undo
 
   tab.click("Tune up")
   expect key_and_start(tab) == "D major. Start on F♯4"
-  expect saved_notes(tab) == song.examples[0].song().tune().notes
+  expect saved_notes(tab) == opening_tune().notes
 }
 
 test "a refusal is in sight, though its button is at the bottom of the window" {
@@ -117,7 +118,7 @@ test "a tune that was replaced comes back moved, with its rhythm and its locks" 
   expect letters(tab).join(" ") == "E C D C B D E E F G A B A G G A B A G F G C A G F D D C"
   expect locked_letters(tab) == ["E", "C", "D", "C"]
   expect saved_notes(tab).map(note => (note.start, note.length))
-    == song.examples[0].song().tune().notes.map(note => (note.start, note.length))
+    == opening_tune().notes.map(note => (note.start, note.length))
 }
 
 test "the offer is the tune from before the whole run, which a child can then sing an octave higher" {

@@ -1,5 +1,6 @@
 // Tests the Voices panel, and how it works with the other dials.
 import test_tabs { BrowserTab, css, open_tab, role }
+import ../helpers { opening_tune }
 import ../page_helpers {
   drag_highest, head_of, letters, lock_all_bars, locked_letters, open_with_dad, opening_letters,
   red_bars, report, saved_notes, send_link, voice,
@@ -20,7 +21,7 @@ test "a deep singer sings an octave lower, and the score is unchanged" {
   tab.click("Deep for singer 3")
   expect voice(tab) == "A2–D4, Deep, Lower" and has_opening_tune(tab)
   expect List.filled_by(28, note => head_of(tab, note)) == heads
-  expect saved_notes(tab) == song.examples[0].song().tune().notes
+  expect saved_notes(tab) == opening_tune().notes
   tab.click("Singer 2")
   expect voice(tab) == "C4–D5, Shared"
 }

@@ -103,7 +103,7 @@ test "Are You Sleeping has the 3 at Morn-, on the screen, on paper and in the fi
 
 test "a late singer's number is at the word where they come in, even if it shares that word" {
   set_time_limit(2m)
-  tab = open_still(song.examples[0].words)
+  tab = open_still(song.opening.words)
   for control in ["4 singers", "3 bars apart"] { tab.click(control) }
   expect numbered(tab).map(i => tab.texts(css(".lyric"))[i]) == ["Light", "on", "Ev-", "close"]
   tab.click("4 bars apart")

@@ -1,10 +1,9 @@
 import math { tau }
 import random
-import ../helpers { Shape, seeds, verse_of }
+import ../helpers { Shape, opening_tune, seeds, verse_of }
 import ../music/dials { Amount, Dials, Gap, Meter, Singers }
 import ../music/rhythm
 import ../music/verse
-import ../song
 
 fn degrees_apart(one: F64, other: F64) -> F64 {
   ((one - other) * tau / 360.0).cos().acos() * 360.0 / tau
@@ -60,7 +59,7 @@ test "every word is nearest to its own note, and nothing overlaps or leaves the 
 test "in any rhythm, the opening song's words run along the circle, on paper of the usual size" (
   seed: u8,
 ) {
-  tune = song.examples[0].song().tune()
+  tune = opening_tune()
   var rng = random.new(seed)
   notes = List.filled(tune.notes.size, draft.new_note)
   labels = Lettering(rhythm.lay_out(tune.verse, Dials { bounce: 2 }, notes, edit rng))

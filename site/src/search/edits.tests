@@ -1,8 +1,9 @@
-import ../helpers { Shape, lantern, verse_of }
+import ../helpers { Shape, verse_of }
 import ../music/dials { Gap, Meter, Singers }
 import ../music/pitch { Interval }
+import ../song
 
-fn first_tune() -> Draft { compose(Verse.parse(lantern), Dials {}, 1).tune() }
+fn first_tune() -> Draft { compose(Verse.parse(song.opening.words), Dials {}, 1).tune() }
 
 fn pitches(tune: Draft) -> List<Pitch> { tune.notes.map(note => note.pitch) }
 
@@ -45,12 +46,13 @@ test "pinning a note moves only notes that are near the ones it meets" {
 
 test "mending a typo keeps the tune" {
   tune = first_tune()
-  expect reword(tune, Verse.parse(lantern.replace("boots", "shoes")), 5).tune().notes == tune.notes
+  expect reword(tune, Verse.parse(song.opening.words.replace("boots", "shoes")), 5).tune().notes
+    == tune.notes
 }
 
 test "a lock follows its syllable when words are added before it" {
   tune = pin(first_tune(), 9, 71, 1).tune()
-  notes = reword(tune, Verse.parse("*Come, now, *friends\n{lantern}"), 5).tune().notes
+  notes = reword(tune, Verse.parse("*Come, now, *friends\n{song.opening.words}"), 5).tune().notes
   expect notes.count(note => note.is_locked()) == 1
   expect notes[12].is_locked() and notes[12].pitch == 71
 }
@@ -62,7 +64,7 @@ fn locks(tune: Draft) -> List<(Text, Pitch)> {
 
 test "a lock between two changes follows its syllable, and goes only if that does" {
   tune = pin(first_tune(), 9, 71, 1).tune()
-  text = "*Come, now, *friends\n{lantern} *hey"
+  text = "*Come, now, *friends\n{song.opening.words} *hey"
   expect locks(reword(tune, Verse.parse(text), 5).tune()) == [("boots", 71)]
   expect locks(reword(tune, Verse.parse(text.replace("boots", "shoes")), 5).tune())
     == [("shoes", 71)]

@@ -1,6 +1,7 @@
-import ../helpers { Shape, lantern, seeds, verse_of }
+import ../helpers { Shape, seeds, verse_of }
 import ../music/dials { Dials, Gap, Meter, Octave, Singers, Voice }
 import ../music/pitch { Interval, Key }
+import ../song
 
 // Each note has a bar to itself, and meets its two neighbors.
 const duet = Dials { singers: 2, gap: 1, meter: :waltzing, key: pitch.c_major, high: 72 }
@@ -235,7 +236,8 @@ test "locks are blamed for what's really sung" {
 }
 
 fn melody(setting: Dials, seed: Int) -> List<Pitch> {
-  :found(finished) = grown(seeds(lantern, setting), seed: seed) else panic("no round was found")
+  :found(finished) =
+    grown(seeds(song.opening.words, setting), seed: seed) else panic("no round was found")
   finished.draft.notes.map(note => note.pitch)
 }
 

@@ -1,5 +1,4 @@
-import ../helpers { broken_chord, off_beat, quartet, quartet_chords, with_dad }
-import ../song
+import ../helpers { broken_chord, off_beat, opening_tune, quartet, quartet_chords, with_dad }
 import ./ear { heard, hertz_of, strength }
 
 fn both_sides(file: [u8]) -> List<F64> {
@@ -33,7 +32,7 @@ test "a clash on the last syllable passes, and the next strong beat's chord is h
 
 test "the opening song's chord sounds until 46.07 seconds, and the file lasts one more" {
   set_time_limit(2m)
-  opening = Round.of(song.examples[0].song().tune()) else panic("the examples are rounds")
+  opening = Round.of(opening_tune()) else panic("the examples are rounds")
   samples = both_sides(record(opening, rate: 12_000))
   expect (F64(samples.size) / 12_000.0).to_fixed(2) == "47.07"
   expect heard(samples[499_900..], span: 500ms) == held([62, 66, 69], 9) + [[]]
