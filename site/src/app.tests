@@ -59,28 +59,6 @@ test "a tune that's read off the staff has only the ticked intervals, all the wa
   }
 }
 
-test "the staff's lines are C, E, G, B and D, as on a treble staff" {
-  tab = open_tab("/")
-  radii =
-    List.filled_by(5, i => tab.attribute(css(nth(".staff-line", i)), "r")?.to_float() else 0.0)
-  expect radii == [0.0, 2.0, 4.0, 6.0, 8.0].map(step => 217.0 + 13.25 * step)
-}
-
-test "each syllable stands over its note, and each ribbon runs up to the next note" {
-  tab = open_tab("/")
-  for i in 0..27 {
-    (head, next) = (head_of(tab, i), head_of(tab, i + 1))
-    rotation = tab.attribute(css(nth(".lyric", i)), "transform") else ""
-    degrees =
-      rotation.replace("rotate(", "").replace(")", "").to_float() else panic("it has no angle")
-    expect (degrees - 360.0 * head.turn).abs() < 2.0
-
-    ribbon_end = spot(tab, "{nth(".note", i)} .tail", attribute: "d", is_last: true)
-    expect (ribbon_end.radius - head.radius).abs() < 0.5
-      and 0.0 < next.turn - ribbon_end.turn < 0.02
-  }
-}
-
 test "clicking and typing at random breaks nothing" {
   set_time_limit(3m)
   open_tab("/").run_random_steps(60)

@@ -2,11 +2,20 @@ import test_tabs { BrowserTab, css, open_tab }
 import ../music/dials { Dials }
 import ../music/draft { Standing }
 import ../music/pitch { Pitch }
-import ../page_helpers { open_with_dad }
+import ../page_helpers { letters, open_with_dad }
 import ../song
 import ./saved { Saved }
 
 with test_tabs
+
+test "a printout has the score and the poem, and no controls" {
+  tab = open_tab("/")
+  expect tab.is_visible("Regrow")
+  tab.set_printing(true)
+  expect tab.texts(css(".poem"))[0]
+    .starts_with("Light the lantern, close the door, Leave your boots upon")
+  expect letters(tab).size == 28 and not tab.is_visible("Regrow")
+}
 
 // The cue's sentence on paper, and then what each singer holds.
 fn how_to_end(tab: BrowserTab) -> List<Text> {

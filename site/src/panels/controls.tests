@@ -9,25 +9,12 @@ with test_tabs
 
 fn shared_range(tab: BrowserTab) -> List<Text> { tab.texts(css(`[aria-label="Singers"] output`)) }
 
-test "the singers' numbers stand at their entries" {
+test "a hint shows when two singers would be on the same words" {
   tab = open_tab("/")
-  tab.click("4 singers")
-  tab.click("3 bars apart")
-  expect tab.texts(css(".legend"))[0] == "4 singers, 3 bars apart"
-  expect List.filled_by(4, i => (spot(tab, nth(".entry", i)).turn * 8.0).round())
-    == [0.0, 3.0, 6.0, 1.0]
+  for control in ["4 singers", "3 bars apart"] { tab.click(control) }
   expect tab.count(css(".doubled")) == 0
   tab.click("4 bars apart")
   expect tab.count(css(".doubled")) == 1
-}
-
-test "with an upbeat, the numbers stand where the first word begins" {
-  tab = open_tab("/")
-  tab.click("Examples")
-  tab.click("Moon Song")
-
-  // There are 36 beats in the circle, and the first word comes one before the bar line.
-  expect [0, 1, 2].map(i => (spot(tab, nth(".entry", i)).turn * 36.0).round()) == [35.0, 11.0, 23.0]
 }
 
 test "a narrow range holds the tune in, and Undo moves the slider back" {

@@ -1,12 +1,52 @@
-// Measures the words and the numbers where Chromium really draws them.
+// Tests where the staff, the words and the numbers stand, mostly as Chromium really draws them.
 import math { tau }
 import random { Rng }
-import test_tabs { BrowserTab, css }
-import ../page_helpers { FakeSpeakers, click_at, nth, open_with_verse, score_file }
+import test_tabs { BrowserTab, css, open_tab }
+import ../page_helpers { FakeSpeakers, click_at, head_of, nth, open_with_verse, score_file, spot }
 import ../singing/speakers { Speakers }
 import ../song
 
 with test_tabs, Speakers = FakeSpeakers {}
+
+test "the staff's lines are C, E, G, B and D, as on a treble staff" {
+  tab = open_tab("/")
+  radii =
+    List.filled_by(5, i => tab.attribute(css(nth(".staff-line", i)), "r")?.to_float() else 0.0)
+  expect radii == [0.0, 2.0, 4.0, 6.0, 8.0].map(step => 217.0 + 13.25 * step)
+}
+
+test "each syllable stands over its note, and each ribbon runs up to the next note" {
+  tab = open_tab("/")
+  for i in 0..27 {
+    (head, next) = (head_of(tab, i), head_of(tab, i + 1))
+    rotation = tab.attribute(css(nth(".lyric", i)), "transform") else ""
+    degrees =
+      rotation.replace("rotate(", "").replace(")", "").to_float() else panic("it has no angle")
+    expect (degrees - 360.0 * head.turn).abs() < 2.0
+
+    ribbon_end = spot(tab, "{nth(".note", i)} .tail", attribute: "d", is_last: true)
+    expect (ribbon_end.radius - head.radius).abs() < 0.5
+      and 0.0 < next.turn - ribbon_end.turn < 0.02
+  }
+}
+
+test "the singers' numbers stand where they come in" {
+  tab = open_tab("/")
+  tab.click("4 singers")
+  tab.click("3 bars apart")
+  expect tab.texts(css(".legend"))[0] == "4 singers, 3 bars apart"
+  expect List.filled_by(4, i => (spot(tab, nth(".entry", i)).turn * 8.0).round())
+    == [0.0, 3.0, 6.0, 1.0]
+}
+
+test "with an upbeat, the numbers stand where the first word begins" {
+  tab = open_tab("/")
+  tab.click("Examples")
+  tab.click("Moon Song")
+
+  // There are 36 beats in the circle, and the first word comes one before the bar line.
+  expect [0, 1, 2].map(i => (spot(tab, nth(".entry", i)).turn * 36.0).round()) == [35.0, 11.0, 23.0]
+}
 
 const blind_mice = """
   *Three *blind *mice,

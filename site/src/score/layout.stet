@@ -21,6 +21,9 @@ pub fn point(angle: F64, radius: F64) -> Point {
   Point { x: radius * radians.sin(), y: -radius * radians.cos() }
 }
 
+expect point(90.0, 100.0).x == 100.0
+expect point(0.0, 100.0).y == -100.0
+
 pub fn Point.pair(self) -> Text { "{@x.to_fixed(1)} {@y.to_fixed(1)}" }
 
 pub fn move_to(angle: F64, radius: F64) -> Text { "translate({point(angle, radius).pair()})" }
