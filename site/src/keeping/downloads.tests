@@ -1,6 +1,8 @@
 import test_tabs { BrowserTab, becomes_true, css, open_tab, wait }
 import ../music/draft { Draft }
-import ../page_helpers { letters, open_with_verse, opening_letters, score_file }
+import ../page_helpers {
+  letters, open_with_dad, open_with_verse, opening_letters, roster, score_file, texts_in,
+}
 import ./recorder { Recorder }
 
 with test_tabs
@@ -13,6 +15,40 @@ test "the downloaded score has the title, the words and the notes, and no contro
   expect picture.contains(">Us &amp; &lt;co&gt;</text>") and picture.contains(">boots</text>")
   expect picture.split_text(`class="head"`).list().size == 28 + 1
   expect picture.contains(".score .paper") and not picture.contains("Lock bar")
+}
+
+// The numbers that come straight after each of these marks, up to the next quote or parenthesis.
+fn numbers_after(mark: Str, picture: Str) -> List<F64> {
+  picture.split_text(mark)
+    .list()[1..]
+    .flat_map(rest => rest.cut('"').0.cut(')').0.words().list().filter_map(word => word.to_float()))
+}
+
+test "the downloaded score has the circle, then the list, then the directions, apart and in sight" {
+  set_time_limit(2m)
+  tab = open_with_dad()
+  tab.click("4 bars apart")
+  expect roster(tab).last() == "3 Dad from F♯3"
+  expect tab.texts(css(".entries li")).last()
+    == "Dad comes in as the first singer's second time round begins, at “Light”."
+
+  picture = score_file(tab)
+  [left, top, width, height] = numbers_after(`viewBox="`, picture) else panic("it has a frame")
+  [radius] = numbers_after(`class="paper" r="`, picture) else panic("it has one circle")
+  expect max(left, top) < -radius and radius < left + width
+
+  cards = picture.split_text(`<g class="score" transform`).list()[1..].list()
+  expect cards.map(card => texts_in(card).last())
+    == ["from F♯3", "Dad comes in as the first singer&#39;s second time round begins, at “Light”."]
+
+  var bottom = radius
+  for card in cards {
+    (x, y) = (numbers_after(` x="`, card)[0], numbers_after("translate(0 ", card)[0])
+    expect bottom < y and left < x and x + numbers_after(` width="`, card)[0] < left + width
+    bottom = y + numbers_after(` height="`, card)[0]
+  }
+
+  expect bottom < top + height
 }
 
 // These ranges are from section 2.2 of XML 1.0.

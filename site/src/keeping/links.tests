@@ -1,5 +1,5 @@
 import test_tabs { css, open_tab }
-import ../page_helpers { letters, send_link }
+import ../page_helpers { key_and_start, letters, send_link }
 
 with test_tabs
 
@@ -14,6 +14,14 @@ test "a link opens the same round for a friend, who can then make it their own" 
   friend.type("Title", "Mine")
   friend.reload()
   expect friend.value("Title") == "Mine"
+}
+
+test "a second link is announced too, and has the song as it is by then" {
+  tab = open_tab("/")
+  for control in ["Keep", "Copy a link", "Tune down"] { tab.click(control) }
+  friend = send_link(tab)
+  expect tab.texts(css(`[data-kind="success"]`)) == ["The link is copied. ×"; 2]
+  expect key_and_start(friend) == "D♭ major. Start on F4"
 }
 
 test "a link that was cut short says so" {

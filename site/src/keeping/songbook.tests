@@ -1,5 +1,5 @@
 import random
-import test_tabs { BrowserTab, css, open_tab, role, wait }
+import test_tabs { BrowserTab, css, open_blank_tab, open_tab, role, wait }
 import ../page_helpers { letters }
 
 with test_tabs
@@ -39,6 +39,27 @@ test "a removed round can be put back" {
   expect titles(tab).is_empty()
   tab.click("Put it back")
   expect titles(tab) == ["Light the Lantern"]
+}
+
+test "a second add says that it's there already, and Put it back lasts ten seconds" {
+  tab = open_tab("/")
+  for is_again in [false, true] {
+    keep(tab)
+    expect tab.is_visible("It's in your songbook already.") == is_again
+  }
+
+  tab.click("Remove Light the Lantern")
+  wait(9s)
+  expect tab.is_visible("Put it back")
+  wait(2s)
+  expect not tab.is_visible("Put it back") and titles(tab).is_empty()
+}
+
+test "a stored round that has a verse but no notes is listed as unreadable" {
+  tab = open_blank_tab()
+  tab.store(:local, "songbook", `[{"title":"Old","verse":"*Oh my","dials":{},"notes":[]}]`)
+  tab.visit("/")
+  expect tab.is_visible("“Old” can't be read.") and titles(tab).is_empty()
 }
 
 test "the page doesn't say that a round is kept when there's no room for it" {

@@ -235,3 +235,13 @@ test "with nothing allowed the search gives up, and recovers when something is" 
   tab.click("Unisons")
   expect report(tab).starts_with("The parts agree") and red_bars(tab).is_empty()
 }
+
+test "locks that leave the other notes no room are named, with their bars" {
+  tab = open_tab("/")
+  for control in ["Lock bar 1", "Lock bar 5", "2 singers"] { tab.click(control) }
+  for interval in ["Unisons", "Fourths", "Fifths", "Sixths"] { tab.click(interval) }
+  expect report(tab)
+    == "The search gave up at bars 1 and 5. Your locks are kept. "
+      + "Nothing was found to go with “Light” and “Round” in bars 1 and 5. "
+      + "Free a lock there, widen the range or allow more intervals."
+}

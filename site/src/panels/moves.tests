@@ -81,6 +81,18 @@ test "the written tune can't go beyond A5, though everyone sings it an octave lo
     == "The tune can't go higher. “Ev-” would be written above A5, and the score stays within G2–A5."
 }
 
+test "the written tune can't go below G2" {
+  set_time_limit(2m)
+  tab = open_tab("/")
+  tab.type("Lowest note", "43")
+  for _ in 0..18 { tab.click("Tune down") }
+  expect key_and_start(tab) == "A♭ major. Start on C3" and refusal(tab) == ""
+  tab.click("Tune down")
+  expect key_and_start(tab) == "A♭ major. Start on C3"
+  expect refusal(tab)
+    == "The tune can't go lower. “close” would be written below G2, and the score stays within G2–A5."
+}
+
 test "a tune that isn't finished can't be moved" {
   tab = open_with_dad()
   tab.click("Higher for singer 3")

@@ -1,5 +1,7 @@
 import test_tabs { css, open_tab }
-import ../page_helpers { head_of, letters, lock_all_bars, locked_letters, red_bars, report }
+import ../page_helpers {
+  head_of, letters, lock_all_bars, locked_letters, open_with_verse, red_bars, report, saved_notes,
+}
 
 with test_tabs
 
@@ -99,4 +101,13 @@ test "locks survive the verse being typed out again with a new first line" {
   tab.type("Verse", "*Oh *my\n" + tab.value("Verse"))
   expect locked_letters(tab) == locked
   expect tab.attribute("Lock bar 9", "aria-pressed") == "true"
+}
+
+test "up to twenty bars have padlocks, and with more, a bar's number still locks it" {
+  set_time_limit(2m)
+  (bars, padlocks) = each((20, 20), (21, 0))
+  tab = open_with_verse("*la\n".repeat(bars))
+  expect tab.count(css(".bar-number")) == bars and tab.count(css(".padlock")) == padlocks
+  tab.click("Lock bar {bars}")
+  expect locked_letters(tab).size == 1 and saved_notes(tab)[bars - 1].is_locked()
 }

@@ -1,6 +1,7 @@
 import test_tabs { BrowserTab, css, open_tab }
 import ../page_helpers {
-  FakeSpeakers, click_at, head_of, letters, locked_letters, nth, red_bars, report, spot,
+  FakeSpeakers, click_at, head_of, letters, locked_letters, nth, opening_letters, red_bars, report,
+  spot,
 }
 import ../singing/speakers { Speakers }
 
@@ -48,6 +49,17 @@ test "two locks that clash across the wrap are both kept, and their bars turn re
   tab.click(each("Higher", "Unlock", "Seconds"))
   expect red_bars(tab).is_empty() and letters(tab).size == 28
   expect value_of(tab, "Note 1, Light") == "D4, locked"
+}
+
+test "a note that has no pitch yet can't be moved or locked, and Escape puts it down" {
+  tab = open_tab("/")
+  tab.click("Lock bar 7")
+  tab.type("Highest note", "73")
+  tab.click("Note 1, Light")
+  expect tab.texts(css(".picked-note")) == ["“Light” has no note yet"]
+  expect ["Lower", "Higher", "Lock"].all(control => tab.is_disabled(control))
+  tab.press("escape")
+  expect tab.count(css(".picked-note")) == 0
 }
 
 test "a note can't be moved out of the range" {
@@ -119,4 +131,16 @@ test "a click picks the head that shows under it, however crowded the score is" 
     click_at(tab, head.x, head.y)
     expect tab.attribute(css(".picked"), "id") == "note-{on_top else panic("a head covers itself")}"
   }
+}
+
+test "tapping a note's head between two turns of a dial means that it wasn't turned straight back" {
+  set_time_limit(2m)
+  tab = open_tab("/")
+  tab.set_reduced_motion(true)
+  tab.type("Highest note", "66")
+  (narrow, head) = (letters(tab), head_of(tab, 2))
+  expect narrow.join(" ") != opening_letters
+  click_at(tab, head.x, head.y)
+  tab.type("Highest note", "74")
+  expect tab.value("Highest note") == "74" and letters(tab) == narrow
 }
