@@ -1,49 +1,19 @@
-// A sitting with one song: its history, and what each of the page's controls does to it.
+// A sitting with one song: its history, and what each of the page's controls does to it. What a
+// control remembers from one change to the next is in runs/.
 import extra/undo
 import ./music/dials { Dials, Voice }
 import ./music/draft { Draft }
 import ./music/pitch { Pitch }
 import ./music/verse { Verse }
+import ./runs/run { Run, keeps_other_locks }
+import ./runs/turning { Dial, Turning, locks_survive }
+import ./runs/typing { Typing }
 import ./search/edits
-import ./search/grow { keeps_lock, keeps_locked_rhythm, keeps_locks, keeps_rhythm }
+import ./search/grow { keeps_locked_rhythm, keeps_locks }
 import ./search/moves { Move }
 import ./search/octaves
 import ./search/outcome { Outcome }
-import ./search/waiting { WaitingLock }
 import ./song { Song }
-
-// A control that can be adjusted back and forth.
-type Control = title | name(Int) | words | stress(Int) | note(Int) | dial(Dial)
-
-// `voice` is one singer's range, which brings an octave with it, and `octave` is just their octave.
-pub type Dial =
-  | singers
-  | gap
-  | range
-  | voice(Int)
-  | octave(Int)
-  | intervals
-  | key
-  | meter
-  | leaps
-  | bounce
-  | tempo
-
-// A run of changes to one control is a single step, and each search starts again from `start`, the
-// song as it was before that step. So a half-typed word loses no lock. `stops` has the tune at each
-// setting where a dial has rested during the run.
-type Run {
-  control: Control,
-  seed: Int,
-  start: Song,
-  stops: List<Outcome>,
-  // Only typing has these, which are the locks of the syllables that it has deleted.
-  waiting_at_start: List<WaitingLock> = [],
-  waiting_now: List<WaitingLock> = [],
-  // What shows while a slider is held. It's no part of the song or its history.
-  preview: Song? = none,
-}
-  claim every stop in @stops { stop.is_well_made() }
 
 pub type Session {
   pub readonly current: Song,
@@ -62,45 +32,6 @@ spec fn is_behind(favorite: Song, now: Draft) -> Bool {
   favorite.outcome is :found(_) and locks_survive(:singers, favorite.tune(), now)
 }
 
-// The earlier tunes that a run goes back to have the locks that are showing, apart from those that
-// its own control may change.
-spec fn Run.agrees_with(self, now: Draft) -> Bool {
-  first = @start.tune()
-  match @control {
-    :title | :name(_) => true
-    :words => first.dials == now.dials
-    :stress(_) => first.dials == now.dials
-      and first.verse.is_spelled_like(now.verse)
-      and keeps_locks(first.notes, now.notes)
-    :note(position) => keeps_other_locks(first, now, [position])
-    :dial(dial) => locks_survive(dial, first, now)
-      and every stop in @stops { locks_survive(dial, stop.tune(), now) }
-  }
-}
-
-// Every lock keeps its syllable and its pitch, and its rhythm too unless the dial is the time's.
-spec fn locks_survive(dial: Dial, before: Draft, after: Draft) -> Bool {
-  opaque
-  before.verse == after.verse
-    and keeps_locks(before.notes, after.notes)
-    and (dial == :meter
-      or (before.dials.meter == after.dials.meter and keeps_locked_rhythm(before, after)))
-}
-
-proof fn share_locks(dial: Dial, one: Draft, other: Draft, common: Draft) {
-  require locks_survive(dial, one, common) or locks_survive(dial, common, one)
-  require locks_survive(dial, other, common) or locks_survive(dial, common, other)
-  claim locks_survive(dial, one, other)
-}
-
-// The words, the dials and the whole rhythm are the same, and so is each lock at another position.
-spec fn keeps_other_locks(before: Draft, after: Draft, positions: [Int]) -> Bool {
-  before.verse == after.verse
-    and before.dials == after.dials
-    and keeps_rhythm(before, after)
-    and every i, note in before.notes { positions.has(i) or keeps_lock(note, after.notes[i]) }
-}
-
 pub fn Session.new(first: Song) -> Session {
   Session { current: first, history: undo.History<Song>.new(max_steps: 200) }
 }
@@ -108,7 +39,7 @@ pub fn Session.new(first: Song) -> Session {
 pub fn Session.tune(self) -> read Draft { @current.tune() }
 
 pub fn Session.shown(self) -> read Song {
-  if @run is some(run) and run.preview is some(preview) { preview } else { @current }
+  if @run is some(:held_slider(_, preview)) { preview } else { @current }
 }
 
 pub fn Session.open(edit self, take chosen: Song) {
@@ -133,7 +64,8 @@ pub fn Session.regrow(edit self, seed: Int) {
 pub fn Session.rename(edit self, title: Str) {
   claim @current.title == title and @current.outcome == old @current.outcome
 
-  @adjust(@run_of(:title, 0), @current.with_title(title))
+  start = if @run is some(:title(earlier)) { earlier } else { @current }
+  @commit_in_run(:title(start), @current.with_title(title))
 }
 
 pub fn Session.name_singer(edit self, singer: Int, name: Str) {
@@ -141,11 +73,12 @@ pub fn Session.name_singer(edit self, singer: Int, name: Str) {
 
   var names = copy @current.names
   names[singer] = name
-  @adjust(@run_of(:name(singer), 0), @current.with_names(names))
+  start = if @run is some(:name(named, earlier)) and named == singer { earlier } else { @current }
+  @commit_in_run(:name(singer, start), @current.with_names(names))
 }
 
 pub fn Session.reword(edit self, words: Verse, after_caret: Int, seed: Int) {
-  spec burst = (old self).run_of(:words, seed)
+  spec burst = (old self).typing_or_new(seed)
   claim @tune().verse == words and @tune().dials == old @tune().dials
   claim edits.locks_follow_words(burst.start.tune(), @tune(), after_caret, burst.waiting_at_start)
   claim edits.keeps_untouched_locks(burst.start.tune(), @tune())
@@ -162,34 +95,22 @@ pub fn Session.reword(edit self, words: Verse, after_caret: Int, seed: Int) {
     @still_sings(burst.start.tune())
   }
 
-  var run = @run_of(:words, seed)
-  reworded = edits.reword(
-    run.start.tune(),
-    words,
-    run.seed,
-    after_caret: after_caret,
-    waiting_locks: run.waiting_at_start,
-  )
-  run.waiting_now = waiting.left_by(run.waiting_at_start, run.start.tune(), words, after_caret)
-  @adjust(run, @current.with_tune(reworded).with_unfit_text(none))
+  var typed = @typing_or_new(seed)
+  reworded = typed.reword(words, after_caret)
+  @commit_in_run(:words(typed), @current.with_tune(reworded).with_unfit_text(none))
 }
 
 pub fn Session.hold_unfit_text(edit self, text: Str, seed: Int) {
   claim @current.unfit_text == text and @current.outcome == old @current.outcome
 
-  @adjust(@run_of(:words, seed), @current.with_unfit_text(text))
+  @commit_in_run(:words(@typing_or_new(seed)), @current.with_unfit_text(text))
 }
 
-// Syllables can't be followed reliably through changes in two places at once, so typing is cut into
-// bursts, each of which is one step. Any locks that are waiting are handed on to the next.
 pub fn Session.end_burst(edit self) {
   // So the claims of the next `reword` are about the locks that are showing.
-  claim @current == old @current and @run_of(:words, 0).start == @current
+  claim @current == old @current and every seed: Int { @typing_or_new(seed).start == @current }
 
-  if edit @run is some(run) and run.control == :words {
-    run.start = @current
-    run.waiting_at_start = run.waiting_now
-  }
+  if edit @run is some(:words(typed)) { typed.end_burst(@current) }
 }
 
 pub fn Session.flip_stress(edit self, position: Int, seed: Int) {
@@ -198,31 +119,32 @@ pub fn Session.flip_stress(edit self, position: Int, seed: Int) {
     and @tune().dials == before.dials
   claim keeps_locks(before.notes, @tune().notes)
 
-  run = @run_of(:stress(position), seed)
+  (start, first_seed) = match @run {
+    some(:stress(at, earlier, earlier_seed)) if at == position => (earlier, earlier_seed)
+    else => (@current, seed)
+  }
+
   words = @tune().verse.with_stress_flipped(position)
-  reworded = edits.reword(run.start.tune(), words, run.seed)
-  @adjust(run, @current.with_tune(reworded).with_unfit_text(none))
+  reworded = edits.reword(start.tune(), words, first_seed)
+  @commit_in_run(
+    :stress(position, start, first_seed),
+    @current.with_tune(reworded).with_unfit_text(none),
+  )
 }
 
 // Shows the score at a setting that a slider is passing. Nothing else changes until it's let go.
 pub fn Session.pass(edit self, dial: Dial, setting: Dials, seed: Int) {
   require dial == :meter or setting.meter == @tune().dials.meter
   claim @current == old @current and identical(@history, old @history)
-  claim @run_of(:dial(dial), 0) == (old self).run_of(:dial(dial), seed)
+  claim @turning_of(dial) == (old self).turning_or_new(dial, seed)
   claim @shown().tune().dials == setting and locks_survive(dial, @tune(), @shown().tune())
   claim if edits.still_fits(@tune(), setting) { @shown().tune().notes == @tune().notes }
 
-  run = @run_of(:dial(dial), seed)
+  turns = @turning_or_new(dial, seed)
   prove locks_survive(dial, @tune(), @tune())
-  prove run.agrees_with(@tune())
-  passed: Outcome = match edits.refit(@tune(), setting) {
-    some(fitting) => :found(fitting)
-    none => run.stops.first_where(it => it.tune().dials == setting)
-      else edits.turn(run.start.tune(), setting, run.seed)
-  }
-
-  prove locks_survive(dial, @tune(), passed.tune())
-  @run = Run { ..run, preview: @current.with_tune(passed) }
+  prove turns.agrees_with(@tune())
+  passed = turns.tune_in_passing(setting, @current)
+  @run = :held_slider(turns, @current.with_tune(passed))
 }
 
 // Turning back to where the dial has rested brings back the tune that it had there. Anywhere else,
@@ -246,31 +168,16 @@ pub fn Session.turn(edit self, dial: Dial, setting: Dials, seed: Int) {
   // No tune that fits is ever lost.
   claim if fits { @still_sings(old @tune()) or @after_undo() == old @current }
 
-  var run = @run_of(:dial(dial), seed)
+  var turns = @turning_or_new(dial, seed)
   prove locks_survive(dial, @tune(), @tune())
-  prove run.agrees_with(@tune())
-  stop = run.stops.find_where(it => it.tune().dials == setting)
-  refitted = edits.refit(@tune(), setting)
-  turned: Outcome = match (stop, refitted) {
-    (some(at), _) => run.stops[at]
-    (none, some(fitting)) => :found(fitting)
-    (none, none) => edits.turn(run.start.tune(), setting, run.seed)
-  }
-
-  prove locks_survive(dial, @tune(), turned.tune())
-  proof share_locks(dial, run.start.tune(), turned.tune(), @tune())
-  prove every other in run.stops { locks_survive(dial, other.tune(), turned.tune()) }
-
-  // A tune that gives way although it fits gets a step of its own, so that Undo brings it back.
-  if refitted is some(fitting) and turned != :found(fitting) { run.start = @current }
-  if stop is none { run.stops.push(turned) }
-  @adjust(run, @current.with_tune(turned))
+  turned = turns.rest_at(setting, @current)
+  @commit_in_run(:dial(turns), @current.with_tune(turned))
 }
 
 // The voice that goes with a range for one singer. Where their dial has rested, that's the voice
 // that they had there. A slider can go back to the shared range, but a preset is always their own.
 pub fn Session.voice_for(self, singer: Int, low: Pitch, high: Pitch, is_preset: Bool) -> Voice? {
-  stops = @run_of(:dial(:voice(singer)), 0).stops
+  stops = @stops_of(:voice(singer))
   for rested in reverse stops.map(it => it.tune().dials) + [@tune().dials] {
     if is_preset and rested.voices[singer] is none { continue }
     if rested.voice(singer).low == low and rested.voice(singer).high == high {
@@ -337,9 +244,13 @@ pub fn Session.pin(edit self, position: Int, chosen: Pitch, seed: Int) {
   claim keeps_other_locks(old @tune(), @tune(), [position])
   claim @tune().notes[position].is_locked() and @tune().notes[position].pitch == chosen
 
-  run = @run_of(:note(position), seed)
-  pinned = edits.pin(run.start.tune(), position, chosen, run.seed)
-  @adjust(run, @current.with_tune(pinned))
+  (start, first_seed) = match @run {
+    some(:note(at, earlier, earlier_seed)) if at == position => (earlier, earlier_seed)
+    else => (@current, seed)
+  }
+
+  pinned = edits.pin(start.tune(), position, chosen, first_seed)
+  @commit_in_run(:note(position, start, first_seed), @current.with_tune(pinned))
 }
 
 // While the search is stuck the other notes have no pitch to keep, so this then only unlocks.
@@ -407,13 +318,12 @@ pub fn Session.step_forward(edit self) {
 pub fn Session.end_run(edit self) { @run = none }
 
 pub fn Session.abandon_run(edit self) {
-  if @run is some(run) and run.start != @current { @step_back() }
+  if @run is some(run) and run.start() != @current { @step_back() }
 }
 
 // The tune that this dial had when it rested at this setting, during the present run.
 spec fn Session.rested_on(self, dial: Dial, setting: Dials) -> Outcome? {
-  stops = @run_of(:dial(dial), 0).stops
-  stops[try stops.find_where(it => it.tune().dials == setting)]
+  turning.tune_among(@stops_of(dial), setting)
 }
 
 spec fn Session.still_sings(self, before: Draft) -> Bool {
@@ -427,48 +337,55 @@ fn Session.after_undo(self) -> Song {
   shown
 }
 
-// The run that this control is in the middle of, or else a new one.
-fn Session.run_of(self, control: Control, seed: Int) -> Run {
-  if @run is some(run) and run.control == control { return Run { ..run, preview: none } }
-  Run { control, seed, start: @current, stops: [@current.outcome] }
+// The typing that's under way, or else a new run of it.
+fn Session.typing_or_new(self, seed: Int) -> Typing {
+  if @run is some(:words(typed)) { typed } else { Typing(@current, seed) }
 }
 
-// Replaces the step that a run has made so far, if it has made one.
-fn Session.adjust(edit self, take run: Run, take changed: Song) {
-  proved require run.agrees_with(changed.tune())
-  proved require run.control.spares_locks(@tune(), changed.tune())
-  claim @current == old changed and @run == old run
-  claim if @current != (old run).start and (old run).start == old @current {
-    @after_undo() == old @current
+// The run that this dial is in the middle of, if it's in one.
+fn Session.turning_of(self, dial: Dial) -> Turning? {
+  match @run {
+    some(:dial(turns) | :held_slider(turns, _)) if turns.dial == dial => turns
+    else => none
   }
-
-  favorite = @favorite_after(run.control, changed)
-  @run = none
-  @favorite = none
-  if @current != run.start { @history.undo(edit @current) }
-  @commit(changed)
-  @run = run
-  @favorite = favorite
 }
 
-// The favorite once this control has made this change.
-fn Session.favorite_after(self, control: Control, changed: Song) -> Song? {
-  proved require control.spares_locks(@tune(), changed.tune())
+fn Session.turning_or_new(self, dial: Dial, seed: Int) -> Turning {
+  @turning_of(dial) else Turning(dial, @current, seed)
+}
+
+// A dial that's in no run has rested only where it is.
+fn Session.stops_of(self, dial: Dial) -> List<Outcome> {
+  if @turning_of(dial) is some(turns) { turns.stops } else { [@current.outcome] }
+}
+
+// The favorite once this run has made this change.
+fn Session.favorite_after(self, run: Run, changed: Song) -> Song? {
+  proved require run.spares_locks(@tune(), changed.tune())
   claim if result is some(favorite) { is_behind(favorite, changed.tune()) }
 
-  if changed == @current or control is :name(_) { return @favorite }
-  if control is not :dial(:singers | :range | :voice(_) | :octave(_)) { return none }
+  if changed == @current or run is :name(_, _) { return @favorite }
+  :dial(turns) = run else return none
+  if turns.dial is not :singers | :range | :voice(_) | :octave(_) { return none }
   if @favorite is none and @current.outcome is :found(_) { @current } else { @favorite }
 }
 
-spec fn Control.spares_locks(self, before: Draft, after: Draft) -> Bool {
-  match self {
-    :name(_) => after == before
-    :dial(dial) => locks_survive(dial, before, after)
-    else => true
+// Makes a change in place of the step that its run has made so far, if that has made one.
+fn Session.commit_in_run(edit self, take run: Run, take changed: Song) {
+  proved require run.agrees_with(changed.tune())
+  proved require run.spares_locks(@tune(), changed.tune())
+  claim @current == old changed and @run == old run
+  claim if @current != (old run).start() and (old run).start() == old @current {
+    @after_undo() == old @current
   }
+
+  @favorite = @favorite_after(run, changed)
+  if @current != run.start() { @history.undo(edit @current) }
+  if changed != @current { @history.record(replace(edit @current, changed)) }
+  @run = run
 }
 
+// Makes a change as a step of its own, which ends any run.
 fn Session.commit(edit self, take changed: Song) {
   @run = none
   if changed == @current { return }

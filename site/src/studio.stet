@@ -6,7 +6,8 @@ import ./keeping/songbook
 import ./music/dials { Dials }
 import ./music/pitch { Pitch }
 import ./music/verse { Verse }
-import ./session { Dial, Session }
+import ./runs/turning { Dial }
+import ./session { Session }
 import ./song { Song }
 import ./trouble
 
@@ -128,9 +129,9 @@ pub fn step_forward() {
   retype()
 }
 
-pub fn end_adjustment() { @work.end_run() }
+pub fn end_run() { @work.end_run() }
 
-pub fn abandon_adjustment() { @work.abandon_run() }
+pub fn abandon_run() { @work.abandon_run() }
 
 fn retype() { @good_text = @tune.verse.typed() }
 

@@ -110,7 +110,7 @@ fn step_to(position: Int, event: KeyEvent) {
 
 fn grab(note: Int, head: Point, event: PointerEvent) {
   if event.button != 0 { return }
-  studio.end_adjustment()
+  studio.end_run()
   picking.pick(note)
   @drag = Drag { note, pointer: event.id, from: head, at: head }
 }
@@ -134,6 +134,6 @@ pub fn release() { @drag = none }
 
 // A drag that's interrupted leaves the tune as it was.
 pub fn cancel() {
-  if @drag is not none { studio.abandon_adjustment() }
+  if @drag is not none { studio.abandon_run() }
   @drag = none
 }
