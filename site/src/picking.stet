@@ -26,21 +26,15 @@ pub live met = studio.tune.positions().filter(note => @meetings.any(it => it.not
 
 pub fn pick(note: Int) {
   @choice = (studio.tune.verse, note)
-  if shown_pitch(note) is some(shown) { player.hum(shown) }
+  if studio.shown_pitch(note) is some(shown) { player.hum(shown) }
 }
 
 pub fn put_down() { @choice = none }
 
-// The pitch that the score shows for a note. While the search is stuck, only the locks have one.
-pub fn shown_pitch(position: Int) -> Pitch? {
-  note = studio.tune.notes[position]
-  if studio.finished is not none or note.is_locked() { note.pitch } else { none }
-}
-
 // The next note of the key that everyone can reach, going up if `direction` is 1 and down if
 // it's -1.
 pub fn neighbor(note: Int, direction: Int) -> Pitch? {
-  from = try shown_pitch(note)
+  from = try studio.shown_pitch(note)
   scale = studio.tune.dials.scale()
   if direction > 0 { scale.first_where(it => it > from) } else { scale.last_where(it => it < from) }
 }
@@ -50,7 +44,7 @@ pub fn nudge(note: Int, direction: Int) {
 }
 
 pub fn move(note: Int, to: Pitch) {
-  if shown_pitch(note) == to { return }
+  if studio.shown_pitch(note) == to { return }
   studio.pin(note, to)
   player.hum(to)
 }

@@ -50,6 +50,11 @@ pub fn Song.name_of(self, singer: Int) -> Text? {
   if name.is_empty() { none } else { name }
 }
 
+// A singer's name, or else "Singer 3".
+pub fn Song.name_or_number(self, singer: Int, is_mid_sentence: Bool = false) -> Text {
+  @name_of(singer) else "{if is_mid_sentence { "singer" } else { "Singer" }} {singer + 1}"
+}
+
 pub fn Song.tune(self) -> read Draft { @outcome.tune() }
 
 pub data Example { key title: Text, words: Text, dials: Dials, seed: Int }

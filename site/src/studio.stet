@@ -52,6 +52,8 @@ task save_changes {
   }
 }
 
+pub fn shown_pitch(note: Int) -> Pitch? { @current.outcome.shown_pitch(note) }
+
 pub fn open(take chosen: Song) {
   if chosen != @work.current { songbook.put_away(Saved.of(@work.current)) }
   @work.open(chosen)

@@ -118,7 +118,7 @@ fn name_singers(theirs: Song, singers: [Int]) -> Text {
     return "singers {listed(singers.map(singer => "{singer + 1}"))}"
   }
 
-  listed(singers.map(singer => theirs.name_of(singer) else "singer {singer + 1}"))
+  listed(singers.map(singer => theirs.name_or_number(singer, is_mid_sentence: true)))
 }
 
 fn quoted(tune: Draft, note: Int) -> Text { "“{tune.verse.syllables[note].text}”" }

@@ -34,7 +34,7 @@ view HowToEnd(finished: Round) {
 
   <p class="cue">
     "To end together, listen for "
-    <bdi>{studio.current.name_of(last.singer) else "singer {last.singer + 1}"}</bdi>
+    <bdi>{studio.current.name_or_number(last.singer, is_mid_sentence: true)}</bdi>
     if @close.is_put_off {
       " to go round twice and on to the next strong beat, “" <bdi>{cue}</bdi> "”. "
     } else {
@@ -45,9 +45,7 @@ view HowToEnd(finished: Round) {
   <ul class="chord">
     for hold in @close.chord {
       <li>
-        <bdi class="holder">
-          {studio.current.name_of(hold.singer) else "Singer {hold.singer + 1}"}
-        </bdi>
+        <bdi class="holder">{studio.current.name_or_number(hold.singer)}</bdi>
         ": “" <bdi>{tune.verse.syllables[hold.note].lyric()}</bdi>
         "” on {tune.dials.key.spell(hold.pitch)}"
       </li>

@@ -82,12 +82,7 @@ view Entry(entry: Saved) {
       >
         <svg viewBox={labels.view_box()} aria-hidden="true">
           <g class="score">
-            <Engraving
-              title={kept.title}
-              tune={kept.tune()}
-              labels={labels}
-              is_finished={kept.outcome is :found(_)}
-            />
+            <Engraving title={kept.title} outcome={kept.outcome} labels={labels}/>
           </g>
         </svg>
         <span class="cover-title">{name(entry)}</span>

@@ -43,7 +43,7 @@ view Offer(offered: Move) {
 }
 
 view NoteControls(note: Int) {
-  live shown = picking.shown_pitch(note)
+  live shown = studio.shown_pitch(note)
 
   <div class="toolbar">
     <strong class="picked-note">

@@ -2,18 +2,20 @@
 import unicode/wrapping
 import ../music/draft { Draft, Note }
 import ../music/pitch { Key }
+import ../search/outcome { Outcome }
 import ./layout { Layout, hub, move_to, spoke, staff_inner, staff_outer }
 import ./lettering { Lettering, number_radius }
 
-// Until a tune is finished, only its locked notes have a pitch to show.
-pub view Engraving(title: Str, tune: Draft, labels: Lettering, is_finished: Bool) {
-  live places = Layout(tune)
+pub view Engraving(title: Str, outcome: Outcome, labels: Lettering) {
+  live places = Layout(outcome.tune())
+
+  tune = outcome.tune()
 
   <circle class="paper" r={labels.rim - 2.0}/>
   <Staff tune={tune} places={@places}/>
   <Words tune={tune} labels={labels}/>
   for i, note in tune.notes key i {
-    if is_finished or note.is_locked() {
+    if outcome.shown_pitch(i) is not none {
       <NoteMark note={note} in_key={tune.dials.key} places={@places}/>
     } else {
       <circle
@@ -24,7 +26,7 @@ pub view Engraving(title: Str, tune: Draft, labels: Lettering, is_finished: Bool
     }
   }
   <Numbers labels={labels}/>
-  <Heading title={title} tune={tune} is_finished={is_finished}/>
+  <Heading title={title} tune={tune} is_finished={outcome is :found(_)}/>
 }
 
 view Staff(tune: Draft, places: Layout) {

@@ -33,7 +33,7 @@ fn directions_for(theirs: Song) -> List<Direction> {
 
     Direction {
       singer: it.singer,
-      name: theirs.name_of(it.singer) else "Singer {it.singer + 1}",
+      name: theirs.name_or_number(it.singer),
       when,
       word: tune.verse.syllables[note].lyric(),
     }

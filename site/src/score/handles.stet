@@ -65,7 +65,7 @@ pub view Handles(places: Layout, words: [Patch]) {
 // A finger on a grip drags its note, and one anywhere else still scrolls the page.
 view Grips(places: Layout, margin: F64) {
   for i, note in studio.tune.notes key i {
-    if picking.shown_pitch(i) is none { continue }
+    if studio.shown_pitch(i) is none { continue }
     head = places.head_point(note)
     <circle
       class="grip"
@@ -82,7 +82,7 @@ view Grips(places: Layout, margin: F64) {
 }
 
 fn describe(note: Int) -> Text {
-  shown = picking.shown_pitch(note) else return "no note yet"
+  shown = studio.shown_pitch(note) else return "no note yet"
   name = studio.tune.dials.key.spell(shown)
   if studio.locks.has(note) { "{name}, locked" } else { name }
 }

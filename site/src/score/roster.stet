@@ -14,12 +14,11 @@ fn rows_of(theirs: Song) -> List<Row> {
     return []
   }
 
-  first = theirs.tune().notes[0]
-  is_shown = theirs.outcome is :found(_) or first.is_locked()
+  first = theirs.outcome.shown_pitch(0)
   everyone.map(singer => Row {
     singer,
-    name: theirs.name_of(singer) else "Singer {singer + 1}",
-    first_note: if is_shown { setting.key.spell(setting.sung(singer, first.pitch)) } else { none },
+    name: theirs.name_or_number(singer),
+    first_note: first.map(written => setting.key.spell(setting.sung(singer, written))),
   })
 }
 

@@ -23,12 +23,7 @@ pub view Wheel() {
     on.pointercancel={handles.cancel()}
   >
     <g id="engraving" class="score">
-      <Engraving
-        title={studio.current.title}
-        tune={studio.tune}
-        labels={@labels}
-        is_finished={studio.finished is not none}
-      />
+      <Engraving title={studio.current.title} outcome={studio.current.outcome} labels={@labels}/>
     </g>
     if studio.current.outcome is :stuck(stuck) {
       for bar in stuck.bars() {

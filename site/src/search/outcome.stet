@@ -1,5 +1,6 @@
 // What a search ends with.
 import ../music/draft { Draft }
+import ../music/pitch { Pitch }
 import ../music/rhythm
 import ../music/round { Round }
 import ./snags { Snag }
@@ -25,6 +26,12 @@ pub fn Outcome.tune(self) -> read Draft {
     :found(finished) => finished.draft
     :stuck(stuck) => stuck.draft
   }
+}
+
+// The pitch that shows for a note. While the search is stuck, only the locks have one.
+pub fn Outcome.shown_pitch(self, position: Int) -> Pitch? {
+  note = @tune().notes[position]
+  if self is :found(_) or note.is_locked() { note.pitch } else { none }
 }
 
 // Every song's outcome is like this, which the claims about edits and saving rely on.
