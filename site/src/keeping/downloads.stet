@@ -6,6 +6,7 @@ import ../music/round { Round }
 import ../score/entries
 import ../score/lettering { Lettering }
 import ../score/roster
+import ../score/sheet { Sheet }
 import ../studio
 import ./recorder { Recorder }
 
@@ -14,14 +15,10 @@ const score_styles: Str = embed "../../score.css"
 // The circle in the file is the engraving that's on the screen, so the two can't differ.
 pub fn download_score() {
   engraving = document.get_element_by_id("engraving") else panic("the score is always drawn")
-  edge = Lettering(studio.tune).rim + 10.0
-  (singers, singers_height) = roster.engrave(studio.current, edge + 6.0)
-  (directions, directions_height) =
-    entries.engrave(studio.current, edge + 6.0 + F64(singers_height))
-  height = 2.0 * edge + F64(singers_height + directions_height)
-  picture = `<svg xmlns="http://www.w3.org/2000/svg" viewBox="`
-    + "{-edge} {-edge} {2.0 * edge} {height}\"><style>{score_styles}</style>"
-    + "{XMLSerializer().serialize_to_string(engraving)}{singers.text()}{directions.text()}</svg>"
+  var paper = Sheet(Lettering(studio.tune).rim)
+  if roster.card(studio.current) is some(card) { paper.add(card) }
+  if entries.card(studio.current) is some(card) { paper.add(card) }
+  picture = paper.svg(score_styles, XMLSerializer().serialize_to_string(engraving))
   name = file_name(studio.current.title, "svg")
   Files.download(Files.from_bytes(name, "image/svg+xml", fit_for_xml(picture)))
 }

@@ -5,6 +5,7 @@ import ../music/entry { Entry }
 import ../song { Song }
 import ../studio
 import ./layout
+import ./sheet { Card }
 
 // The longest wait is twelve bars, and a verse may have only one.
 const ordinals: List<Text> = [
@@ -56,17 +57,15 @@ pub view Entries() {
 
 const line_height = 30
 
-// Draws them on a card below the circle, and returns how much taller that makes the picture.
-pub fn engrave(theirs: Song, top: F64) -> (Html, Int) {
+// The directions as a downloaded score has them, if there are any.
+pub fn card(theirs: Song) -> Card? {
   lines = directions_for(theirs)
-  if lines.is_empty() { return ("", 0) }
-
-  height = lines.size * line_height + 20
-  drawn = lines.map(line => engrave_line(line))
-  card: Html = """
-    <g class="score" transform="translate(0 {top})"><rect class="paper" x="-400" width="800" height="{height}" rx="14"></rect>{drawn}</g>
-    """
-  (card, height + 16)
+  if lines.is_empty() { return none }
+  Card {
+    width: 800,
+    height: lines.size * line_height + 20,
+    contents: lines.map(line => engrave_line(line)),
+  }
 }
 
 fn engrave_line(line: Direction) -> Html {

@@ -3,6 +3,7 @@ import markup
 import ../song { Song }
 import ../studio
 import ./layout
+import ./sheet { Card }
 
 data Row { key singer: Int, name: Text, first_note: Text? }
 
@@ -40,17 +41,15 @@ pub view Roster() {
 
 const row_height = 36
 
-// Draws the list on a card below the circle, and returns how much taller that makes the picture.
-pub fn engrave(theirs: Song, top: F64) -> (Html, Int) {
+// The list as a downloaded score has it, if there's one.
+pub fn card(theirs: Song) -> Card? {
   rows = rows_of(theirs)
-  if rows.is_empty() { return ("", 0) }
-
-  height = rows.size * row_height + 16
-  drawn = rows.map(row => engrave_row(row))
-  card: Html = """
-    <g class="score" transform="translate(0 {top})"><rect class="paper" x="-230" width="460" height="{height}" rx="14"></rect>{drawn}</g>
-    """
-  (card, height + 16)
+  if rows.is_empty() { return none }
+  Card {
+    width: 460,
+    height: rows.size * row_height + 16,
+    contents: rows.map(row => engrave_row(row)),
+  }
 }
 
 fn engrave_row(row: Row) -> Html {
