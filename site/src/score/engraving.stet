@@ -5,6 +5,7 @@ import ../music/pitch { Key }
 import ../search/outcome { Outcome }
 import ./layout { Layout, hub, move_to, spoke, staff_inner, staff_outer }
 import ./lettering { Lettering, number_radius }
+import ./widths { likely_ems }
 
 pub view Engraving(title: Str, outcome: Outcome, labels: Lettering) {
   live places = Layout(outcome.tune())
@@ -109,9 +110,8 @@ view Numbers(labels: Lettering) {
 
 view Heading(title: Str, tune: Draft, is_finished: Bool) {
   live setting = tune.dials
-  live rows =
-    wrapping.at_spaces(title, max(7.0, 0.62 * layout.width_in_ems(title)), layout.width_in_ems)
-  live font_size = min(36.0, 250.0 / (@rows.map(row => layout.width_in_ems(row)).max() else 1.0))
+  live rows = wrapping.at_spaces(title, max(7.0, 0.62 * likely_ems(title)), likely_ems)
+  live font_size = min(36.0, 250.0 / (@rows.map(row => likely_ems(row)).max() else 1.0))
 
   for i, row in @rows key i {
     <text

@@ -4,8 +4,8 @@ import markup
 import ../music/entry { Entry }
 import ../song { Song }
 import ../studio
-import ./layout
 import ./sheet { Card }
+import ./widths { likely_ems }
 
 // The longest wait is twelve bars, and a verse may have only one.
 const ordinals: List<Text> = [
@@ -70,7 +70,7 @@ pub fn card(theirs: Song) -> Card? {
 
 fn engrave_line(line: Direction) -> Html {
   sentence = "{line.name} comes in {line.when} “{line.word}”."
-  font_size = min(20.0, 760.0 / layout.width_in_ems(sentence)).to_fixed(1)
+  font_size = min(20.0, 760.0 / likely_ems(sentence)).to_fixed(1)
   """
     <text y="{line.singer * line_height}" font-size="{font_size}">{sentence}</text>
     """

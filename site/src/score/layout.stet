@@ -1,7 +1,6 @@
 // Where things go on the circular score. Its center is the origin, time runs clockwise from the
 // top, and higher notes are further out. Angles are in degrees.
 import math { tau }
-import unicode
 import ../music/draft { Draft, Note }
 import ../music/pitch { Key, Pitch }
 
@@ -109,19 +108,4 @@ pub fn Layout.tail(self, note: Note) -> Text {
 pub fn Layout.staff_lines(self) -> List<F64> {
   steps = List.filled_by(@top - @bottom + 1, up => @bottom + up)
   steps.filter(step => step % 2 == 0).map(step => @step_radius(step))
-}
-
-// A generous guess, since the page doesn't know which font a device will use.
-pub fn width_in_ems(text: Str) -> F64 {
-  var width = 0.0
-  for c in text.chars {
-    width += match c {
-      'i' | 'l' | 'j' | 't' | 'f' | ' ' | ',' | '.' | '-' | '\'' => 0.35
-      'm' | 'w' | 'A'..='Z' => 0.8
-      '—' | '…' => 1.0
-      else => 0.55 * F64(unicode.char_width(c))
-    }
-  }
-
-  width
 }

@@ -1,11 +1,11 @@
 // Places the words and the singers' numbers, which go outside the staff. Nothing leaves its note to
 // make room. The words turn to point outward, and then whatever would still touch moves further
 // out, where the paper grows to hold it.
-import unicode
 import ../music/dials { foot }
 import ../music/draft { Draft }
 import ../music/entry { Entry }
 import ./layout { Layout, degrees_across }
+import ./widths { most_ems }
 
 // These are distances from the center.
 const word_ring = layout.staff_outer + 2.0
@@ -149,24 +149,4 @@ fn Patch.overlaps(self, other: Patch) -> Bool {
   if @outer <= other.inner or other.outer <= @inner { return false }
   apart = (@angle - other.angle).abs()
   min(apart, 360.0 - apart) < @spread + other.spread
-}
-
-// How wide a word may be in a bold serif. It errs on the wide side, even for a letter that it
-// doesn't know, since the page can't tell which font a device will use.
-fn most_ems(text: Str) -> F64 {
-  var width = 0.0
-  for c in text.chars {
-    width += match c {
-      'i' | 'l' | 'j' | 't' | 'f' | ',' | '.' | '-' | '\'' | '’' | '!' | ';' | ':' => 0.38
-      'm' | 'w' => 0.95
-      'M' | 'W' => 1.1
-      'a'..='z' | '0'..='9' | '?' | '"' | '“' | '”' => 0.62
-      'A'..='Z' => 0.82
-      _ if unicode.char_width(c) == 0 => 0.0
-      _ if unicode.is_lower(c) => 1.0
-      else => 1.3
-    }
-  }
-
-  width
 }

@@ -2,8 +2,8 @@
 import markup
 import ../song { Song }
 import ../studio
-import ./layout
 import ./sheet { Card }
+import ./widths { likely_ems }
 
 data Row { key singer: Int, name: Text, first_note: Text? }
 
@@ -54,7 +54,7 @@ pub fn card(theirs: Song) -> Card? {
 
 fn engrave_row(row: Row) -> Html {
   y = 26 + row.singer * row_height
-  font_size = min(22.0, 210.0 / layout.width_in_ems(row.name)).to_fixed(1)
+  font_size = min(22.0, 210.0 / likely_ems(row.name)).to_fixed(1)
   from = row.first_note.map(note => "from {note}") else ""
   """
     <g transform="translate(0 {y})">

@@ -2,6 +2,7 @@
 import ../player
 import ../studio
 import ./layout { Layout, hub, move_to, spoke, staff_inner, staff_outer }
+import ./widths { likely_ems }
 
 const row_height = 52.0
 
@@ -19,12 +20,7 @@ pub view Singers(places: Layout, tick: F64) {
       <g class="singer-{singer}" class.silent={player.muted.has(singer)}>
         <Badge singer={singer} transform="translate(-92 {row})"/>
         if name is some(shown) {
-          <text
-            class="name"
-            x="-64"
-            y={row - 9.0}
-            font-size={min(18.0, 150.0 / layout.width_in_ems(shown))}
-          >
+          <text class="name" x="-64" y={row - 9.0} font-size={min(18.0, 150.0 / likely_ems(shown))}>
             {shown}
           </text>
         }
@@ -42,7 +38,7 @@ pub view Singers(places: Layout, tick: F64) {
             class="word"
             x="-64"
             y={row + 11.0 + drop}
-            font-size={min(largest, 195.0 / layout.width_in_ems(lyric))}
+            font-size={min(largest, 195.0 / likely_ems(lyric))}
           >
             {lyric}
           </text>
