@@ -58,24 +58,18 @@ view Staff(tune: Draft, places: Layout) {
 }
 
 view Words(tune: Draft, labels: Lettering) {
-  live em = labels.font_size
-
-  <g font-size={@em} text-anchor={if labels.points_outward { "start" } else { "middle" }}>
+  <g
+    font-size={labels.font_size}
+    text-anchor={if labels.points_outward { "start" } else { "middle" }}
+  >
     for i, syllable in tune.verse.syllables key i {
-      patch = labels.words[i]
-
-      // The start or the middle of its baseline, once it has been turned.
-      (turn, x, y) = if labels.points_outward {
-        (patch.angle - 90.0, patch.inner + 0.2 * @em, 0.34 * @em)
-      } else {
-        (patch.angle, 0.0, -patch.inner - 0.28 * @em)
-      }
+      baseline = labels.baseline(i)
       <text
         class="lyric"
         class.stressed={syllable.is_stressed}
-        x={x.to_fixed(1)}
-        y={y.to_fixed(1)}
-        transform="rotate({turn.to_fixed(2)})"
+        x={baseline.x.to_fixed(1)}
+        y={baseline.y.to_fixed(1)}
+        transform="rotate({baseline.turn.to_fixed(2)})"
       >
         {syllable.lyric()}
       </text>
