@@ -86,7 +86,7 @@ test "an ending that's put off by a clash has its own cue" {
     title: "Five",
     verse: "*one *two *three *four five",
     dials: Dials { singers: 2, gap: 1, meter: :waltzing, key: pitch.c_major },
-    notes: notes.map(((sung, length)) => (sung, length, Standing.locked)),
+    notes: notes.map(((written, length)) => (written, length, Standing.locked)),
   }
 
   tab = open_tab("/#round={saved.to_code(kept.song() else panic("it should open"))}")

@@ -46,8 +46,9 @@ pub fn Saved.song(self) -> Song? {
     opened.tune().dials == @dials
       and opened.tune().notes.size == @notes.size
       and every i, note in opened.tune().notes {
-        (sung, _, standing) = @notes[i]
-        note.is_locked() == (standing == :locked) and (not note.is_locked() or note.pitch == sung)
+        (written, _, standing) = @notes[i]
+        note.is_locked() == (standing == :locked)
+          and (not note.is_locked() or note.pitch == written)
       }
   }
 
@@ -59,7 +60,8 @@ pub fn Saved.song(self) -> Song? {
   words = Verse.parse_plain(@verse) catch _ { return none }
   if @notes.size != words.syllables.size { return none }
 
-  notes = @notes.map(((sung, length, standing)) => Note { pitch: sung, start: 0, length, standing })
+  notes =
+    @notes.map(((written, length, standing)) => Note { pitch: written, start: 0, length, standing })
   var rng = random.new(0)
   timed = rhythm.lay_out(words, @dials, notes, edit rng)
   prove every kept: Song {

@@ -10,15 +10,15 @@ pub data Partner { key note: Int, ticks: Int = 0 }
 // The partners of each note.
 pub fn of(tune: Draft) -> List<List<Partner>> {
   lap = tune.lap()
-  var sung_at = List.filled(lap, 0)
+  var note_at = List.filled(lap, 0)
   for i, note in tune.notes {
-    for tick in note.start..note.end() { sung_at[tick.floor_mod(lap)] = i }
+    for tick in note.start..note.end() { note_at[tick.floor_mod(lap)] = i }
   }
 
   var partners = List.filled(tune.notes.size, Map<Int, Partner>())
   for follower in 1..tune.dials.singers {
-    for tick, ahead in sung_at {
-      behind = sung_at[(tick - tune.dials.entry(follower)).floor_mod(lap)]
+    for tick, ahead in note_at {
+      behind = note_at[(tick - tune.dials.entry(follower)).floor_mod(lap)]
       partners[ahead].get_or_insert(behind, Partner { note: behind }).ticks += 1
       partners[behind].get_or_insert(ahead, Partner { note: ahead }).ticks += 1
     }

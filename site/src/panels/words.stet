@@ -72,8 +72,8 @@ view Syllables() {
             on.click={studio.flip_stress(i)}
           >
             {syllable.text}
-            for singer, sung in player.notes key singer {
-              if sung == i { <span class="marker singer-{singer}"></span> }
+            for singer, position in player.notes key singer {
+              if position == i { <span class="marker singer-{singer}"></span> }
             }
           </button>
         }

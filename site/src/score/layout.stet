@@ -88,7 +88,7 @@ pub fn Layout.head_angle(self, note: Note) -> F64 { @mark_angle(note.start) }
 // The font size of a head's letter, when it has no sharp or flat.
 pub fn Layout.letter_size(self) -> F64 { @head * 1.15 }
 
-pub fn Layout.radius(self, sung: Pitch) -> F64 { @step_radius(@key.staff_step(sung)) }
+pub fn Layout.radius(self, written: Pitch) -> F64 { @step_radius(@key.staff_step(written)) }
 
 fn Layout.step_radius(self, step: Int) -> F64 {
   lowest_note + (highest_note - lowest_note) * F64(step - @bottom) / F64(@top - @bottom)

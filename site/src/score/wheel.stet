@@ -2,11 +2,11 @@
 import ../player
 import ../studio
 import ./bar_locks { BarLocks }
+import ./chase { Chase }
 import ./engraving { Engraving }
 import ./handles { Handles }
 import ./layout { Layout, hub, staff_outer, wedge }
 import ./lettering { Lettering }
-import ./singers { Singers }
 import ./threads { Threads }
 
 live places = Layout(studio.tune)
@@ -36,6 +36,6 @@ pub view Wheel() {
     <Threads places={@places}/>
     <Handles places={@places} words={@labels.words}/>
     <BarLocks places={@places}/>
-    if player.tick is some(tick) { <Singers places={@places} tick={tick}/> }
+    if player.tick is some(tick) { <Chase places={@places} tick={tick}/> }
   </svg>
 }

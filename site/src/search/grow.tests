@@ -94,7 +94,7 @@ test "it blames just the bars that trying every tune shows to be at fault" (
   allowed: [Interval; 4],
 ) {
   setting = Dials { ..duet, gap: 2, high: 67, allowed: allowed.list() }
-  tune = six_bars(setting, locks.first_items(4).map(((bar, sung)) => (Int(bar), Pitch(sung))))
+  tune = six_bars(setting, locks.first_items(4).map(((bar, written)) => (Int(bar), Pitch(written))))
   (found, named): (List<Snag>, List<Int>) = if grown(tune) is :stuck(stuck) {
     (stuck.snags, stuck.bars())
   } else {

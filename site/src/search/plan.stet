@@ -16,8 +16,8 @@ table Chord   | root: Int {
 // The step of the scale for each number of semitones above the home note, in major or minor.
 const scale_steps = [0, 1, 1, 2, 2, 3, 3, 4, 5, 5, 6, 6]
 
-fn Chord.has(self, key: Key, sung: Pitch) -> Bool {
-  (scale_steps[key.above_home(sung)] - @root).floor_mod(7) is 0 | 2 | 4
+fn Chord.has(self, key: Key, written: Pitch) -> Bool {
+  (scale_steps[key.above_home(written)] - @root).floor_mod(7) is 0 | 2 | 4
 }
 
 // `chords` has one for each foot, and repeats. `heights` has a pitch to aim at for each bar line.
@@ -53,14 +53,14 @@ fn choose_heights(tune: Draft, edit rng: Rng) -> List<F64> {
 }
 
 // How badly a pitch suits a note, leaving aside the other notes.
-pub fn Plan.cost(self, tune: Draft, position: Int, sung: Pitch) -> F64 {
+pub fn Plan.cost(self, tune: Draft, position: Int, written: Pitch) -> F64 {
   note = tune.notes[position]
   key = tune.dials.key
   chord = @chords[note.start.floor_div(foot).floor_mod(@chords.size)]
-  var cost = 0.45 * (F64(sung) - @height_at(tune, note.start)).abs()
-  if note.start % foot == 0 and not chord.has(key, sung) { cost += 6.0 }
-  if position == 0 and not Chord.tonic.has(key, sung) { cost += 4.0 }
-  if position == tune.notes.size - 1 and key.above_home(sung) != 0 { cost += 25.0 }
+  var cost = 0.45 * (F64(written) - @height_at(tune, note.start)).abs()
+  if note.start % foot == 0 and not chord.has(key, written) { cost += 6.0 }
+  if position == 0 and not Chord.tonic.has(key, written) { cost += 4.0 }
+  if position == tune.notes.size - 1 and key.above_home(written) != 0 { cost += 25.0 }
   cost
 }
 

@@ -22,10 +22,11 @@ pub fn polish(
   for pass in reverse 0..passes {
     heat = 0.02 + 1.8 * F64(pass) / F64(passes)
     for note in loose {
-      lawful = scale.filter(sung => is_lawful(sung, note, pitches, meetings[note], tune.dials))
+      lawful =
+        scale.filter(written => is_lawful(written, note, pitches, meetings[note], tune.dials))
       var costs = List<F64>()
-      for sung in lawful {
-        pitches[note] = sung
+      for written in lawful {
+        pitches[note] = written
         costs.push(judge.cost(note, pitches))
       }
 
@@ -48,8 +49,8 @@ fn was_moved(tune: Draft, solved: [Pitch], position: Int) -> Bool {
   note.standing == :grown and solved[position] != note.pitch
 }
 
-fn is_lawful(sung: Pitch, note: Int, pitches: [Pitch], met: [Meeting], setting: Dials) -> Bool {
-  met.all(it => it.note == note or it.is_allowed(sung, pitches[it.note], setting))
+fn is_lawful(written: Pitch, note: Int, pitches: [Pitch], met: [Meeting], setting: Dials) -> Bool {
+  met.all(it => it.note == note or it.is_allowed(written, pitches[it.note], setting))
 }
 
 // Picks the position of a cost, and favors the low ones more as the heat falls.

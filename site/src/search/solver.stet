@@ -71,7 +71,7 @@ spec fn is_answer(
 
 spec fn is_on_offer(pitches: [Pitch], notes: [Int], choices: [List<Pitch>]) -> Bool {
   pitches.size == choices.size
-    and every note, sung in pitches { not notes.has(note) or choices[note].has(sung) }
+    and every note, written in pitches { not notes.has(note) or choices[note].has(written) }
 }
 
 spec fn harmonizes(

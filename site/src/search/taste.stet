@@ -33,13 +33,15 @@ pub fn Taste.new(tune: Draft, edit rng: Rng) -> Taste {
 fn costs_alone(tune: Draft, position: Int, sketch: Plan, edit rng: Rng) -> List<F64> {
   note = tune.notes[position]
   List.filled_by(pitch.highest - pitch.lowest + 1, up => {
-    sung = pitch.lowest + up
-    if note.standing == :seed { return sketch.cost(tune, position, sung) + rng.float() }
-    if sung == note.pitch { 0.0 } else { loyalty + 0.3 * F64((sung - note.pitch).abs()) }
+    written = pitch.lowest + up
+    if note.standing == :seed { return sketch.cost(tune, position, written) + rng.float() }
+    if written == note.pitch { 0.0 } else { loyalty + 0.3 * F64((written - note.pitch).abs()) }
   })
 }
 
-pub fn Taste.cost_alone(self, note: Int, sung: Pitch) -> F64 { @alone[note][sung - pitch.lowest] }
+pub fn Taste.cost_alone(self, note: Int, written: Pitch) -> F64 {
+  @alone[note][written - pitch.lowest]
+}
 
 // What a note costs among the others, as they stand in `pitches`.
 pub fn Taste.cost(self, note: Int, pitches: [Pitch]) -> F64 {

@@ -3,7 +3,7 @@ import ../music/dials { most_singers }
 import ../music/pitch { Pitch }
 import ./part { Part }
 import ./room { Room }
-import ./voice { Aim, Voice }
+import ./synthesizer { Aim, Synthesizer }
 import ./vowels { Vowel }
 
 pub type Cue = rest | hum(Pitch) | sing(part: Part, muted: List<Int>)
@@ -19,7 +19,7 @@ pub type Choir {
   cue: Cue = :rest,
   pub readonly tick: F64 = 0.0,
   seconds_since_cue: F64 = 0.0,
-  voices: List<Voice>,
+  synthesizers: List<Synthesizer>,
   left: Room,
   right: Room,
 }
@@ -27,7 +27,9 @@ pub type Choir {
 pub fn Choir.new(rate: F64) -> Choir {
   Choir {
     rate,
-    voices: [Voice(1.1, 5.3), Voice(1.0, 4.9), Voice(1.18, 5.7), Voice(1.05, 5.1)],
+    synthesizers: [
+      Synthesizer(1.1, 5.3), Synthesizer(1.0, 4.9), Synthesizer(1.18, 5.7), Synthesizer(1.05, 5.1),
+    ],
     left: Room(1.0, rate),
     right: Room(1.09, rate),
   }
@@ -47,7 +49,7 @@ pub fn Choir.fill(edit self, edit block: [F32]) {
   var solo = List.filled(frames, 0.0), mixed = List.filled(2 * frames, 0.0)
   for singer in 0..most_singers {
     aim = @aim(singer)
-    @voices[singer].sing(aim, @rate, edit solo)
+    @synthesizers[singer].sing(aim, @rate, edit solo)
     for i, sample in solo {
       mixed[2 * i] += sample * (1.0 - places[singer])
       mixed[2 * i + 1] += sample * places[singer]

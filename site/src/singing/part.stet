@@ -2,7 +2,7 @@
 import ../music/ending { Ending }
 import ../music/pitch { Pitch }
 import ../music/round { Round }
-import ./voice { Aim }
+import ./synthesizer { Aim }
 import ./vowels { Vowel }
 
 // With no ending, the singers go round for ever.

@@ -1,4 +1,4 @@
-.singers { pointer-events: none }
+.chase { pointer-events: none }
 .hub { fill: #fbf4e4 }
 .hand { stroke: var(--singer); stroke-width: 2.5; opacity: 0.75 }
 .glow { fill: var(--singer); fill-opacity: 0.12; stroke: var(--singer); stroke-width: 4 }

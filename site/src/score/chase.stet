@@ -6,12 +6,12 @@ import ./widths { likely_ems }
 
 const row_height = 52.0
 
-pub view Singers(places: Layout, tick: F64) {
+pub view Chase(places: Layout, tick: F64) {
   live tune = studio.tune
 
-  <g class="singers">
+  <g class="chase">
     <circle class="hub" r={hub - 2.0}/>
-    for singer, sung in player.notes key singer {
+    for singer, position in player.notes key singer {
       row = row_height * (F64(singer) - F64(player.notes.size - 1) / 2.0)
       name = studio.current.name_of(singer)
 
@@ -24,7 +24,7 @@ pub view Singers(places: Layout, tick: F64) {
             {shown}
           </text>
         }
-        if sung is some(note) {
+        if position is some(note) {
           angle = places.angle(tick - F64(@tune.dials.entry(singer)))
           lyric = @tune.verse.syllables[note].lyric()
           <path class="hand" d={spoke(angle, staff_inner, staff_outer)}/>

@@ -1,7 +1,7 @@
 import ./ear { hertz_of, rate, strength }
 
 fn held(sung: Pitch, vowel: Vowel) -> List<F64> {
-  var singer = Voice(1.0, 5.0), block = List.filled(60, 0.0), samples = List<F64>()
+  var singer = Synthesizer(1.0, 5.0), block = List.filled(60, 0.0), samples = List<F64>()
   for _ in 0..80 {
     singer.sing(
       Aim { pitch: sung, mouth: vowel.formants(), loudness: 1.0, seconds_held: 0.0 },

@@ -12,7 +12,7 @@ const silence = 0.0005
 pub data Aim { pitch: Pitch, mouth: Formants, loudness: F64, seconds_held: F64 }
 
 // A smaller singer has a larger `brightness`, which scales the resonances.
-pub type Voice {
+pub type Synthesizer {
   brightness: F64,
   vibrato_hertz: F64,
   pitch: F64 = 60.0,
@@ -23,12 +23,12 @@ pub type Voice {
   strengths: List<F64> = List.filled(most_harmonics, 0.0),
 }
 
-pub fn Voice.new(brightness: F64, vibrato_hertz: F64) -> Voice {
-  Voice { brightness, vibrato_hertz }
+pub fn Synthesizer.new(brightness: F64, vibrato_hertz: F64) -> Synthesizer {
+  Synthesizer { brightness, vibrato_hertz }
 }
 
 // Fills `out` with the next few milliseconds. With no aim, the voice dies away.
-pub fn Voice.sing(edit self, aim: Aim?, rate: F64, edit out: [F64]) {
+pub fn Synthesizer.sing(edit self, aim: Aim?, rate: F64, edit out: [F64]) {
   seconds = F64(out.size) / rate
   @approach(aim, seconds)
   if @loudness < silence { return out.fill(0.0) }
@@ -42,7 +42,7 @@ pub fn Voice.sing(edit self, aim: Aim?, rate: F64, edit out: [F64]) {
   @sound(@spectrum(hertz), tau * hertz / rate, edit out)
 }
 
-fn Voice.approach(edit self, aim: Aim?, seconds: F64) {
+fn Synthesizer.approach(edit self, aim: Aim?, seconds: F64) {
   if aim is some(target) {
     // After a silence the voice starts on the note, and otherwise it slides there.
     is_fresh = @loudness < silence
@@ -57,7 +57,7 @@ fn Voice.approach(edit self, aim: Aim?, seconds: F64) {
 fn ease(seconds: F64, lag: F64) -> F64 { 1.0 - (-seconds / lag).exp() }
 
 // The harmonics' strengths are scaled so that every vowel and pitch has the same power.
-fn Voice.spectrum(self, hertz: F64) -> List<F64> {
+fn Synthesizer.spectrum(self, hertz: F64) -> List<F64> {
   raw = List.filled_by((highest_hertz / hertz).to_int_clamped(1, most_harmonics), i => {
     number = F64(i + 1)
     resonance(@mouth, hertz * number / @brightness) / number.pow(0.8)
@@ -81,7 +81,7 @@ fn peak(hertz: F64, center: F64, width: F64) -> F64 {
 }
 
 // Each harmonic fades from its last strength to its next, so that there's no click between blocks.
-fn Voice.sound(edit self, next: [F64], phase_step: F64, edit out: [F64]) {
+fn Synthesizer.sound(edit self, next: [F64], phase_step: F64, edit out: [F64]) {
   for at in 0..out.size {
     share = F64(at + 1) / F64(out.size)
     @phase += phase_step
