@@ -64,5 +64,5 @@
   .workshop, .stage { background: none; color: #33281e }
   .stage { padding-block: 0 }
   .stage .wheel { width: min(100%, 17.5cm); box-shadow: none }
-  .stage:has(.entries) .wheel { width: min(100%, 15cm) }
+  .stage:has(.directions) .wheel { width: min(100%, 15cm) }
 }

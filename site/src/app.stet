@@ -10,7 +10,7 @@ import ./panels/controls { HarmonyPanel, SingersPanel, TunePanel, VoicesPanel }
 import ./panels/status { Status }
 import ./panels/toolbar { Toolbar }
 import ./panels/words { WordsPanel }
-import ./score/entries { Entries }
+import ./score/directions { Directions }
 import ./score/roster { Roster }
 import ./score/wheel { Wheel }
 import ./singing/speakers { BrowserSpeakers, Speakers }
@@ -34,7 +34,7 @@ view Page() {
       <Toolbar/>
       <Wheel/>
       <Roster/>
-      <Entries/>
+      <Directions/>
       <Status/>
       <Printout/>
     </section>

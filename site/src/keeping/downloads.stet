@@ -3,7 +3,7 @@ import browser
 import unicode
 import widgets/toasts
 import ../music/round { Round }
-import ../score/entries
+import ../score/directions
 import ../score/lettering { Lettering }
 import ../score/roster
 import ../score/sheet { Sheet }
@@ -17,7 +17,7 @@ pub fn download_score() {
   engraving = document.get_element_by_id("engraving") else panic("the score is always drawn")
   var paper = Sheet(Lettering(studio.tune).rim)
   if roster.card(studio.current) is some(card) { paper.add(card) }
-  if entries.card(studio.current) is some(card) { paper.add(card) }
+  if directions.card(studio.current) is some(card) { paper.add(card) }
   picture = paper.svg(score_styles, XMLSerializer().serialize_to_string(engraving))
   name = file_name(studio.current.title, "svg")
   Files.download(Files.from_bytes(name, "image/svg+xml", fit_for_xml(picture)))

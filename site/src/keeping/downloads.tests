@@ -29,7 +29,7 @@ test "the downloaded score has the circle, then the list, then the directions, a
   tab = open_with_dad()
   tab.click("4 bars apart")
   expect roster(tab).last() == "3 Dad from F♯3"
-  expect tab.texts(css(".entries li")).last()
+  expect tab.texts(css(".directions li")).last()
     == "Dad comes in as the first singer's second time round begins, at “Light”."
 
   picture = score_file(tab)

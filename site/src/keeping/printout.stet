@@ -2,7 +2,7 @@
 // to end.
 import ../music/ending { Ending }
 import ../music/round { Round }
-import ../score/entries
+import ../score/directions
 import ../studio
 
 pub view Printout() {
@@ -19,7 +19,7 @@ pub view Printout() {
     <p class="coming-in">
       "Everyone starts at the colored 1 and sings clockwise, round and round. "
       "Come in when the first singer reaches your number"
-      if entries.directions.is_empty() { "." } else { ", on the time round that's given above." }
+      if directions.showing.is_empty() { "." } else { ", on the time round that's given above." }
     </p>
     if studio.finished is some(finished) { <HowToEnd finished={finished}/> }
   </div>

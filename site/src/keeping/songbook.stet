@@ -13,7 +13,7 @@ import ./saved { Saved }
 live shelf = storage.slot("songbook", List<Saved>())
 
 // Returns false if the song was there already, or couldn't be saved.
-fn add(entry: Saved) -> Bool { shelve(entry) and not @shelf.has_failed }
+fn add(stored: Saved) -> Bool { shelve(stored) and not @shelf.has_failed }
 
 pub fn add_current() {
   is_new = add(Saved.of(studio.current))
@@ -25,32 +25,32 @@ pub fn add_current() {
 }
 
 // Keeps a song that another is about to replace, unless it's just an example.
-pub fn put_away(entry: Saved) {
-  if song.examples.any(example => Saved.of(example.song()) == entry) { return }
-  if add(entry) {
+pub fn put_away(stored: Saved) {
+  if song.examples.any(example => Saved.of(example.song()) == stored) { return }
+  if add(stored) {
     toasts.show("The round that you were making is in your songbook.")
   }
 }
 
-fn shelve(entry: Saved) -> Bool {
-  @shelf.change(entries => {
-    if entries.has(entry) { return false }
-    entries.insert(0, copy entry)
+fn shelve(stored: Saved) -> Bool {
+  @shelf.change(rounds => {
+    if rounds.has(stored) { return false }
+    rounds.insert(0, copy stored)
     true
   })
 }
 
-action remove(entry: Saved) {
+action remove(stored: Saved) {
   overlap if running
 
-  @shelf.change(entries => entries.retain(other => other != entry))
-  if await toasts.show_with_button("“{name(entry)}” is removed.", "Put it back") {
-    _ = shelve(entry)
+  @shelf.change(rounds => rounds.retain(other => other != stored))
+  if await toasts.show_with_button("“{name(stored)}” is removed.", "Put it back") {
+    _ = shelve(stored)
   }
 }
 
-fn name(entry: Saved) -> Text {
-  if entry.title.is_blank() { "Untitled" } else { entry.title }
+fn name(stored: Saved) -> Text {
+  if stored.title.is_blank() { "Untitled" } else { stored.title }
 }
 
 pub view Songbook() {
@@ -60,21 +60,21 @@ pub view Songbook() {
       <p class="hint">"Found one you love? Press Keep, and add it here."</p>
     } else {
       <ul>
-        for entry in @shelf.value key json.encode(entry) { <Entry entry={entry}/> }
+        for stored in @shelf.value key json.encode(stored) { <ShelvedRound stored={stored}/> }
       </ul>
     }
   </section>
 }
 
-view Entry(entry: Saved) {
-  live restored = entry.song()
+view ShelvedRound(stored: Saved) {
+  live restored = stored.song()
 
   <li>
     if @restored is some(kept) {
       labels = Lettering(kept.tune())
       <button
         class="plain cover"
-        aria-label="Open {name(entry)}"
+        aria-label="Open {name(stored)}"
         on.click={
           player.stop()
           studio.open(kept)
@@ -85,15 +85,15 @@ view Entry(entry: Saved) {
             <Engraving title={kept.title} outcome={kept.outcome} labels={labels}/>
           </g>
         </svg>
-        <span class="cover-title">{name(entry)}</span>
+        <span class="cover-title">{name(stored)}</span>
       </button>
     } else {
-      <span class="hint">"“{name(entry)}” can't be read."</span>
+      <span class="hint">"“{name(stored)}” can't be read."</span>
     }
     <button
       class="ghost icon small remove"
-      aria-label="Remove {name(entry)}"
-      on.click={remove(entry)}
+      aria-label="Remove {name(stored)}"
+      on.click={remove(stored)}
     >
       <Icon name={icons.x}/>
     </button>

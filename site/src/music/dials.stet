@@ -58,8 +58,8 @@ pub fn Dials.bar_ticks(self) -> Int { @meter.feet * foot }
 
 pub fn Dials.ticks_per_second(self) -> F64 { F64(@tempo * @meter.quarter) / 60.0 }
 
-// The tick at which a singer reaches the first bar. The leader is singer 0.
-pub fn Dials.entry(self, singer: Int) -> Int { singer * @gap * @bar_ticks() }
+// How far a singer is behind the leader, who is singer 0.
+pub fn Dials.ticks_behind(self, singer: Int) -> Int { singer * @gap * @bar_ticks() }
 
 // A singer's own voice, or else the shared one.
 pub fn Dials.voice(self, singer: Int) -> Voice {

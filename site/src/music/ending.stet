@@ -45,7 +45,7 @@ pub fn Ending.of(finished: Round) -> Ending {
   }
 
   tune = finished.draft
-  cue = tune.dials.entry(tune.dials.singers - 1)
+  cue = tune.dials.ticks_behind(tune.dials.singers - 1)
     + tune.lap()
     + tune.notes[tune.notes.size - 1].start
 

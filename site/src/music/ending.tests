@@ -83,7 +83,7 @@ test "any round ends where its written-out parts say" (
 
   // The cue is a syllable that the last singer starts, so that the others can hear it.
   expect tune.notes[parts[singers - 1][at]].start
-    == (close.begins - tune.dials.entry(singers - 1)) % tune.lap()
+    == (close.begins - tune.dials.ticks_behind(singers - 1)) % tune.lap()
 }
 
 test "a verse of one syllable ends when the last singer starts it again" {

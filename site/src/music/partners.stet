@@ -18,7 +18,7 @@ pub fn of(tune: Draft) -> List<List<Partner>> {
   var partners = List.filled(tune.notes.size, Map<Int, Partner>())
   for follower in 1..tune.dials.singers {
     for tick, ahead in note_at {
-      behind = note_at[(tick - tune.dials.entry(follower)).floor_mod(lap)]
+      behind = note_at[(tick - tune.dials.ticks_behind(follower)).floor_mod(lap)]
       partners[ahead].get_or_insert(behind, Partner { note: behind }).ticks += 1
       partners[behind].get_or_insert(ahead, Partner { note: ahead }).ticks += 1
     }
@@ -47,8 +47,8 @@ fn octaves_between(setting: Dials, singer: Int, partner: Int) -> Int {
 // Whether on this strong beat a singer is on one of these notes, and their partner is on the other.
 fn meet_on(tune: Draft, beat: Int, singer: Int, one: Int, partner: Int, other: Int) -> Bool {
   singer != partner
-    and is_on(tune, one, beat * foot - tune.dials.entry(singer))
-    and is_on(tune, other, beat * foot - tune.dials.entry(partner))
+    and is_on(tune, one, beat * foot - tune.dials.ticks_behind(singer))
+    and is_on(tune, other, beat * foot - tune.dials.ticks_behind(partner))
 }
 
 fn is_on(tune: Draft, position: Int, tick: Int) -> Bool {
@@ -116,8 +116,10 @@ fn add_beat(edit meetings: List<List<Meeting>>, tune: Draft, beat: Int) {
     }
   }
 
-  sounding =
-    List.filled_by(tune.dials.singers, it => notes_on(tune, beat * foot - tune.dials.entry(it)))
+  sounding = List.filled_by(
+    tune.dials.singers,
+    it => notes_on(tune, beat * foot - tune.dials.ticks_behind(it)),
+  )
   for singer in 0..tune.dials.singers {
     invariant meetings.size == old meetings.size and every one, met in meetings {
       every meeting: Meeting {

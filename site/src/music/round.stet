@@ -35,7 +35,8 @@ spec fn harmonizes(tune: Draft) -> Bool {
 
 fn agree(tune: Draft, beat: Int, first: Int, second: Int) -> Bool {
   setting = tune.dials
-  (ahead, behind) = (beat * foot - setting.entry(first), beat * foot - setting.entry(second))
+  (ahead, behind) =
+    (beat * foot - setting.ticks_behind(first), beat * foot - setting.ticks_behind(second))
   tune.notes.all(
     one => not tune.sounds(one, ahead)
       or tune.notes.all(
@@ -77,10 +78,10 @@ pub fn Round.sung_by(self, singer: Int, tick: Int) -> Int? {
   claim (result is not none)
     == (singer < @draft.dials.singers and tick >= comes_in_at(@draft, singer))
   claim if result is some(i) {
-    @draft.sounds(@draft.notes[i], tick - @draft.dials.entry(singer))
+    @draft.sounds(@draft.notes[i], tick - @draft.dials.ticks_behind(singer))
   }
 
-  own_tick = tick - @draft.dials.entry(singer)
+  own_tick = tick - @draft.dials.ticks_behind(singer)
   if singer >= @draft.dials.singers or own_tick < @draft.notes[0].start { return none }
   @draft.note_at(own_tick)
 }
@@ -143,8 +144,8 @@ pub proof fn sung_notes_agree(
   )
 
   (ahead, behind) = (tune.notes[one], tune.notes[other])
-  first_laps = (tick - tune.dials.entry(first) - ahead.start).floor_div(tune.lap())
-  second_laps = (tick - tune.dials.entry(second) - behind.start).floor_div(tune.lap())
+  first_laps = (tick - tune.dials.ticks_behind(first) - ahead.start).floor_div(tune.lap())
+  second_laps = (tick - tune.dials.ticks_behind(second) - behind.start).floor_div(tune.lap())
   nobody_ever_clashes(
     round,
     tick.floor_div(foot),
@@ -160,9 +161,9 @@ pub proof fn sung_notes_agree(
 proof fn singing_is_heard(tune: Draft, singer: Int, laps: Int, note: Note, beat: Int) {
   require 0 <= singer < tune.dials.singers and 0 <= beat < tune.feet()
   require is_singing(tune, singer, laps, note, beat * foot)
-  claim tune.sounds(note, beat * foot - tune.dials.entry(singer))
+  claim tune.sounds(note, beat * foot - tune.dials.ticks_behind(singer))
 
-  into_note = beat * foot - tune.dials.entry(singer) - note.start - laps * tune.lap()
+  into_note = beat * foot - tune.dials.ticks_behind(singer) - note.start - laps * tune.lap()
   prove 0 <= into_note < note.length
   whole_laps_drop_out(laps, tune.lap(), into_note)
 }

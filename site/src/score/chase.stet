@@ -25,7 +25,7 @@ pub view Chase(places: Layout, tick: F64) {
           </text>
         }
         if position is some(note) {
-          angle = places.angle(tick - F64(@tune.dials.entry(singer)))
+          angle = places.angle(tick - F64(@tune.dials.ticks_behind(singer)))
           lyric = @tune.verse.syllables[note].lyric()
           <path class="hand" d={spoke(angle, staff_inner, staff_outer)}/>
           <Badge singer={singer} transform={move_to(angle, (hub + staff_inner) / 2.0)}/>
@@ -59,6 +59,6 @@ view Badge(singer: Int, transform: Str) {
 
 fn countdown(singer: Int, tick: F64) -> Text {
   setting = studio.tune.dials
-  bars = ((F64(setting.entry(singer)) - max(tick, 0.0)) / F64(setting.bar_ticks())).ceil()
+  bars = ((F64(setting.ticks_behind(singer)) - max(tick, 0.0)) / F64(setting.bar_ticks())).ceil()
   if bars <= 1.0 { "get ready…" } else { "in {bars.to_fixed(0)} bars" }
 }

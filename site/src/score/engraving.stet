@@ -93,6 +93,7 @@ view NoteMark(note: Note, in_key: Key, places: Layout) {
   </g>
 }
 
+// A singer's entry is the colored number that marks where they come in.
 view Numbers(labels: Lettering) {
   for singer, patch in labels.numbers key singer {
     <g class="entry singer-{singer}" transform={move_to(patch.angle, patch.inner + number_radius)}>

@@ -1,9 +1,9 @@
 // Places the words and the singers' numbers, which go outside the staff. Nothing leaves its note to
 // make room. The words turn to point outward, and then whatever would still touch moves further
 // out, where the paper grows to hold it.
+import ../music/arrival { Arrival }
 import ../music/dials { foot }
 import ../music/draft { Draft }
-import ../music/entry { Entry }
 import ./layout { Layout, degrees_across }
 import ./widths { most_ems }
 
@@ -151,7 +151,7 @@ fn word_footprints(style: Style, lengths: [F64]) -> List<Footprint> {
 // Each singer starts from the 1 when the leader reaches their number.
 fn number_footprints(tune: Draft, places: Layout) -> List<Footprint> {
   tune.dials.everyone().map(singer => Footprint {
-    angle: places.mark_angle(Entry.of(tune, singer).tick),
+    angle: places.mark_angle(Arrival.of(tune, singer).tick),
     ring: number_ring,
     width: 2.0 * number_radius,
     depth: 2.0 * number_radius,

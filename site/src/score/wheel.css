@@ -7,11 +7,11 @@
   user-select: none;
 }
 
-/* The list of singers and their entries take their room from the score. */
+/* The list of singers and the directions take their room from the score. */
 @media screen {
   .wheel:has(+ :global(.roster)) { width: min(100%, max(24rem, 100dvh - 14rem)) }
-  .wheel:has(+ :global(.entries)) { width: min(100%, max(24rem, 100dvh - 16rem)) }
-  .wheel:has(+ :global(.roster) + :global(.entries)) { width: min(100%, max(24rem, 100dvh - 18.5rem)) }
+  .wheel:has(+ :global(.directions)) { width: min(100%, max(24rem, 100dvh - 16rem)) }
+  .wheel:has(+ :global(.roster) + :global(.directions)) { width: min(100%, max(24rem, 100dvh - 18.5rem)) }
 }
 
 .trouble { fill: #d92d2024; stroke: #c4281c; stroke-width: 2.5; pointer-events: none }

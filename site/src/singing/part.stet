@@ -36,7 +36,7 @@ pub fn Part.aim(self, singer: Int, tick: F64) -> Aim? {
         <= @round.draft.dials.voice(singer).high
   }
 
-  // Each singer sings from their entry until the one moment at which they all stop.
+  // Each singer sings from when they come in until the one moment at which they all stop.
   claim if tick.floor().to_int() is some(whole) {
     (result is not none)
       == (singer < @round.draft.dials.singers
@@ -61,7 +61,7 @@ pub fn Part.aim(self, singer: Int, tick: F64) -> Aim? {
   position = try @round.sung_by(singer, place)
   note = tune.notes[position]
   syllable = tune.verse.syllables[position]
-  began = place - (place - tune.dials.entry(singer) - note.start).floor_mod(tune.lap())
+  began = place - (place - tune.dials.ticks_behind(singer) - note.start).floor_mod(tune.lap())
 
   // A singer's last note is a long one from its start, so nothing breaks it as the chord begins.
   (is_last, ends) = match @ending {

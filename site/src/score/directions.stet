@@ -1,7 +1,7 @@
 // A number on the circle can't show a wait of a whole verse or more, so these directions do. They
 // go under the score, on the page, on paper and in a downloaded file.
 import markup
-import ../music/entry { Entry }
+import ../music/arrival { Arrival }
 import ../song { Song }
 import ../studio
 import ./sheet { Card }
@@ -18,7 +18,7 @@ data Direction { key singer: Int, name: Text, when: Text, word: Text }
 // There are none while everyone comes in on the first time round.
 fn directions_for(theirs: Song) -> List<Direction> {
   tune = theirs.tune()
-  followers = tune.dials.everyone()[1..].map(singer => Entry.of(tune, singer))
+  followers = tune.dials.everyone()[1..].map(singer => Arrival.of(tune, singer))
   if followers.all(it => it.laps == 0) { return [] }
 
   followers.map(it => {
@@ -41,12 +41,12 @@ fn directions_for(theirs: Song) -> List<Direction> {
   })
 }
 
-pub live directions = directions_for(studio.current)
+pub live showing = directions_for(studio.current)
 
-pub view Entries() {
-  if not @directions.is_empty() {
-    <ul class="entries" aria-label="When to come in">
-      for line in @directions {
+pub view Directions() {
+  if not @showing.is_empty() {
+    <ul class="directions" aria-label="When to come in">
+      for line in @showing {
         <li>
           <bdi class="who">{line.name}</bdi> " comes in {line.when} “" <bdi>{line.word}</bdi> "”."
         </li>

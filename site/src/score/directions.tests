@@ -8,12 +8,12 @@ with test_tabs
 
 // What's said of coming in, which has to be the same on the page, on paper and in the file.
 fn told(tab: BrowserTab) -> List<Text> {
-  shown = tab.texts(css(".entries li"))
+  shown = tab.texts(css(".directions li"))
   engraved = texts_in(score_file(tab))
   expect engraved.filter(it => it.contains("comes in")).map(it => it.replace("&#39;", "'")) == shown
 
   tab.set_printing(true)
-  expect tab.texts(css(".entries li")) == shown
+  expect tab.texts(css(".directions li")) == shown
   tab.set_printing(false)
   shown
 }
@@ -83,16 +83,17 @@ test "whoever follows the paper comes in when the recording does, on the word th
     finished = saved_round(tab)
     (tune, recorded) = (finished.draft, Part(finished, ends: true))
     for singer in 1..4 {
-      var entry = tune.notes[0].start
-      while recorded.aim(singer, F64(entry)) is none { entry += 1 }
+      var first_tick = tune.notes[0].start
+      while recorded.aim(singer, F64(first_tick)) is none { first_tick += 1 }
 
-      line = tab.texts(css(".entries li")).first_where(it => it.starts_with("Singer {singer + 1}"))
+      line = tab.texts(css(".directions li"))
+          .first_where(it => it.starts_with("Singer {singer + 1}"))
         else ""
       waited = laps_on_paper(tab, singer, line) * F64(tune.lap())
-      expect (waited - F64(entry - tune.notes[0].start)).abs() < 0.5
+      expect (waited - F64(first_tick - tune.notes[0].start)).abs() < 0.5
 
-      heard = finished.sung_by(0, entry) else panic("the first singer has begun")
-      is_fresh = (entry - tune.notes[heard].start) % tune.lap() == 0
+      heard = finished.sung_by(0, first_tick) else panic("the first singer has begun")
+      is_fresh = (first_tick - tune.notes[heard].start) % tune.lap() == 0
       word = if is_fresh { "at" } else { "partway through" }
       expect line.is_empty() or line.ends_with("{word} “{tune.verse.syllables[heard].lyric()}”.")
     }
