@@ -5,6 +5,7 @@ import random
 import unicode
 import ../music/dials { Dials }
 import ../music/draft { Note, Standing }
+import ../music/joined
 import ../music/pitch { Pitch }
 import ../music/rhythm
 import ../music/verse { Verse }
@@ -56,8 +57,7 @@ pub fn Saved.song(self) -> Song? {
     if @records(kept) { is_restored(kept, result) }
   }
 
-  // Earlier versions put "sky—the" on one note, so reading it as two would lose the song.
-  words = Verse.parse_plain(@verse) catch _ { return none }
+  words = joined.parse_saved(@verse) catch _ { return none }
   if @notes.size != words.syllables.size { return none }
 
   notes =
@@ -92,7 +92,7 @@ pub fn from_code(code: Str) -> Song? {
 // A song opens again with all its locks, even if it was stuck, and a finished one opens note for
 // note. This takes for granted that its verse reads back as it's typed, which is only tested.
 pub proof fn reopens(kept: Song) {
-  require Verse.parse_plain(kept.tune().verse.typed()) == kept.tune().verse
+  require joined.parse_saved(kept.tune().verse.typed()) == kept.tune().verse
   claim if Saved.of(kept).song() returns opened { is_restored(kept, opened) }
   claim if from_code(to_code(kept)) returns opened { is_restored(kept, opened) }
 
@@ -101,7 +101,7 @@ pub proof fn reopens(kept: Song) {
 
 spec fn Saved.records(self, kept: Song) -> Bool {
   tune = kept.tune()
-  Verse.parse_plain(@verse) returns words
+  joined.parse_saved(@verse) returns words
     and words == tune.verse
     and @dials == tune.dials
     and @notes.size == tune.notes.size

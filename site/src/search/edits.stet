@@ -2,6 +2,7 @@
 import random
 import ../music/dials { Dials }
 import ../music/draft { Draft, Note }
+import ../music/following
 import ../music/pitch { Pitch }
 import ../music/rhythm { is_laid_out }
 import ../music/round { Round }
@@ -75,7 +76,7 @@ pub spec fn locks_follow_words(
   after_caret: Int,
   waiting_locks: [WaitingLock],
 ) -> Bool {
-  origins = after.verse.origins_in(before.verse, after_caret)
+  origins = following.origins(before.verse, after.verse, after_caret)
   origins.size == after.notes.size and every to, origin in origins {
     match origin {
       some(from) =>
@@ -90,7 +91,7 @@ pub spec fn locks_follow_words(
 pub spec fn keeps_untouched_locks(before: Draft, after: Draft) -> Bool {
   every to, note in after.notes {
     every from, earlier in before.notes {
-      if verse.is_untouched(before.verse, from, after.verse, to) { keeps_lock(earlier, note) }
+      if following.is_untouched(before.verse, from, after.verse, to) { keeps_lock(earlier, note) }
     }
   }
 }
@@ -113,7 +114,7 @@ pub fn reword(
   claim if words.is_shaped_like(tune.verse) { keeps_locks(tune.notes, result.tune().notes) }
   claim if can_take_words(tune, words) { result is :found(_) and result.tune().notes == tune.notes }
 
-  origins = words.origins_in(tune.verse, after_caret)
+  origins = following.origins(tune.verse, words, after_caret)
   if_new = waiting.notes_for(waiting_locks, words, origins, after_caret)
   notes =
     List.filled_by(origins.size, to => origins[to].map(from => tune.notes[from]) else if_new[to])

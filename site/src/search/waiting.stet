@@ -1,5 +1,6 @@
 // While someone is typing, the lock of a deleted syllable waits in case that's typed again.
 import ../music/draft { Draft, Note }
+import ../music/following
 import ../music/verse { Verse }
 
 // The note was at this position in this version of the verse.
@@ -16,7 +17,7 @@ fn places_in(locks: [WaitingLock], words: Verse, origins: [Int?], after_caret: I
   var places = List<Int?>(), matched = List<Int?>()
   for i, lock in locks {
     if i == 0 or lock.verse != locks[i - 1].verse {
-      matched = words.origins_by_spelling(lock.verse, after_caret)
+      matched = following.origins_by_spelling(lock.verse, words, after_caret)
     }
 
     places.push(matched.find(some(lock.position)))
@@ -52,7 +53,7 @@ pub fn left_by(
   words: Verse,
   after_caret: Int,
 ) -> List<WaitingLock> {
-  origins = words.origins_in(tune.verse, after_caret)
+  origins = following.origins(tune.verse, words, after_caret)
   var left = List<WaitingLock>()
   for i, place in places_in(locks, words, origins, after_caret) {
     if not (place is some(at) and origins[at] is none) { left.push(locks[i]) }
