@@ -46,6 +46,21 @@
 .singer-badge { display: inline-grid; flex: none; place-content: center; width: 1.5rem; height: 1.5rem; border-radius: 50%; background: var(--singer); color: #fff; font-size: 0.8rem; font-weight: 700; print-color-adjust: exact }
 .hint { color: var(--muted-foreground); font-size: 0.8rem }
 
+/* A dial is a row of a panel, with its label and then its control. */
+.dial {
+  display: grid;
+  grid-template-columns: 5.2rem minmax(0, 1fr);
+  align-items: center;
+  gap: 0.25rem;
+  font-size: 0.85rem;
+  font-weight: 500;
+}
+
+.dial > input { grid-column: 2; width: 100% }
+.dial .segmented { display: flex; flex-wrap: nowrap; width: 100% }
+.dial .segmented button { flex: 1 1 auto; min-width: 0; padding-inline: 0.2rem; font-size: 0.8rem }
+.dial .segmented button[aria-pressed="true"] { background: var(--primary); color: var(--primary-foreground) }
+
 @media screen and (min-width: 44rem) {
   .workshop { grid-template: "masthead masthead" "stage stage" "left right" / minmax(0, 1fr) minmax(0, 1fr) }
 }

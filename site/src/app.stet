@@ -6,9 +6,12 @@ import ./keeping/printout { Printout }
 import ./keeping/recorder { Recorder, WorkerRecorder }
 import ./keeping/songbook { Songbook }
 import ./keys { KeysPanel }
-import ./panels/controls { HarmonyPanel, SingersPanel, TunePanel, VoicesPanel }
+import ./panels/harmony { HarmonyPanel }
+import ./panels/singers { SingersPanel }
 import ./panels/status { Status }
 import ./panels/toolbar { Toolbar }
+import ./panels/tune { TunePanel }
+import ./panels/voices { VoicesPanel }
 import ./panels/words { WordsPanel }
 import ./score/directions { Directions }
 import ./score/roster { Roster }

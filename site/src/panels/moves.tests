@@ -5,7 +5,6 @@ import ../page_helpers {
   key_and_start, letters, lock_all_bars, locked_letters, open_with_dad, open_with_verse,
   opening_letters, red_bars, report, roster, saved_notes, send_link, voice,
 }
-import ../song
 
 with test_tabs
 

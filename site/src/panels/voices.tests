@@ -5,7 +5,6 @@ import ../page_helpers {
   drag_highest, head_of, letters, lock_all_bars, locked_letters, open_with_dad, opening_letters,
   red_bars, report, saved_notes, send_link, voice,
 }
-import ../song
 
 with test_tabs
 

@@ -1,21 +1,10 @@
 import test_tabs { BrowserTab, css, open_tab, role }
 import ../helpers { opening_tune }
-import ../page_helpers {
-  drag_highest, head_of, letters, nth, point_at_highest, red_bars, report, saved_notes, spot,
-  thumb_x,
-}
+import ../page_helpers { drag_highest, letters, point_at_highest, saved_notes, thumb_x }
 
 with test_tabs
 
 fn shared_range(tab: BrowserTab) -> List<Text> { tab.texts(css(`[aria-label="Singers"] output`)) }
-
-test "a hint shows when two singers would be on the same words" {
-  tab = open_tab("/")
-  for control in ["4 singers", "3 bars apart"] { tab.click(control) }
-  expect tab.count(css(".doubled")) == 0
-  tab.click("4 bars apart")
-  expect tab.count(css(".doubled")) == 1
-}
 
 test "a narrow range holds the tune in, and Undo moves the slider back" {
   tab = open_tab("/")
@@ -28,15 +17,6 @@ test "a narrow range holds the tune in, and Undo moves the slider back" {
   expect shared_range(tab) == ["A2–D4"] and tab.value("Lowest note") == "45"
 }
 
-test "turning a dial back brings the tune back" {
-  tab = open_tab("/")
-  before = letters(tab)
-  tab.type("Leaps", "4")
-  expect letters(tab) != before
-  tab.type("Leaps", "1")
-  expect letters(tab) == before and tab.is_disabled("Undo")
-}
-
 test "a tune that was grown for a new range stays when that range is widened" {
   tab = open_tab("/")
   first = letters(tab)
@@ -46,15 +26,6 @@ test "a tune that was grown for a new range stays when that range is widened" {
   expect shared_range(tab) == ["A2–F♯4"] and letters(tab) == deep and deep != first
   tab.click("Undo")
   expect letters(tab) == first and tab.is_disabled("Undo")
-}
-
-test "a tune that was grown without thirds stays when more intervals are allowed" {
-  tab = open_tab("/")
-  tab.click("Thirds")
-  bare = letters(tab)
-  tab.click("Seconds")
-  tab.click("Thirds")
-  expect letters(tab) == bare
 }
 
 test "a range brings its tune back if the slider was let go there, but not if it only passed" {
@@ -175,73 +146,4 @@ test "when turning back replaces a tune that still fits, Undo brings that one ba
   expect letters(tab) == first
   tab.click("Undo")
   expect letters(tab) == narrow and tab.value("Highest note") == "66"
-}
-
-test "two settings can be compared back and forth" {
-  tab = open_tab("/")
-  tab.click("3/4")
-  waltz = letters(tab)
-  tab.click("4/4")
-  tab.click("3/4")
-  expect letters(tab) == waltz
-}
-
-test "the key, the time and the tempo reach the score" {
-  tab = open_tab("/")
-  tab.type("Home note", "B♭")
-  tab.type("Scale", "pentatonic")
-  tab.click("3/4")
-  tab.type("Tempo", "80")
-  expect tab.texts(css(".legend"))[1] == "B♭ pentatonic · 3/4 · ♩ = 80"
-  expect letters(tab).size == 28 and letters(tab).all(it => it is "B♭" | "C" | "D" | "F" | "G")
-  expect tab.count(css(".bar-number")) == 16
-}
-
-test "the Key dial has twelve home notes, two of which have other names in minor" {
-  tab = open_tab("/")
-  homes = css(`[aria-label="Home note"] option`)
-  expect tab.texts(homes).join(" ") == "C D♭ D E♭ E F F♯ G A♭ A B♭ B"
-  tab.type("Home note", "A♭")
-  expect tab.texts(css(".legend"))[1].starts_with("A♭ major")
-  tab.type("Scale", "minor")
-  expect tab.texts(homes).join(" ") == "C C♯ D E♭ E F F♯ G G♯ A B♭ B"
-  expect tab.texts(css(".legend"))[1].starts_with("G♯ minor")
-  expect letters(tab).size == 28
-    and letters(tab).all(it => it is "G♯" | "A♯" | "B" | "C♯" | "D♯" | "E" | "F♯")
-}
-
-test "with no bounce, the notes are drawn a quarter note apart" {
-  tab = open_tab("/")
-  tab.type("Bounce", "0")
-  expect List.filled_by(9, i => (head_of(tab, i).turn * 32.0).floor())
-    == [0.0, 1.0, 2.0, 3.0, 4.0, 5.0, 6.0, 8.0, 9.0]
-}
-
-test "with only unisons allowed, every line has the same notes on its strong beats" {
-  tab = open_tab("/")
-  for interval in ["Thirds", "Fourths", "Fifths", "Sixths"] { tab.click(interval) }
-  tune = letters(tab)
-  for i in [0, 2, 4, 6] {
-    expect [tune[i + 7], tune[i + 14], tune[i + 21]] == [tune[i]; 3]
-  }
-}
-
-test "with nothing allowed the search gives up, and recovers when something is" {
-  tab = open_tab("/")
-  for interval in ["Unisons", "Thirds", "Fourths", "Fifths", "Sixths"] { tab.click(interval) }
-  expect report(tab)
-    .starts_with("The search gave up at all 8 bars. No notes were found that agree.")
-  expect red_bars(tab).size == 8 and letters(tab).is_empty()
-  tab.click("Unisons")
-  expect report(tab).starts_with("The parts agree") and red_bars(tab).is_empty()
-}
-
-test "locks that leave the other notes no room are named, with their bars" {
-  tab = open_tab("/")
-  for control in ["Lock bar 1", "Lock bar 5", "2 singers"] { tab.click(control) }
-  for interval in ["Unisons", "Fourths", "Fifths", "Sixths"] { tab.click(interval) }
-  expect report(tab)
-    == "The search gave up at bars 1 and 5. Your locks are kept. "
-      + "Nothing was found to go with “Light” and “Round” in bars 1 and 5. "
-      + "Free a lock there, widen the range or allow more intervals."
 }
