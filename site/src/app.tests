@@ -1,5 +1,7 @@
 import test_tabs { becomes_true, css, open_tab }
-import ./page_helpers { head_of, letters, nth, spot }
+import ./page_helpers {
+  FakeSpeakers, head_of, letters, opening_letters, paste_verse, rain, score_file, texts_in,
+}
 
 with test_tabs
 
@@ -9,6 +11,20 @@ test "the page opens on a finished round, with a note for each syllable" {
   expect tab.texts(css(".lyric"))[..4] == ["Light", "the", "lan-", "tern,"]
   expect tab.texts(css(".bar-number")) == ["1", "2", "3", "4", "5", "6", "7", "8"]
   expect tab.texts(css(".legend"))[..2] == ["3 singers, 2 bars apart", "D major · 4/4 · ♩ = 112"]
+}
+
+test "the example in README.md works as it's shown" with Speakers = FakeSpeakers {} {
+  set_time_limit(2m)
+  tab = open_tab("/")
+  tab.type("Title", "Rain on the Roof")
+  paste_verse(tab, rain)
+  expect tab.is_visible("28 syllables in 8 bars") and tab.texts(css(".lyric"))[0] == "Rain"
+  expect letters(tab).join(" ") == opening_letters
+  tab.click("2 singers")
+  expect tab.texts(css(".legend"))[0] == "2 singers, 2 bars apart"
+  for control in ["Sing", "Hear singer 2", "Stop", "Lock bar 1", "Regrow"] { tab.click(control) }
+  expect letters(tab)[..4] == ["F♯", "D", "E", "D"] and letters(tab).join(" ") != opening_letters
+  expect texts_in(score_file(tab)).has("Rain") and tab.downloads()[0].name == "Rain-on-the-Roof.svg"
 }
 
 test "Regrow finds another tune" {

@@ -43,6 +43,14 @@ pub fn click_at(tab: BrowserTab, x: F64, y: F64) {
   tab.pointer_up()
 }
 
+// It has the opening verse's shape and stresses, and shares "on" and "the" in other places.
+pub const rain = """
+  *Rain is *fall-ing *on our *roof
+  *Gran-ny *calls it *wa-ter-*proof
+  *Drip and *drop and *drip a-*gain
+  *Fetch the *mop and *count to *ten
+  """
+
 pub fn paste_verse(tab: BrowserTab, words: Str) {
   tab.press_in("Verse", "ctrl+a")
   tab.paste("Verse", words)

@@ -1,8 +1,6 @@
 import random
 import test_tabs { BrowserTab, css, open_tab, role }
-import ../page_helpers {
-  letters, lock_all_bars, locked_letters, open_with_verse, paste_verse, saved_notes,
-}
+import ../page_helpers { letters, lock_all_bars, locked_letters, open_with_verse, paste_verse, rain, saved_notes }
 
 with test_tabs
 
@@ -183,14 +181,6 @@ test "the caret is found among accents and emoji" {
   press_at(tab, 1, ["backspace"; 2])
   expect tab.value("Verse") == "é🎵 é" and is_locked(tab, "Note 2, é")
 }
-
-// It has the opening verse's shape and stresses, and shares "on" and "the" in other places.
-const rain = """
-  *Rain is *fall-ing *on our *roof
-  *Gran-ny *calls it *wa-ter-*proof
-  *Drip and *drop and *drip a-*gain
-  *Fetch the *mop and *count to *ten
-  """
 
 test "new words of the same shape leave a locked tune as it was, and are one step for Undo" {
   set_time_limit(2m)
