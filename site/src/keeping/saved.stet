@@ -8,7 +8,7 @@ import ../music/draft { Note, Standing }
 import ../music/joined
 import ../music/pitch { Pitch }
 import ../music/rhythm
-import ../music/verse { Verse }
+import ../music/verse
 import ../search/edits
 import ../search/grow { keeps_locked_rhythm, keeps_locks }
 import ../song { Names, Song }

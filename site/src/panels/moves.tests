@@ -132,7 +132,7 @@ test "a tune that was replaced comes back moved, with its rhythm and its locks" 
     == opening_tune().notes.map(note => (note.start, note.length))
 }
 
-test "the offer is the tune from before the whole run, which a child can then sing an octave higher" {
+test "the offer is the tune from before the whole series, which a child can then sing an octave higher" {
   tab = mixed_with_a_lock()
   tab.click("Deep")
   expect offer(tab) == "Your earlier tune fits 12 semitones lower, in D major."
@@ -150,7 +150,7 @@ test "the offer is the tune from before the whole run, which a child can then si
   expect saved_notes(tab) == notes and tab.is_enabled("Sing")
 }
 
-test "the offer may be no move at all, or a move up, and a run spans several controls" {
+test "the offer may be no move at all, or a move up, and a series spans several controls" {
   tab = mixed_with_a_lock()
   tab.click("2 singers")
   tab.type("Highest note", "79")
@@ -198,7 +198,7 @@ test "any other change, Undo or a reload ends the offer" {
   expect offer(tab) == ""
 }
 
-test "a run that begins while the search is stuck counts from its first finished tune" {
+test "a series that begins while the search is stuck counts from its first finished tune" {
   tab = open_with_dad()
   lock_all_bars(tab)
   tab.type("Highest note for singer 3", "61")

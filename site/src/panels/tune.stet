@@ -1,5 +1,5 @@
 // The panel for the tune's key, time and character.
-import ../music/dials { Amount, Meter, Tempo }
+import ../music/dials { Meter }
 import ../music/pitch { Home, Key, Scale }
 import ../studio
 import ./choice { Choice }

@@ -1,6 +1,8 @@
 import random
 import test_tabs { BrowserTab, css, open_tab, role }
-import ../page_helpers { letters, lock_all_bars, locked_letters, open_with_verse, paste_verse, rain, saved_notes }
+import ../page_helpers {
+  letters, lock_all_bars, locked_letters, open_with_verse, paste_verse, rain, saved_notes,
+}
 
 with test_tabs
 
